@@ -96,5 +96,12 @@ pub fn ChannelList.frequency_of(self, station: Station) -> Frequency {
   @frequencies[station.frequency]
 }
 
+// Returns how many stations each frequency carries.
+pub fn ChannelList.station_counts(self) -> List<Size> {
+  var counts = List.filled(@frequencies.size, Size(0))
+  for station in @stations { counts[station.frequency] += 1 }
+  counts
+}
+
 // Returns the letter by which a television shows a list of favorites.
 pub fn favorites_letter(list: Size) -> Char { Char(u8('A' + list)) }

@@ -39,3 +39,49 @@ pub fn list_of(
   members.grow_to(revision.favorite_lists, [])
   ChannelList(revision, frequencies(), stored, members) catch _ { panic("a sample is damaged") }
 }
+
+// Generated stations come from a small world, so that their identifiers and names often collide.
+pub table Name | text: Str {
+  news         | "News"
+  news_again   | " NEWS"
+  kids         | "Kids"
+  long_one     | "Northern Sports 1"
+  long_two     | "Northern Sports 2"
+  accented     | "Télévision d'été"
+  blank        | ""
+}
+
+pub type Service = u16 where it < 6
+pub type Region = u16 where it < 2
+pub type Band = Int where weak <= it <= strong
+pub type Dial = Int where 1 <= it <= 12 or 65_533 <= it <= 65_535
+pub type Slot = Int where 0 <= it < 3
+
+pub data Sketch {
+  number: Dial,
+  service: Service,
+  name: Name,
+  region: Region,
+  on: Band,
+  is_locked: Bool,
+}
+
+pub data ListSketch { revision: Revision, stations: List<Sketch>, favorites: List<(Slot, u8)> }
+
+// Builds a valid list, by leaving out each station whose number is taken.
+pub fn ListSketch.build(self) -> ChannelList {
+  var stations = List<Station>()
+  for each in @stations {
+    if stations.any(earlier => earlier.number == each.number) { continue }
+    name = each.name.text.first_bytes(@revision.name_bytes)
+    stations.push(station(each.number, each.service, name, each.region, each.on, each.is_locked))
+  }
+
+  var favorites = List.filled(3, List<Int>())
+  for (slot, choice) in @favorites {
+    if stations.is_empty() { break }
+    favorites[slot].push_unique(stations[Int(choice) % stations.size].number)
+  }
+
+  list_of(stations, favorites, @revision)
+}

@@ -23,3 +23,18 @@ Numbers are little-endian. Records have fixed sizes, so a television keeps only 
 | Checksum | the sum of the bytes, modulo 65,536, 2 |
 
 The favorites are singly linked through the station records. A link is a station's position, or 0xFFFF at the end of a list. A station's link is ignored for a list that it isn't in.
+
+## Revision 2
+Numbers are big-endian. A name has up to 255 bytes, and there are eight lists of favorites, A to H.
+
+| Part | Fields, with their sizes in bytes |
+|-|-|
+| Header | `CHAN` 4, revision 1, count of frequencies 2 |
+| Each frequency | kilohertz 4, quality 1, count of its stations 2, and then those stations |
+| Each station | network 2, service 2, region 2, number 2, flags 1, size of the name 1, name |
+| Each of the eight lists of favorites | first node 4, last node 4 |
+| Pool of nodes | count of nodes 4, and then the nodes |
+| Each node | station's position 2, previous node 4, next node 4 |
+| Checksum | CRC-32 as in gzip, 4 |
+
+The favorites are doubly linked through the pool. A link is a node's position, or 0xFFFFFFFF at either end of a list. The two directions have to agree, and no node is in two lists. A node that no list reaches is free, and is ignored.

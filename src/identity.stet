@@ -1,0 +1,72 @@
+// What a station is recognized by, and which station of a scan an old one has become.
+import unicode
+import ./channels { ChannelList, Ids }
+
+// `name` is in a form for comparing, and is empty if the station has none.
+pub data Identity { ids: Ids, name: Text, region: u16 }
+
+// A name and a region.
+pub type Label = (Text, u16)
+
+// Two stations aren't alike just because neither has a name.
+pub fn Identity.label(self) -> Label? {
+  if @name.is_empty() { none } else { (@name, @region) }
+}
+
+// Returns the identity of each of the list's stations, for comparing with those of `other`. If one
+// list cuts its names short, then the other's are cut too, or a long name would never match.
+pub fn identities(list: ChannelList, other: ChannelList) -> List<Identity> {
+  name_bytes = min(list.revision.name_bytes, other.revision.name_bytes)
+  list.stations.map(station => Identity {
+    ids: station.ids,
+    name: unicode.name_key(station.name.first_bytes(name_bytes)),
+    region: station.region,
+  })
+}
+
+// Maps the identifiers of each old station that's recognized with confidence to those that it has
+// in the scan.
+pub fn successors(known: [Identity], found: [Identity]) -> Map<Ids, Ids> {
+  known_ids = Set.of(known.map(each => each.ids))
+  found_ids = Set.of(found.map(each => each.ids))
+  missing = known.filter(each => not found_ids.has(each.ids))
+  unfamiliar = found.filter(each => not known_ids.has(each.ids))
+
+  var successor_of = Map<Ids, Ids>()
+  for ids in known_ids.intersection(found_ids) { successor_of[ids] = ids }
+
+  // A name and a region only count if they leave no choice, in either direction.
+  backward = namesakes(unfamiliar, missing)
+  for ids, namesake in namesakes(missing, unfamiliar) {
+    if namesake is :only(new_ids) and backward.get(new_ids) == :only(ids) {
+      successor_of[ids] = new_ids
+    }
+  }
+
+  successor_of
+}
+
+type Namesake = only(Ids) | several
+
+// Maps each station in `ours` to the stations in `theirs` that share a label with it, if any do.
+fn namesakes(ours: [Identity], theirs: [Identity]) -> Map<Ids, Namesake> {
+  var by_label = Map<Label, Namesake>()
+  for each in theirs {
+    note(edit by_label, each.label() else continue, :only(each.ids))
+  }
+
+  var by_ids = Map<Ids, Namesake>()
+  for each in ours {
+    label = each.label() else continue
+    note(edit by_ids, each.ids, by_label.get(label) else continue)
+  }
+
+  by_ids
+}
+
+fn note<K: Key + Copy>(edit seen: Map<K, Namesake>, key: K, namesake: Namesake) {
+  from key
+
+  edit noted = seen.get_or_insert(key, namesake)
+  if noted != namesake { noted = :several }
+}

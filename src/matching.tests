@@ -1,0 +1,75 @@
+import ./channels { Station }
+import ./samples { list_of, station, strong, weak }
+
+// Returns each entry's fate, in channel order, with signals named by their numbers in the scan.
+fn fates(known: [Station], found: [Station]) -> Text {
+  (previous, scan) = (list_of(known), list_of(found))
+  matching = match_lists(previous, scan)
+  words = previous.in_channel_order().map(entry => match matching.fates[entry] {
+    :kept(signal) => "kept {scan.stations[signal].number}"
+    :merged(signal) => "merged {scan.stations[signal].number}"
+    :uncertain => "uncertain"
+    :vanished => "vanished"
+  })
+
+  words.join(", ")
+}
+
+test "the strongest duplicate is chosen, and the scan's order breaks a tie" {
+  found = [station(1, 10, "One", on: weak), station(3, 10, "One"), station(2, 10, "One")]
+  expect fates([station(5, 10, "One", on: weak)], found) == "kept 2"
+}
+
+test "the owner's region beats a stronger signal" {
+  found = [station(1, 10, "One", region: 2, on: strong), station(2, 10, "Uno", region: 1, on: weak)]
+  expect fates([station(5, 10, "One", region: 1)], found) == "kept 2"
+  expect fates([station(5, 10, "One", region: 3)], found) == "kept 1"
+}
+
+test "within a region, the same name beats a stronger signal" {
+  found = [station(1, 10, "One Coast", on: strong), station(2, 10, "One Hills", on: weak)]
+  expect fates([station(5, 10, "One Hills")], found) == "kept 2"
+}
+
+test "the lowest number gets the best signal" {
+  known = [station(801, 10, "One", on: weak), station(5, 10, "One")]
+  found = [station(1, 10, "One", on: weak), station(2, 10, "One", on: strong)]
+  expect fates(known, found) == "kept 2, kept 1"
+}
+
+test "an edition stays on its own number" {
+  known = [station(5, 10, "One", region: 1), station(6, 10, "One", region: 2)]
+  found = [station(1, 10, "One", region: 2, on: strong), station(2, 10, "One", region: 3)]
+  expect fates(known, found) == "kept 2, kept 1"
+}
+
+test "a station that has fewer signals keeps its lowest number" {
+  known = [station(5, 10, "One", region: 1), station(801, 10, "One", region: 2)]
+  expect fates(known, [station(1, 10, "One", region: 2)]) == "kept 1, merged 1"
+}
+
+test "a name in another region is in doubt, unless that signal was recognized" {
+  north = station(1, 10, "News", region: 1)
+  south = station(2, 20, "News", region: 2)
+  expect fates([north], [south]) == "uncertain"
+  expect fates([north, south], [south]) == "vanished, kept 2"
+  expect match_lists(list_of([north]), list_of([south])).doubts
+    == [Doubt { entries: [0], signals: [0] }]
+}
+
+test "either list may be empty" {
+  expect fates([station(1, 10, "One")], []) == "vanished"
+  expect match_lists(list_of([]), list_of([station(1, 10, "One")])).roles == [:arrival]
+}
+
+test "a station arrives once, and its other signals are spare" {
+  scan = list_of([
+    station(1, 10, "One", on: weak),
+    station(2, 20, "New", on: weak),
+    station(3, 10, "One"),
+    station(4, 20, "New"),
+  ])
+
+  expect match_lists(list_of([station(1, 10, "One")]), scan).roles
+    == [:spare, :spare, :heir, :arrival]
+}

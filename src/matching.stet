@@ -30,6 +30,22 @@ pub fn Fate.signal(self) -> Size? {
   }
 }
 
+// No signal takes over two numbers.
+pub spec fn has_distinct_heirs(fates: [Fate]) -> Bool {
+  every later in 0..fates.size {
+    every earlier in 0..later {
+      fates[later] is not :kept(_) or fates[later] != fates[earlier]
+    }
+  }
+}
+
+// No value is in two slots, though any number of slots may be empty.
+pub spec fn has_no_repeats<T: Exact>(slots: [T?]) -> Bool {
+  every later in 0..slots.size {
+    every earlier in 0..later { slots[later] is none or slots[later] != slots[earlier] }
+  }
+}
+
 // The two lists, and what has been recognized in them.
 type Matcher {
   known: List<Identity>,
@@ -42,6 +58,9 @@ type Matcher {
 }
 
 pub fn match_lists(previous: ChannelList, scan: ChannelList) -> Matching {
+  claim result.fates.size == previous.stations.size
+  claim has_distinct_heirs(result.fates)
+
   known = identity.identities(previous, scan)
   found = identity.identities(scan, previous)
   successor_of = identity.successors(known, found)
@@ -94,14 +113,24 @@ fn Likeness.traits(self, station: Ids, each: Identity) -> Traits {
 // likeness before any settles for less, so that none takes the edition that belongs on another
 // number.
 fn Matcher.choose_heirs(self) -> List<Size?> {
+  claim result.size == @known.size and has_no_repeats(result)
+
   var heirs = List<Size?>(), taken = Set<Size>()
   heirs.grow_to(@known.size, none)
   claimants = @claimants()
   for likeness in Likeness.all {
+    invariant has_no_repeats(heirs) and every heir in heirs {
+      if heir is some(signal) { taken.has(signal) }
+    }
+
     var offers = @best_first.reversed()
       .group_by(signal => { likeness.traits(@found[signal].ids, @found[signal]) })
 
     for (entry, successor) in claimants {
+      invariant has_no_repeats(heirs) and every heir in heirs {
+        if heir is some(signal) { taken.has(signal) }
+      }
+
       if heirs[entry] is not none { continue }
       edit offered = offers.get(likeness.traits(successor, @known[entry])) else continue
       heirs[entry] = take_last_free(edit offered, edit taken)
@@ -112,6 +141,9 @@ fn Matcher.choose_heirs(self) -> List<Size?> {
 }
 
 fn take_last_free(edit offered: List<Size>, edit taken: Set<Size>) -> Size? {
+  claim if result is some(signal) { taken.has(signal) and not (old taken).has(signal) }
+  claim every signal in old taken { taken.has(signal) }
+
   while offered.pop() is some(signal) {
     if taken.add(signal) { return signal }
   }
@@ -134,6 +166,11 @@ fn Matcher.doubts(self) -> List<Doubt> {
 }
 
 fn Matcher.fates(self, heirs: [Size?], doubts: [Doubt]) -> List<Fate> {
+  claim result.size == heirs.size
+  claim every entry, fate in result {
+    if fate is :kept(signal) { heirs[entry] == signal }
+  }
+
   in_doubt = Set.of(doubts.flat_map(doubt => doubt.entries))
   var first_heirs = Map<Ids, Size>()
   for entry in reverse @entries { first_heirs[@known[entry].ids] = heirs[entry] else continue }

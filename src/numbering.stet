@@ -1,0 +1,85 @@
+// Gives each signal of the scan its channel number.
+import ./channels { ChannelList, Number, max_number }
+import ./matching { Fate, Matching }
+
+// Returns a number for each of the scan's stations.
+pub fn assign(previous: ChannelList, scan: ChannelList, matches: Matching) -> List<Number> {
+  proved require matches.fates.size == previous.stations.size
+  proved require matching.has_distinct_heirs(matches.fates)
+  claim result.size == scan.stations.size
+  claim result.all_distinct(number => number)
+  claim every entry, fate in matches.fates {
+    if fate is :kept(signal) { result.get(signal) == previous.stations[entry].number }
+  }
+
+  kept = kept_numbers(previous, matches.fates, scan.stations.size)
+  newcomers = scan.in_channel_order()
+    .filter(signal => kept[signal] is none)
+    .sorted_by(signal => matches.roles[signal] == :spare)
+
+  var numbers = copy kept
+  free = free_numbers(previous, kept, newcomers.size)
+  for at, number in free {
+    invariant matching.has_no_repeats(numbers)
+    invariant every later in at..free.size { not numbers.has(free[later]) }
+    invariant every signal in 0..kept.size {
+      kept[signal] is none or numbers[signal] == kept[signal]
+    }
+
+    numbers[newcomers[at]] = number
+  }
+
+  numbers.map(number => number else panic("a scan has no more stations than there are numbers"))
+}
+
+// Returns the number, if any, that each signal takes over.
+fn kept_numbers(previous: ChannelList, fates: [Fate], signal_count: Size) -> List<Number?> {
+  proved require fates.size == previous.stations.size and matching.has_distinct_heirs(fates)
+  claim result.size == signal_count and matching.has_no_repeats(result)
+  claim every entry, fate in fates {
+    if fate is :kept(signal) {
+      signal < signal_count and result[signal] == previous.stations[entry].number
+    }
+  }
+
+  var numbers = List<Number?>()
+  numbers.grow_to(signal_count, none)
+  for entry, fate in fates {
+    invariant matching.has_no_repeats(numbers)
+    invariant every later in entry..fates.size { not numbers.has(previous.stations[later].number) }
+    invariant every earlier in 0..entry {
+      if fates[earlier] is :kept(signal) {
+        signal < signal_count and numbers[signal] == previous.stations[earlier].number
+      }
+    }
+
+    if fate is :kept(signal) { numbers[signal] = previous.stations[entry].number }
+  }
+
+  numbers
+}
+
+// Returns `count` numbers that aren't kept. They follow the old list's highest number, and past the
+// last one they start again from 1. The first time around skips every number in the old list, so
+// that a familiar number only leads to a strange station if there's no other left.
+fn free_numbers(previous: ChannelList, kept: [Number?], count: Size) -> List<Number> {
+  claim result.all_distinct(number => number)
+  claim every number in result { not kept.has(number) }
+
+  familiar = Set.of(previous.stations.map(station => station.number))
+  highest = familiar.keys().max() else 0
+
+  var free = List<Number>(), taken = Set.of(kept)
+  for step in 0..2 * max_number {
+    invariant every each in kept { taken.has(each) }
+    invariant every each in free { taken.has(each) and not kept.has(each) }
+    invariant free.all_distinct(each => each)
+
+    if free.size == count { break }
+    number: Number = (highest + step) % max_number + 1
+    if step < max_number and familiar.has(number) { continue }
+    if taken.add(number) { free.push(number) }
+  }
+
+  free
+}

@@ -1,0 +1,64 @@
+import ./channels { Station }
+import ./samples { list_of, station }
+
+// Returns the scan's numbers for the signals that end up locked.
+fn locked(known: [Station], found: [Station]) -> List<Int> {
+  (previous, scan) = (list_of(known), list_of(found))
+  locks = carry(previous, scan, matching.match_lists(previous, scan).fates)
+  scan.in_channel_order()
+    .filter(signal => locks[signal])
+    .map(signal => scan.stations[signal].number)
+}
+
+fn late() -> Station { station(9, 90, "Late", region: 1, is_locked: true) }
+
+test "a lock goes to every duplicate, and to no other station" {
+  found = [
+    station(1, 90, "Late", region: 1),
+    station(2, 90, "Renamed", region: 2),
+    station(3, 91, "LATE", region: 1),
+    station(4, 10, "One", region: 1),
+  ]
+
+  expect locked([late()], found) == [1, 2, 3]
+}
+
+test "a lock on a spare duplicate counts for the whole station" {
+  expect locked([station(1, 90, "Late"), late()], [station(1, 90, "Late")]) == [1]
+}
+
+test "every station that a locked one may have become is locked" {
+  found = [station(1, 91, "Late", region: 1), station(2, 92, "Late", region: 1)]
+  expect locked([late()], found) == [1, 2]
+  expect locked([late()], [station(1, 91, "Late", region: 2)]) == [1]
+}
+
+test "an edition that the owner left unlocked stays unlocked" {
+  found = [station(1, 91, "Late", region: 1), station(2, 92, "Late", region: 2)]
+  expect locked([late(), station(2, 80, "Late", region: 2)], found) == [1]
+}
+
+test "a locked station that takes a children's station's identifiers is still locked" {
+  expect locked([late(), station(2, 20, "Kids")], [station(1, 20, "Late", region: 1)]) == [1]
+}
+
+test "a lock follows a chain of duplicates" {
+  found = [
+    station(1, 92, "Dawn"),
+    station(2, 91, "Dawn"),
+    station(3, 91, "Night"),
+    station(4, 90, "Night"),
+  ]
+
+  expect locked([late()], found) == [1, 2, 3, 4]
+}
+
+test "a lock in the scan stays, and goes to its duplicates" {
+  found = [station(1, 10, "One", is_locked: true), station(2, 10, "One")]
+  expect locked([station(1, 10, "One")], found) == [1, 2]
+}
+
+test "stations with no name only share a lock by their identifiers" {
+  found = [station(1, 90, ""), station(2, 91, "")]
+  expect locked([station(9, 90, "", is_locked: true)], found) == [1]
+}

@@ -84,6 +84,25 @@ fn repeated_number(stations: [Station]) -> Number? {
   none
 }
 
+// Returns the same frequencies and stations, with a new number and lock for each station, and new
+// favorites.
+pub fn ChannelList.arranged(
+  self,
+  numbers: [Number],
+  locked: [Bool],
+  take favorites: List<List<Size>>,
+) -> ChannelList {
+  require numbers.size == @stations.size and locked.size == @stations.size
+  require favorites.size == @favorites.size
+  proved require numbers.all_distinct(number => number)
+
+  stations = List.filled_by(@stations.size, at => {
+    Station { ..@stations[at], number: numbers[at], is_locked: locked[at] }
+  })
+
+  ChannelList { ..self, stations, favorites }
+}
+
 // Returns 0, 1, 2 and so on, for each item.
 pub fn positions<T>(items: [T]) -> List<Size> { List.filled_by(items.size, at => at) }
 

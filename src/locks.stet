@@ -5,12 +5,12 @@ import ./identity { Identity, Label }
 import ./matching { Fate }
 
 // Two signals that a viewer would take for the same station.
-pub spec fn are_duplicates(a: Identity, b: Identity) -> Bool {
+spec fn are_duplicates(a: Identity, b: Identity) -> Bool {
   a.ids == b.ids or (a.name.size > 0 and a.name == b.name and a.region == b.region)
 }
 
 // No locked signal has an unlocked duplicate.
-pub spec fn leaves_no_duplicate(locked: [Bool], found: [Identity]) -> Bool {
+spec fn leaves_no_duplicate(locked: [Bool], found: [Identity]) -> Bool {
   locked.size == found.size and every a in 0..found.size {
     every b in 0..found.size {
       if locked[a] and are_duplicates(found[a], found[b]) { locked[b] }
@@ -18,25 +18,40 @@ pub spec fn leaves_no_duplicate(locked: [Bool], found: [Identity]) -> Bool {
   }
 }
 
+// Every duplicate of a station that was locked, or is now, is locked.
+pub spec fn locks_duplicates(
+  was_locked: [Bool],
+  known: [Identity],
+  locked: [Bool],
+  found: [Identity],
+) -> Bool {
+  was_locked.size == known.size
+    and leaves_no_duplicate(locked, found)
+    and every entry in 0..known.size {
+      every signal in 0..found.size {
+        if was_locked[entry] and are_duplicates(known[entry], found[signal]) { locked[signal] }
+      }
+    }
+}
+
 // Returns whether each of the scan's stations is to be locked.
 pub fn carry(previous: ChannelList, scan: ChannelList, fates: [Fate]) -> List<Bool> {
   proved require fates.size == previous.stations.size
   claim result.size == scan.stations.size
-  claim leaves_no_duplicate(result, identity.identities(scan, previous))
+  claim locks_duplicates(
+    previous.stations.map(station => station.is_locked),
+    identity.identities(previous, scan),
+    result,
+    identity.identities(scan, previous),
+  )
+
   claim every signal, station in scan.stations {
     if station.is_locked { result[signal] }
   }
 
   claim every entry, station in previous.stations {
     every signal in 0..result.size {
-      if station.is_locked
-          and (fates[entry].signal() == signal
-            or are_duplicates(
-              identity.identities(previous, scan)[entry],
-              identity.identities(scan, previous)[signal],
-            )) {
-        result[signal]
-      }
+      if station.is_locked and fates[entry].signal() == signal { result[signal] }
     }
   }
 

@@ -1,0 +1,91 @@
+// Puts the owner's numbers, locks and favorites on a fresh scan.
+import ./channels { ChannelList, Station }
+import ./favorites
+import ./identity
+import ./locks
+import ./matching { Matching }
+import ./numbering
+
+// A signal has the same position in `list` as in the scan.
+pub data Move { list: ChannelList, matches: Matching }
+
+// This list of favorites is in use, but the scan's revision has fewer lists.
+pub data NoRoomForFavorites { list: Size }
+
+pub fn carry_over(previous: ChannelList, scan: ChannelList) -> Move {
+  claim if previous.favorites.size <= scan.favorites.size { succeeds }
+  claim if succeeds { has_every_signal(result.list, scan) }
+  claim if succeeds { keeps_numbers(previous, result) }
+  claim if succeeds { keeps_favorites(previous, result) }
+  claim if succeeds { keeps_locks(previous, result) }
+  claim if succeeds {
+    locks.locks_duplicates(
+      previous.stations.map(station => station.is_locked),
+      identity.identities(previous, scan),
+      result.list.stations.map(station => station.is_locked),
+      identity.identities(scan, previous),
+    )
+  }
+
+  matches = matching.match_lists(previous, scan)
+  var carried = previous.favorites.map(members => favorites.carry(members, matches.fates))
+  for list in scan.favorites.size..carried.size {
+    if not carried[list].is_empty() { fail NoRoomForFavorites { list } }
+  }
+
+  carried.truncate(scan.favorites.size)
+  carried.grow_to(scan.favorites.size, [])
+  numbers = numbering.assign(previous, scan, matches)
+  Move {
+    list: scan.arranged(numbers, locks.carry(previous, scan, matches.fates), carried),
+    matches,
+  }
+}
+
+// The new list is the scan in all but its numbers, locks and favorites, and no lock is lifted.
+spec fn has_every_signal(list: ChannelList, scan: ChannelList) -> Bool {
+  list.revision == scan.revision
+    and list.frequencies == scan.frequencies
+    and list.stations.size == scan.stations.size
+    and every signal, found in scan.stations {
+      found == Station { ..list.stations[signal], number: found.number, is_locked: found.is_locked }
+        and (list.stations[signal].is_locked or not found.is_locked)
+    }
+}
+
+// Each matched station is on its old number. No other can be, since a list's numbers are distinct.
+spec fn keeps_numbers(previous: ChannelList, move: Move) -> Bool {
+  move.matches.fates.size == previous.stations.size and every entry, fate in move.matches.fates {
+    if fate is :kept(signal) {
+      move.list.stations.get(signal) is some(heir)
+        and heir.number == previous.stations[entry].number
+    }
+  }
+}
+
+// A list of favorites that either revision lacks counts as empty.
+spec fn keeps_favorites(previous: ChannelList, move: Move) -> Bool {
+  every list in 0..max(previous.favorites.size, move.list.favorites.size) {
+    favorites.is_carried(
+      members_of(move.list, list),
+      members_of(previous, list),
+      move.matches.fates,
+    )
+  }
+}
+
+spec fn members_of(channels: ChannelList, list: Int) -> [Size] {
+  if 0 <= list < channels.favorites.size { channels.favorites[list] } else { [] }
+}
+
+// A locked station can't be watched through the signal that it was matched with, or through any
+// that has its identifiers, whatever the matching made of that one.
+spec fn keeps_locks(previous: ChannelList, move: Move) -> Bool {
+  move.matches.fates.size == previous.stations.size and every entry, was in previous.stations {
+    every signal, now in move.list.stations {
+      if was.is_locked and (now.ids == was.ids or move.matches.fates[entry].signal() == signal) {
+        now.is_locked
+      }
+    }
+  }
+}

@@ -1,4 +1,7 @@
-import ./samples { list_of, station, strong, weak }
+import random
+import ./matching { Fate }
+import ./model
+import ./samples { ListSketch, list_of, station, strong, weak }
 
 test "an upgrade keeps the numbers, locks and favorites" {
   known = [station(1, 10, "One"), station(2, 20, "Gone"), station(9, 90, "Late", is_locked: true)]
@@ -27,4 +30,54 @@ test "favorites that revision 1 has no list for are refused, and not dropped" {
   expect carry_over(list_of(stations, [[], [], [], [], [1]]), scan) fails NoRoomForFavorites {
     list: 4,
   }
+}
+
+fn outcome(previous: ChannelList, scan: ChannelList) -> model.Outcome {
+  Move { list, matches } = carry_over(previous, scan)
+  model.Outcome {
+    stations: scan.in_channel_order().map(signal => list.stations[signal]),
+    favorites: list.favorites.map(members => members.map(member => list.stations[member].number)),
+    vanished: numbers_with(:vanished, previous, matches),
+    uncertain: numbers_with(:uncertain, previous, matches),
+  }
+}
+
+fn numbers_with(fate: Fate, previous: ChannelList, matches: Matching) -> List<Int> {
+  previous.in_channel_order()
+    .filter(entry => matches.fates[entry] == fate)
+    .map(entry => previous.stations[entry].number)
+}
+
+// With a shift, some or all of the scan's identifiers are new. Locks are thinned out, or nearly
+// every signal would be locked.
+type Shift = u16 where it <= 6
+
+test "a move agrees with the model" (was: ListSketch, now: ListSketch, shift: Shift, seed: u32) {
+  var rng = random.new(seed), known = copy was, found = copy now
+  for edit each in known.stations { each.is_locked = each.is_locked and rng.below(3) == 0 }
+  for edit each in found.stations { each.is_locked = each.is_locked and rng.below(9) == 0 }
+  (previous, scan) = (known.build(), found.build(first_service: shift))
+  expect outcome(previous, scan) == model.outcome(previous, scan)
+}
+
+test "a rescan that finds the same stations changes no number or favorite" (sketch: ListSketch) {
+  list = sketch.build()
+  rescan = list_of(
+    list.stations.map(each => Station { ..each, number: channels.max_number + 1 - each.number }),
+    [],
+    list.revision,
+  )
+
+  // Duplicates may trade places, so this compares what a viewer sees on each number.
+  moved = carry_over(list, rescan).list
+  expect on_screen(moved, moved.in_channel_order()) == on_screen(list, list.in_channel_order())
+  expect moved.favorites.map(members => on_screen(moved, members))
+    == list.favorites.map(members => on_screen(list, members))
+}
+
+fn on_screen(list: ChannelList, positions: [Size]) -> List<Text> {
+  positions.map(at => {
+    shown = list.stations[at]
+    "{shown.number} {shown.ids} {shown.name.trim().lower_ascii()} {shown.region}"
+  })
 }

@@ -69,12 +69,13 @@ pub data Sketch {
 pub data ListSketch { revision: Revision, stations: List<Sketch>, favorites: List<(Slot, u8)> }
 
 // Builds a valid list, by leaving out each station whose number is taken.
-pub fn ListSketch.build(self) -> ChannelList {
+pub fn ListSketch.build(self, first_service: u16 = 0) -> ChannelList {
   var stations = List<Station>()
   for each in @stations {
     if stations.any(earlier => earlier.number == each.number) { continue }
     name = each.name.text.first_bytes(@revision.name_bytes)
-    stations.push(station(each.number, each.service, name, each.region, each.on, each.is_locked))
+    service = first_service + each.service
+    stations.push(station(each.number, service, name, each.region, each.on, each.is_locked))
   }
 
   var favorites = List.filled(3, List<Int>())

@@ -1,0 +1,148 @@
+// A slow and obvious version of a move, written from the rules in README.md and NOTES.md. It calls
+// none of the program's logic, and tells stations apart by their channel numbers.
+import ./channels { ChannelList, Ids, Station }
+
+pub data Outcome {
+  stations: List<Station>,  // In the scan's channel order.
+  favorites: List<List<Int>>,
+  vanished: List<Int>,
+  uncertain: List<Int>,
+}
+
+type World { known: List<Station>, found: List<Station>, name_bytes: Int }
+
+// The samples' names differ in nothing but ASCII case and spaces.
+fn World.name(self, station: Station) -> Text {
+  station.name.first_bytes(@name_bytes).trim().lower_ascii()
+}
+
+fn World.same_name(self, a: Station, b: Station) -> Bool { @name(a) != "" and @name(a) == @name(b) }
+
+fn World.same_label(self, a: Station, b: Station) -> Bool {
+  @same_name(a, b) and a.region == b.region
+}
+
+// Returns each pair of an old and a new station that could only be matched by name and region.
+fn World.links(self) -> List<(Ids, Ids)> {
+  var links = List<(Ids, Ids)>()
+  for was in @known {
+    for now in @found {
+      if @found.any(each => each.ids == was.ids) or @known.any(each => each.ids == now.ids) {
+        continue
+      }
+
+      if @same_label(was, now) { links.push_unique((was.ids, now.ids)) }
+    }
+  }
+
+  links
+}
+
+fn World.successor(self, ids: Ids) -> Ids? {
+  if @found.any(each => each.ids == ids) { return ids }
+  links = @links()
+  link = try links.first_where(each => each.0 == ids)
+  if links.count(each => each.0 == link.0 or each.1 == link.1) == 1 { link.1 } else { none }
+}
+
+fn World.is_recognized(self, now: Station) -> Bool {
+  @known.any(was => @successor(was.ids) == now.ids)
+}
+
+fn World.inherits_lock(self, now: Station) -> Bool {
+  is_new_edition = not @known.any(was => @same_label(was, now))
+  @known.filter(was => was.is_locked).any(was => {
+    @successor(was.ids) == now.ids
+      or @same_label(was, now)
+      or (@same_name(was, now) and is_new_edition)
+  })
+}
+
+pub fn outcome(previous: ChannelList, scan: ChannelList) -> Outcome {
+  world = World {
+    known: previous.stations.sorted_by(each => each.number),
+    found: scan.stations.sorted_by(each => each.number),
+    name_bytes: if previous.revision == :one or scan.revision == :one { 16 } else { 255 },
+  }
+
+  best_first =
+    world.found.sorted_by(each => (-scan.frequencies[each.frequency].quality, each.number))
+  var numbers = kept_numbers(world, best_first)
+  kept = numbers.values()
+  number_newcomers(world, best_first, edit numbers)
+  locked = locked_numbers(world)
+
+  favorites = List.filled_by(scan.favorites.size, list => {
+    var carried = List<Int>()
+    for member in previous.favorites.get(list) else [] {
+      was = previous.stations[member]
+      choices = [copy was] + world.known.filter(each => each.ids == was.ids)
+      carried.push_unique((choices.first_where(each => kept.has(each.number)) else continue).number)
+    }
+
+    carried
+  })
+
+  var vanished = List<Int>(), uncertain = List<Int>()
+  for was in world.known {
+    if world.successor(was.ids) is not none { continue }
+    in_doubt = world.found.any(now => world.same_name(was, now) and not world.is_recognized(now))
+    if in_doubt { uncertain.push(was.number) } else { vanished.push(was.number) }
+  }
+
+  stations = world.found.map(now => {
+    Station { ..now, number: numbers[now.number], is_locked: locked.has(now.number) }
+  })
+
+  Outcome { stations, favorites, vanished, uncertain }
+}
+
+// Maps a signal's number in the scan to the old number that it takes over.
+fn kept_numbers(world: World, best_first: [Station]) -> Map<Int, Int> {
+  var numbers = Map<Int, Int>()
+  for round in 0..3 {
+    for was in world.known {
+      signals = best_first.filter(now => world.successor(was.ids) == now.ids)
+      ahead = world.known.count(each => each.ids == was.ids and each.number < was.number)
+      if ahead >= signals.size or numbers.values().has(was.number) { continue }
+      chosen = signals.first_where(now => {
+        not numbers.has(now.number)
+          and (round >= 2 or now.region == was.region)
+          and (round >= 1 or world.name(now) == world.name(was))
+      })
+
+      if chosen is some(now) { numbers[now.number] = was.number }
+    }
+  }
+
+  numbers
+}
+
+fn number_newcomers(world: World, best_first: [Station], edit numbers: Map<Int, Int>) {
+  arrivals = world.found.filter(now => {
+    not world.is_recognized(now) and best_first.first_where(each => each.ids == now.ids) == now
+  })
+
+  var next: Int = world.known.last()?.number else 0
+  for now in arrivals + world.found {
+    if numbers.has(now.number) { continue }
+    loop {
+      next = if next == 65_535 { 1 } else { next + 1 }
+      if not world.known.any(was => was.number == next) { break }
+    }
+
+    numbers[now.number] = next
+  }
+}
+
+// Returns the scan's numbers for the signals that end up locked.
+fn locked_numbers(world: World) -> List<Int> {
+  var locked = world.found.filter(now => now.is_locked or world.inherits_lock(now))
+  for _ in world.found {
+    locked = world.found.filter(
+      now => locked.any(each => each.ids == now.ids or world.same_label(each, now))
+    )
+  }
+
+  locked.map(now => now.number)
+}

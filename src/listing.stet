@@ -36,7 +36,7 @@ fn row(list: ChannelList, station: Station) -> List<Text> {
   cells
 }
 
-fn name(station: Station) -> Text {
+pub fn name(station: Station) -> Text {
   if station.name.is_blank() { "(no name)" } else { station.name }
 }
 

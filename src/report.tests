@@ -1,0 +1,65 @@
+import ./samples { list_of, station, strong, weak }
+
+fn report(previous: ChannelList, scan: ChannelList) -> Text {
+  describe(previous, mover.carry_over(previous, scan) catch _ { panic("the favorites fit") })
+}
+
+test "a move that changes nothing has one line" {
+  previous = list_of([station(5, 10, "Northern Sports ")], [], :one)
+  expect report(previous, list_of([station(1, 10, "Northern Sports 1", on: strong)]))
+    == "Kept 1 of 1 channel on the same number.\n"
+}
+
+test "each kind of change has its section" {
+  known = [
+    station(1, 10, "One", region: 1),
+    station(2, 20, "Two"),
+    station(3, 30, "Gone", is_locked: true),
+    station(4, 40, "Shop"),
+    station(10, 10, "One", region: 1, is_locked: true),
+  ]
+
+  found = [
+    station(1, 41, "Shop"),
+    station(2, 42, "Shop", region: 2),
+    station(3, 50, ""),
+    station(4, 21, "Two", on: weak),
+    station(5, 21, "Two"),
+    station(6, 10, "Uno", region: 2),
+    station(7, 43, "Shop"),
+  ]
+
+  expected = """
+    Kept 2 of 5 channels on the same number.
+
+    Vanished:
+      3  Gone  region 0  was locked, was a favorite
+
+    Not matched confidently:
+      was      4  Shop  region 0  was a favorite
+      may be  11  Shop  region 0
+      may be  12  Shop  region 2
+      may be  14  Shop  region 0
+
+    Arrived:
+      13  (no name)  region 0
+
+    Kept, with changes:
+      1  Uno  region 2  was named One, was region 1, now locked
+      2  Two  region 0  matched by name and region
+
+    Duplicates that are gone:
+      10  One  region 1  still on 1
+
+    Spare duplicates:
+      15  Two  region 0
+
+    """
+
+  expect report(list_of(known, [[3], [4]]), list_of(found)) == expected
+}
+
+test "a broadcast name can't control the terminal or forge a line" {
+  expect report(list_of([station(1, 10, "A\u{1b}\nB")]), list_of([]))
+    .ends_with("Vanished:\n  1  A\u{fffd}\u{fffd}B  region 0\n")
+}

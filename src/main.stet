@@ -1,3 +1,4 @@
+// chanmove move --old LIST --scan LIST --out FILE
 // chanmove show LIST
 import cli
 import io
@@ -5,20 +6,44 @@ import system
 import ./channels { ChannelList }
 import ./list_file
 import ./listing
+import ./mover
+import ./report
 
 // Carries a household's channel order, favorites and locks into a fresh scan.
 type Command =
+  | move(Files)           // write a new list, and report what changed
   | show(list: cli.File)  // print a channel list
+
+// These are all named, since swapping the old list and the scan would undo the owner's arrangement.
+data Files {
+  previous: cli.File,  // the list with the household's arrangement
+  scan: cli.File,      // the list from the fresh scan
+  out: cli.File,       // where to write the new list
+}
 
 Command is cli.Cli
 
-table Trouble | exit_code: u8 {
-  bad_list    | 1
-  unreadable  | 2
-  unwritable  | 3
+Files is cli.Cli {
+  previous as "--old LIST", scan as "--scan LIST", out as "-o --out FILE"
+}
+
+table Trouble  | exit_code: u8 {
+  bad_list     | 1
+  unreadable   | 2
+  out_is_input | 2
+  unwritable   | 3
 }
 
 data Failure { trouble: Trouble, message: Text }
+
+// The only thing that's ever written is the list that the rules are proved of.
+claim never uses files except [files.read, io.save]
+
+claim before io.save(_, file, _) {
+  any mover.carry_over(_, _) returned moved {
+    any list_file.encode(list) returned encoded { list == moved.list and encoded == file }
+  }
+}
 
 fn load(file: cli.File) -> ChannelList {
   contents = io.read(file.path()) catch e { fail Failure { trouble: :unreadable, message: "{e}" } }
@@ -33,8 +58,37 @@ fn print(text: Str) {
   }
 }
 
+fn refuse_to_overwrite(input: cli.File, out: cli.File) {
+  is_same = io.is_same_file(input.path(), out.path()) catch e {
+    fail Failure { trouble: :unreadable, message: "{e}" }
+  }
+
+  if is_same {
+    fail Failure { trouble: :out_is_input, message: "--out would overwrite \"{input.text()}\"" }
+  }
+}
+
+fn move_channels(files: Files) {
+  refuse_to_overwrite(files.previous, files.out)
+  refuse_to_overwrite(files.scan, files.out)
+  previous = load(files.previous)
+  scan = load(files.scan)
+  moved = mover.carry_over(previous, scan) catch e {
+    letter = channels.favorites_letter(e.list)
+    message = "the scan's revision {scan.revision.number} has no room for favorites {letter}"
+    fail Failure { trouble: :bad_list, message }
+  }
+
+  io.save(files.out.path(), list_file.encode(moved.list)) catch e {
+    fail Failure { trouble: :unwritable, message: "{e}" }
+  }
+
+  print(report.describe(previous, moved))
+}
+
 fn run(command: Command) {
   match command {
+    :move(files) => move_channels(files)
     :show(file) => print(listing.describe(load(file)))
   }
 }

@@ -1,5 +1,8 @@
 // These tests run the real main on a simulated machine.
-import server/scenarios { CommandResult, run_command, start_command, write_file }
+import server/scenarios {
+  CommandResult, check_all_or_nothing, check_concurrent, read_file_bytes, run_command,
+  start_command, write_file,
+}
 import ./samples { list_of, station, strong, weak }
 
 fn old_list() -> ChannelList {
@@ -12,10 +15,17 @@ fn old_list() -> ChannelList {
   list_of(stations, [[9, 1], [], [2]], :one)
 }
 
-// Runs a test's commands on a machine that has an old list.
+fn fresh_scan() -> ChannelList {
+  list_of([station(1, 40, "New"), station(2, 30, "Late"), station(3, 10, "One", region: 3)])
+}
+
+const move_command: Str = "move --old old --scan scan --out new"
+
+// Runs a test's commands on a machine that has an old list and a scan.
 fn with_tool(scene: fn()) {
   scenarios.run(main, autostart: false, files: [("notes", "not a list")], () => {
     write_file("old", list_file.encode(old_list()))
+    write_file("scan", list_file.encode(fresh_scan()))
     scene()
   })
 }
@@ -63,4 +73,78 @@ test "a reader that goes away ends the tool with 141" with scenarios {
     process.close_output()
     expect process.wait_for_exit(1m) == 141
   })
+}
+
+test "move writes the new list in the scan's revision, and reports" with scenarios {
+  printed = """
+    Kept 2 of 3 channels on the same number.
+
+    Vanished:
+      2  Kids  region 0  was a favorite
+
+    Arrived:
+      10  New  region 0
+
+    """
+
+  stations = [
+    station(10, 40, "New"),
+    station(9, 30, "Late", is_locked: true),
+    station(1, 10, "One", region: 3),
+  ]
+
+  with_tool(() => {
+    expect run_command(move_command) == CommandResult { stdout: printed }
+    expect read_file_bytes("new") == list_file.encode(list_of(stations, [[9, 1]], :two))
+  })
+}
+
+test "neither input is ever overwritten" with scenarios {
+  input = each("old", "scan")
+  with_tool(() => {
+    expect run_command("move --old old --scan scan --out ./{input}")
+      == CommandResult { exit_code: 2, stderr: "chanmove: --out would overwrite \"{input}\"\n" }
+    expect read_file_bytes("old") == list_file.encode(old_list())
+    expect read_file_bytes("scan") == list_file.encode(fresh_scan())
+  })
+}
+
+test "a move that's refused writes nothing" with scenarios {
+  with_tool(() => {
+    expect run_command("move --old notes --scan scan --out new").exit_code == 1
+    expect run_command("move --old old --scan notes --out new").exit_code == 1
+    expect run_command("move --old old --scan x --out new").exit_code == 2
+
+    write_file("many", list_file.encode(list_of([station(1, 10, "One")], [[], [], [], [], [1]])))
+    expect run_command("move --old many --scan old --out new") == CommandResult {
+      exit_code: 1,
+      stderr: "chanmove: the scan's revision 1 has no room for favorites E\n",
+    }
+
+    expect read_file_bytes("new") is none
+  })
+}
+
+test "no report is printed for a list that couldn't be written" with scenarios {
+  with_tool(() => {
+    expect run_command("move --old old --scan scan --out x/new")
+      == CommandResult { exit_code: 3, stderr: "chanmove: \"x/new\": no such file or folder\n" }
+  })
+}
+
+test "whatever fails, the new list is whole or isn't there" with scenarios {
+  with_tool(() => check_all_or_nothing(move_command))
+}
+
+table Concurrent | arguments: Str {
+  upgrade        | "move --old old --scan scan --out new"
+  downgrade      | "move --old scan --scan old --out new"
+  show           | "show new"
+}
+
+test "two commands at once act as if one ran after the other" (
+  first: Concurrent,
+  second: Concurrent,
+) with scenarios {
+  with_tool(() => check_concurrent(first.arguments, second.arguments))
 }

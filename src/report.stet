@@ -12,7 +12,7 @@ pub fn describe(previous: ChannelList, move: Move) -> Text {
   kept = move.matches.fates.count(fate => fate is :kept(_))
   total = previous.stations.size.with_noun("channel", "channels")
   sections: List<Text> = [
-    "Kept {kept} of {total} on the same number.\n",
+    "Kept {kept.with_commas()} of {total} on the same number.\n",
     section("Vanished", vanished(previous, move), [:right]),
     section("Not matched confidently", doubts(previous, move), [:left, :right]),
     section("Arrived", newcomers(:arrival, move), [:right]),

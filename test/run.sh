@@ -25,5 +25,13 @@ expect_text err "isn't a channel list"
 expect_exit 2 "$PROGRAM" show missing
 expect_text err 'no such file or folder'
 
+# A link doesn't get around the refusal to overwrite an input.
+ln -s notes symbolic
+ln notes hard
+for link in symbolic hard; do
+  expect_exit 2 "$PROGRAM" move --old notes --scan notes --out "$link"
+  expect_text err 'would overwrite'
+done
+
 expect_exit 0 "$PROGRAM" --help
 expect_text out usage

@@ -1,0 +1,45 @@
+#!/usr/bin/env python3
+"""Spells out the lists in examples/, and checks the new list that they give, byte for byte."""
+import os
+import subprocess
+import sys
+from pathlib import Path
+
+sys.dont_write_bytecode = True
+from lists import Station, revision1, revision2
+
+OLD = revision1(
+    [
+        (474_000, 85, [Station(1, 101, "Harbor One", 3), Station(2, 102, "Harbor Two")]),
+        (522_000, 70, [Station(3, 201, "Little Owls"), Station(4, 202, "Nature and Discovery")]),
+        (618_000, 60, [Station(5, 301, "Silver Screen"), Station(7, 302, "Town News", 3)]),
+        (650_000, 55, [Station(20, 401, "After Dark", locked=True)]),
+    ],
+    favorites=[[4, 5, 1], [3]],
+)
+
+
+def scanned(numbers, locked, favorites):
+    def station(at, *fields):
+        return Station(numbers[at], *fields, locked=numbers[at] in locked)
+
+    frequencies = [
+        (482_000, 95, [station(0, 101, "Harbor One", 4), station(1, 501, "Bargain Hour")]),
+        (506_000, 75, [station(2, 101, "Harbor One", 3), station(3, 102, "Harbor Plus")]),
+        (538_000, 80, [station(4, 201, "Little Owls"), station(5, 252, "Nature and Discovery")]),
+        (562_000, 40, [station(6, 401, "After Dark"), station(7, 352, "Town News", 4)]),
+        (690_000, 90, [station(8, 401, "After Dark")]),
+    ]
+    return revision2(frequencies, favorites)
+
+
+SCAN = scanned(range(1, 10), locked=[], favorites=[])
+NEW = scanned([23, 21, 1, 2, 3, 4, 24, 22, 20], locked=[20, 24], favorites=[[4, 1], [3]])
+
+examples = Path(__file__).resolve().parent.parent / "examples"
+assert (examples / "old.chl").read_bytes() == OLD
+assert (examples / "scan.chl").read_bytes() == SCAN
+
+inputs = ["--old", examples / "old.chl", "--scan", examples / "scan.chl"]
+subprocess.run([os.environ["PROGRAM"], "move", *inputs, "--out", "new.chl"], check=True)
+assert Path("new.chl").read_bytes() == NEW

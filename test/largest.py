@@ -1,0 +1,76 @@
+#!/usr/bin/env python3
+"""Moves lists of 65,535 stations, in the shapes that would make a careless search quadratic."""
+import os
+import subprocess
+import sys
+import time
+from pathlib import Path
+
+sys.dont_write_bytecode = True
+from lists import Station, revision1, revision2
+
+NUMBERS = range(1, 65_536)
+
+
+def run(*arguments):
+    command = [os.environ["PROGRAM"], *arguments]
+    return subprocess.run(command, check=True, stdout=subprocess.PIPE, timeout=30).stdout.decode()
+
+
+def check(title, old, scan, new, kept):
+    Path("old").write_bytes(old)
+    Path("scan").write_bytes(scan)
+    started = time.monotonic()
+    report = run("move", "--old", "old", "--scan", "scan", "--out", "new")
+    print(f"{title}: {time.monotonic() - started:.2f} s")
+    assert report.startswith(f"Kept {kept:,} of 65,535 channels"), title
+    assert Path("new").read_bytes() == new, title
+    assert run("show", "new").count("MHz") == len(NUMBERS), title
+
+
+def each(station):
+    """Gives each station a frequency of its own."""
+    return [(number, 50, [station(number)]) for number in NUMBERS]
+
+
+def flipped(number):
+    return 65_536 - number
+
+
+def long_name(number):
+    return f"{number} ".ljust(255, "x")
+
+
+favorites = [list(reversed(NUMBERS))]
+for write, lists in (revision1, 4), (revision2, 8):
+    check(
+        f"matched by name, {write.__name__}",
+        write(each(lambda n: Station(n, n, long_name(n), locked=n % 2)), favorites * lists),
+        write(each(lambda n: Station(flipped(n), n, long_name(n), network=8))),
+        write(each(lambda n: Station(n, n, long_name(n), 0, n % 2, 8)), favorites * lists),
+        kept=65_535,
+    )
+
+check(
+    "one station on every frequency",
+    revision1(each(lambda n: Station(n, 1, "One", locked=n == 9))),
+    revision2(each(lambda n: Station(flipped(n), 1, "One"))),
+    revision2(each(lambda n: Station(flipped(n), 1, "One", locked=True))),
+    kept=65_535,
+)
+
+check(
+    "all in doubt, with no unused number",
+    revision2(each(lambda n: Station(n, n, "Shop", locked=n == 9)), favorites),
+    revision1(each(lambda n: Station(n, n, "Shop", network=8))),
+    revision1(each(lambda n: Station(n, n, "Shop", locked=True, network=8))),
+    kept=0,
+)
+
+check(
+    "one lock along a chain of duplicates",
+    revision2(each(lambda n: Station(n, n // 2, f"{(n + 1) // 2}", locked=n == 65_535))),
+    revision2(each(lambda n: Station(n, n // 2, f"{(n + 1) // 2}"))),
+    revision2(each(lambda n: Station(n, n // 2, f"{(n + 1) // 2}", locked=True))),
+    kept=65_535,
+)

@@ -12,3 +12,15 @@
 4. My favorites stay in my order, and none that was matched is dropped.
 5. Every station that the scan found is in the new list, tuned as the scan found it.
 6. My old list and the scan are never changed, and the new list is never half written.
+
+## Other rules
+- Names are compared without regard to case, spaces at either end, or how an accent is encoded. A blank name matches nothing.
+- If either list is revision 1, only the first 16 bytes of a name count. So long names that begin alike can be in doubt, and can share a lock.
+- Between duplicates that are otherwise equal, the one with the lower number in the scan is chosen.
+- If the old list had a station on several numbers, each keeps a signal while there are enough, lowest number first. The rest are reported as duplicates that are gone.
+- A favorite on a duplicate that's gone moves to its station's lowest number. If that puts a station in a list twice, it keeps the earlier place.
+- The scan's own favorites are replaced by the owner's. Its own locks stay, and go to their duplicates.
+- Past channel 65,535, arrivals fill the gaps from 1. They take a number that was in the old list only if no other is left.
+- A vanished station isn't in the new list, so its lock isn't remembered if it comes back in a later scan. The report says that it was locked.
+- A move from revision 2 to revision 1 is refused if favorites E to H still have a matched station.
+- `--out` replaces an existing file, unless that's one of the two inputs.

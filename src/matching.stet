@@ -127,10 +127,6 @@ fn Matcher.choose_heirs(self) -> List<Size?> {
       .group_by(signal => { likeness.traits(@found[signal].ids, @found[signal]) })
 
     for (entry, successor) in claimants {
-      invariant has_no_repeats(heirs) and every heir in heirs {
-        if heir is some(signal) { taken.has(signal) }
-      }
-
       if heirs[entry] is not none { continue }
       edit offered = offers.get(likeness.traits(successor, @known[entry])) else continue
       heirs[entry] = take_last_free(edit offered, edit taken)

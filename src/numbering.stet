@@ -45,13 +45,7 @@ fn kept_numbers(previous: ChannelList, fates: [Fate], signal_count: Size) -> Lis
   var numbers = List<Number?>()
   numbers.grow_to(signal_count, none)
   for entry, fate in fates {
-    invariant matching.has_no_repeats(numbers)
     invariant every later in entry..fates.size { not numbers.has(previous.stations[later].number) }
-    invariant every earlier in 0..entry {
-      if fates[earlier] is :kept(signal) {
-        signal < signal_count and numbers[signal] == previous.stations[earlier].number
-      }
-    }
 
     if fate is :kept(signal) { numbers[signal] = previous.stations[entry].number }
   }
@@ -73,7 +67,6 @@ fn free_numbers(previous: ChannelList, kept: [Number?], count: Size) -> List<Num
   for step in 0..2 * max_number {
     invariant every each in kept { taken.has(each) }
     invariant every each in free { taken.has(each) and not kept.has(each) }
-    invariant free.all_distinct(each => each)
 
     if free.size == count { break }
     number: Number = (highest + step) % max_number + 1

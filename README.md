@@ -40,7 +40,7 @@ NOTES.md has the finer rules.
 ## What's proved and what's tested
 These are proved of every list that the program saves (src/mover.stet has the claims):
 - No two stations share a channel number.
-- Each matched station is on its old number, so no arrival displaces it.
+- Each old channel that was matched with a signal has that signal on its number, so no arrival displaces it.
 - A locked station's lock is on the signal that it was matched with, and on every signal with the same identifiers, or the same name and region. No locked signal has an unlocked duplicate, and no lock in the scan is lifted.
 - Each list of favorites has exactly its matched stations, once each and in their old order.
 - Every frequency and station of the scan is there, with nothing changed but numbers and locks.

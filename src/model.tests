@@ -9,6 +9,9 @@ pub data Outcome {
   uncertain: List<Int>,
 }
 
+// This list of favorites would still have a station, but the scan has no such list.
+pub data Refusal { list: Size }
+
 type World { known: List<Station>, found: List<Station>, name_bytes: Int }
 
 // The samples' names differ in nothing but ASCII case and spaces.
@@ -72,7 +75,7 @@ pub fn outcome(previous: ChannelList, scan: ChannelList) -> Outcome {
   number_newcomers(world, best_first, edit numbers)
   locked = locked_numbers(world)
 
-  favorites = List.filled_by(scan.favorites.size, list => {
+  favorites = List.filled_by(8, list => {
     var carried = List<Int>()
     for member in previous.favorites.get(list) else [] {
       was = previous.stations[member]
@@ -82,6 +85,10 @@ pub fn outcome(previous: ChannelList, scan: ChannelList) -> Outcome {
 
     carried
   })
+
+  for list in scan.favorites.size..8 {
+    if not favorites[list].is_empty() { fail Refusal { list } }
+  }
 
   var vanished = List<Int>(), uncertain = List<Int>()
   for was in world.known {
@@ -94,7 +101,7 @@ pub fn outcome(previous: ChannelList, scan: ChannelList) -> Outcome {
     Station { ..now, number: numbers[now.number], is_locked: locked.has(now.number) }
   })
 
-  Outcome { stations, favorites, vanished, uncertain }
+  Outcome { stations, favorites: favorites[..scan.favorites.size], vanished, uncertain }
 }
 
 // Maps a signal's number in the scan to the old number that it takes over.

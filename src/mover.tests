@@ -1,7 +1,6 @@
-import random
 import ./matching { Fate }
 import ./model
-import ./samples { ListSketch, list_of, station, strong, weak }
+import ./samples { ListSketch, MoveSketch, list_of, station, strong, weak }
 
 test "an upgrade keeps the numbers, locks and favorites" {
   known = [station(1, 10, "One"), station(2, 20, "Gone"), station(9, 90, "Late", is_locked: true)]
@@ -48,16 +47,14 @@ fn numbers_with(fate: Fate, previous: ChannelList, matches: Matching) -> List<In
     .map(entry => previous.stations[entry].number)
 }
 
-// With a shift, some or all of the scan's identifiers are new. Locks are thinned out, or nearly
-// every signal would be locked.
-type Shift = u16 where it <= 6
+test "a move agrees with the model" (sketch: MoveSketch) {
+  (previous, scan) = sketch.build()
+  expected = model.outcome(previous, scan) catch refusal {
+    expect carry_over(previous, scan) fails NoRoomForFavorites { list } and list == refusal.list
+    return
+  }
 
-test "a move agrees with the model" (was: ListSketch, now: ListSketch, shift: Shift, seed: u32) {
-  var rng = random.new(seed), known = copy was, found = copy now
-  for edit each in known.stations { each.is_locked = each.is_locked and rng.below(3) == 0 }
-  for edit each in found.stations { each.is_locked = each.is_locked and rng.below(9) == 0 }
-  (previous, scan) = (known.build(), found.build(first_service: shift))
-  expect outcome(previous, scan) == model.outcome(previous, scan)
+  expect outcome(previous, scan) == expected
 }
 
 test "a rescan that finds the same stations changes no number or favorite" (sketch: ListSketch) {

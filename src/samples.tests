@@ -1,4 +1,5 @@
 // Short ways to write channel lists in tests.
+import random
 import ./channels { ChannelList, Frequency, Ids, Number, Revision, Station }
 
 // The frequencies of every sample list, from the weakest to the strongest.
@@ -21,8 +22,9 @@ pub fn station(
   region: u16 = 0,
   on: Size = fair,
   is_locked: Bool = false,
+  network: u16 = 7,
 ) -> Station {
-  Station { frequency: on, ids: Ids { network: 7, service }, name, region, number, is_locked }
+  Station { frequency: on, ids: Ids { network, service }, name, region, number, is_locked }
 }
 
 // `favorites` are given by channel number, and the lists that are left out are empty.
@@ -51,14 +53,16 @@ pub table Name | text: Str {
   blank        | ""
 }
 
+pub type Network = u16 where 7 <= it <= 8
 pub type Service = u16 where it < 6
 pub type Region = u16 where it < 2
 pub type Band = Int where weak <= it <= strong
 pub type Dial = Int where 1 <= it <= 12 or 65_533 <= it <= 65_535
-pub type Slot = Int where 0 <= it < 3
+pub type Slot = Int where 0 <= it < 8
 
 pub data Sketch {
   number: Dial,
+  network: Network,
   service: Service,
   name: Name,
   region: Region,
@@ -75,14 +79,29 @@ pub fn ListSketch.build(self, first_service: u16 = 0) -> ChannelList {
     if stations.any(earlier => earlier.number == each.number) { continue }
     name = each.name.text.first_bytes(@revision.name_bytes)
     service = first_service + each.service
-    stations.push(station(each.number, service, name, each.region, each.on, each.is_locked))
+    stations.push(
+      station(each.number, service, name, each.region, each.on, each.is_locked, each.network)
+    )
   }
 
-  var favorites = List.filled(3, List<Int>())
+  var favorites = List.filled(@revision.favorite_lists, List<Int>())
   for (slot, choice) in @favorites {
     if stations.is_empty() { break }
-    favorites[slot].push_unique(stations[Int(choice) % stations.size].number)
+    favorites[slot % favorites.size].push_unique(stations[Int(choice) % stations.size].number)
   }
 
   list_of(stations, favorites, @revision)
+}
+
+// With a shift, some or all of the scan's identifiers are new.
+pub type Shift = u16 where it <= 6
+
+pub data MoveSketch { was: ListSketch, now: ListSketch, shift: Shift, seed: u32 }
+
+// Builds an old list and a scan. Locks are thinned out, or nearly every signal would be locked.
+pub fn MoveSketch.build(self) -> (ChannelList, ChannelList) {
+  var rng = random.new(@seed), known = copy @was, found = copy @now
+  for edit each in known.stations { each.is_locked = each.is_locked and rng.below(3) == 0 }
+  for edit each in found.stations { each.is_locked = each.is_locked and rng.below(9) == 0 }
+  (known.build(), found.build(first_service: @shift))
 }

@@ -3,7 +3,7 @@
 ## Open questions about the spec
 - **What is a duplicate?** For choosing a signal, it's one with the same identifiers. For a lock, it's also one with the same name and region, since a lock too many costs a PIN and a lock too few doesn't protect a child.
 - **What if identifiers and names disagree?** The identifiers win, as the spec orders them, and the report shows the change of name. If the station was locked, both its identifiers and its name are locked.
-- **What happens to a station that can't be matched confidently?** Nothing is guessed. Its number stays empty and it leaves the favorites, but its lock goes to the stations that it may have become.
+- **What happens to a station that can't be matched confidently?** Nothing is guessed. Its number stays empty and it leaves the favorites, but its lock goes to all the stations that the report says it may be, even in a region whose edition the owner had left unlocked.
 
 ## Rules that must always hold
 1. No two stations share a channel number.

@@ -2,7 +2,7 @@
 // lock too many costs the owner a PIN, and a lock too few may go unnoticed.
 import ./channels { ChannelList, Ids }
 import ./identity { Identity, Label }
-import ./matching { Fate }
+import ./matching { Doubt, Fate, Matching }
 
 // Two signals that a viewer would take for the same station.
 spec fn are_duplicates(a: Identity, b: Identity) -> Bool {
@@ -35,8 +35,8 @@ pub spec fn locks_duplicates(
 }
 
 // Returns whether each of the scan's stations is to be locked.
-pub fn carry(previous: ChannelList, scan: ChannelList, fates: [Fate]) -> List<Bool> {
-  proved require fates.size == previous.stations.size
+pub fn carry(previous: ChannelList, scan: ChannelList, matches: Matching) -> List<Bool> {
+  proved require matches.fates.size == previous.stations.size
   claim result.size == scan.stations.size
   claim locks_duplicates(
     previous.stations.map(station => station.is_locked),
@@ -51,14 +51,18 @@ pub fn carry(previous: ChannelList, scan: ChannelList, fates: [Fate]) -> List<Bo
 
   claim every entry, station in previous.stations {
     every signal in 0..result.size {
-      if station.is_locked and fates[entry].signal() == signal { result[signal] }
+      if station.is_locked and matches.fates[entry].signal() == signal { result[signal] }
     }
   }
 
+  known = identity.identities(previous, scan)
   found = identity.identities(scan, previous)
-  old_locks = OldLocks(previous, identity.identities(previous, scan), fates)
+  old_locks = OldLocks(previous, known, matches.fates)
+  suspects = old_locks.suspects(known, matches.doubts)
   inherited = List.filled_by(found.size, signal => {
-    scan.stations[signal].is_locked or old_locks.cover(signal, found[signal])
+    scan.stations[signal].is_locked
+      or old_locks.cover(signal, found[signal])
+      or suspects.has(signal)
   })
 
   spread(inherited, found)
@@ -110,6 +114,17 @@ fn OldLocks.cover(self, signal: Size, found: Identity) -> Bool {
 
   // Another region's edition is locked too, unless the owner had it and left it unlocked.
   @labels.has(label) or (@names.has(found.name) and not @unlocked_labels.has(label))
+}
+
+// Returns the signals that a locked station may have become. The exception for an edition that was
+// left unlocked doesn't apply, since nobody knows which edition these are.
+fn OldLocks.suspects(self, known: [Identity], doubts: [Doubt]) -> Set<Size> {
+  var suspects = Set<Size>()
+  for doubt in doubts {
+    if doubt.entries.any(entry => @ids.has(known[entry].ids)) { suspects.extend(doubt.signals) }
+  }
+
+  suspects
 }
 
 // Locks the duplicates of each locked signal, and then theirs.

@@ -4,7 +4,7 @@ import ./samples { list_of, station }
 // Returns the scan's numbers for the signals that end up locked.
 fn locked(known: [Station], found: [Station]) -> List<Int> {
   (previous, scan) = (list_of(known), list_of(found))
-  locks = carry(previous, scan, matching.match_lists(previous, scan).fates)
+  locks = carry(previous, scan, matching.match_lists(previous, scan))
   scan.in_channel_order()
     .filter(signal => locks[signal])
     .map(signal => scan.stations[signal].number)
@@ -61,4 +61,15 @@ test "a lock in the scan stays, and goes to its duplicates" {
 test "stations with no name only share a lock by their identifiers" {
   found = [station(1, 90, ""), station(2, 91, "")]
   expect locked([station(9, 90, "", is_locked: true)], found) == [1]
+}
+
+test "a doubtful station's lock reaches an edition that the owner left unlocked" {
+  known = [late(), station(2, 80, "Late", region: 2)]
+  found = [station(1, 91, "Late", region: 2), station(2, 92, "Late", region: 2)]
+  expect locked(known, found) == [1, 2]
+}
+
+test "a lock on a spare duplicate counts for a station that's in doubt under another name" {
+  known = [station(1, 90, "Night"), late()]
+  expect locked(known, [station(1, 91, "Night", region: 2), station(2, 10, "One")]) == [1]
 }

@@ -52,12 +52,17 @@ fn World.is_recognized(self, now: Station) -> Bool {
   @known.any(was => @successor(was.ids) == now.ids)
 }
 
+fn World.may_have_become(self, was: Station, now: Station) -> Bool {
+  @same_name(was, now) and @successor(was.ids) is none and not @is_recognized(now)
+}
+
 fn World.inherits_lock(self, now: Station) -> Bool {
   is_new_edition = not @known.any(was => @same_label(was, now))
   @known.filter(was => was.is_locked).any(was => {
     @successor(was.ids) == now.ids
       or @same_label(was, now)
       or (@same_name(was, now) and is_new_edition)
+      or @known.any(each => each.ids == was.ids and @may_have_become(each, now))
   })
 }
 
@@ -93,7 +98,7 @@ pub fn outcome(previous: ChannelList, scan: ChannelList) -> Outcome {
   var vanished = List<Int>(), uncertain = List<Int>()
   for was in world.known {
     if world.successor(was.ids) is not none { continue }
-    in_doubt = world.found.any(now => world.same_name(was, now) and not world.is_recognized(now))
+    in_doubt = world.found.any(now => world.may_have_become(was, now))
     if in_doubt { uncertain.push(was.number) } else { vanished.push(was.number) }
   }
 

@@ -36,10 +36,7 @@ pub fn carry_over(previous: ChannelList, scan: ChannelList) -> Move {
   carried.truncate(scan.favorites.size)
   carried.grow_to(scan.favorites.size, [])
   numbers = numbering.assign(previous, scan, matches)
-  Move {
-    list: scan.arranged(numbers, locks.carry(previous, scan, matches.fates), carried),
-    matches,
-  }
+  Move { list: scan.arranged(numbers, locks.carry(previous, scan, matches), carried), matches }
 }
 
 // The new list is the scan in all but its numbers, locks and favorites, and no lock is lifted.

@@ -1,4 +1,4 @@
-import ./samples { list_of, station, strong, weak }
+import ./samples { MoveSketch, list_of, station, strong, weak }
 
 fn report(previous: ChannelList, scan: ChannelList) -> Text {
   describe(previous, mover.carry_over(previous, scan) catch _ { panic("the favorites fit") })
@@ -62,4 +62,19 @@ test "each kind of change has its section" {
 test "a broadcast name can't control the terminal or forge a line" {
   expect report(list_of([station(1, 10, "A\u{1b}\nB")]), list_of([]))
     .ends_with("Vanished:\n  1  A\u{fffd}\u{fffd}B  region 0\n")
+}
+
+test "whatever a locked station may be is shown as locked" (sketch: MoveSketch) {
+  (previous, scan) = sketch.build()
+  moved = mover.carry_over(previous, scan) catch _ { return }
+  var was_locked = false, is_new_doubt = true
+  for line in describe(previous, moved).lines() {
+    if line.starts_with("  was ") {
+      was_locked = line.contains("was locked") or (was_locked and not is_new_doubt)
+      is_new_doubt = false
+    } else if line.starts_with("  may be ") {
+      expect line.ends_with("  locked") or not was_locked
+      is_new_doubt = true
+    }
+  }
 }

@@ -13,9 +13,15 @@ pub fn Identity.label(self) -> Label? {
   if @name.is_empty() { none } else { (@name, @region) }
 }
 
-// Returns the identity of each of the list's stations, for comparing with those of `other`. If one
-// list cuts its names short, then the other's are cut too, or a long name would never match.
-pub fn identities(list: ChannelList, other: ChannelList) -> List<Identity> {
+// The identity of each station of the old list, and of the scan.
+pub data Identities { known: List<Identity>, found: List<Identity> }
+
+pub fn identify(previous: ChannelList, scan: ChannelList) -> Identities {
+  Identities { known: identities(previous, scan), found: identities(scan, previous) }
+}
+
+// If one list cuts its names short, then the other's are cut too, or a long name would never match.
+fn identities(list: ChannelList, other: ChannelList) -> List<Identity> {
   name_bytes = min(list.revision.name_bytes, other.revision.name_bytes)
   list.stations.map(station => Identity {
     ids: station.ids,

@@ -4,7 +4,8 @@ import ./samples { list_of, station }
 // Returns each recognized station's old and new service, in order.
 fn recognized(known: [Station], found: [Station], revision: Revision = :two) -> List<(u16, u16)> {
   (previous, scan) = (list_of(known, [], revision), list_of(found))
-  successors(identities(previous, scan), identities(scan, previous))
+  identified = identify(previous, scan)
+  successors(identified.known, identified.found)
     .map((from, to) => (from.service, to.service))
     .sorted()
 }

@@ -37,12 +37,14 @@ pub spec fn locks_duplicates(
 // Returns whether each of the scan's stations is to be locked.
 pub fn carry(previous: ChannelList, scan: ChannelList, matches: Matching) -> List<Bool> {
   proved require matches.fates.size == previous.stations.size
+  proved require matches.known.size == previous.stations.size
+  proved require matches.found.size == scan.stations.size
   claim result.size == scan.stations.size
   claim locks_duplicates(
     previous.stations.map(station => station.is_locked),
-    identity.identities(previous, scan),
+    matches.known,
     result,
-    identity.identities(scan, previous),
+    matches.found,
   )
 
   claim every signal, station in scan.stations {
@@ -55,10 +57,9 @@ pub fn carry(previous: ChannelList, scan: ChannelList, matches: Matching) -> Lis
     }
   }
 
-  known = identity.identities(previous, scan)
-  found = identity.identities(scan, previous)
-  old_locks = OldLocks(previous, known, matches.fates)
-  suspects = old_locks.suspects(known, matches.doubts)
+  found = matches.found
+  old_locks = OldLocks(previous, matches.known, matches.fates)
+  suspects = old_locks.suspects(matches.known, matches.doubts)
   inherited = List.filled_by(found.size, signal => {
     scan.stations[signal].is_locked
       or old_locks.cover(signal, found[signal])

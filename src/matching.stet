@@ -1,7 +1,7 @@
 // Decides which signal of the scan takes over each channel of the old list. An "entry" is a
 // position in the old list's stations, and a "signal" is a position in the scan's.
 import ./channels { ChannelList, Ids }
-import ./identity { Identity }
+import ./identity { Identities, Identity }
 
 // What became of an entry.
 pub type Fate =
@@ -20,7 +20,13 @@ pub type Role =
 // A name that unrecognized entries and unrecognized signals share. Both are in channel order.
 pub data Doubt { entries: List<Size>, signals: List<Size> }
 
-pub data Matching { fates: List<Fate>, roles: List<Role>, doubts: List<Doubt> }
+pub data Matching {
+  known: List<Identity>,  // For each entry.
+  found: List<Identity>,  // For each signal.
+  fates: List<Fate>,
+  roles: List<Role>,
+  doubts: List<Doubt>,
+}
 
 // Returns the signal that the owner watches in place of the entry.
 pub fn Fate.signal(self) -> Size? {
@@ -60,9 +66,9 @@ type Matcher {
 pub fn match_lists(previous: ChannelList, scan: ChannelList) -> Matching {
   claim result.fates.size == previous.stations.size
   claim has_distinct_heirs(result.fates)
+  claim Identities { known: result.known, found: result.found } == identity.identify(previous, scan)
 
-  known = identity.identities(previous, scan)
-  found = identity.identities(scan, previous)
+  Identities { known, found } = identity.identify(previous, scan)
   successor_of = identity.successors(known, found)
   signals = scan.in_channel_order()
   matcher = Matcher {
@@ -77,7 +83,9 @@ pub fn match_lists(previous: ChannelList, scan: ChannelList) -> Matching {
 
   heirs = matcher.choose_heirs()
   doubts = matcher.doubts()
-  Matching { fates: matcher.fates(heirs, doubts), roles: matcher.roles(heirs), doubts }
+  fates = matcher.fates(heirs, doubts)
+  roles = matcher.roles(heirs)
+  Matching { known: matcher.known, found: matcher.found, fates, roles, doubts }
 }
 
 // Returns the entries that get a signal, each with its station's identifiers in the scan. If a

@@ -21,9 +21,9 @@ pub fn carry_over(previous: ChannelList, scan: ChannelList) -> Move {
   claim if succeeds {
     locks.locks_duplicates(
       previous.stations.map(station => station.is_locked),
-      identity.identities(previous, scan),
+      identity.identify(previous, scan).known,
       result.list.stations.map(station => station.is_locked),
-      identity.identities(scan, previous),
+      identity.identify(previous, scan).found,
     )
   }
 

@@ -1,7 +1,6 @@
 // Tells the owner what a move did to their channels.
 import unicode
 import ./channels { ChannelList, Station }
-import ./identity
 import ./listing
 import ./matching { Role }
 import ./mover { Move }
@@ -90,8 +89,6 @@ fn newcomers(role: Role, move: Move) -> List<Row> {
 }
 
 fn changes(previous: ChannelList, move: Move) -> List<Row> {
-  known = identity.identities(previous, move.list)
-  found = identity.identities(move.list, previous)
   var rows = List<Row>()
   for entry in previous.in_channel_order() {
     :kept(signal) = move.matches.fates[entry] else continue
@@ -100,7 +97,10 @@ fn changes(previous: ChannelList, move: Move) -> List<Row> {
 
     var notes = List<Text>()
     if now.ids != was.ids { notes.push("matched by name and region") }
-    if found[signal].name != known[entry].name { notes.push("was named {listing.name(was)}") }
+    if move.matches.found[signal].name != move.matches.known[entry].name {
+      notes.push("was named {listing.name(was)}")
+    }
+
     if now.region != was.region { notes.push("was region {was.region}") }
     if now.is_locked and not was.is_locked { notes.push("now locked") }
     if not notes.is_empty() { rows.push(row(now, notes)) }

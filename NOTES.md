@@ -4,6 +4,7 @@
 - **What is a duplicate?** For choosing a signal, it's one with the same identifiers. For a lock, it's also one with the same name and region, since a lock too many costs a PIN and a lock too few doesn't protect a child.
 - **What if identifiers and names disagree?** The identifiers win, as the spec orders them, and the report shows the change of name. If the station was locked, both its identifiers and its name are locked.
 - **What happens to a station that can't be matched confidently?** Nothing is guessed. Its number stays empty and it leaves the favorites, but its lock goes to all the stations that the report says it may be, even in a region whose edition the owner had left unlocked.
+- **What if revision 1's cut hides whether two names are the same?** They count as the same, so that no lock is lost. "Sky Sports 1 HD" and "Sky Sports 1 HDR" could both be what's left of "Sky Sports 1 HDŘ". So in revision 1 they share a lock, and are in doubt if both get new identifiers.
 
 ## Rules that must always hold
 1. No two stations share a channel number.
@@ -15,7 +16,7 @@
 
 ## Other rules
 - Names are compared without regard to case, spaces at either end, or how an accent is encoded. A blank name matches nothing.
-- If either list is revision 1, only the first 16 bytes of a name count. So long names that begin alike can be in doubt, and can share a lock.
+- If either list is revision 1, names are also the same if their first 16 bytes are, or if one may be what revision 1 kept of the other in some spelling. Names that are the same as a third are the same as each other. So long names that begin alike can be in doubt, and can share a lock.
 - Between duplicates that are otherwise equal, the one with the lower number in the scan is chosen.
 - If the old list had a station on several numbers, each keeps a signal while there are enough, lowest number first. The rest are reported as duplicates that are gone.
 - A favorite on a duplicate that's gone moves to its station's lowest number. If that puts a station in a list twice, it keeps the earlier place.

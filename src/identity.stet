@@ -1,32 +1,35 @@
 // What a station is recognized by, and which station of a scan an old one has become.
-import unicode
-import ./channels { ChannelList, Ids }
+import ./channels { ChannelList, Ids, Station }
+import ./names { Stored, Tag }
 
-// `name` is in a form for comparing, and is empty if the station has none.
-pub data Identity { ids: Ids, name: Text, region: u16 }
+// `name` is none if the station's is blank.
+pub data Identity { ids: Ids, name: Tag?, region: u16 }
 
 // A name and a region.
-pub type Label = (Text, u16)
+pub type Label = (Tag, u16)
 
 // Two stations aren't alike just because neither has a name.
-pub fn Identity.label(self) -> Label? {
-  if @name.is_empty() { none } else { (@name, @region) }
-}
+pub fn Identity.label(self) -> Label? { (try @name, @region) }
 
 // The identity of each station of the old list, and of the scan.
 pub data Identities { known: List<Identity>, found: List<Identity> }
 
 pub fn identify(previous: ChannelList, scan: ChannelList) -> Identities {
-  Identities { known: identities(previous, scan), found: identities(scan, previous) }
+  is_cut = previous.revision == :one or scan.revision == :one
+  tags = names.tags(stored_names(previous) + stored_names(scan), is_cut)
+  Identities {
+    known: identities(previous.stations, tags[..previous.stations.size]),
+    found: identities(scan.stations, tags[previous.stations.size..]),
+  }
 }
 
-// If one list cuts its names short, then the other's are cut too, or a long name would never match.
-fn identities(list: ChannelList, other: ChannelList) -> List<Identity> {
-  name_bytes = min(list.revision.name_bytes, other.revision.name_bytes)
-  list.stations.map(station => Identity {
-    ids: station.ids,
-    name: unicode.name_key(station.name.first_bytes(name_bytes)),
-    region: station.region,
+fn stored_names(list: ChannelList) -> List<Stored> {
+  list.stations.map(station => Stored { text: station.name, revision: list.revision })
+}
+
+fn identities(stations: [Station], tags: [Tag?]) -> List<Identity> {
+  List.filled_by(stations.size, at => {
+    Identity { ids: stations[at].ids, name: tags[at], region: stations[at].region }
   })
 }
 

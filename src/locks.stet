@@ -3,10 +3,11 @@
 import ./channels { ChannelList, Ids }
 import ./identity { Identity, Label }
 import ./matching { Doubt, Fate, Matching }
+import ./names { Tag }
 
 // Two signals that a viewer would take for the same station.
 spec fn are_duplicates(a: Identity, b: Identity) -> Bool {
-  a.ids == b.ids or (a.name.size > 0 and a.name == b.name and a.region == b.region)
+  a.ids == b.ids or (a.name is not none and a.name == b.name and a.region == b.region)
 }
 
 // No locked signal has an unlocked duplicate.
@@ -73,7 +74,7 @@ pub fn carry(previous: ChannelList, scan: ChannelList, matches: Matching) -> Lis
 type OldLocks {
   signals: Set<Size> = Set(),
   ids: Set<Ids> = Set(),
-  names: Set<Text> = Set(),
+  names: Set<Tag> = Set(),
   labels: Set<Label> = Set(),
   unlocked_labels: Set<Label> = Set(),
 }
@@ -99,7 +100,7 @@ fn OldLocks.new(previous: ChannelList, known: [Identity], fates: [Fate]) -> OldL
     if previous.stations[entry].is_locked {
       if fates[entry].signal() is some(signal) { locks.signals.add(signal) }
       locks.ids.add(each.ids)
-      locks.names.add(each.name)
+      locks.names.add(each.name else continue)
       locks.labels.add(each.label() else continue)
     } else {
       locks.unlocked_labels.add(each.label() else continue)
@@ -114,7 +115,7 @@ fn OldLocks.cover(self, signal: Size, found: Identity) -> Bool {
   label = found.label() else return false
 
   // Another region's edition is locked too, unless the owner had it and left it unlocked.
-  @labels.has(label) or (@names.has(found.name) and not @unlocked_labels.has(label))
+  @labels.has(label) or (@names.has(label.0) and not @unlocked_labels.has(label))
 }
 
 // Returns the signals that a locked station may have become. The exception for an edition that was

@@ -2,6 +2,7 @@
 // position in the old list's stations, and a "signal" is a position in the scan's.
 import ./channels { ChannelList, Ids }
 import ./identity { Identities, Identity }
+import ./names { Tag }
 
 // What became of an entry.
 pub type Fate =
@@ -107,7 +108,7 @@ fn Matcher.claimants(self) -> List<(Size, Ids)> {
 // for more than the quality, since another region's edition has other programs.
 type Likeness = name_and_region | region | station
 
-type Traits = (Ids, u16?, Text?)
+type Traits = (Ids, u16?, Tag?)
 
 fn Likeness.traits(self, station: Ids, each: Identity) -> Traits {
   match self {
@@ -162,7 +163,7 @@ fn Matcher.doubts(self) -> List<Doubt> {
 
   var doubts = List<Doubt>()
   for name, entries in missing.group_by(entry => @known[entry].name) {
-    if name.is_empty() { continue }
+    if name is none { continue }
     doubts.push(Doubt { entries, signals: signals_named.get(name) else continue })
   }
 

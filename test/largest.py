@@ -51,6 +51,19 @@ for write, lists in (revision1, 4), (revision2, 8):
         kept=65_535,
     )
 
+
+def accented(number, accent):
+    return f"{number:05} T{accent}l{accent}vision ".ljust(120, "é")
+
+
+check(
+    "matched by name, cut at another letter",
+    revision1(each(lambda n: Station(n, n, accented(n, "e\u0301"), locked=n % 2))),
+    revision2(each(lambda n: Station(flipped(n), n, accented(n, "É"), network=8))),
+    revision2(each(lambda n: Station(n, n, accented(n, "É"), 0, n % 2, 8))),
+    kept=65_535,
+)
+
 check(
     "one station on every frequency",
     revision1(each(lambda n: Station(n, 1, "One", locked=n == 9))),

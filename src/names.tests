@@ -1,0 +1,137 @@
+import ./mover
+import ./samples { list_of, station }
+
+// Moves a locked station to new identifiers, so that only its name can carry its number and lock.
+// Each list holds as much of the name as its revision has room for.
+fn is_same(was: Str, from: Revision, now: Str, to: Revision) -> Bool {
+  previous = list_of([station(5, 10, was.first_bytes(from.name_bytes), is_locked: true)], [], from)
+  scan = list_of([station(1, 11, now.first_bytes(to.name_bytes))], [], to)
+  moved = mover.carry_over(previous, scan) catch _ { panic("there are no favorites") }
+  heir = moved.list.stations[0]
+  expect heir.is_locked == (heir.number == 5)
+  heir.is_locked
+}
+
+test "a name is the same wherever its spelling moves the cut" {
+  (was, now) = each(
+    ("Télévision d'été", "Te\u{301}le\u{301}vision d'e\u{301}te\u{301}"),
+    ("Télé Ciné Été", " TE\u{301}LE\u{301} CINE\u{301} E\u{301}TE\u{301} "),
+    ("Midnight Movies Plus", "  MIDNIGHT MOVIES PLUS"),
+    ("Nachtkanal Südfuß", "NACHTKANAL SU\u{308}DFUSS"),
+    ("드라마 플러스", unicode.nfd("드라마 플러스")),
+  )
+
+  (from, to) = (each(Revision.all), each(Revision.all))
+  expect is_same(was, from, now, to)
+  expect is_same(now, from, was, to)
+}
+
+test "a name that had room to go on isn't the start of a longer one" {
+  (short, long) = each(
+    ("News", "News 24"),
+    ("News            ", "Newsround"),
+    ("Discovery Kids", "Discovery Kids 2"),
+    ("Discovery Sport", "Discovery Sport2"),
+    ("Discovery Sport", "Discovery Sport+1"),
+    ("Northern Sports ", "Northern Sportsman"),
+    ("Discovery Cafe", "Discovery Café"),
+    ("KBS 드라마", "KBS 드라마플러스"),
+  )
+
+  (from, to) = (each(Revision.all), each(Revision.all))
+  expect not is_same(short, from, long, to)
+  expect not is_same(long, from, short, to)
+}
+
+test "accents count, and so does every byte that both lists have room for" {
+  (from, to) = (each(Revision.all), each(Revision.all))
+  expect not is_same("Tele", from, "Télé", to)
+  expect not is_same("Northern Sport 1", from, "Northern Sport 2", to)
+  expect is_same("Northern Sports 1", from, "Northern Sports 2", to) == (from == :one or to == :one)
+}
+
+test "a last letter that may have lost its accent at the cut doesn't tell two names apart" {
+  expect is_same("Sky Sports 1 HD", :one, "Sky Sports 1 HDR", :one)
+  expect not is_same("Sky Sports 1 HD", :one, "Sky Sports 1 HDR", :two)
+}
+
+test "a name that's cut down to spaces matches nothing" {
+  padded = " ".repeat(16) + "Late"
+  expect not is_same(padded, :one, each(copy padded, "Late", ""), each(Revision.all))
+}
+
+test "two spellings in the scan share a lock, though revision 1 would cut them differently" {
+  found = [
+    station(1, 10, "Télévision d'été", is_locked: true),
+    station(2, 11, "Te\u{301}le\u{301}vision d'e\u{301}te\u{301}"),
+  ]
+
+  moved = mover.carry_over(list_of([], [], :one), list_of(found))
+  expect moved.list.stations.all(each => each.is_locked)
+}
+
+// The ways to write a character, by hand, so that they don't come from the library that the code
+// uses.
+table Letter | lower: Str | upper: Str | lower_apart: Str  | upper_apart: Str {
+  plain      | "e"        | "E"        | "e"               | "E"
+  digit      | "4"        | "4"        | "4"               | "4"
+  space      | " "        | " "        | " "               | " "
+  acute      | "é"        | "É"        | "e\u{301}"        | "E\u{301}"
+  two_marks  | "ế"        | "Ế"        | "e\u{302}\u{301}" | "Ê\u{301}"
+  sharp_s    | "ß"        | "ẞ"        | "ss"              | "SS"
+  dotted_i   | "i\u{307}" | "İ"        | "i\u{307}"        | "I\u{307}"
+  cyrillic   | "й"        | "Й"        | "и\u{306}"        | "И\u{306}"
+  sigma      | "σ"        | "Σ"        | "ς"               | "Σ"
+  kana       | "が"       | "が"       | "か\u{3099}"      | "か\u{3099}"
+  emoji      | "📺"       | "📺"       | "📺"              | "📺"
+}
+
+type Form = lower | upper | lower_apart | upper_apart
+
+fn Letter.written(self, form: Form) -> Str {
+  match form {
+    :lower => @lower
+    :upper => @upper
+    :lower_apart => @lower_apart
+    :upper_apart => @upper_apart
+  }
+}
+
+test "every two ways to write a letter are the same, at each byte around the cut" {
+  (letter, from, to) = (each(Letter.all), each(Revision.all), each(Revision.all))
+  for before in 10..=16 {
+    start = "x".repeat(before)
+    for ours in Form.all {
+      for theirs in Form.all {
+        was = "{start}{letter.written(ours)} TV"
+        now = "{start}{letter.written(theirs)} TV"
+        expect is_same(was, from, now, to)
+      }
+    }
+  }
+}
+
+type Padding = Int where 0 <= it <= 3
+type Filler = Int where 1 <= it <= 16
+type Letters = List<(Letter, Form, Form)> where it.size <= 20
+
+data Spelling { revision: Revision, leading: Padding, trailing: Padding }
+
+fn Spelling.around(self, name: Str) -> Text {
+  "{" ".repeat(@leading)}{name}{" ".repeat(@trailing)}"
+}
+
+test "case, spaces and accents make no difference, in any mix and either revision" (
+  filler: Filler,
+  letters: Letters,
+  ours: Spelling,
+  theirs: Spelling,
+) {
+  var was = "x".repeat(filler), now = "X".repeat(filler)
+  for (letter, our_form, their_form) in letters {
+    was.add(letter.written(our_form))
+    now.add(letter.written(their_form))
+  }
+
+  expect is_same(ours.around(was), ours.revision, theirs.around(now), theirs.revision)
+}

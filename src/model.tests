@@ -1,6 +1,6 @@
 // A slow and obvious version of a move, written from the rules in README.md and NOTES.md. It calls
 // none of the program's logic, and tells stations apart by their channel numbers.
-import ./channels { ChannelList, Ids, Station }
+import ./channels { ChannelList, Ids, Revision, Station }
 
 pub data Outcome {
   stations: List<Station>,  // In the scan's channel order.
@@ -12,14 +12,70 @@ pub data Outcome {
 // This list of favorites would still have a station, but the scan has no such list.
 pub data Refusal { list: Size }
 
-type World { known: List<Station>, found: List<Station>, name_bytes: Int }
+// Each group holds the spellings of one name.
+type World { known: List<Station>, found: List<Station>, groups: List<List<Text>> }
 
-// The samples' names differ in nothing but ASCII case and spaces.
-fn World.name(self, station: Station) -> Text {
-  station.name.first_bytes(@name_bytes).trim().lower_ascii()
+// The samples' only accent is on an e. This leaves any spaces at the end.
+fn plain(name: Str) -> Text {
+  name.trim_start().replace("É", "e\u{301}").replace("é", "e\u{301}").lower_ascii()
 }
 
-fn World.same_name(self, a: Station, b: Station) -> Bool { @name(a) != "" and @name(a) == @name(b) }
+// Returns each way that a name could have gone on, with a character that had no room. Any letter
+// could have had an accent, and the two together can take three bytes.
+fn continued(name: Str, revision: Revision) -> List<Text> {
+  if revision == :two { return [] }
+  letters = "abcdefghijklmnopqrstuvwxyz".char_list()
+  bare = (letters + " '12\u{301}".char_list()).map(next => ("{next}", next.utf8_size()))
+  accented = letters.map(next => ("{next}\u{301}", 3))
+  (bare + accented)
+    .filter(((_, size)) => name.size + size > 16)
+    .map(((next, _)) => plain("{name}{next}"))
+}
+
+data Spelling { whole: Text, cut: Text, continued: List<Text> }
+
+fn Spelling.may_be(self, other: Spelling) -> Bool {
+  @whole == other.whole
+    or @cut == other.cut
+    or @continued.any(longer => other.whole.starts_with(longer) or other.continued.has(longer))
+}
+
+pub fn name_groups(previous: ChannelList, scan: ChannelList) -> List<List<Text>> {
+  name_bytes = if previous.revision == :one or scan.revision == :one { 16 } else { 255 }
+  var spellings = Map<(Text, Revision), Spelling>()
+  for list in [previous, scan] {
+    for each in list.stations {
+      if each.name.is_blank() or spellings.has((each.name, list.revision)) { continue }
+      spellings[(each.name, list.revision)] = Spelling {
+        whole: plain(each.name).trim(),
+        cut: plain(each.name.first_bytes(name_bytes)).trim(),
+        continued: continued(each.name, list.revision),
+      }
+    }
+  }
+
+  var groups = List<List<Text>>()
+  for _, ours in spellings {
+    alike = spellings.filter_map(((name, _), theirs) => {
+      if ours.may_be(theirs) { copy name } else { none }
+    })
+
+    joined = groups.filter(group => alike.any(name => group.has(name))).flat_map(group => group)
+    groups.retain(group => not alike.any(name => group.has(name)))
+    groups.push(Set.of(alike + joined).keys())
+  }
+
+  groups
+}
+
+// Returns the same number for stations with the same name, or none if it's blank.
+fn World.name(self, station: Station) -> Size? {
+  @groups.find_where(group => group.has(station.name))
+}
+
+fn World.same_name(self, a: Station, b: Station) -> Bool {
+  @name(a) is not none and @name(a) == @name(b)
+}
 
 fn World.same_label(self, a: Station, b: Station) -> Bool {
   @same_name(a, b) and a.region == b.region
@@ -70,7 +126,7 @@ pub fn outcome(previous: ChannelList, scan: ChannelList) -> Outcome {
   world = World {
     known: previous.stations.sorted_by(each => each.number),
     found: scan.stations.sorted_by(each => each.number),
-    name_bytes: if previous.revision == :one or scan.revision == :one { 16 } else { 255 },
+    groups: name_groups(previous, scan),
   }
 
   best_first =

@@ -50,6 +50,12 @@ pub table Name | text: Str {
   long_one     | "Northern Sports 1"
   long_two     | "Northern Sports 2"
   accented     | "Télévision d'été"
+  apart        | "Te\u{301}le\u{301}vision d'e\u{301}te\u{301}"
+  capitals     | " TÉLÉVISION D'ÉTÉ "
+  winter       | "Télévision d'hiver"
+  unaccented   | "Television d'ete"
+  indented     | "  northern sports 2"
+  spaces       | "  "
   blank        | ""
 }
 

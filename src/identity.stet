@@ -14,7 +14,52 @@ pub fn Identity.label(self) -> Label? { (try @name, @region) }
 // The identity of each station of the old list, and of the scan.
 pub data Identities { known: List<Identity>, found: List<Identity> }
 
+// The identities have the stations' identifiers and regions, and tags that agree with their names.
+pub spec fn are_faithful(
+  known: [Identity],
+  found: [Identity],
+  previous: ChannelList,
+  scan: ChannelList,
+) -> Bool {
+  is_cut = previous.revision == :one or scan.revision == :one
+  have_ids_and_regions(known, previous.stations)
+    and have_ids_and_regions(found, scan.stations)
+    and have_names(known, previous.stations, known, previous.stations, is_cut)
+    and have_names(known, previous.stations, found, scan.stations, is_cut)
+    and have_names(found, scan.stations, found, scan.stations, is_cut)
+}
+
+spec fn have_ids_and_regions(these: [Identity], stations: [Station]) -> Bool {
+  these.size == stations.size and every at, station in stations {
+    these[at].ids == station.ids and these[at].region == station.region
+  }
+}
+
+spec fn have_names(
+  ours: [Identity],
+  our_stations: [Station],
+  theirs: [Identity],
+  their_stations: [Station],
+  is_cut: Bool,
+) -> Bool {
+  ours.size == our_stations.size
+    and theirs.size == their_stations.size
+    and every a in 0..ours.size {
+      every b in 0..theirs.size {
+        names.are_tagged_rightly(
+          our_stations[a].name,
+          ours[a].name,
+          their_stations[b].name,
+          theirs[b].name,
+          is_cut,
+        )
+      }
+    }
+}
+
 pub fn identify(previous: ChannelList, scan: ChannelList) -> Identities {
+  claim are_faithful(result.known, result.found, previous, scan)
+
   is_cut = previous.revision == :one or scan.revision == :one
   tags = names.tags(stored_names(previous) + stored_names(scan), is_cut)
   Identities {

@@ -67,7 +67,7 @@ type Matcher {
 pub fn match_lists(previous: ChannelList, scan: ChannelList) -> Matching {
   claim result.fates.size == previous.stations.size
   claim has_distinct_heirs(result.fates)
-  claim Identities { known: result.known, found: result.found } == identity.identify(previous, scan)
+  claim identity.are_faithful(result.known, result.found, previous, scan)
 
   Identities { known, found } = identity.identify(previous, scan)
   successor_of = identity.successors(known, found)

@@ -4,6 +4,7 @@ import ./favorites
 import ./identity
 import ./locks
 import ./matching { Matching }
+import ./names
 import ./numbering
 
 // A signal has the same position in `list` as in the scan.
@@ -15,15 +16,20 @@ pub data NoRoomForFavorites { list: Size }
 pub fn carry_over(previous: ChannelList, scan: ChannelList) -> Move {
   claim if previous.favorites.size <= scan.favorites.size { succeeds }
   claim if succeeds { has_every_signal(result.list, scan) }
+  claim if succeeds {
+    identity.are_faithful(result.matches.known, result.matches.found, previous, scan)
+  }
+
   claim if succeeds { keeps_numbers(previous, result) }
   claim if succeeds { keeps_favorites(previous, result) }
   claim if succeeds { keeps_locks(previous, result) }
+  claim if succeeds { locks_namesakes(previous, result.list) }
   claim if succeeds {
     locks.locks_duplicates(
       previous.stations.map(station => station.is_locked),
-      identity.identify(previous, scan).known,
+      result.matches.known,
       result.list.stations.map(station => station.is_locked),
-      identity.identify(previous, scan).found,
+      result.matches.found,
     )
   }
 
@@ -83,6 +89,24 @@ spec fn keeps_locks(previous: ChannelList, move: Move) -> Bool {
       if was.is_locked and (now.ids == was.ids or move.matches.fates[entry].signal() == signal) {
         now.is_locked
       }
+    }
+  }
+}
+
+// A station that was locked, or is now, can't be watched under its name in its region. This reads
+// the names in the lists themselves, and not what the matching made of them.
+spec fn locks_namesakes(previous: ChannelList, list: ChannelList) -> Bool {
+  is_cut = previous.revision == :one or list.revision == :one
+  locks_namesakes_of(previous.stations, list, is_cut)
+    and locks_namesakes_of(list.stations, list, is_cut)
+}
+
+spec fn locks_namesakes_of(stations: [Station], list: ChannelList, is_cut: Bool) -> Bool {
+  every station in stations {
+    every now in list.stations {
+      has_its_name = names.are_spelled_alike(station.name, now.name)
+        or (is_cut and names.begin_alike(station.name, now.name))
+      if station.is_locked and has_its_name and now.region == station.region { now.is_locked }
     }
   }
 }

@@ -15,24 +15,104 @@ pub data Stored { text: Str, revision: Revision }
 // Names that are the same have the same tag.
 pub type Tag = Size
 
+// Neither is blank, and they differ only in case, in spaces at either end, or in how an accent is
+// encoded.
+pub spec fn are_spelled_alike(a: Str, b: Str) -> Bool {
+  unicode.name_key(a).size > 0 and unicode.name_key(a) == unicode.name_key(b)
+}
+
+// The same is true of their first 16 bytes.
+pub spec fn begin_alike(a: Str, b: Str) -> Bool {
+  unicode.name_key(a).size > 0
+    and unicode.name_key(b).size > 0
+    and are_spelled_alike(a.first_bytes(16), b.first_bytes(16))
+}
+
+// What's proved of two names' tags. Which other names a cut makes the same is only tested.
+pub spec fn are_tagged_rightly(a: Str, a_tag: Tag?, b: Str, b_tag: Tag?, is_cut: Bool) -> Bool {
+  is_same = a_tag is not none and a_tag == b_tag
+  if is_cut {
+    is_same or not (are_spelled_alike(a, b) or begin_alike(a, b))
+  } else {
+    is_same == are_spelled_alike(a, b)
+  }
+}
+
 // Returns a tag for each name, or none if it's blank. `is_cut` says that either list is revision 1.
 pub fn tags(names: [Stored], is_cut: Bool) -> List<Tag?> {
+  claim result.size == names.size
+  claim every a in 0..names.size {
+    every b in 0..names.size {
+      are_tagged_rightly(names[a].text, result[a], names[b].text, result[b], is_cut)
+    }
+  }
+
   keys = names.map(name => unicode.name_key(name.text))
   var same = UnionFind.new()
   join_equal(edit same, keys)
   if is_cut {
     join_equal(edit same, names.map(name => unicode.name_key(name.text.first_bytes(cut_bytes))))
-    for (short, long) in continuations(names, keys) { _ = same.union(short, long) }
+    join_pairs(edit same, continuations(names, keys))
   }
 
   roots = same.labels(names.size)
   List.filled_by(names.size, at => if keys[at].is_empty() { none } else { roots[at] })
 }
 
+spec fn are_joined(same: UnionFind, a: Int, b: Int) -> Bool {
+  same.smallest_in_set(a) == same.smallest_in_set(b)
+}
+
+spec fn keeps_joined(before: UnionFind, after: UnionFind) -> Bool {
+  every a: Size {
+    every b: Size {
+      if are_joined(before, a, b) { are_joined(after, a, b) }
+    }
+  }
+}
+
+spec fn joins_only_equal(same: UnionFind, keys: [Text]) -> Bool {
+  every a in 0..keys.size {
+    every b in 0..keys.size {
+      if are_joined(same, a, b) { keys[a] == keys[b] }
+    }
+  }
+}
+
 fn join_equal(edit same: UnionFind, keys: [Text]) {
+  claim keeps_joined(old same, same)
+  claim every a in 0..keys.size {
+    every b in 0..keys.size {
+      if keys[a].size > 0 and keys[a] == keys[b] { are_joined(same, a, b) }
+    }
+  }
+
+  claim if joins_only_equal(old same, keys) { joins_only_equal(same, keys) }
+
+  spec before = same
   var first_with = Map<Text, Size>()
   for at, key in keys {
+    invariant keeps_joined(before, same)
+    invariant every each, first in first_with { first < at and keys[first] == each }
+    invariant every earlier in 0..at {
+      keys[earlier].size == 0
+        or (first_with.get(keys[earlier]) is some(first) and are_joined(same, first, earlier))
+    }
+
+    invariant if joins_only_equal(before, keys) { joins_only_equal(same, keys) }
+
     if not key.is_empty() { _ = same.union(first_with.get_or_insert(key, at), at) }
+  }
+}
+
+fn join_pairs(edit same: UnionFind, pairs: [(Size, Size)]) {
+  claim keeps_joined(old same, same)
+
+  spec before = same
+  for (a, b) in pairs {
+    invariant keeps_joined(before, same)
+
+    _ = same.union(a, b)
   }
 }
 

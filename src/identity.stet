@@ -78,20 +78,100 @@ fn identities(stations: [Station], tags: [Tag?]) -> List<Identity> {
   })
 }
 
+pub spec fn has_station(these: [Identity], ids: Ids) -> Bool {
+  any each in these { each.ids == ids }
+}
+
+spec fn are_namesakes(a: Identity, b: Identity) -> Bool {
+  a.name is not none and a.name == b.name and a.region == b.region
+}
+
+// The two stations have the same name and region, on some signal of each.
+spec fn share_label(ours: [Identity], our_ids: Ids, theirs: [Identity], their_ids: Ids) -> Bool {
+  any a in ours {
+    any b in theirs {
+      a.ids == our_ids and b.ids == their_ids and are_namesakes(a, b)
+    }
+  }
+}
+
+// One station's identifiers are gone, the other's are new, and they share a name and a region.
+spec fn may_have_become(known: [Identity], was: Ids, found: [Identity], now: Ids) -> Bool {
+  not has_station(found, was)
+    and not has_station(known, now)
+    and share_label(known, was, found, now)
+}
+
+// The rule for recognizing a station: by its identifiers, or else by a name and a region that fit
+// no other station, in either list.
+pub spec fn has_become(known: [Identity], was: Ids, found: [Identity], now: Ids) -> Bool {
+  if was == now { return has_station(known, was) and has_station(found, now) }
+  may_have_become(known, was, found, now)
+    and (every other: Ids {
+      other == now or not may_have_become(known, was, found, other)
+    })
+    and (every other: Ids {
+      other == was or not may_have_become(known, other, found, now)
+    })
+}
+
 // Maps the identifiers of each old station that's recognized with confidence to those that it has
 // in the scan.
 pub fn successors(known: [Identity], found: [Identity]) -> Map<Ids, Ids> {
+  claim every was: Ids {
+    every now: Ids {
+      (result.get(was) == now) == has_become(known, was, found, now)
+    }
+  }
+
   known_ids = Set.of(known.map(each => each.ids))
   found_ids = Set.of(found.map(each => each.ids))
   missing = known.filter(each => not found_ids.has(each.ids))
   unfamiliar = found.filter(each => not known_ids.has(each.ids))
 
+  prove every was: Ids {
+    every now: Ids {
+      share_label(missing, was, unfamiliar, now) == may_have_become(known, was, found, now)
+    }
+  }
+
+  prove every was: Ids {
+    every now: Ids {
+      share_label(unfamiliar, now, missing, was) == may_have_become(known, was, found, now)
+    }
+  }
+
   var successor_of = Map<Ids, Ids>()
-  for ids in known_ids.intersection(found_ids) { successor_of[ids] = ids }
+  unchanged = known_ids.intersection(found_ids)
+  for ids in unchanged {
+    invariant every was: Ids {
+      every now: Ids {
+        (successor_of.get(was) == now)
+          == (was == now and known_ids.has(was) and found_ids.has(was) and not _rest.has(was))
+      }
+    }
+
+    successor_of[ids] = ids
+  }
 
   // A name and a region only count if they leave no choice, in either direction.
   backward = namesakes(unfamiliar, missing)
-  for ids, namesake in namesakes(missing, unfamiliar) {
+  forward = namesakes(missing, unfamiliar)
+  prove every was: Ids {
+    every now: Ids {
+      (forward.get(was) == :only(now) and backward.get(now) == :only(was))
+        == (was != now and has_become(known, was, found, now))
+    }
+  }
+
+  for ids, namesake in forward {
+    invariant every was: Ids {
+      every now: Ids {
+        (successor_of.get(was) == now)
+          == (has_become(known, was, found, now) and (was == now or not _rest.has(was)))
+      }
+    }
+
     if namesake is :only(new_ids) and backward.get(new_ids) == :only(ids) {
       successor_of[ids] = new_ids
     }
@@ -102,15 +182,44 @@ pub fn successors(known: [Identity], found: [Identity]) -> Map<Ids, Ids> {
 
 type Namesake = only(Ids) | several
 
+// `noted` sums up the stations that pass a test: that there's none, or only this one, or several.
+spec fn sums_up(noted: Namesake?, passes: fn(Ids) -> Bool) -> Bool {
+  match noted {
+    none => every ids: Ids { not passes(ids) }
+    some(:only(one)) => passes(one) and every ids: Ids { ids == one or not passes(ids) }
+    some(:several) => any a: Ids {
+      any b: Ids { a != b and passes(a) and passes(b) }
+    }
+  }
+}
+
+spec fn has_label(these: [Identity], ids: Ids, label: Label) -> Bool {
+  any each in these {
+    each.ids == ids and each.name == label.0 and each.region == label.1
+  }
+}
+
 // Maps each station in `ours` to the stations in `theirs` that share a label with it, if any do.
 fn namesakes(ours: [Identity], theirs: [Identity]) -> Map<Ids, Namesake> {
+  claim every ids: Ids {
+    sums_up(result.get(ids), other => share_label(ours, ids, theirs, other))
+  }
+
   var by_label = Map<Label, Namesake>()
-  for each in theirs {
+  for at, each in theirs {
+    invariant every label: Label {
+      sums_up(by_label.get(label), other => has_label(theirs[..at], other, label))
+    }
+
     note(edit by_label, each.label() else continue, :only(each.ids))
   }
 
   var by_ids = Map<Ids, Namesake>()
-  for each in ours {
+  for at, each in ours {
+    invariant every ids: Ids {
+      sums_up(by_ids.get(ids), other => share_label(ours[..at], ids, theirs, other))
+    }
+
     label = each.label() else continue
     note(edit by_ids, each.ids, by_label.get(label) else continue)
   }

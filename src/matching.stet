@@ -1,5 +1,7 @@
 // Decides which signal of the scan takes over each channel of the old list. An "entry" is a
 // position in the old list's stations, and a "signal" is a position in the scan's.
+part proofs/matching
+
 import ./channels { ChannelList, Ids }
 import ./identity { Identities, Identity }
 import ./names { Tag }
@@ -53,6 +55,42 @@ pub spec fn has_no_repeats<T: Exact>(slots: [T?]) -> Bool {
   }
 }
 
+// An entry has a signal just if its station is recognized, and that's a signal of the station that
+// it has become.
+pub spec fn follows_stations(known: [Identity], found: [Identity], fates: [Fate]) -> Bool {
+  fates.size == known.size and every entry, fate in fates {
+    match fate {
+      :kept(signal) | :merged(signal) => signal < found.size
+        and identity.has_become(known, known[entry].ids, found, found[signal].ids)
+      :uncertain | :vanished => every now: Ids {
+        not identity.has_become(known, known[entry].ids, found, now)
+      }
+    }
+  }
+}
+
+// A recognized station only gives up a number if each of its signals is on a lower one of its own.
+pub spec fn merges_only_if_short(previous: ChannelList, found: [Identity], fates: [Fate]) -> Bool {
+  fates.size == previous.stations.size and every entry, fate in fates {
+    every signal, each in found {
+      if fate is :merged(heir) and heir < found.size and each.ids == found[heir].ids {
+        any lower, station in previous.stations {
+          fates[lower] == :kept(signal)
+            and station.ids == previous.stations[entry].ids
+            and station.number < previous.stations[entry].number
+        }
+      }
+    }
+  }
+}
+
+// `order` has each position below `count` once.
+spec fn is_order_of(order: [Size], count: Int) -> Bool {
+  (every at in order { at < count })
+    and (every at in 0..count { order.has(at) })
+    and order.all_distinct(at => at)
+}
+
 // The two lists, and what has been recognized in them.
 type Matcher {
   known: List<Identity>,
@@ -63,11 +101,20 @@ type Matcher {
   signals: List<Size>,     // In the scan's channel order.
   best_first: List<Size>,  // The signals by quality, and then in that order.
 }
+  claim is_order_of(@entries, @known.size)
+  claim is_order_of(@signals, @found.size) and is_order_of(@best_first, @found.size)
+  claim every was: Ids {
+    every now: Ids {
+      (@successor_of.get(was) == now) == identity.has_become(@known, was, @found, now)
+    }
+  }
 
 pub fn match_lists(previous: ChannelList, scan: ChannelList) -> Matching {
   claim result.fates.size == previous.stations.size
   claim has_distinct_heirs(result.fates)
   claim identity.are_faithful(result.known, result.found, previous, scan)
+  claim follows_stations(result.known, result.found, result.fates)
+  claim merges_only_if_short(previous, result.found, result.fates)
 
   Identities { known, found } = identity.identify(previous, scan)
   successor_of = identity.successors(known, found)
@@ -85,16 +132,89 @@ pub fn match_lists(previous: ChannelList, scan: ChannelList) -> Matching {
   heirs = matcher.choose_heirs()
   doubts = matcher.doubts()
   fates = matcher.fates(heirs, doubts)
+  prove every later in 0..matcher.entries.size {
+    every earlier in 0..later {
+      previous.stations[matcher.entries[earlier]].number
+        < previous.stations[matcher.entries[later]].number
+    }
+  }
+
+  prove every ours in matcher.known {
+    every theirs in matcher.known {
+      if matcher.successor_of.get(ours.ids) is some(ids)
+          and matcher.successor_of.get(theirs.ids) == ids {
+        ours.ids == theirs.ids
+      }
+    }
+  }
+
+  prove every _, now in matcher.successor_of { identity.has_station(matcher.found, now) }
+  prove every entry, heir in heirs {
+    every signal, each in matcher.found {
+      if heir is none and matcher.successor_of.get(matcher.known[entry].ids) == each.ids {
+        any lower, station in previous.stations {
+          heirs[lower] == signal
+            and matcher.known[lower].ids == matcher.known[entry].ids
+            and station.number < previous.stations[entry].number
+        }
+      }
+    }
+  }
+
   roles = matcher.roles(heirs)
   Matching { known: matcher.known, found: matcher.found, fates, roles, doubts }
 }
 
+// An entry, and its station's identifiers in the scan.
+type Claimant = (Size, Ids)
+
 // Returns the entries that get a signal, each with its station's identifiers in the scan. If a
 // station has more entries than signals, these are the ones with the lowest numbers.
-fn Matcher.claimants(self) -> List<(Size, Ids)> {
-  var signals_left = Map<Ids, Int>(), claimants = List<(Size, Ids)>()
-  for each in @found { signals_left.increment(each.ids) }
-  for entry in @entries {
+fn Matcher.claimants(self) -> List<Claimant> {
+  claim every each in result {
+    each.0 < @known.size and @successor_of.get(@known[each.0].ids) == each.1
+  }
+
+  claim result.all_distinct(each => each.0)
+  claim every ids: Ids { claimant_count(result, ids) <= signal_count(@found, ids) }
+  claim every place, entry in @entries {
+    if @successor_of.get(@known[entry].ids) is some(ids) and not result.has((entry, ids)) {
+      claimant_count(result, ids) == signal_count(@found, ids) and every each in result {
+        if each.1 == ids { @entries[..place].has(each.0) }
+      }
+    }
+  }
+
+  var signals_left = Map<Ids, Int>(), claimants = List<Claimant>()
+  for at, each in @found {
+    invariant every ids: Ids {
+      (signals_left.get(ids) else 0) == range_list(0, at).count(signal => @found[signal].ids == ids)
+    }
+
+    signals_left.increment(each.ids)
+  }
+
+  for at, entry in @entries {
+    invariant every ids: Ids {
+      0 <= (signals_left.get(ids) else 0)
+        and (signals_left.get(ids) else 0) + claimant_count(claimants, ids)
+          == signal_count(@found, ids)
+    }
+
+    invariant every each in claimants {
+      @entries[..at].has(each.0) and @successor_of.get(@known[each.0].ids) == each.1
+    }
+
+    invariant claimants.all_distinct(each => each.0)
+    invariant every place in 0..at {
+      if @successor_of.get(@known[@entries[place]].ids) is some(ids)
+          and not claimants.has((@entries[place], ids)) {
+        (signals_left.get(ids) else 0) == 0 and every each in claimants {
+          if each.1 == ids { @entries[..place].has(each.0) }
+        }
+      }
+    }
+
     successor = @successor_of.get(@known[entry].ids) else continue
     if signals_left[successor] == 0 { continue }
     signals_left[successor] -= 1
@@ -118,28 +238,91 @@ fn Likeness.traits(self, station: Ids, each: Identity) -> Traits {
   }
 }
 
+// Each heir is a signal of the station that its entry has become.
+spec fn Matcher.are_successors(self, heirs: [Size?]) -> Bool {
+  heirs.size == @known.size and every entry, heir in heirs {
+    if heir is some(signal) {
+      signal < @found.size and @successor_of.get(@known[entry].ids) == @found[signal].ids
+    }
+  }
+}
+
+// A recognized entry has an heir, unless its station's signals all went to earlier entries.
+spec fn Matcher.leaves_none_waiting(self, heirs: [Size?]) -> Bool {
+  heirs.size == @known.size and every place, entry in @entries {
+    every signal, each in @found {
+      if heirs[entry] is none and @successor_of.get(@known[entry].ids) == each.ids {
+        any earlier in 0..place { heirs[@entries[earlier]] == signal }
+      }
+    }
+  }
+}
+
 // Returns the signal, if any, that takes over each entry's number. Every entry tries for a close
 // likeness before any settles for less, so that none takes the edition that belongs on another
 // number.
 fn Matcher.choose_heirs(self) -> List<Size?> {
   claim result.size == @known.size and has_no_repeats(result)
+  claim @are_successors(result) and @leaves_none_waiting(result)
 
   var heirs = List<Size?>(), taken = Set<Size>()
   heirs.grow_to(@known.size, none)
   claimants = @claimants()
-  for likeness in Likeness.all {
+  for round, likeness in Likeness.all {
     invariant has_no_repeats(heirs) and every heir in heirs {
       if heir is some(signal) { taken.has(signal) }
+    }
+
+    invariant heirs.size == @known.size and is_shared_out(@found, claimants, heirs, taken)
+    invariant if round == Likeness.all.size {
+      every each in claimants { heirs[each.0] is not none }
     }
 
     var offers = @best_first.reversed()
       .group_by(signal => { likeness.traits(@found[signal].ids, @found[signal]) })
 
-    for (entry, successor) in claimants {
+    for at, (entry, successor) in claimants {
+      invariant has_no_repeats(heirs) and every heir in heirs {
+        if heir is some(signal) { taken.has(signal) }
+      }
+
+      invariant heirs.size == @known.size and is_shared_out(@found, claimants, heirs, taken)
+      invariant every traits, group in offers {
+        every signal in group { signal < @found.size and @found[signal].ids == traits.0 }
+      }
+
+      invariant if likeness == :station {
+        every signal, each in @found {
+          taken.has(signal)
+            or (offers.get((each.ids, none, none)) is some(group) and group.has(signal))
+        }
+      }
+
+      invariant if likeness == :station {
+        every each in claimants[..at] { heirs[each.0] is not none }
+      }
+
       if heirs[entry] is not none { continue }
+      prove is_waiting(claimants[at], heirs, successor)
+      prove claimants.count(each => is_waiting(each, heirs, successor)) > 0
+      prove free_count(@found, taken, successor) > 0
+      prove any signal in 0..@found.size {
+        @found[signal].ids == successor and not taken.has(signal)
+      }
+
       edit offered = offers.get(likeness.traits(successor, @known[entry])) else continue
+      spec heirs_before = heirs
+      spec taken_before = taken
       heirs[entry] = take_last_free(edit offered, edit taken)
+      proof share_one(@found, claimants, at, heirs_before, taken_before, heirs[entry], taken)
     }
+  }
+
+  prove every ids: Ids { claimants.count(each => is_waiting(each, heirs, ids)) == 0 }
+  prove every signal, each in @found {
+    if claimant_count(claimants, each.ids) == signal_count(@found, each.ids) { taken.has(signal) }
+  } by {
+    prove free_count(@found, taken, each.ids) == 0
   }
 
   heirs
@@ -147,7 +330,13 @@ fn Matcher.choose_heirs(self) -> List<Size?> {
 
 fn take_last_free(edit offered: List<Size>, edit taken: Set<Size>) -> Size? {
   claim if result is some(signal) { taken.has(signal) and not (old taken).has(signal) }
-  claim every signal in old taken { taken.has(signal) }
+  claim every signal: Size {
+    taken.has(signal) == ((old taken).has(signal) or result == signal)
+  }
+
+  claim if result is some(signal) { (old offered).has(signal) } else { offered.is_empty() }
+  claim every signal in offered { (old offered).has(signal) }
+  claim every signal in old offered { offered.has(signal) or taken.has(signal) }
 
   while offered.pop() is some(signal) {
     if taken.add(signal) { return signal }
@@ -171,14 +360,32 @@ fn Matcher.doubts(self) -> List<Doubt> {
 }
 
 fn Matcher.fates(self, heirs: [Size?], doubts: [Doubt]) -> List<Fate> {
+  proved require heirs.size == @known.size
   claim result.size == heirs.size
   claim every entry, fate in result {
-    if fate is :kept(signal) { heirs[entry] == signal }
+    match fate {
+      :kept(signal) => heirs[entry] == signal
+      :merged(signal) => heirs[entry] is none
+        and any other, each in @known { each.ids == @known[entry].ids and heirs[other] == signal }
+      :uncertain | :vanished => every other, each in @known {
+        each.ids != @known[entry].ids or heirs[other] is none
+      }
+    }
   }
 
   in_doubt = Set.of(doubts.flat_map(doubt => doubt.entries))
   var first_heirs = Map<Ids, Size>()
-  for entry in reverse @entries { first_heirs[@known[entry].ids] = heirs[entry] else continue }
+  for at, entry in reverse @entries {
+    invariant every ids, signal in first_heirs {
+      any other, each in @known { each.ids == ids and heirs[other] == signal }
+    }
+
+    invariant every later in at..@entries.size {
+      heirs[@entries[later]] is none or first_heirs.has(@known[@entries[later]].ids)
+    }
+
+    first_heirs[@known[entry].ids] = heirs[entry] else continue
+  }
 
   List.filled_by(heirs.size, entry => {
     if heirs[entry] is some(signal) { return Fate.kept(signal) }

@@ -20,7 +20,13 @@ pub fn carry_over(previous: ChannelList, scan: ChannelList) -> Move {
     identity.are_faithful(result.matches.known, result.matches.found, previous, scan)
   }
 
+  claim if succeeds {
+    matching.follows_stations(result.matches.known, result.matches.found, result.matches.fates)
+      and matching.merges_only_if_short(previous, result.matches.found, result.matches.fates)
+  }
+
   claim if succeeds { keeps_numbers(previous, result) }
+  claim if succeeds { stays_in_place(previous, result.list) }
   claim if succeeds { keeps_favorites(previous, result) }
   claim if succeeds { keeps_locks(previous, result) }
   claim if succeeds { locks_namesakes(previous, result.list) }
@@ -62,6 +68,20 @@ spec fn keeps_numbers(previous: ChannelList, move: Move) -> Bool {
     if fate is :kept(signal) {
       move.list.stations.get(signal) is some(heir)
         and heir.number == previous.stations[entry].number
+    }
+  }
+}
+
+// A station whose identifiers are still in the scan is on the lowest number that it had. This reads
+// only the two lists, and not what the matching made of them.
+spec fn stays_in_place(previous: ChannelList, list: ChannelList) -> Bool {
+  every was in previous.stations {
+    is_lowest = every other in previous.stations {
+      other.ids != was.ids or was.number <= other.number
+    }
+
+    if is_lowest and (any now in list.stations { now.ids == was.ids }) {
+      any now in list.stations { now.ids == was.ids and now.number == was.number }
     }
   }
 }

@@ -84,6 +84,42 @@ pub spec fn merges_only_if_short(previous: ChannelList, found: [Identity], fates
   }
 }
 
+// The two stations share a name, and neither was recognized.
+pub spec fn may_be(known: [Identity], was: Identity, found: [Identity], now: Identity) -> Bool {
+  was.name is not none
+    and was.name == now.name
+    and (every other: Ids { not identity.has_become(known, was.ids, found, other) })
+    and (every other: Ids { not identity.has_become(known, other, found, now.ids) })
+}
+
+// The doubts pair each entry with just the signals that it may be.
+pub spec fn lists_doubts(known: [Identity], found: [Identity], doubts: [Doubt]) -> Bool {
+  (every doubt in doubts { is_real(doubt, known, found) }) and every entry, was in known {
+    every signal, now in found {
+      if may_be(known, was, found, now) {
+        any doubt in doubts { doubt.entries.has(entry) and doubt.signals.has(signal) }
+      }
+    }
+  }
+}
+
+spec fn is_real(doubt: Doubt, known: [Identity], found: [Identity]) -> Bool {
+  doubt.signals.size > 0 and every entry in doubt.entries {
+    every signal in doubt.signals {
+      entry < known.size
+        and signal < found.size
+        and may_be(known, known[entry], found, found[signal])
+    }
+  }
+}
+
+// An entry is uncertain just if there's a signal that it may be.
+pub spec fn tells_doubt_from_loss(known: [Identity], found: [Identity], fates: [Fate]) -> Bool {
+  fates.size == known.size and every entry, was in known {
+    (fates[entry] == :uncertain) == any now in found { may_be(known, was, found, now) }
+  }
+}
+
 // `order` has each position below `count` once.
 spec fn is_order_of(order: [Size], count: Int) -> Bool {
   (every at in order { at < count })
@@ -103,10 +139,18 @@ type Matcher {
 }
   claim is_order_of(@entries, @known.size)
   claim is_order_of(@signals, @found.size) and is_order_of(@best_first, @found.size)
-  claim every was: Ids {
-    every now: Ids {
-      (@successor_of.get(was) == now) == identity.has_become(@known, was, @found, now)
+  claim every was, now in @successor_of {
+    identity.has_become(@known, was, @found, now) and @recognized.has(now)
+  }
+  claim every was in @known {
+    every now in @found {
+      if identity.has_become(@known, was.ids, @found, now.ids) {
+        @successor_of.get(was.ids) == now.ids
+      }
     }
+  }
+  claim every ids in @recognized {
+    any _, now in @successor_of { now == ids }
   }
 
 pub fn match_lists(previous: ChannelList, scan: ChannelList) -> Matching {
@@ -115,6 +159,8 @@ pub fn match_lists(previous: ChannelList, scan: ChannelList) -> Matching {
   claim identity.are_faithful(result.known, result.found, previous, scan)
   claim follows_stations(result.known, result.found, result.fates)
   claim merges_only_if_short(previous, result.found, result.fates)
+  claim lists_doubts(result.known, result.found, result.doubts)
+  claim tells_doubt_from_loss(result.known, result.found, result.fates)
 
   Identities { known, found } = identity.identify(previous, scan)
   successor_of = identity.successors(known, found)
@@ -346,12 +392,66 @@ fn take_last_free(edit offered: List<Size>, edit taken: Set<Size>) -> Size? {
 }
 
 fn Matcher.doubts(self) -> List<Doubt> {
+  claim lists_doubts(@known, @found, result)
+
   missing = @entries.filter(entry => not @successor_of.has(@known[entry].ids))
   unfamiliar = @signals.filter(signal => not @recognized.has(@found[signal].ids))
   signals_named = unfamiliar.group_by(signal => @found[signal].name)
 
+  entries_named = missing.group_by(entry => @known[entry].name)
+  prove every entry, was in @known { missing.has(entry) == not @successor_of.has(was.ids) }
+  prove every signal, now in @found { unfamiliar.has(signal) == not @recognized.has(now.ids) }
+  prove every was in @known {
+    @successor_of.has(was.ids)
+      == any other: Ids { identity.has_become(@known, was.ids, @found, other) }
+  }
+
+  prove every now in @found {
+    @recognized.has(now.ids)
+      == any other: Ids { identity.has_become(@known, other, @found, now.ids) }
+  }
+
+  prove every entry, was in @known {
+    every signal, now in @found {
+      may_be(@known, was, @found, now)
+        == (was.name is not none
+          and was.name == now.name
+          and missing.has(entry)
+          and unfamiliar.has(signal))
+    }
+  }
+
+  prove every name, group in entries_named {
+    every entry in group {
+      missing.has(entry) and entry < @known.size and @known[entry].name == name
+    }
+  }
+
+  prove every name, group in signals_named {
+    every signal in group {
+      unfamiliar.has(signal) and signal < @found.size and @found[signal].name == name
+    }
+  }
+
+  prove every entry in missing {
+    entries_named.get(@known[entry].name) is some(group) and group.has(entry)
+  }
+
+  prove every signal in unfamiliar {
+    signals_named.get(@found[signal].name) is some(group) and group.has(signal)
+  }
+
   var doubts = List<Doubt>()
-  for name, entries in missing.group_by(entry => @known[entry].name) {
+  for name, entries in entries_named {
+    invariant every doubt in doubts { is_real(doubt, @known, @found) }
+    invariant every entry, was in @known {
+      every signal, now in @found {
+        if may_be(@known, was, @found, now) and not _rest.has(was.name) {
+          any doubt in doubts { doubt.entries.has(entry) and doubt.signals.has(signal) }
+        }
+      }
+    }
+
     if name is none { continue }
     doubts.push(Doubt { entries, signals: signals_named.get(name) else continue })
   }
@@ -370,6 +470,12 @@ fn Matcher.fates(self, heirs: [Size?], doubts: [Doubt]) -> List<Fate> {
       :uncertain | :vanished => every other, each in @known {
         each.ids != @known[entry].ids or heirs[other] is none
       }
+    }
+  }
+
+  claim every entry, fate in result {
+    if fate is :uncertain | :vanished {
+      (fate == :uncertain) == any doubt in doubts { doubt.entries.has(entry) }
     }
   }
 

@@ -25,6 +25,13 @@ pub fn carry_over(previous: ChannelList, scan: ChannelList) -> Move {
       and matching.merges_only_if_short(previous, result.matches.found, result.matches.fates)
   }
 
+  claim if succeeds {
+    matching.lists_doubts(result.matches.known, result.matches.found, result.matches.doubts)
+      and matching.tells_doubt_from_loss(
+        result.matches.known, result.matches.found, result.matches.fates,
+      )
+  }
+
   claim if succeeds { keeps_numbers(previous, result) }
   claim if succeeds { stays_in_place(previous, result.list) }
   claim if succeeds { keeps_favorites(previous, result) }

@@ -1,6 +1,6 @@
 // Decides which signals of the scan are locked. This casts a wider net than matching does, since a
 // lock too many costs the owner a PIN, and a lock too few may go unnoticed.
-import ./channels { ChannelList, Ids }
+import ./channels { ChannelList, Ids, Station }
 import ./identity { Identity, Label }
 import ./matching { Doubt, Fate, Matching }
 import ./names { Tag }
@@ -35,12 +35,73 @@ pub spec fn locks_duplicates(
     }
 }
 
+// The rule by which an old station's lock goes to a signal.
+spec fn inherits_lock(
+  old_stations: [Station],
+  known: [Identity],
+  found: [Identity],
+  now: Identity,
+) -> Bool {
+  old_stations.size == known.size and any entry, was in known {
+    old_stations[entry].is_locked
+      and (identity.has_become(known, was.ids, found, now.ids)
+        or are_duplicates(was, now)
+        or (was.name is not none and was.name == now.name and not has_edition(known, now))
+        or any other in known {
+          other.ids == was.ids and matching.may_be(known, other, found, now)
+        })
+  }
+}
+
+spec fn has_edition(known: [Identity], now: Identity) -> Bool {
+  any was in known { was.name == now.name and was.region == now.region }
+}
+
+// These locks cover the scan's own, those that are inherited, and all their duplicates.
+pub spec fn are_enough(
+  locked: [Bool],
+  previous: ChannelList,
+  scan: ChannelList,
+  matches: Matching,
+) -> Bool {
+  scan.stations.size == locked.size
+    and leaves_no_duplicate(locked, matches.found)
+    and every signal, now in matches.found {
+      if scan.stations[signal].is_locked
+          or inherits_lock(previous.stations, matches.known, matches.found, now) {
+        locked[signal]
+      }
+    }
+}
+
+// Nothing is locked without cause: any locks that are enough include all of these.
+pub spec fn are_all_needed(
+  locked: [Bool],
+  previous: ChannelList,
+  scan: ChannelList,
+  matches: Matching,
+) -> Bool {
+  every other: List<Bool> {
+    if are_enough(other, previous, scan, matches) { is_within(locked, other) }
+  }
+}
+
+spec fn is_within(fewer: [Bool], more: [Bool]) -> Bool {
+  fewer.size == more.size and every at, is_locked in fewer {
+    if is_locked { more[at] }
+  }
+}
+
 // Returns whether each of the scan's stations is to be locked.
 pub fn carry(previous: ChannelList, scan: ChannelList, matches: Matching) -> List<Bool> {
   proved require matches.fates.size == previous.stations.size
   proved require matches.known.size == previous.stations.size
   proved require matches.found.size == scan.stations.size
+  proved require matching.follows_stations(matches.known, matches.found, matches.fates)
+  proved require matching.lists_doubts(matches.known, matches.found, matches.doubts)
   claim result.size == scan.stations.size
+  claim are_enough(result, previous, scan, matches)
+  claim are_all_needed(result, previous, scan, matches)
   claim locks_duplicates(
     previous.stations.map(station => station.is_locked),
     matches.known,
@@ -67,6 +128,50 @@ pub fn carry(previous: ChannelList, scan: ChannelList, matches: Matching) -> Lis
       or suspects.has(signal)
   })
 
+  prove every signal, now in found {
+    if inherited[signal] {
+      scan.stations[signal].is_locked or inherits_lock(previous.stations, matches.known, found, now)
+    }
+  }
+
+  spec known = matches.known
+  prove every entry, was in known {
+    every now in found {
+      if previous.stations[entry].is_locked
+          and identity.has_become(known, was.ids, found, now.ids) {
+        matches.fates[entry].signal() is some(heir)
+          and heir < found.size
+          and inherited[heir]
+          and found[heir].ids == now.ids
+      }
+    }
+  }
+
+  prove every entry, was in known {
+    every signal, now in found {
+      if previous.stations[entry].is_locked
+          and (are_duplicates(was, now)
+            or (was.name is not none and was.name == now.name and not has_edition(known, now))) {
+        inherited[signal]
+      }
+    }
+  }
+
+  prove every was in known {
+    every signal, now in found {
+      if old_locks.ids.has(was.ids) and matching.may_be(known, was, found, now) {
+        inherited[signal]
+      }
+    }
+  }
+
+  // Of a station that was matched by name, only the chosen signal inherits the lock directly.
+  prove every now in found {
+    if inherits_lock(previous.stations, matches.known, found, now) {
+      any signal, each in found { inherited[signal] and each.ids == now.ids }
+    }
+  }
+
   spread(inherited, found)
 }
 
@@ -79,23 +184,43 @@ type OldLocks {
   unlocked_labels: Set<Label> = Set(),
 }
 
-spec fn OldLocks.remember(self, entry: Identity, fate: Fate) -> Bool {
-  @ids.has(entry.ids)
-    and (if entry.label() is some(label) { @labels.has(label) })
-    and (if fate.signal() is some(signal) { @signals.has(signal) })
+// These are the marks of the first `count` entries, and of no others.
+spec fn OldLocks.remember(
+  self,
+  stations: [Station],
+  known: [Identity],
+  fates: [Fate],
+  count: Int,
+) -> Bool {
+  stations.size == known.size == fates.size
+    and count <= known.size
+    and (every signal: Size {
+      @signals.has(signal)
+        == any at in 0..count { stations[at].is_locked and fates[at].signal() == signal }
+    })
+    and (every ids: Ids {
+      @ids.has(ids) == any at in 0..count { stations[at].is_locked and known[at].ids == ids }
+    })
+    and (every name: Tag {
+      @names.has(name) == any at in 0..count { stations[at].is_locked and known[at].name == name }
+    })
+    and (every label: Label {
+      @labels.has(label)
+        == any at in 0..count { stations[at].is_locked and known[at].label() == label }
+    })
+    and every label: Label {
+      @unlocked_labels.has(label)
+        == any at in 0..count { not stations[at].is_locked and known[at].label() == label }
+    }
 }
 
 fn OldLocks.new(previous: ChannelList, known: [Identity], fates: [Fate]) -> OldLocks {
   proved require known.size == previous.stations.size and fates.size == known.size
-  claim every entry, each in known {
-    if previous.stations[entry].is_locked { result.remember(each, fates[entry]) }
-  }
+  claim result.remember(previous.stations, known, fates, known.size)
 
   var locks = OldLocks {}
   for entry, each in known {
-    invariant every earlier in 0..entry {
-      if previous.stations[earlier].is_locked { locks.remember(known[earlier], fates[earlier]) }
-    }
+    invariant locks.remember(previous.stations, known, fates, entry)
 
     if previous.stations[entry].is_locked {
       if fates[entry].signal() is some(signal) { locks.signals.add(signal) }
@@ -118,11 +243,24 @@ fn OldLocks.cover(self, signal: Size, found: Identity) -> Bool {
   @labels.has(label) or (@names.has(label.0) and not @unlocked_labels.has(label))
 }
 
+spec fn OldLocks.is_suspect(self, signal: Size, known: [Identity], doubts: [Doubt]) -> Bool {
+  any doubt in doubts {
+    doubt.signals.has(signal)
+      and any entry in doubt.entries { entry < known.size and @ids.has(known[entry].ids) }
+  }
+}
+
 // Returns the signals that a locked station may have become. The exception for an edition that was
 // left unlocked doesn't apply, since nobody knows which edition these are.
 fn OldLocks.suspects(self, known: [Identity], doubts: [Doubt]) -> Set<Size> {
+  claim every signal: Size { result.has(signal) == @is_suspect(signal, known, doubts) }
+
   var suspects = Set<Size>()
-  for doubt in doubts {
+  for at, doubt in doubts {
+    invariant every signal: Size {
+      suspects.has(signal) == @is_suspect(signal, known, doubts[..at])
+    }
+
     if doubt.entries.any(entry => @ids.has(known[entry].ids)) { suspects.extend(doubt.signals) }
   }
 
@@ -135,6 +273,12 @@ fn spread(inherited: [Bool], found: [Identity]) -> List<Bool> {
   claim leaves_no_duplicate(result, found)
   claim every signal, is_locked in inherited {
     if is_locked { result[signal] }
+  }
+
+  claim every other: List<Bool> {
+    if leaves_no_duplicate(other, found) and is_within(inherited, other) {
+      is_within(result, other)
+    }
   }
 
   signals = channels.positions(found)
@@ -164,6 +308,21 @@ fn spread(inherited: [Bool], found: [Identity]) -> List<Bool> {
       }
     }
 
+    invariant every at in pending { at < found.size and locked[at] }
+    invariant every ids, group in by_ids {
+      every at in group { at < found.size and found[at].ids == ids }
+    }
+
+    invariant every label, group in by_label {
+      every at in group { at < found.size and found[at].label() == label }
+    }
+
+    invariant every other: List<Bool> {
+      if leaves_no_duplicate(other, found) and is_within(inherited, other) {
+        is_within(locked, other)
+      }
+    }
+
     if by_ids.swap_remove(found[signal].ids) is some(group) {
       lock(group, edit locked, edit pending)
     }
@@ -181,6 +340,8 @@ fn lock(group: [Size], edit locked: List<Bool>, edit pending: List<Size>) {
   claim every at in 0..locked.size {
     if (old pending).has(at) or locked[at] != (old locked)[at] { pending.has(at) }
   }
+
+  claim every at in pending { (old pending).has(at) or group.has(at) }
 
   for signal in group {
     if not locked[signal] { pending.push(signal) }

@@ -46,6 +46,13 @@ pub fn carry_over(previous: ChannelList, scan: ChannelList) -> Move {
     )
   }
 
+  claim if succeeds { locks_doubtful(previous, result) }
+  claim if succeeds {
+    locked = result.list.stations.map(station => station.is_locked)
+    locks.are_enough(locked, previous, scan, result.matches)
+      and locks.are_all_needed(locked, previous, scan, result.matches)
+  }
+
   matches = matching.match_lists(previous, scan)
   var carried = previous.favorites.map(members => favorites.carry(members, matches.fates))
   for list in scan.favorites.size..carried.size {
@@ -134,6 +141,21 @@ spec fn locks_namesakes_of(stations: [Station], list: ChannelList, is_cut: Bool)
       has_its_name = names.are_spelled_alike(station.name, now.name)
         or (is_cut and names.begin_alike(station.name, now.name))
       if station.is_locked and has_its_name and now.region == station.region { now.is_locked }
+    }
+  }
+}
+
+// Whatever the report says that a locked station may be is locked, whichever of its signals had the
+// lock.
+spec fn locks_doubtful(previous: ChannelList, move: Move) -> Bool {
+  every doubt in move.matches.doubts {
+    every entry in doubt.entries {
+      every signal in doubt.signals {
+        previous.stations.get(entry) is some(was)
+          and move.list.stations.get(signal) is some(now)
+          and (now.is_locked
+            or every other in previous.stations { other.ids != was.ids or not other.is_locked })
+      }
     }
   }
 }

@@ -34,6 +34,11 @@ pub fn carry_over(previous: ChannelList, scan: ChannelList) -> Move {
 
   claim if succeeds { keeps_numbers(previous, result) }
   claim if succeeds { stays_in_place(previous, result.list) }
+  claim if succeeds {
+    numbers = result.list.stations.map(station => station.number)
+    numbering.avoids_old_numbers(numbers, previous, result.matches.fates)
+  }
+
   claim if succeeds { keeps_favorites(previous, result) }
   claim if succeeds { keeps_locks(previous, result) }
   claim if succeeds { locks_namesakes(previous, result.list) }

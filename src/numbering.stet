@@ -2,6 +2,21 @@
 import ./channels { ChannelList, Number, max_number }
 import ./matching { Fate, Matching }
 
+// An old number leads to the signal that took it over, or to nothing, unless every other number is
+// in use.
+pub spec fn avoids_old_numbers(numbers: [Number], previous: ChannelList, fates: [Fate]) -> Bool {
+  (every number: Number { is_familiar(number, previous) or numbers.has(number) })
+    or every signal, number in numbers {
+      every entry, was in previous.stations {
+        if was.number == number { fates.get(entry) is some(:kept(heir)) and heir == signal }
+      }
+    }
+}
+
+spec fn is_familiar(number: Number, previous: ChannelList) -> Bool {
+  any was in previous.stations { was.number == number }
+}
+
 // Returns a number for each of the scan's stations.
 pub fn assign(previous: ChannelList, scan: ChannelList, matches: Matching) -> List<Number> {
   proved require matches.fates.size == previous.stations.size
@@ -12,10 +27,14 @@ pub fn assign(previous: ChannelList, scan: ChannelList, matches: Matching) -> Li
     if fate is :kept(signal) { result.get(signal) == previous.stations[entry].number }
   }
 
+  claim avoids_old_numbers(result, previous, matches.fates)
+
   kept = kept_numbers(previous, matches.fates, scan.stations.size)
   newcomers = scan.in_channel_order()
     .filter(signal => kept[signal] is none)
     .sorted_by(signal => matches.roles[signal] == :spare)
+
+  prove newcomers.all_distinct(signal => signal)
 
   var numbers = copy kept
   free = free_numbers(previous, kept, newcomers.size)
@@ -26,8 +45,15 @@ pub fn assign(previous: ChannelList, scan: ChannelList, matches: Matching) -> Li
       kept[signal] is none or numbers[signal] == kept[signal]
     }
 
+    invariant every earlier in 0..at { numbers[newcomers[earlier]] == free[earlier] }
+    invariant every signal, each in numbers {
+      if each is some(given) { kept[signal] == given or free.has(given) }
+    }
+
     numbers[newcomers[at]] = number
   }
+
+  prove every number in free { numbers.has(number) }
 
   numbers.map(number => number else panic("a scan has no more stations than there are numbers"))
 }
@@ -39,6 +65,12 @@ fn kept_numbers(previous: ChannelList, fates: [Fate], signal_count: Size) -> Lis
   claim every entry, fate in fates {
     if fate is :kept(signal) {
       signal < signal_count and result[signal] == previous.stations[entry].number
+    }
+  }
+
+  claim every signal, number in result {
+    number is none or any entry, was in previous.stations {
+      fates[entry] == :kept(signal) and number == was.number
     }
   }
 
@@ -59,6 +91,11 @@ fn kept_numbers(previous: ChannelList, fates: [Fate], signal_count: Size) -> Lis
 fn free_numbers(previous: ChannelList, kept: [Number?], count: Size) -> List<Number> {
   claim result.all_distinct(number => number)
   claim every number in result { not kept.has(number) }
+  claim if any number in result { is_familiar(number, previous) } {
+    every number: Number {
+      is_familiar(number, previous) or kept.has(number) or result.has(number)
+    }
+  }
 
   familiar = Set.of(previous.stations.map(station => station.number))
   highest = familiar.keys().max() else 0
@@ -67,6 +104,12 @@ fn free_numbers(previous: ChannelList, kept: [Number?], count: Size) -> List<Num
   for step in 0..2 * max_number {
     invariant every each in kept { taken.has(each) }
     invariant every each in free { taken.has(each) and not kept.has(each) }
+    invariant every each in taken { kept.has(each) or (each is some(given) and free.has(given)) }
+    invariant step > max_number or every each in free { not familiar.has(each) }
+    invariant every each: Number {
+      steps_to_reach = if each > highest { each - highest } else { each - highest + max_number }
+      steps_to_reach > step or familiar.has(each) or taken.has(each)
+    }
 
     if free.size == count { break }
     number: Number = (highest + step) % max_number + 1

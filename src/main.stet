@@ -38,6 +38,7 @@ data Failure { trouble: Trouble, message: Text }
 
 // The only thing that's ever written is the list that the rules are proved of.
 claim never uses files except [files.read, io.save]
+claim never uses io.save except [move_channels]
 
 claim before io.save(_, file, _) {
   any mover.carry_over(_, _) returned moved {
@@ -68,7 +69,34 @@ fn refuse_to_overwrite(input: cli.File, out: cli.File) {
   }
 }
 
+spec fn is_apart(input: Path, out: Path) -> Bool {
+  any io.is_same_file(first, second) returned is_same {
+    first == input and second == out and not is_same
+  }
+}
+
+spec fn was_read(list: ChannelList, file: Path) -> Bool {
+  any io.read(path, _) returned contents {
+    path == file
+      and any list_file.decode(bytes) returned decoded { bytes == contents and decoded == list }
+  }
+}
+
 fn move_channels(files: Files) {
+  // It only saves to --out, once that has been found to be neither input.
+  claim before io.save(path, _, _) {
+    path == files.out.path()
+      and is_apart(files.previous.path(), path)
+      and is_apart(files.scan.path(), path)
+  }
+
+  // The move is from what --old holds to what --scan holds.
+  claim before mover.carry_over(previous, scan) {
+    was_read(previous, files.previous.path()) and was_read(scan, files.scan.path())
+  }
+
+  claim if succeeds { io.save returned _ }
+
   refuse_to_overwrite(files.previous, files.out)
   refuse_to_overwrite(files.scan, files.out)
   previous = load(files.previous)

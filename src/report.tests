@@ -1,3 +1,4 @@
+import ./model
 import ./samples { MoveSketch, list_of, station, strong, weak }
 
 fn report(previous: ChannelList, scan: ChannelList) -> Text {
@@ -77,4 +78,32 @@ test "whatever a locked station may be is shown as locked" (sketch: MoveSketch) 
       is_new_doubt = true
     }
   }
+}
+
+// Returns the channel number on each of a section's lines that begins with `words`.
+fn numbers_under(title: Str, text: Str, words: Str = "") -> List<Int> {
+  (_, some(rest)) = text.cut_text("\n{title}:\n") else return []
+  rest.cut_text("\n\n").0.lines().filter_map(line => {
+    cells = try line.trim().strip_prefix(words)
+    cells.trim().cut(' ').0.to_int() else panic("a line has no number")
+  })
+}
+
+test "each old number that's lost and each new one is reported once" (sketch: MoveSketch) {
+  (previous, scan) = sketch.build()
+  expected = model.outcome(previous, scan) catch _ { return }
+  text = report(previous, scan)
+  expect numbers_under("Vanished", text) == expected.vanished
+  expect numbers_under("Not matched confidently", text, "was").sorted() == expected.uncertain
+
+  before = previous.stations.map(each => Int(each.number)).sorted()
+  after = expected.stations.map(each => Int(each.number)).sorted()
+  lost = expected.vanished + expected.uncertain + numbers_under("Duplicates that are gone", text)
+  expect lost.sorted() == before.filter(number => not after.has(number))
+  expect text.starts_with("Kept {before.size - lost.size} of {before.size} ")
+
+  gained = numbers_under("Arrived", text)
+    + numbers_under("Not matched confidently", text, "may be")
+    + numbers_under("Spare duplicates", text)
+  expect gained.sorted() == after.filter(number => not before.has(number))
 }

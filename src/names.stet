@@ -89,17 +89,13 @@ fn join_equal(edit same: UnionFind, keys: [Text]) {
 
   claim if joins_only_equal(old same, keys) { joins_only_equal(same, keys) }
 
-  spec before = same
   var first_with = Map<Text, Size>()
   for at, key in keys {
-    invariant keeps_joined(before, same)
     invariant every each, first in first_with { first < at and keys[first] == each }
     invariant every earlier in 0..at {
       keys[earlier].size == 0
         or (first_with.get(keys[earlier]) is some(first) and are_joined(same, first, earlier))
     }
-
-    invariant if joins_only_equal(before, keys) { joins_only_equal(same, keys) }
 
     if not key.is_empty() { _ = same.union(first_with.get_or_insert(key, at), at) }
   }
@@ -108,12 +104,7 @@ fn join_equal(edit same: UnionFind, keys: [Text]) {
 fn join_pairs(edit same: UnionFind, pairs: [(Size, Size)]) {
   claim keeps_joined(old same, same)
 
-  spec before = same
-  for (a, b) in pairs {
-    invariant keeps_joined(before, same)
-
-    _ = same.union(a, b)
-  }
+  for (a, b) in pairs { _ = same.union(a, b) }
 }
 
 // Returns how many bytes were to spare, if so few that a next character may not have fitted.

@@ -77,8 +77,6 @@ fn kept_numbers(previous: ChannelList, fates: [Fate], signal_count: Size) -> Lis
   var numbers = List<Number?>()
   numbers.grow_to(signal_count, none)
   for entry, fate in fates {
-    invariant every later in entry..fates.size { not numbers.has(previous.stations[later].number) }
-
     if fate is :kept(signal) { numbers[signal] = previous.stations[entry].number }
   }
 

@@ -31,6 +31,7 @@ test "a name that had room to go on isn't the start of a longer one" {
     ("News", "News 24"),
     ("News            ", "Newsround"),
     ("Discovery Kids", "Discovery Kids 2"),
+    ("Discovery Kids", "Discovery KidsTV"),
     ("Discovery Sport", "Discovery Sport2"),
     ("Discovery Sport", "Discovery Sport+1"),
     ("Northern Sports ", "Northern Sportsman"),

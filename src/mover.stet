@@ -14,7 +14,7 @@ pub data Move { list: ChannelList, matches: Matching }
 pub data NoRoomForFavorites { list: Size }
 
 pub fn carry_over(previous: ChannelList, scan: ChannelList) -> Move {
-  claim if previous.favorites.size <= scan.favorites.size { succeeds }
+  claim if has_room_for_favorites(previous, scan) { succeeds }
   claim if succeeds { has_every_signal(result.list, scan) }
   claim if succeeds {
     identity.are_faithful(result.matches.known, result.matches.found, previous, scan)
@@ -68,6 +68,11 @@ pub fn carry_over(previous: ChannelList, scan: ChannelList) -> Move {
   carried.grow_to(scan.favorites.size, [])
   numbers = numbering.assign(previous, scan, matches)
   Move { list: scan.arranged(numbers, locks.carry(previous, scan, matches), carried), matches }
+}
+
+// The scan's revision has each list of favorites that's in use.
+spec fn has_room_for_favorites(previous: ChannelList, scan: ChannelList) -> Bool {
+  every list, members in previous.favorites { list < scan.favorites.size or members.size == 0 }
 }
 
 // The new list is the scan in all but its numbers, locks and favorites, and no lock is lifted.

@@ -15,11 +15,12 @@
 6. My old list and the scan are never changed, and the new list is never half written.
 
 ## Other rules
-- Names are compared without regard to case, spaces at either end, or how an accent is encoded. A blank name matches nothing.
+- Names are compared without regard to case, spaces at either end, or how an accent is encoded. A blank name matches nothing, and nor does one that revision 1 cut down to spaces.
 - If either list is revision 1, names are also the same if their first 16 bytes are, or if one may be what revision 1 kept of the other in some spelling. Names that are the same as a third are the same as each other. So long names that begin alike can be in doubt, and can share a lock.
 - Between duplicates that are otherwise equal, the one with the lower number in the scan is chosen.
 - If the old list had a station on several numbers, each keeps a signal while there are enough, lowest number first. The rest are reported as duplicates that are gone.
 - A favorite on a duplicate that's gone moves to its station's lowest number. If that puts a station in a list twice, it keeps the earlier place.
+- A lock on any one of a station's old numbers counts for the whole station, even if it's in doubt under another name.
 - The scan's own favorites are replaced by the owner's. Its own locks stay, and go to their duplicates.
 - Past channel 65,535, arrivals fill the gaps from 1. They take a number that was in the old list only if no other is left.
 - A vanished station isn't in the new list, so its lock isn't remembered if it comes back in a later scan. The report says that it was locked.

@@ -73,3 +73,15 @@ test "a lock on a spare duplicate counts for a station that's in doubt under ano
   known = [station(1, 90, "Night"), late()]
   expect locked(known, [station(1, 91, "Night", region: 2), station(2, 10, "One")]) == [1]
 }
+
+test "a lock goes to the name that its station had on another number" {
+  known = [late(), station(801, 90, "Late HD", region: 1)]
+  found = [station(1, 90, "Late", region: 1), station(2, 91, "Late HD", region: 1)]
+  expect locked(known, found) == [1, 2]
+}
+
+test "an edition with a locked station's identifiers stays locked when it gets its own" {
+  known = [late(), station(801, 90, "Late", region: 2)]
+  found = [station(1, 90, "Late", region: 1), station(2, 91, "Late", region: 2)]
+  expect locked(known, found) == [1, 2]
+}

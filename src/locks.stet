@@ -35,6 +35,11 @@ pub spec fn locks_duplicates(
     }
 }
 
+// A lock on any one of a station's numbers counts for the whole station.
+pub spec fn has_lock(stations: [Station], ids: Ids) -> Bool {
+  any station in stations { station.ids == ids and station.is_locked }
+}
+
 // The rule by which an old station's lock goes to a signal.
 spec fn inherits_lock(
   old_stations: [Station],
@@ -42,14 +47,12 @@ spec fn inherits_lock(
   found: [Identity],
   now: Identity,
 ) -> Bool {
-  old_stations.size == known.size and any entry, was in known {
-    old_stations[entry].is_locked
+  any was in known {
+    has_lock(old_stations, was.ids)
       and (identity.has_become(known, was.ids, found, now.ids)
         or are_duplicates(was, now)
         or (was.name is not none and was.name == now.name and not has_edition(known, now))
-        or any other in known {
-          other.ids == was.ids and matching.may_be(known, other, found, now)
-        })
+        or matching.may_be(known, was, found, now))
   }
 }
 
@@ -95,8 +98,7 @@ spec fn is_within(fewer: [Bool], more: [Bool]) -> Bool {
 // Returns whether each of the scan's stations is to be locked.
 pub fn carry(previous: ChannelList, scan: ChannelList, matches: Matching) -> List<Bool> {
   proved require matches.fates.size == previous.stations.size
-  proved require matches.known.size == previous.stations.size
-  proved require matches.found.size == scan.stations.size
+  proved require identity.are_faithful(matches.known, matches.found, previous, scan)
   proved require matching.follows_stations(matches.known, matches.found, matches.fates)
   proved require matching.lists_doubts(matches.known, matches.found, matches.doubts)
   claim result.size == scan.stations.size

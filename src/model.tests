@@ -114,11 +114,11 @@ fn World.may_have_become(self, was: Station, now: Station) -> Bool {
 
 fn World.inherits_lock(self, now: Station) -> Bool {
   is_new_edition = not @known.any(was => @same_label(was, now))
-  @known.filter(was => was.is_locked).any(was => {
+  @known.filter(was => @known.any(each => each.ids == was.ids and each.is_locked)).any(was => {
     @successor(was.ids) == now.ids
       or @same_label(was, now)
       or (@same_name(was, now) and is_new_edition)
-      or @known.any(each => each.ids == was.ids and @may_have_become(each, now))
+      or @may_have_become(was, now)
   })
 }
 

@@ -137,8 +137,8 @@ spec fn keeps_locks(previous: ChannelList, move: Move) -> Bool {
   }
 }
 
-// A station that was locked, or is now, can't be watched under its name in its region. This reads
-// the names in the lists themselves, and not what the matching made of them.
+// A station that was locked, or is now, can't be watched under any of its names and regions. This
+// reads the names in the lists themselves, and not what the matching made of them.
 spec fn locks_namesakes(previous: ChannelList, list: ChannelList) -> Bool {
   is_cut = previous.revision == :one or list.revision == :one
   locks_namesakes_of(previous.stations, list, is_cut)
@@ -150,7 +150,9 @@ spec fn locks_namesakes_of(stations: [Station], list: ChannelList, is_cut: Bool)
     every now in list.stations {
       has_its_name = names.are_spelled_alike(station.name, now.name)
         or (is_cut and names.begin_alike(station.name, now.name))
-      if station.is_locked and has_its_name and now.region == station.region { now.is_locked }
+      if locks.has_lock(stations, station.ids) and has_its_name and now.region == station.region {
+        now.is_locked
+      }
     }
   }
 }

@@ -20,7 +20,7 @@
 - Between duplicates that are otherwise equal, the one with the lower number in the scan is chosen.
 - If the old list had a station on several numbers, each keeps a signal while there are enough, lowest number first. The rest are reported as duplicates that are gone.
 - A favorite on a duplicate that's gone moves to its station's lowest number. If that puts a station in a list twice, it keeps the earlier place.
-- A lock on any one of a station's old numbers counts for the whole station, even if it's in doubt under another name.
+- A lock on any one of a station's old numbers counts for the whole station, under each name and region that it had.
 - The scan's own favorites are replaced by the owner's. Its own locks stay, and go to their duplicates.
 - Past channel 65,535, arrivals fill the gaps from 1. They take a number that was in the old list only if no other is left.
 - A vanished station isn't in the new list, so its lock isn't remembered if it comes back in a later scan. The report says that it was locked.

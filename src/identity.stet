@@ -29,7 +29,7 @@ pub spec fn are_faithful(
     and have_names(found, scan.stations, found, scan.stations, is_cut)
 }
 
-spec fn have_ids_and_regions(these: [Identity], stations: [Station]) -> Bool {
+pub spec fn have_ids_and_regions(these: [Identity], stations: [Station]) -> Bool {
   these.size == stations.size and every at, station in stations {
     these[at].ids == station.ids and these[at].region == station.region
   }

@@ -48,12 +48,15 @@ spec fn inherits_lock(
   now: Identity,
 ) -> Bool {
   any was in known {
-    has_lock(old_stations, was.ids)
-      and (identity.has_become(known, was.ids, found, now.ids)
-        or are_duplicates(was, now)
-        or (was.name is not none and was.name == now.name and not has_edition(known, now))
-        or matching.may_be(known, was, found, now))
+    has_lock(old_stations, was.ids) and hands_on(was, known, found, now)
   }
+}
+
+spec fn hands_on(was: Identity, known: [Identity], found: [Identity], now: Identity) -> Bool {
+  identity.has_become(known, was.ids, found, now.ids)
+    or are_duplicates(was, now)
+    or (was.name is not none and was.name == now.name and not has_edition(known, now))
+    or matching.may_be(known, was, found, now)
 }
 
 spec fn has_edition(known: [Identity], now: Identity) -> Bool {
@@ -98,7 +101,8 @@ spec fn is_within(fewer: [Bool], more: [Bool]) -> Bool {
 // Returns whether each of the scan's stations is to be locked.
 pub fn carry(previous: ChannelList, scan: ChannelList, matches: Matching) -> List<Bool> {
   proved require matches.fates.size == previous.stations.size
-  proved require identity.are_faithful(matches.known, matches.found, previous, scan)
+  proved require identity.have_ids_and_regions(matches.known, previous.stations)
+  proved require matches.found.size == scan.stations.size
   proved require matching.follows_stations(matches.known, matches.found, matches.fates)
   proved require matching.lists_doubts(matches.known, matches.found, matches.doubts)
   claim result.size == scan.stations.size
@@ -131,6 +135,14 @@ pub fn carry(previous: ChannelList, scan: ChannelList, matches: Matching) -> Lis
   })
 
   prove every signal, now in found {
+    if old_locks.cover(signal, now) or suspects.has(signal) {
+      any was in matches.known {
+        old_locks.ids.has(was.ids) and hands_on(was, matches.known, found, now)
+      }
+    }
+  }
+
+  prove every signal, now in found {
     if inherited[signal] {
       scan.stations[signal].is_locked or inherits_lock(previous.stations, matches.known, found, now)
     }
@@ -139,8 +151,7 @@ pub fn carry(previous: ChannelList, scan: ChannelList, matches: Matching) -> Lis
   spec known = matches.known
   prove every entry, was in known {
     every now in found {
-      if previous.stations[entry].is_locked
-          and identity.has_become(known, was.ids, found, now.ids) {
+      if old_locks.ids.has(was.ids) and identity.has_become(known, was.ids, found, now.ids) {
         matches.fates[entry].signal() is some(heir)
           and heir < found.size
           and inherited[heir]
@@ -149,9 +160,9 @@ pub fn carry(previous: ChannelList, scan: ChannelList, matches: Matching) -> Lis
     }
   }
 
-  prove every entry, was in known {
+  prove every was in known {
     every signal, now in found {
-      if previous.stations[entry].is_locked
+      if old_locks.ids.has(was.ids)
           and (are_duplicates(was, now)
             or (was.name is not none and was.name == now.name and not has_edition(known, now))) {
         inherited[signal]
@@ -177,10 +188,10 @@ pub fn carry(previous: ChannelList, scan: ChannelList, matches: Matching) -> Lis
   spread(inherited, found)
 }
 
-// What the locked entries of the old list can be recognized by.
+// What the locked stations of the old list can be recognized by.
 type OldLocks {
+  ids: Set<Ids>,
   signals: Set<Size> = Set(),
-  ids: Set<Ids> = Set(),
   names: Set<Tag> = Set(),
   labels: Set<Label> = Set(),
   unlocked_labels: Set<Label> = Set(),
@@ -194,39 +205,37 @@ spec fn OldLocks.remember(
   fates: [Fate],
   count: Int,
 ) -> Bool {
-  stations.size == known.size == fates.size
+  known.size == fates.size
     and count <= known.size
+    and (every ids: Ids { @ids.has(ids) == has_lock(stations, ids) })
     and (every signal: Size {
       @signals.has(signal)
-        == any at in 0..count { stations[at].is_locked and fates[at].signal() == signal }
-    })
-    and (every ids: Ids {
-      @ids.has(ids) == any at in 0..count { stations[at].is_locked and known[at].ids == ids }
+        == any at in 0..count { @ids.has(known[at].ids) and fates[at].signal() == signal }
     })
     and (every name: Tag {
-      @names.has(name) == any at in 0..count { stations[at].is_locked and known[at].name == name }
+      @names.has(name) == any at in 0..count { @ids.has(known[at].ids) and known[at].name == name }
     })
     and (every label: Label {
       @labels.has(label)
-        == any at in 0..count { stations[at].is_locked and known[at].label() == label }
+        == any at in 0..count { @ids.has(known[at].ids) and known[at].label() == label }
     })
     and every label: Label {
       @unlocked_labels.has(label)
-        == any at in 0..count { not stations[at].is_locked and known[at].label() == label }
+        == any at in 0..count { not @ids.has(known[at].ids) and known[at].label() == label }
     }
 }
 
 fn OldLocks.new(previous: ChannelList, known: [Identity], fates: [Fate]) -> OldLocks {
-  proved require known.size == previous.stations.size and fates.size == known.size
+  proved require fates.size == known.size
   claim result.remember(previous.stations, known, fates, known.size)
 
-  var locks = OldLocks {}
+  locked = previous.stations.filter(station => station.is_locked)
+  var locks = OldLocks { ids: Set.of(locked.map(station => station.ids)) }
   for entry, each in known {
     invariant locks.remember(previous.stations, known, fates, entry)
 
-    if previous.stations[entry].is_locked {
+    if locks.ids.has(each.ids) {
       if fates[entry].signal() is some(signal) { locks.signals.add(signal) }
-      locks.ids.add(each.ids)
       locks.names.add(each.name else continue)
       locks.labels.add(each.label() else continue)
     } else {

@@ -136,3 +136,7 @@ test "case, spaces and accents make no difference, in any mix and either revisio
 
   expect is_same(ours.around(was), ours.revision, theirs.around(now), theirs.revision)
 }
+
+test "a name that's shown as no name matches nothing" {
+  expect not is_same("\u{200b}", each(Revision.all), "\u{200b}", each(Revision.all))
+}

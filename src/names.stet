@@ -15,24 +15,28 @@ pub data Stored { text: Str, revision: Revision }
 // Names that are the same have the same tag.
 pub type Tag = Size
 
+spec fn is_name(text: Str) -> Bool { not text.is_blank() and unicode.name_key(text).size > 0 }
+
 // Neither is blank, and they differ only in case, in spaces at either end, or in how an accent is
 // encoded.
 pub spec fn are_spelled_alike(a: Str, b: Str) -> Bool {
-  unicode.name_key(a).size > 0 and unicode.name_key(a) == unicode.name_key(b)
+  is_name(a) and is_name(b) and unicode.name_key(a) == unicode.name_key(b)
 }
 
 // The same is true of their first 16 bytes.
 pub spec fn begin_alike(a: Str, b: Str) -> Bool {
-  unicode.name_key(a).size > 0
-    and unicode.name_key(b).size > 0
-    and are_spelled_alike(a.first_bytes(16), b.first_bytes(16))
+  is_name(a) and is_name(b) and are_spelled_alike(a.first_bytes(16), b.first_bytes(16))
 }
 
 // What's proved of two names' tags. Which other names a cut makes the same is only tested.
 pub spec fn are_tagged_rightly(a: Str, a_tag: Tag?, b: Str, b_tag: Tag?, is_cut: Bool) -> Bool {
   is_same = a_tag is not none and a_tag == b_tag
   if is_cut {
-    is_same or not (are_spelled_alike(a, b) or begin_alike(a, b))
+    if is_same {
+      is_name(a) and is_name(b)
+    } else {
+      not (are_spelled_alike(a, b) or begin_alike(a, b))
+    }
   } else {
     is_same == are_spelled_alike(a, b)
   }

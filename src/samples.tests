@@ -56,6 +56,7 @@ pub table Name | text: Str {
   unaccented   | "Television d'ete"
   indented     | "  northern sports 2"
   spaces       | "  "
+  zero_width   | "\u{200b}"
   blank        | ""
 }
 

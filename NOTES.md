@@ -15,7 +15,7 @@
 6. My old list and the scan are never changed, and the new list is never half written.
 
 ## Other rules
-- Names are compared without regard to case, spaces at either end, or how an accent is encoded. A blank name matches nothing, and nor does one that revision 1 cut down to spaces.
+- Names are compared without regard to case, spaces at either end, or how an accent is encoded. A name that has nothing but spaces, including zero-width ones, matches nothing, and nor does one that revision 1 cut down to spaces.
 - If either list is revision 1, names are also the same if their first 16 bytes are, or if one may be what revision 1 kept of the other in some spelling. Names that are the same as a third are the same as each other. So long names that begin alike can be in doubt, and can share a lock.
 - Between duplicates that are otherwise equal, the one with the lower number in the scan is chosen.
 - If the old list had a station on several numbers, each keeps a signal while there are enough, lowest number first. The rest are reported as duplicates that are gone.

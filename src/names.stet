@@ -51,16 +51,21 @@ pub fn tags(names: [Stored], is_cut: Bool) -> List<Tag?> {
     }
   }
 
-  keys = names.map(name => unicode.name_key(name.text))
+  keys = names.map(name => key_of(name.text))
   var same = UnionFind.new()
   join_equal(edit same, keys)
   if is_cut {
-    join_equal(edit same, names.map(name => unicode.name_key(name.text.first_bytes(cut_bytes))))
+    join_equal(edit same, names.map(name => key_of(name.text.first_bytes(cut_bytes))))
     join_pairs(edit same, continuations(names, keys))
   }
 
   roots = same.labels(names.size)
   List.filled_by(names.size, at => if keys[at].is_empty() { none } else { roots[at] })
+}
+
+// A blank name's key is empty. `name_key` alone would keep a zero-width space.
+fn key_of(name: Str) -> Text {
+  if name.is_blank() { "" } else { unicode.name_key(name) }
 }
 
 spec fn are_joined(same: UnionFind, a: Int, b: Int) -> Bool {

@@ -43,6 +43,12 @@ test "an edition stays on its own number" {
   expect fates(known, found) == "kept 2, kept 1"
 }
 
+test "an edition stays on its own number, though revision 1's cut could hide its name" {
+  stations = [station(5, 10, "Sky Sports 1 HD"), station(6, 10, "Sky Sports 1 HDR", on: strong)]
+  list = list_of(stations, [], :one)
+  expect match_lists(list, list).fates == [:kept(0), :kept(1)]
+}
+
 test "a station that has fewer signals keeps its lowest number" {
   known = [station(5, 10, "One", region: 1), station(801, 10, "One", region: 2)]
   expect fates(known, [station(1, 10, "One", region: 2)]) == "kept 1, merged 1"

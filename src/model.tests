@@ -20,6 +20,11 @@ fn plain(name: Str) -> Text {
   name.trim_start().replace("É", "e\u{301}").replace("é", "e\u{301}").lower_ascii()
 }
 
+// Returns the same text for each spelling of a name, with no allowance for a cut.
+pub fn whole_name(name: Str) -> Text {
+  if name.is_blank() { "" } else { plain(name).trim() }
+}
+
 // Returns each way that a name could have gone on, with a character that had no room. Any letter
 // could have had an accent, and the two together can take three bytes.
 fn continued(name: Str, revision: Revision) -> List<Text> {
@@ -40,14 +45,14 @@ fn Spelling.may_be(self, other: Spelling) -> Bool {
     or @continued.any(longer => other.whole.starts_with(longer) or other.continued.has(longer))
 }
 
-pub fn name_groups(previous: ChannelList, scan: ChannelList) -> List<List<Text>> {
+fn name_groups(previous: ChannelList, scan: ChannelList) -> List<List<Text>> {
   name_bytes = if previous.revision == :one or scan.revision == :one { 16 } else { 255 }
   var spellings = Map<(Text, Revision), Spelling>()
   for list in [previous, scan] {
     for each in list.stations {
       if each.name.is_blank() or spellings.has((each.name, list.revision)) { continue }
       spellings[(each.name, list.revision)] = Spelling {
-        whole: plain(each.name).trim(),
+        whole: whole_name(each.name),
         cut: plain(each.name.first_bytes(name_bytes)).trim(),
         continued: continued(each.name, list.revision),
       }
@@ -168,15 +173,16 @@ pub fn outcome(previous: ChannelList, scan: ChannelList) -> Outcome {
 // Maps a signal's number in the scan to the old number that it takes over.
 fn kept_numbers(world: World, best_first: [Station]) -> Map<Int, Int> {
   var numbers = Map<Int, Int>()
-  for round in 0..3 {
+  for round in 0..4 {
     for was in world.known {
       signals = best_first.filter(now => world.successor(was.ids) == now.ids)
       ahead = world.known.count(each => each.ids == was.ids and each.number < was.number)
       if ahead >= signals.size or numbers.values().has(was.number) { continue }
       chosen = signals.first_where(now => {
         not numbers.has(now.number)
-          and (round >= 2 or now.region == was.region)
-          and (round >= 1 or world.name(now) == world.name(was))
+          and (round >= 3 or now.region == was.region)
+          and (round >= 2 or world.name(now) == world.name(was))
+          and (round >= 1 or whole_name(now.name) == whole_name(was.name))
       })
 
       if chosen is some(now) { numbers[now.number] = was.number }

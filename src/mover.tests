@@ -67,17 +67,14 @@ test "a rescan that finds the same stations changes no number or favorite" (sket
 
   // Duplicates may trade places, so this compares what a viewer sees on each number.
   moved = carry_over(list, rescan).list
-  names = model.name_groups(list, rescan)
-  expect on_screen(moved, moved.in_channel_order(), names)
-    == on_screen(list, list.in_channel_order(), names)
-  expect moved.favorites.map(members => on_screen(moved, members, names))
-    == list.favorites.map(members => on_screen(list, members, names))
+  expect on_screen(moved, moved.in_channel_order()) == on_screen(list, list.in_channel_order())
+  expect moved.favorites.map(members => on_screen(moved, members))
+    == list.favorites.map(members => on_screen(list, members))
 }
 
-fn on_screen(list: ChannelList, positions: [Size], names: [List<Text>]) -> List<Text> {
+fn on_screen(list: ChannelList, positions: [Size]) -> List<Text> {
   positions.map(at => {
     shown = list.stations[at]
-    name = names.find_where(group => group.has(shown.name)) else -1
-    "{shown.number} {shown.ids} {name} {shown.region}"
+    "{shown.number} {shown.ids} {model.whole_name(shown.name)} {shown.region}"
   })
 }

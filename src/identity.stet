@@ -2,8 +2,13 @@
 import ./channels { ChannelList, Ids, Station }
 import ./names { Stored, Tag }
 
-// `name` is none if the station's is blank.
-pub data Identity { ids: Ids, name: Tag?, region: u16 }
+// A blank name has no tags.
+pub data Identity {
+  ids: Ids,
+  region: u16,
+  name: Tag?,        // Allows for revision 1's cut.
+  whole_name: Tag?,  // Doesn't.
+}
 
 // A name and a region.
 pub type Label = (Tag, u16)
@@ -61,21 +66,24 @@ pub fn identify(previous: ChannelList, scan: ChannelList) -> Identities {
   claim are_faithful(result.known, result.found, previous, scan)
 
   is_cut = previous.revision == :one or scan.revision == :one
-  tags = names.tags(stored_names(previous) + stored_names(scan), is_cut)
-  Identities {
-    known: identities(previous.stations, tags[..previous.stations.size]),
-    found: identities(scan.stations, tags[previous.stations.size..]),
-  }
+  stations = previous.stations + scan.stations
+  stored = stored_names(previous) + stored_names(scan)
+  tags = names.tags(stored, is_cut)
+  whole_tags = if is_cut { names.tags(stored, is_cut: false) } else { copy tags }
+  all = List.filled_by(stations.size, at => {
+    Identity {
+      ids: stations[at].ids,
+      region: stations[at].region,
+      name: tags[at],
+      whole_name: whole_tags[at],
+    }
+  })
+
+  Identities { known: all[..previous.stations.size], found: all[previous.stations.size..] }
 }
 
 fn stored_names(list: ChannelList) -> List<Stored> {
   list.stations.map(station => Stored { text: station.name, revision: list.revision })
-}
-
-fn identities(stations: [Station], tags: [Tag?]) -> List<Identity> {
-  List.filled_by(stations.size, at => {
-    Identity { ids: stations[at].ids, name: tags[at], region: stations[at].region }
-  })
 }
 
 pub spec fn has_station(these: [Identity], ids: Ids) -> Bool {

@@ -272,12 +272,13 @@ fn Matcher.claimants(self) -> List<Claimant> {
 
 // How much a duplicate has in common with an entry, from the most to the least. The region counts
 // for more than the quality, since another region's edition has other programs.
-type Likeness = name_and_region | region | station
+type Likeness = whole_name_and_region | name_and_region | region | station
 
 type Traits = (Ids, u16?, Tag?)
 
 fn Likeness.traits(self, station: Ids, each: Identity) -> Traits {
   match self {
+    :whole_name_and_region => (station, each.region, each.whole_name)
     :name_and_region => (station, each.region, each.name)
     :region => (station, each.region, none)
     :station => (station, none, none)

@@ -57,3 +57,9 @@ test "a name that revision 1 cut short matches the whole name" {
   expect recognized(known, found, :two) == []
   expect recognized(known, found + [station(2, 12, "Northern Sports 2")], :one) == []
 }
+
+test "a third station doesn't make two different names match" {
+  third = station(3, 30, "Te\u{301}le\u{301} Cine\u{301} ")  // Revision 1 has cut off its 3.
+  known = [station(1, 10, "Télé Ciné 1"), third]
+  expect recognized(known, [station(1, 20, "Télé Ciné 2"), third], :one) == [(30, 30)]
+}

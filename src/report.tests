@@ -60,6 +60,13 @@ test "each kind of change has its section" {
   expect report(list_of(known, [[3], [4]]), list_of(found)) == expected
 }
 
+test "a third station doesn't hide a change of name" {
+  third = station(3, 30, "Te\u{301}le\u{301} Cine\u{301} ")  // Revision 1 has cut off its 3.
+  previous = list_of([station(1, 10, "Télé Ciné 1"), third], [], :one)
+  expect report(previous, list_of([station(1, 10, "Télé Ciné 2"), third]))
+    .ends_with("Kept, with changes:\n  1  Télé Ciné 2  region 0  was named Télé Ciné 1\n")
+}
+
 test "a broadcast name can't control the terminal or forge a line" {
   expect report(list_of([station(1, 10, "A\u{1b}\nB")]), list_of([]))
     .ends_with("Vanished:\n  1  A\u{fffd}\u{fffd}B  region 0\n")

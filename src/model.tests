@@ -12,8 +12,12 @@ pub data Outcome {
 // This list of favorites would still have a station, but the scan has no such list.
 pub data Refusal { list: Size }
 
-// Each group holds the spellings of one name.
-type World { known: List<Station>, found: List<Station>, groups: List<List<Text>> }
+type World {
+  known: List<Station>,
+  found: List<Station>,
+  groups: List<List<Text>>,  // Each holds the spellings of one name.
+  links: List<(Ids, Ids)>,
+}
 
 // The samples' only accent is on an e. This leaves any spaces at the end.
 fn plain(name: Str) -> Text {
@@ -45,11 +49,11 @@ fn Spelling.may_be(self, other: Spelling) -> Bool {
     or @continued.any(longer => other.whole.starts_with(longer) or other.continued.has(longer))
 }
 
-fn name_groups(previous: ChannelList, scan: ChannelList) -> List<List<Text>> {
+fn name_groups(previous: ChannelList, scan: ChannelList, counts: fn(Station) -> Bool) -> List<List<Text>> {
   name_bytes = if previous.revision == :one or scan.revision == :one { 16 } else { 255 }
   var spellings = Map<(Text, Revision), Spelling>()
   for list in [previous, scan] {
-    for each in list.stations {
+    for each in list.stations.filter(counts) {
       if each.name.is_blank() or spellings.has((each.name, list.revision)) { continue }
       spellings[(each.name, list.revision)] = Spelling {
         whole: whole_name(each.name),
@@ -87,15 +91,18 @@ fn World.same_label(self, a: Station, b: Station) -> Bool {
 }
 
 // Returns each pair of an old and a new station that could only be matched by name and region.
-fn World.links(self) -> List<(Ids, Ids)> {
+fn name_links(previous: ChannelList, scan: ChannelList) -> List<(Ids, Ids)> {
+  gone = previous.stations.filter(was => not scan.stations.any(now => now.ids == was.ids))
+  new = scan.stations.filter(now => not previous.stations.any(was => was.ids == now.ids))
   var links = List<(Ids, Ids)>()
-  for was in @known {
-    for now in @found {
-      if @found.any(each => each.ids == was.ids) or @known.any(each => each.ids == now.ids) {
-        continue
+  for region, ours in gone.group_by(was => was.region) {
+    theirs = new.filter(now => now.region == region)
+    for group in name_groups(previous, scan, each => ours.has(each) or theirs.has(each)) {
+      for was in ours.filter(each => group.has(each.name)) {
+        for now in theirs.filter(each => group.has(each.name)) {
+          links.push_unique((was.ids, now.ids))
+        }
       }
-
-      if @same_label(was, now) { links.push_unique((was.ids, now.ids)) }
     }
   }
 
@@ -104,9 +111,8 @@ fn World.links(self) -> List<(Ids, Ids)> {
 
 fn World.successor(self, ids: Ids) -> Ids? {
   if @found.any(each => each.ids == ids) { return ids }
-  links = @links()
-  link = try links.first_where(each => each.0 == ids)
-  if links.count(each => each.0 == link.0 or each.1 == link.1) == 1 { link.1 } else { none }
+  link = try @links.first_where(each => each.0 == ids)
+  if @links.count(each => each.0 == link.0 or each.1 == link.1) == 1 { link.1 } else { none }
 }
 
 fn World.is_recognized(self, now: Station) -> Bool {
@@ -131,7 +137,8 @@ pub fn outcome(previous: ChannelList, scan: ChannelList) -> Outcome {
   world = World {
     known: previous.stations.sorted_by(each => each.number),
     found: scan.stations.sorted_by(each => each.number),
-    groups: name_groups(previous, scan),
+    groups: name_groups(previous, scan, _ => true),
+    links: name_links(previous, scan),
   }
 
   best_first =

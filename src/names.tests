@@ -1,5 +1,7 @@
+import ./channels { ChannelList }
 import ./mover
-import ./samples { list_of, station }
+import ./report
+import ./samples { Name, list_of, station }
 
 // Moves a locked station to new identifiers, so that only its name can carry its number and lock.
 // Each list holds as much of the name as its revision has room for.
@@ -69,6 +71,27 @@ test "two spellings in the scan share a lock, though revision 1 would cut them d
 
   moved = mover.carry_over(list_of([], [], :one), list_of(found))
   expect moved.list.stations.all(each => each.is_locked)
+}
+
+// Returns whether channel 5 keeps its number, and whether a change of name is reported.
+fn verdict(previous: ChannelList, scan: ChannelList) -> (Bool, Bool) {
+  moved = mover.carry_over(previous, scan) catch _ { panic("there are no favorites") }
+  is_kept = moved.list.stations.any(each => each.number == 5)
+  (is_kept, report.describe(previous, moved).contains("was named"))
+}
+
+test "a station that can't be confused with it has no say in whether a name has changed" {
+  (from, to, service) = (each(Revision.all), each(Revision.all), each(u16(10), 11))
+  was = station(5, 10, each(Name.all).text.first_bytes(from.name_bytes))
+  now = station(1, service, each(Name.all).text.first_bytes(to.name_bytes))
+  alone = verdict(list_of([was], [], from), list_of([now], [], to))
+  for name in Name.all {
+    // One is in both lists, and the other was in another region.
+    stays = station(2, 20, name.text.first_bytes(16))
+    leaves = station(2, 20, name.text.first_bytes(from.name_bytes), region: 1)
+    expect verdict(list_of([was, stays], [], from), list_of([now, stays], [], to)) == alone
+    expect verdict(list_of([was, leaves], [], from), list_of([now], [], to)) == alone
+  }
 }
 
 // The ways to write a character, by hand, so that they don't come from the library that the code

@@ -16,7 +16,7 @@
 
 ## Other rules
 - Names are compared without regard to case, spaces at either end, or how an accent is encoded. A name that has nothing but spaces, including zero-width ones, matches nothing, and nor does one that revision 1 cut down to spaces.
-- If either list is revision 1, names are also the same if their first 16 bytes are, or if one may be what revision 1 kept of the other in some spelling. Names that are the same as a third are the same as each other. So long names that begin alike can be in doubt, and can share a lock.
+- If either list is revision 1, names are also the same if their first 16 bytes are, or if one may be what revision 1 kept of the other in some spelling. For locks and doubts, names that are the same as a third are the same as each other. So long names that begin alike can be in doubt, and can share a lock. A match by name, or a reported change of name, rests on the two stations' own names.
 - A duplicate with the very same name comes before one whose name is only the same because of the cut. Between duplicates that are otherwise equal, the one with the lower number in the scan is chosen.
 - If the old list had a station on several numbers, each keeps a signal while there are enough, lowest number first. The rest are reported as duplicates that are gone.
 - A favorite on a duplicate that's gone moves to its station's lowest number. If that puts a station in a list twice, it keeps the earlier place.

@@ -2,12 +2,13 @@
 import ./channels { ChannelList, Ids, Station }
 import ./names { Stored, Tag }
 
-// A blank name has no tags.
+// A blank name has no tags. A "stray" is a station whose identifiers are in just one of the lists.
 pub data Identity {
   ids: Ids,
   region: u16,
   name: Tag?,        // Allows for revision 1's cut.
   whole_name: Tag?,  // Doesn't.
+  stray_name: Tag?,  // Allows for it among the region's strays, so that no bystander links two.
 }
 
 // A name and a region.
@@ -15,6 +16,8 @@ pub type Label = (Tag, u16)
 
 // Two stations aren't alike just because neither has a name.
 pub fn Identity.label(self) -> Label? { (try @name, @region) }
+
+fn Identity.stray_label(self) -> Label? { (try @stray_name, @region) }
 
 // The identity of each station of the old list, and of the scan.
 pub data Identities { known: List<Identity>, found: List<Identity> }
@@ -32,12 +35,45 @@ pub spec fn are_faithful(
     and have_names(known, previous.stations, known, previous.stations, is_cut)
     and have_names(known, previous.stations, found, scan.stations, is_cut)
     and have_names(found, scan.stations, found, scan.stations, is_cut)
+    and have_stray_names(known, previous.stations, found, scan.stations, is_cut)
 }
 
 pub spec fn have_ids_and_regions(these: [Identity], stations: [Station]) -> Bool {
   these.size == stations.size and every at, station in stations {
     these[at].ids == station.ids and these[at].region == station.region
   }
+}
+
+spec fn have_stray_names(
+  known: [Identity],
+  old_stations: [Station],
+  found: [Identity],
+  new_stations: [Station],
+  is_cut: Bool,
+) -> Bool {
+  opaque
+
+  known.size == old_stations.size
+    and found.size == new_stations.size
+    and every entry, was in old_stations {
+      every signal, now in new_stations {
+        if was.region == now.region
+            and is_stray(was, new_stations)
+            and is_stray(now, old_stations) {
+          names.are_tagged_rightly(
+            was.name,
+            known[entry].stray_name,
+            now.name,
+            found[signal].stray_name,
+            is_cut,
+          )
+        }
+      }
+    }
+}
+
+spec fn is_stray(station: Station, others: [Station]) -> Bool {
+  every other in others { other.ids != station.ids }
 }
 
 spec fn have_names(
@@ -70,20 +106,50 @@ pub fn identify(previous: ChannelList, scan: ChannelList) -> Identities {
   stored = stored_names(previous) + stored_names(scan)
   tags = names.tags(stored, is_cut)
   whole_tags = if is_cut { names.tags(stored, is_cut: false) } else { copy tags }
+  regions = stray_regions(previous, scan) + stray_regions(scan, previous)
+  stray_tags = names.tags_by_group(stored, regions, is_cut)
   all = List.filled_by(stations.size, at => {
     Identity {
       ids: stations[at].ids,
       region: stations[at].region,
       name: tags[at],
       whole_name: whole_tags[at],
+      stray_name: stray_tags[at],
     }
   })
 
-  Identities { known: all[..previous.stations.size], found: all[previous.stations.size..] }
+  (known, found) = (all[..previous.stations.size], all[previous.stations.size..])
+  prove every entry, was in previous.stations {
+    stored[entry].text == was.name
+      and known[entry].stray_name == stray_tags[entry]
+      and (not is_stray(was, scan.stations) or regions[entry] == was.region)
+  }
+
+  prove every signal, now in scan.stations {
+    at = previous.stations.size + signal
+    stored[at].text == now.name
+      and found[signal].stray_name == stray_tags[at]
+      and (not is_stray(now, previous.stations) or regions[at] == now.region)
+  }
+
+  prove have_stray_names(known, previous.stations, found, scan.stations, is_cut)
+
+  Identities { known, found }
 }
 
 fn stored_names(list: ChannelList) -> List<Stored> {
   list.stations.map(station => Stored { text: station.name, revision: list.revision })
+}
+
+// Returns the region of each station whose identifiers aren't in the other list.
+fn stray_regions(list: ChannelList, other: ChannelList) -> List<u16?> {
+  claim result.size == list.stations.size
+  claim every at, station in list.stations {
+    result[at] == if is_stray(station, other.stations) { some(station.region) } else { none }
+  }
+
+  other_ids = Set.of(other.stations.map(station => station.ids))
+  list.stations.map(station => if other_ids.has(station.ids) { none } else { station.region })
 }
 
 pub spec fn has_station(these: [Identity], ids: Ids) -> Bool {
@@ -91,7 +157,7 @@ pub spec fn has_station(these: [Identity], ids: Ids) -> Bool {
 }
 
 spec fn are_namesakes(a: Identity, b: Identity) -> Bool {
-  a.name is not none and a.name == b.name and a.region == b.region
+  a.stray_name is not none and a.stray_name == b.stray_name and a.region == b.region
 }
 
 // The two stations have the same name and region, on some signal of each.
@@ -203,7 +269,7 @@ spec fn sums_up(noted: Namesake?, passes: fn(Ids) -> Bool) -> Bool {
 
 spec fn has_label(these: [Identity], ids: Ids, label: Label) -> Bool {
   any each in these {
-    each.ids == ids and each.name == label.0 and each.region == label.1
+    each.ids == ids and each.stray_name == label.0 and each.region == label.1
   }
 }
 
@@ -219,7 +285,7 @@ fn namesakes(ours: [Identity], theirs: [Identity]) -> Map<Ids, Namesake> {
       sums_up(by_label.get(label), other => has_label(theirs[..at], other, label))
     }
 
-    note(edit by_label, each.label() else continue, :only(each.ids))
+    note(edit by_label, each.stray_label() else continue, :only(each.ids))
   }
 
   var by_ids = Map<Ids, Namesake>()
@@ -228,7 +294,7 @@ fn namesakes(ours: [Identity], theirs: [Identity]) -> Map<Ids, Namesake> {
       sums_up(by_ids.get(ids), other => share_label(ours[..at], ids, theirs, other))
     }
 
-    label = each.label() else continue
+    label = each.stray_label() else continue
     note(edit by_ids, each.ids, by_label.get(label) else continue)
   }
 

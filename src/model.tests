@@ -49,7 +49,11 @@ fn Spelling.may_be(self, other: Spelling) -> Bool {
     or @continued.any(longer => other.whole.starts_with(longer) or other.continued.has(longer))
 }
 
-fn name_groups(previous: ChannelList, scan: ChannelList, counts: fn(Station) -> Bool) -> List<List<Text>> {
+fn name_groups(
+  previous: ChannelList,
+  scan: ChannelList,
+  counts: fn(Station) -> Bool,
+) -> List<List<Text>> {
   name_bytes = if previous.revision == :one or scan.revision == :one { 16 } else { 255 }
   var spellings = Map<(Text, Revision), Spelling>()
   for list in [previous, scan] {

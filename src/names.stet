@@ -63,6 +63,64 @@ pub fn tags(names: [Stored], is_cut: Bool) -> List<Tag?> {
   List.filled_by(names.size, at => if keys[at].is_empty() { none } else { roots[at] })
 }
 
+// Like `tags`, but each name is only judged by the others of its group, and its tag only means
+// something there. A name that's in no group gets none.
+pub fn tags_by_group(names: [Stored], groups: [u16?], is_cut: Bool) -> List<Tag?> {
+  require groups.size == names.size
+  claim result.size == names.size
+  claim every a in 0..names.size {
+    every b in 0..names.size {
+      if groups[a] is not none and groups[a] == groups[b] {
+        are_tagged_rightly(names[a].text, result[a], names[b].text, result[b], is_cut)
+      }
+    }
+  }
+
+  var tagged = List<Tag?>()
+  tagged.grow_to(names.size, none)
+  by_group = channels.positions(names).group_by(at => groups[at])
+  prove every group, members in by_group {
+    members.all_distinct(at => at)
+      and every at in members { at < names.size and groups[at] == group }
+  }
+
+  prove every at in 0..names.size {
+    by_group.get(groups[at]) is some(members) and members.has(at)
+  }
+
+  for group, members in by_group {
+    invariant tagged.size == names.size
+    invariant every a in 0..names.size {
+      every b in 0..names.size {
+        if groups[a] is not none and groups[a] == groups[b] and not _rest.has(groups[a]) {
+          are_tagged_rightly(names[a].text, tagged[a], names[b].text, tagged[b], is_cut)
+        }
+      }
+    }
+
+    if group is none { continue }
+    put_at(edit tagged, members, tags(members.map(at => names[at]), is_cut))
+  }
+
+  tagged
+}
+
+fn put_at(edit all: List<Tag?>, places: [Size], values: [Tag?]) {
+  proved require places.all_distinct(at => at) and values.size == places.size
+  proved require every at in places { at < all.size }
+  claim all.size == old all.size
+  claim every place, at in places { all[at] == values[place] }
+  claim every at in 0..all.size { places.has(at) or all[at] == (old all)[at] }
+
+  for place, at in places { all[at] = values[place] }
+}
+
+// Returns whether two names are the same, with no third one to link them.
+pub fn are_same(a: Stored, b: Stored) -> Bool {
+  both = tags([a, b], is_cut: a.revision == :one or b.revision == :one)
+  both[0] == both[1]
+}
+
 // A blank name's key is empty. `name_key` alone would keep a zero-width space.
 fn key_of(name: Str) -> Text {
   if name.is_blank() { "" } else { unicode.name_key(name) }

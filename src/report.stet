@@ -4,6 +4,7 @@ import ./channels { ChannelList, Station }
 import ./listing
 import ./matching { Role }
 import ./mover { Move }
+import ./names { Stored }
 
 type Row = List<Text>
 
@@ -97,7 +98,8 @@ fn changes(previous: ChannelList, move: Move) -> List<Row> {
 
     var notes = List<Text>()
     if now.ids != was.ids { notes.push("matched by name and region") }
-    if move.matches.found[signal].name != move.matches.known[entry].name {
+    old_name = Stored { text: was.name, revision: previous.revision }
+    if not names.are_same(old_name, Stored { text: now.name, revision: move.list.revision }) {
       notes.push("was named {listing.name(was)}")
     }
 

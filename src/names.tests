@@ -20,6 +20,7 @@ test "a name is the same wherever its spelling moves the cut" {
     ("Télé Ciné Été", " TE\u{301}LE\u{301} CINE\u{301} E\u{301}TE\u{301} "),
     ("Midnight Movies Plus", "  MIDNIGHT MOVIES PLUS"),
     ("Nachtkanal Südfuß", "NACHTKANAL SU\u{308}DFUSS"),
+    ("Phim Truyen Việt", "Phim Truyen Viê\u{323}t"),
     ("드라마 플러스", unicode.nfd("드라마 플러스")),
   )
 

@@ -103,6 +103,11 @@ table Letter | lower: Str | upper: Str | lower_apart: Str  | upper_apart: Str {
   space      | " "        | " "        | " "               | " "
   acute      | "é"        | "É"        | "e\u{301}"        | "E\u{301}"
   two_marks  | "ế"        | "Ế"        | "e\u{302}\u{301}" | "Ê\u{301}"
+  dot_below  | "ệ"        | "Ệ"        | "ê\u{323}"        | "E\u{323}\u{302}"
+  horn       | "ờ"        | "Ờ"        | "ò\u{31b}"        | "O\u{31b}\u{300}"
+  horn_dot   | "ự"        | "Ự"        | "ụ\u{31b}"        | "U\u{31b}\u{323}"
+  cedilla    | "ḉ"        | "Ḉ"        | "ć\u{327}"        | "C\u{327}\u{301}"
+  ogonek     | "ǭ"        | "Ǭ"        | "ō\u{328}"        | "O\u{328}\u{304}"
   sharp_s    | "ß"        | "ẞ"        | "ss"              | "SS"
   dotted_i   | "i\u{307}" | "İ"        | "i\u{307}"        | "I\u{307}"
   cyrillic   | "й"        | "Й"        | "и\u{306}"        | "И\u{306}"

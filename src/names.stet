@@ -191,12 +191,16 @@ fn continuations(names: [Stored], keys: [Text]) -> List<(Size, Size)> {
 
   var pairs = List<(Size, Size)>()
   for at, key in keys {
-    spelling = unicode.nfd(key.first_bytes(reach))
-    for size in sizes {
-      if size >= spelling.size { continue }
-      start = spelling.first_bytes(size)
-      stump = stumps.get(start) else continue
-      if stump.room < widest_next(spelling[start.size..], names[at]) { pairs.push((stump.at, at)) }
+    for spelling in [unicode.nfd(key.first_bytes(reach))] + with_lost_accent(names[at]) {
+      for size in sizes {
+        if size > spelling.size { continue }
+        start = spelling.first_bytes(size)
+        stump = stumps.get(start) else continue
+        rest = spelling[start.size..]
+        if rest.is_empty() or stump.room < widest_next(rest, names[at]) {
+          pairs.push((stump.at, at))
+        }
+      }
     }
   }
 
@@ -214,15 +218,37 @@ fn stumps_by_spelling(names: [Stored], keys: [Text]) -> Map<Text, Stump> {
     (_, spaces) = unicode.split_suffix_where(name.text, char => char.is_space())
     edit stump = stumps.get_or_insert(unicode.nfd(keys[at] + spaces), Stump { at, room })
     if room < stump.room { stump = Stump { at, room } }
+    for spelling in with_lost_accent(name) { stumps[spelling] = Stump { at, room: 0 } }
   }
 
   stumps
+}
+
+const accent_bytes = 2
+
+fn is_accent(char: Char) -> Bool { char is '\u{300}'..='\u{36f}' }
+
+// The horn, the dot below, the cedilla and the ogonek.
+const early_accents: List<Text> = ["\u{31b}", "\u{323}", "\u{327}", "\u{328}"]
+
+// Unicode puts some accents before a letter's others, whichever was stored first. So "Viê" can be
+// what's left of "Việt", and yet not be its start. This returns the name's spellings with each such
+// accent that had no room.
+fn with_lost_accent(name: Stored) -> List<Text> {
+  room = name.room() else return []
+  last = unicode.nfd(name.text).char_list().last() else return []
+  if room >= accent_bytes or not is_accent(last) { return [] }
+  early_accents.filter_map(accent => {
+    spelling = unicode.nfd(key_of(name.text + accent))
+    if spelling.ends_with(accent) { none } else { spelling }
+  })
 }
 
 // Returns the most bytes that the first character of `rest`, which ends `name`, could have taken in
 // another spelling.
 fn widest_next(rest: Str, name: Stored) -> Int {
   if rest.starts_with("ss") { return "ẞ".size }
+  if rest.chars.first() is some(char) and is_accent(char) { return accent_bytes }
   next = unicode.first_graphemes(rest, 1)
   size = unicode.nfc(next).size
 

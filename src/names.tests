@@ -50,6 +50,8 @@ test "a name that had room to go on isn't the start of a longer one" {
 test "accents count, and so does every byte that both lists have room for" {
   (from, to) = (each(Revision.all), each(Revision.all))
   expect not is_same("Tele", from, "Télé", to)
+  expect not is_same("Phim Truyen Viê", from, each("Phim Truyen Vié", "Phim Truyen Viet"), to)
+  expect not is_same("Kenh Phim Viê", from, "Kenh Phim Việt", to)
   expect not is_same("Northern Sport 1", from, "Northern Sport 2", to)
   expect is_same("Northern Sports 1", from, "Northern Sports 2", to) == (from == :one or to == :one)
 }

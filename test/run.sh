@@ -1,6 +1,7 @@
 #!/bin/sh
 # Tests the output and exit codes of the built program, $PROGRAM. It runs in an empty folder.
 set -eu
+examples=$(dirname "$0")/../examples
 
 # Runs a command, saves what it prints in the files out and err, and checks its exit code.
 expect_exit() {
@@ -32,6 +33,11 @@ for link in symbolic hard; do
   expect_exit 2 "$PROGRAM" move --old notes --scan notes --out "$link"
   expect_text err 'would overwrite'
 done
+
+# A path that can't even be looked up is still an --out that can't be written.
+cp "$examples/old.chl" list
+ln -s loop loop
+expect_exit 3 "$PROGRAM" move --old list --scan list --out loop
 
 expect_exit 0 "$PROGRAM" --help
 expect_text out usage

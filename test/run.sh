@@ -34,10 +34,15 @@ for link in symbolic hard; do
   expect_text err 'would overwrite'
 done
 
-# A path that can't even be looked up is still an --out that can't be written.
+# Whatever is wrong with a path, the exit code says whether it was an input or --out.
 cp "$examples/old.chl" list
 ln -s loop loop
-expect_exit 3 "$PROGRAM" move --old list --scan list --out loop
+mkdir folder
+for bad in loop loop/x folder missing/x notes/x "$(printf '%0300d' 0)"; do
+  expect_exit 2 "$PROGRAM" move --old "$bad" --scan list --out new
+  expect_exit 2 "$PROGRAM" move --old list --scan "$bad" --out new
+  expect_exit 3 "$PROGRAM" move --old list --scan list --out "$bad"
+done
 
 expect_exit 0 "$PROGRAM" --help
 expect_text out usage

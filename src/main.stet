@@ -60,6 +60,8 @@ fn print(text: Str) {
 }
 
 fn refuse_to_overwrite(input: cli.File, out: cli.File) {
+  // --out is looked up first, so that a failure after that is the input's.
+  _ = io.stat(out.path()) catch e { fail Failure { trouble: :unwritable, message: "{e}" } }
   is_same = io.is_same_file(input.path(), out.path()) catch e {
     fail Failure { trouble: :unreadable, message: "{e}" }
   }

@@ -27,7 +27,7 @@ The move prints this report:
       23  Harbor One  region 4
       24  After Dark  region 0  locked
 
-It exits with 0 once the list is written, even if stations vanished or are in doubt. It exits with 1 for a list that's damaged or doesn't fit the scan's revision, with 2 for a wrong command line or a file that can't be read, and with 3 if the list or the report couldn't be written.
+It exits with 0 once the list is written, even if stations vanished or are in doubt. It exits with 1 for a list that's damaged or doesn't fit the scan's revision, with 2 for a wrong command line or a file that can't be read, and with 3 if the list or the report couldn't be written. If the report's reader closes the pipe, it exits with 141, and the list has been written.
 
 ## How it decides
 - **Matching.** A station is matched by its network and service identifiers. Failing that, it's matched by its name and region, if those leave just one choice in both lists. If only doubtful stations have its name, the report lists them, and none gets its number.
@@ -44,21 +44,22 @@ These are proved of every list that the program saves (src/mover.stet has the cl
 - A matched station is on its old number, so no arrival displaces it. If it had several, it only gives one up when each of its signals is on a lower one of them. The signal there is one of that station's, though it may be an edition with another name or region.
 - No other signal gets a number from the old list, unless all the other numbers are in use.
 - A station is in doubt just if it wasn't matched, and nor was a signal that has its name.
-- A locked station's lock is on every signal of the station that it was matched with, on every signal with the same identifiers, or the same name and region, and on every signal that it may be if it's in doubt. No locked signal has an unlocked duplicate, and no lock in the scan is lifted.
+- A locked station's lock is on every signal of the station that it was matched with, on every signal with the same identifiers, or with a name and region that it had on any of its numbers, and on every signal that it may be if it's in doubt. No locked signal has an unlocked duplicate, and no lock in the scan is lifted.
 - Nothing is locked without cause: the locks are exactly those that "How it decides" gives, the scan's own, and their duplicates.
-- Each list of favorites has exactly its matched stations, once each and in their old order.
+- Each list of favorites has exactly the channels that its members were matched with, once each and in their old order.
 - Every frequency and station of the scan is there, with nothing changed but numbers and locks.
 
 It's also proved that two lists which were read are never refused if the scan's revision has each list of favorites that's in use. And a move reads the lists that `--old` and `--scan` name, and saves only to `--out`, after the system has said that this is neither of them (src/main.stet).
 
-The proofs about names stop at Stet's `unicode.name_key`. Names count as the same if it gives them one key that isn't blank. Between two lists of revision 2, no others do. If either is revision 1, so do names whose first 16 bytes have one key. Which further names the cut makes the same is only tested, so there "matched", "in doubt" and "without cause" are proved of whatever the program takes for the same name.
+The proofs about names stop at Stet's `unicode.name_key`. A blank name is never the same as another. The rest count as the same if it gives them one key. Between two lists of revision 2, no others do. If either is revision 1, so do names whose first 16 bytes have one key. Which further names the cut makes the same is only tested, so there "matched", "in doubt" and "without cause" are proved of whatever the program takes for the same name.
 
 That the saved bytes read back as the list is checked on every run, before they're saved.
 
 These are only tested:
-- That case, spaces at either end and the encoding of accents make no difference, wherever revision 1's cut falls, and that other names stay apart. The tests write out each spelling by hand.
+- That case, spaces at either end and the encoding of accents make no difference, wherever revision 1's cut falls, and that other names stay apart. The tests write out each spelling by hand, and NOTES.md names the exceptions.
+- That a match by name rests on the two stations' own names, and not on a third that the cut makes the same as both.
 - Which duplicate is chosen, which of its station's numbers a favorite moves to when its duplicate is gone, and which of the free numbers each arrival gets. Generated lists are compared with a plain model.
 - The two file layouts, against files written by hand and by a second writer, and the refusal of damaged files.
 - That the report says what the move did.
 - That a link to an input is seen to be that input, and that a crash or a failing disk leaves no half-written list.
-- That a move ends, and doesn't panic. Lists of 65,535 stations, the most that a file holds, each take under two seconds.
+- That a move ends, and doesn't panic. Lists of 65,535 stations, the most that a file holds, each take a few seconds at most.

@@ -1,5 +1,6 @@
 import ./matching { Fate }
 import ./model
+import ./report
 import ./samples { ListSketch, MoveSketch, list_of, station, strong, weak }
 
 test "an upgrade keeps the numbers, locks and favorites" {
@@ -29,6 +30,47 @@ test "favorites that revision 1 has no list for are refused, and not dropped" {
   expect carry_over(list_of(stations, [[], [], [], [], [1]]), scan) fails NoRoomForFavorites {
     list: 4,
   }
+}
+
+fn editions_of_one() -> List<Station> {
+  [
+    station(5, 10, "One", region: 1),
+    station(6, 10, "One", region: 2),
+    station(7, 10, "One", region: 3),
+  ]
+}
+
+test "an edition keeps its number and its favorite when a lower one closes" {
+  previous = list_of(editions_of_one(), [[7]])
+  found = [station(1, 10, "One", region: 1), station(2, 10, "One", region: 3)]
+  expected = [station(5, 10, "One", region: 1), station(7, 10, "One", region: 3)]
+  moved = carry_over(previous, list_of(found))
+  expect moved.list == list_of(expected, [[7]])
+  expect report.describe(previous, moved) == """
+    Kept 2 of 3 channels on the same number.
+
+    Duplicates that are gone:
+      6  One  region 2  still on 5
+
+    """
+}
+
+test "a lowest number whose edition closes takes one signal, and no other moves" {
+  previous = list_of(editions_of_one(), [[7, 6]])
+  found = [station(1, 10, "One", region: 2, on: strong), station(2, 10, "One", region: 3)]
+  expected = [station(5, 10, "One", region: 2, on: strong), station(7, 10, "One", region: 3)]
+  moved = carry_over(previous, list_of(found))
+  expect moved.list == list_of(expected, [[7, 5]])
+  expect report.describe(previous, moved) == """
+    Kept 2 of 3 channels on the same number.
+
+    Kept, with changes:
+      5  One  region 2  was region 1
+
+    Duplicates that are gone:
+      6  One  region 2  still on 5
+
+    """
 }
 
 fn outcome(previous: ChannelList, scan: ChannelList) -> model.Outcome {

@@ -35,6 +35,8 @@ pub spec fn are_faithful(
     and have_names(known, previous.stations, known, previous.stations, is_cut)
     and have_names(known, previous.stations, found, scan.stations, is_cut)
     and have_names(found, scan.stations, found, scan.stations, is_cut)
+    and have_whole_names(known, previous.stations, known, previous.stations)
+    and have_whole_names(known, previous.stations, found, scan.stations)
     and have_stray_names(known, previous.stations, found, scan.stations, is_cut)
 }
 
@@ -93,6 +95,27 @@ spec fn have_names(
           their_stations[b].name,
           theirs[b].name,
           is_cut,
+        )
+      }
+    }
+}
+
+spec fn have_whole_names(
+  ours: [Identity],
+  our_stations: [Station],
+  theirs: [Identity],
+  their_stations: [Station],
+) -> Bool {
+  ours.size == our_stations.size
+    and theirs.size == their_stations.size
+    and every a in 0..ours.size {
+      every b in 0..theirs.size {
+        names.are_tagged_rightly(
+          our_stations[a].name,
+          ours[a].whole_name,
+          their_stations[b].name,
+          theirs[b].whole_name,
+          is_cut: false,
         )
       }
     }

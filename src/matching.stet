@@ -84,6 +84,51 @@ pub spec fn merges_only_if_short(previous: ChannelList, found: [Identity], fates
   }
 }
 
+// A recognized station keeps its lowest number, and that's where each number that's gone leads.
+pub spec fn merges_into_lowest(previous: ChannelList, fates: [Fate]) -> Bool {
+  fates.size == previous.stations.size and every entry, was in previous.stations {
+    if fates[entry] is :merged(signal) {
+      any lowest, station in previous.stations {
+        fates[lowest] == :kept(signal)
+          and station.ids == was.ids
+          and every other in previous.stations {
+            other.ids != was.ids or station.number <= other.number
+          }
+      }
+    }
+  }
+}
+
+spec fn are_one_edition(a: Identity, b: Identity) -> Bool {
+  a.region == b.region and a.whole_name == b.whole_name
+}
+
+// If an entry's edition is still on the air, the entry leads to it, on its own number or its
+// station's lowest. The exception is when lower numbers had that edition too, and lead to each of
+// its signals.
+pub spec fn keeps_editions(
+  previous: ChannelList,
+  known: [Identity],
+  found: [Identity],
+  fates: [Fate],
+) -> Bool {
+  known.size == previous.stations.size and fates.size == known.size and every entry, was in known {
+    every signal, now in found {
+      if identity.has_become(known, was.ids, found, now.ids) and are_one_edition(was, now) {
+        (fates[entry].signal() is some(heir)
+            and heir < found.size
+            and are_one_edition(was, found[heir]))
+          or any lower, other in known {
+            fates[lower].signal() == signal
+              and other.ids == was.ids
+              and are_one_edition(was, other)
+              and previous.stations[lower].number < previous.stations[entry].number
+          }
+      }
+    }
+  }
+}
+
 // The two stations share a name, and neither was recognized.
 pub spec fn may_be(known: [Identity], was: Identity, found: [Identity], now: Identity) -> Bool {
   was.name is not none
@@ -159,6 +204,8 @@ pub fn match_lists(previous: ChannelList, scan: ChannelList) -> Matching {
   claim identity.are_faithful(result.known, result.found, previous, scan)
   claim follows_stations(result.known, result.found, result.fates)
   claim merges_only_if_short(previous, result.found, result.fates)
+  claim merges_into_lowest(previous, result.fates)
+  claim keeps_editions(previous, result.known, result.found, result.fates)
   claim lists_doubts(result.known, result.found, result.doubts)
   claim tells_doubt_from_loss(result.known, result.found, result.fates)
 

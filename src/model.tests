@@ -184,23 +184,40 @@ pub fn outcome(previous: ChannelList, scan: ChannelList) -> Outcome {
 // Maps a signal's number in the scan to the old number that it takes over.
 fn kept_numbers(world: World, best_first: [Station]) -> Map<Int, Int> {
   var numbers = Map<Int, Int>()
-  for round in 0..4 {
-    for was in world.known {
-      signals = best_first.filter(now => world.successor(was.ids) == now.ids)
-      ahead = world.known.count(each => each.ids == was.ids and each.number < was.number)
-      if ahead >= signals.size or numbers.values().has(was.number) { continue }
-      chosen = signals.first_where(now => {
-        not numbers.has(now.number)
-          and (round >= 3 or now.region == was.region)
-          and (round >= 2 or world.name(now) == world.name(was))
-          and (round >= 1 or whole_name(now.name) == whole_name(was.name))
-      })
+  for ids, channels in world.known.group_by(was => was.ids) {
+    signals = best_first.filter(now => world.successor(ids) == now.ids)
+    for signal, number in share(world, channels, signals) { numbers[signal] = number }
+    if not numbers.values().has(channels[0].number) {
+      for signal, number in share(world, channels[..1], signals) { numbers[signal] = number }
+    }
+  }
 
+  numbers
+}
+
+// Shares one station's signals among these channels of it.
+fn share(world: World, channels: [Station], signals: [Station]) -> Map<Int, Int> {
+  var numbers = Map<Int, Int>()
+  for step in 0..4 {
+    for was in channels {
+      if numbers.values().has(was.number) { continue }
+      chosen =
+        signals.first_where(now => not numbers.has(now.number) and suits(world, step, was, now))
       if chosen is some(now) { numbers[now.number] = was.number }
     }
   }
 
   numbers
+}
+
+fn suits(world: World, step: Int, was: Station, now: Station) -> Bool {
+  is_very_same = whole_name(now.name) == whole_name(was.name)
+  match step {
+    0 => now.region == was.region and is_very_same
+    1 => now.region == was.region and world.name(now) == world.name(was)
+    2 => now.region == was.region
+    else => true
+  }
 }
 
 fn number_newcomers(world: World, best_first: [Station], edit numbers: Map<Int, Int>) {

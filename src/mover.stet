@@ -26,6 +26,13 @@ pub fn carry_over(previous: ChannelList, scan: ChannelList) -> Move {
   }
 
   claim if succeeds {
+    matching.merges_into_lowest(previous, result.matches.fates)
+      and matching.keeps_editions(
+        previous, result.matches.known, result.matches.found, result.matches.fates,
+      )
+  }
+
+  claim if succeeds {
     matching.lists_doubts(result.matches.known, result.matches.found, result.matches.doubts)
       and matching.tells_doubt_from_loss(
         result.matches.known, result.matches.found, result.matches.fates,

@@ -1,7 +1,7 @@
 import ./matching { Fate }
 import ./model
 import ./report
-import ./samples { ListSketch, MoveSketch, list_of, station, strong, weak }
+import ./samples { ListSketch, MoveSketch, StationSketch, list_of, station, strong, weak }
 
 test "an upgrade keeps the numbers, locks and favorites" {
   known = [station(1, 10, "One"), station(2, 20, "Gone"), station(9, 90, "Late", is_locked: true)]
@@ -97,6 +97,14 @@ test "a move agrees with the model" (sketch: MoveSketch) {
   }
 
   expect outcome(previous, scan) == expected
+}
+
+test "a station's editions are shared out as in the model" (
+  was: StationSketch,
+  now: StationSketch,
+) {
+  (previous, scan) = (was.build(), now.build())
+  expect outcome(previous, scan) == model.outcome(previous, scan)
 }
 
 test "a rescan that finds the same stations changes no number or favorite" (sketch: ListSketch) {

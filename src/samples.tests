@@ -112,3 +112,26 @@ pub fn MoveSketch.build(self) -> (ChannelList, ChannelList) {
   for edit each in found.stations { each.is_locked = each.is_locked and rng.below(9) == 0 }
   (known.build(), found.build(first_service: @shift))
 }
+
+pub type EditionRegion = u16 where it < 4
+
+pub data Edition { number: Dial, name: Name, region: EditionRegion, on: Band }
+
+// One station, on more numbers and in more regions than a ListSketch is likely to give it.
+pub data StationSketch { revision: Revision, editions: List<Edition>, favorites: List<u8> }
+
+pub fn StationSketch.build(self) -> ChannelList {
+  var stations = List<Station>(), favorites = List<Int>()
+  for each in @editions {
+    if stations.any(earlier => earlier.number == each.number) { continue }
+    name = each.name.text.first_bytes(@revision.name_bytes)
+    stations.push(station(each.number, 10, name, each.region, each.on))
+  }
+
+  for choice in @favorites {
+    if stations.is_empty() { break }
+    favorites.push_unique(stations[Int(choice) % stations.size].number)
+  }
+
+  list_of(stations, [favorites], @revision)
+}

@@ -6,14 +6,13 @@
 - **What happens to a station that can't be matched confidently?** Nothing is guessed. Its number stays empty and it leaves the favorites, but its lock goes to all the stations that the report says it may be, even in a region whose edition the owner had left unlocked.
 - **What if revision 1's cut hides whether two names are the same?** They count as the same, so that no lock is lost. "Sky Sports 1 HD" and "Sky Sports 1 HDR" could both be what's left of "Sky Sports 1 HDŘ". So in revision 1 they share a lock, and are in doubt if both get new identifiers. If one closes as the other arrives, the arrival gets its number and favorites. The alternative is to leave that in doubt.
 - **Should the cut spread a lock between stations whose identifiers tell them apart?** It does. If "Northern Sports 1" was locked in revision 1, "Northern Sports 2" is locked too, even if the owner had left it unlocked and both keep their identifiers. The alternative is to trust the identifiers there.
-- **Which numbers does a station keep when it loses an edition?** Its lowest. With regions 1, 2 and 3 on channels 5, 6 and 7, losing region 2 puts region 3 on 6, and moves a favorite on 7 to 5. The alternative is to leave region 3 on 7, and 6 empty.
 - **Does a name count among duplicates when none is in the owner's region?** No, only quality does. So if the region codes change, two editions can trade numbers, which the report shows. The alternative is to try the name first.
 - **Where does a favorite go when its duplicate is gone, and its station is already in the list?** The earlier place wins, so 801, 2, 1 becomes 1, 2 if 801 was a duplicate of 1. The alternative is 2, 1, which keeps the order of the channels that are left.
 - **How far should two names be allowed to differ?** Turkish capitals ("Kırmızı" and "KIRMIZI") and invisible characters make different names. So can a cut in or just before a ligature, a phonetic letter, or a letter of polytonic Greek or pointed Hebrew, if the lists spell it differently. Such a station loses its number and its lock if it also gets new identifiers, and is reported as vanished.
 
 ## Rules that must always hold
 1. No two stations share a channel number.
-2. A station that was matched stays on my number, and no new arrival takes it.
+2. A station that was matched always keeps its lowest number, and no new arrival takes it. An edition that's still on the air, with its region and name unchanged, only leaves my number for that lowest one, or for a lower number that had the same region and name.
 3. A station that I locked is still locked, on every signal that carries it.
 4. My favorites stay in my order, and none that was matched is dropped.
 5. Every station that the scan found is in the new list, tuned as the scan found it.
@@ -23,7 +22,8 @@
 - Names are compared without regard to case, spaces at either end, or how an accent is encoded. A name that has nothing but spaces, including zero-width ones, matches nothing, and nor does one that revision 1 cut down to spaces.
 - If either list is revision 1, names are also the same if their first 16 bytes are, or if one may be what revision 1 kept of the other in some spelling. For locks and doubts, names that are the same as a third are the same as each other. So long names that begin alike can be in doubt, and can share a lock. A match by name, or a reported change of name, rests on the two stations' own names.
 - A duplicate with the very same name comes before one whose name is only the same because of the cut. Between duplicates that are otherwise equal, the one with the lower number in the scan is chosen.
-- If the old list had a station on several numbers, each keeps a signal while there are enough, lowest number first. The rest are reported as duplicates that are gone.
+- A station's signals are shared among all of its old numbers, in the steps that README.md gives. At each step the lowest number chooses first. Numbers that are left empty are reported as duplicates that are gone.
+- If a station's lowest number ends up empty, it takes the signal that it would have chosen as the station's only number. The number that had that signal is then gone, and no other moves.
 - A favorite on a duplicate that's gone moves to its station's lowest number. If that puts a channel in a list twice, it keeps the earlier place.
 - A lock on any one of a station's old numbers counts for the whole station, under each name and region that it had.
 - The scan's own favorites are replaced by the owner's. Its own locks stay, and go to their duplicates.

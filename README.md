@@ -32,7 +32,7 @@ It exits with 0 once the list is written, even if stations vanished or are in do
 ## How it decides
 - **Matching.** A station is matched by its network and service identifiers. Failing that, it's matched by its name and region, if those leave just one choice in both lists. If only doubtful stations have its name, the report lists them, and none gets its number.
 - **Duplicates.** Among a station's signals, the owner's region comes first, then the same name within that region, and then the best quality. The other signals stay in the list as spares.
-- **Numbers.** A matched station keeps its number. Arrivals follow the old list's highest number in the scan's order, and spares follow them.
+- **Numbers.** A matched station keeps its lowest number, and its others while it has signals for them. Arrivals follow the old list's highest number in the scan's order, and spares follow them.
 - **Locks.** A lock goes to every signal with the station's identifiers or any of its names, and to their duplicates. The exception is another region's edition that has its own identifiers, and that the owner had left unlocked. Even that is locked if a locked station is in doubt, and may have become it.
 
 NOTES.md has the finer rules.
@@ -41,7 +41,8 @@ NOTES.md has the finer rules.
 These are proved of every list that the program saves (src/mover.stet has the claims):
 - No two stations share a channel number.
 - A station whose identifiers are still in the scan is matched by them. Any other is matched just if its name and region leave one choice among the stations whose identifiers are gone or new.
-- A matched station is on its old number, so no arrival displaces it. If it had several, it only gives one up when each of its signals is on a lower one of them. The signal there is one of that station's, though it may be an edition with another name or region.
+- A matched station is on its lowest old number, so no arrival displaces it. It only gives up another when each of its signals is on one of its old numbers. The signal on each is one of that station's, though it may be an edition with another name or region.
+- An edition that's still on the air, with its region and name unchanged, only leaves its number for the station's lowest, or for a lower one that had the same region and name. For an edition with a blank name, that's only tested.
 - No other signal gets a number from the old list, unless all the other numbers are in use.
 - A station is in doubt just if it wasn't matched, and nor was a signal that has its name.
 - A locked station's lock is on every signal of the station that it was matched with, on every signal with the same identifiers, or with a name and region that it had on any of its numbers, and on every signal that it may be if it's in doubt. No locked signal has an unlocked duplicate, and no lock in the scan is lifted.
@@ -58,7 +59,7 @@ That the saved bytes read back as the list is checked on every run, before they'
 These are only tested:
 - That case, spaces at either end and the encoding of accents make no difference, wherever revision 1's cut falls, and that other names stay apart. The tests write out each spelling by hand, and NOTES.md names the exceptions.
 - That a match by name rests on the two stations' own names, and not on a third that the cut makes the same as both.
-- Which duplicate is chosen, which of its station's numbers a favorite moves to when its duplicate is gone, and which of the free numbers each arrival gets. Generated lists are compared with a plain model.
+- Which duplicate is chosen, apart from an edition that's unchanged, and which of the free numbers each arrival gets. Generated lists are compared with a plain model.
 - The two file layouts, against files written by hand and by a second writer, and the refusal of damaged files.
 - That the report says what the move did.
 - That a link to an input is seen to be that input, and that a crash or a failing disk leaves no half-written list.

@@ -9,7 +9,7 @@ import ./names { Tag }
 // What became of an entry.
 pub type Fate =
   | kept(signal: Size)  // This signal takes over its number.
-  // Its station has fewer signals now, and is on a lower number as this one.
+  // Its station has fewer signals now, and is on its lowest number as this one.
   | merged(signal: Size)
   | uncertain  // It wasn't recognized, but nor was a signal that has its name.
   | vanished
@@ -69,15 +69,13 @@ pub spec fn follows_stations(known: [Identity], found: [Identity], fates: [Fate]
   }
 }
 
-// A recognized station only gives up a number if each of its signals is on a lower one of its own.
+// A recognized station only gives up a number if each of its signals is on another one of its own.
 pub spec fn merges_only_if_short(previous: ChannelList, found: [Identity], fates: [Fate]) -> Bool {
   fates.size == previous.stations.size and every entry, fate in fates {
     every signal, each in found {
       if fate is :merged(heir) and heir < found.size and each.ids == found[heir].ids {
-        any lower, station in previous.stations {
-          fates[lower] == :kept(signal)
-            and station.ids == previous.stations[entry].ids
-            and station.number < previous.stations[entry].number
+        any other, station in previous.stations {
+          fates[other] == :kept(signal) and station.ids == previous.stations[entry].ids
         }
       }
     }
@@ -197,6 +195,9 @@ type Matcher {
   claim every ids in @recognized {
     any _, now in @successor_of { now == ids }
   }
+  claim every ours, now in @successor_of {
+    every theirs, other in @successor_of { ours == theirs or now != other }
+  }
 
 pub fn match_lists(previous: ChannelList, scan: ChannelList) -> Matching {
   claim result.fates.size == previous.stations.size
@@ -222,99 +223,15 @@ pub fn match_lists(previous: ChannelList, scan: ChannelList) -> Matching {
     best_first: signals.sorted_by(signal => -scan.frequency_of(scan.stations[signal]).quality),
   }
 
-  heirs = matcher.choose_heirs()
+  heirs = matcher.share_out(matcher.entries)
   doubts = matcher.doubts()
   fates = matcher.fates(heirs, doubts)
-  prove every later in 0..matcher.entries.size {
-    every earlier in 0..later {
-      previous.stations[matcher.entries[earlier]].number
-        < previous.stations[matcher.entries[later]].number
-    }
-  }
-
-  prove every ours in matcher.known {
-    every theirs in matcher.known {
-      if matcher.successor_of.get(ours.ids) is some(ids)
-          and matcher.successor_of.get(theirs.ids) == ids {
-        ours.ids == theirs.ids
-      }
-    }
-  }
-
-  prove every _, now in matcher.successor_of { identity.has_station(matcher.found, now) }
-  prove every entry, heir in heirs {
-    every signal, each in matcher.found {
-      if heir is none and matcher.successor_of.get(matcher.known[entry].ids) == each.ids {
-        any lower, station in previous.stations {
-          heirs[lower] == signal
-            and matcher.known[lower].ids == matcher.known[entry].ids
-            and station.number < previous.stations[entry].number
-        }
-      }
-    }
-  }
+  proof shortage_is_real(matcher, previous, heirs, fates)
+  proof lowest_is_kept(matcher, previous, heirs, fates)
+  proof editions_stay(matcher, previous, heirs, fates)
 
   roles = matcher.roles(heirs)
   Matching { known: matcher.known, found: matcher.found, fates, roles, doubts }
-}
-
-// An entry, and its station's identifiers in the scan.
-type Claimant = (Size, Ids)
-
-// Returns the entries that get a signal, each with its station's identifiers in the scan. If a
-// station has more entries than signals, these are the ones with the lowest numbers.
-fn Matcher.claimants(self) -> List<Claimant> {
-  claim every each in result {
-    each.0 < @known.size and @successor_of.get(@known[each.0].ids) == each.1
-  }
-
-  claim result.all_distinct(each => each.0)
-  claim every ids: Ids { claimant_count(result, ids) <= signal_count(@found, ids) }
-  claim every place, entry in @entries {
-    if @successor_of.get(@known[entry].ids) is some(ids) and not result.has((entry, ids)) {
-      claimant_count(result, ids) == signal_count(@found, ids) and every each in result {
-        if each.1 == ids { @entries[..place].has(each.0) }
-      }
-    }
-  }
-
-  var signals_left = Map<Ids, Int>(), claimants = List<Claimant>()
-  for at, each in @found {
-    invariant every ids: Ids {
-      (signals_left.get(ids) else 0) == range_list(0, at).count(signal => @found[signal].ids == ids)
-    }
-
-    signals_left.increment(each.ids)
-  }
-
-  for at, entry in @entries {
-    invariant every ids: Ids {
-      0 <= (signals_left.get(ids) else 0)
-        and (signals_left.get(ids) else 0) + claimant_count(claimants, ids)
-          == signal_count(@found, ids)
-    }
-
-    invariant every each in claimants {
-      @entries[..at].has(each.0) and @successor_of.get(@known[each.0].ids) == each.1
-    }
-
-    invariant claimants.all_distinct(each => each.0)
-    invariant every place in 0..at {
-      if @successor_of.get(@known[@entries[place]].ids) is some(ids)
-          and not claimants.has((@entries[place], ids)) {
-        (signals_left.get(ids) else 0) == 0 and every each in claimants {
-          if each.1 == ids { @entries[..place].has(each.0) }
-        }
-      }
-    }
-
-    successor = @successor_of.get(@known[entry].ids) else continue
-    if signals_left[successor] == 0 { continue }
-    signals_left[successor] -= 1
-    claimants.push((entry, successor))
-  }
-
-  claimants
 }
 
 // How much a duplicate has in common with an entry, from the most to the least. The region counts
@@ -332,94 +249,139 @@ fn Likeness.traits(self, station: Ids, each: Identity) -> Traits {
   }
 }
 
-// Each heir is a signal of the station that its entry has become.
+// The signal is one of the station that the entry has become.
+spec fn Matcher.succeeds_to(self, signal: Size, entry: Size) -> Bool {
+  entry < @known.size
+    and signal < @found.size
+    and @successor_of.get(@known[entry].ids) == @found[signal].ids
+}
+
+spec fn Matcher.is_alike(self, likeness: Likeness, signal: Size, entry: Size) -> Bool {
+  ids = @found.get(signal)?.ids else return false
+  @succeeds_to(signal, entry)
+    and likeness.traits(ids, @found[signal]) == likeness.traits(ids, @known[entry])
+}
+
+// Each heir is a signal of its entry's station, and takes over just that entry's number.
 spec fn Matcher.are_successors(self, heirs: [Size?]) -> Bool {
-  heirs.size == @known.size and every entry, heir in heirs {
-    if heir is some(signal) {
-      signal < @found.size and @successor_of.get(@known[entry].ids) == @found[signal].ids
+  heirs.size == @known.size and has_no_repeats(heirs) and every entry, heir in heirs {
+    if heir is some(signal) { @succeeds_to(signal, entry) }
+  }
+}
+
+// A claimant has an heir, unless its station's signals all went to others.
+spec fn Matcher.leaves_none_waiting(self, claimants: [Size], heirs: [Size?]) -> Bool {
+  heirs.size == @known.size and every entry in claimants {
+    every signal in 0..@found.size {
+      if @succeeds_to(signal, entry) and heirs[entry] is none { heirs.has(signal) }
     }
   }
 }
 
-// A recognized entry has an heir, unless its station's signals all went to earlier entries.
-spec fn Matcher.leaves_none_waiting(self, heirs: [Size?]) -> Bool {
-  heirs.size == @known.size and every place, entry in @entries {
-    every signal, each in @found {
-      if heirs[entry] is none and @successor_of.get(@known[entry].ids) == each.ids {
-        any earlier in 0..place { heirs[@entries[earlier]] == signal }
+// A claimant has a signal with this likeness, unless each went to an earlier one that has it too.
+spec fn Matcher.serves_in_order(
+  self,
+  likeness: Likeness,
+  claimants: [Size],
+  heirs: [Size?],
+) -> Bool {
+  heirs.size == @known.size and every place, entry in claimants {
+    every signal in 0..@found.size {
+      if @is_alike(likeness, signal, entry) {
+        (heirs[entry] is some(heir) and @is_alike(likeness, heir, entry))
+          or any earlier in 0..place {
+            @is_alike(likeness, signal, claimants[earlier]) and heirs[claimants[earlier]] == signal
+          }
       }
     }
   }
 }
 
-// Returns the signal, if any, that takes over each entry's number. Every entry tries for a close
-// likeness before any settles for less, so that none takes the edition that belongs on another
-// number.
-fn Matcher.choose_heirs(self) -> List<Size?> {
-  claim result.size == @known.size and has_no_repeats(result)
-  claim @are_successors(result) and @leaves_none_waiting(result)
+// Shares the signals among these entries, which choose in this order, and returns each entry's
+// heir. All of them try for a close likeness before any settles for less, so that none takes the
+// edition that belongs on another number.
+fn Matcher.share_out(self, claimants: [Size]) -> List<Size?> {
+  proved require every entry in claimants { entry < @known.size }
+  claim @are_successors(result) and @leaves_none_waiting(claimants, result)
+  claim @serves_in_order(:whole_name_and_region, claimants, result)
+  claim every entry, heir in result { heir is none or claimants.has(entry) }
 
   var heirs = List<Size?>(), taken = Set<Size>()
   heirs.grow_to(@known.size, none)
-  claimants = @claimants()
   for round, likeness in Likeness.all {
-    invariant has_no_repeats(heirs) and every heir in heirs {
-      if heir is some(signal) { taken.has(signal) }
-    }
+    invariant @are_successors(heirs)
+      and every signal: Size { taken.has(signal) == heirs.has(signal) }
+    invariant every entry, heir in heirs { heir is none or (round > 0 and claimants.has(entry)) }
+    invariant round == 0 or @serves_in_order(:whole_name_and_region, claimants, heirs)
+    invariant round < Likeness.all.size or @leaves_none_waiting(claimants, heirs)
 
-    invariant heirs.size == @known.size and is_shared_out(@found, claimants, heirs, taken)
-    invariant if round == Likeness.all.size {
-      every each in claimants { heirs[each.0] is not none }
-    }
-
-    var offers = @best_first.reversed()
-      .group_by(signal => { likeness.traits(@found[signal].ids, @found[signal]) })
-
-    for at, (entry, successor) in claimants {
-      invariant has_no_repeats(heirs) and every heir in heirs {
-        if heir is some(signal) { taken.has(signal) }
-      }
-
-      invariant heirs.size == @known.size and is_shared_out(@found, claimants, heirs, taken)
-      invariant every traits, group in offers {
-        every signal in group { signal < @found.size and @found[signal].ids == traits.0 }
-      }
-
-      invariant if likeness == :station {
-        every signal, each in @found {
-          taken.has(signal)
-            or (offers.get((each.ids, none, none)) is some(group) and group.has(signal))
-        }
-      }
-
-      invariant if likeness == :station {
-        every each in claimants[..at] { heirs[each.0] is not none }
-      }
-
-      if heirs[entry] is not none { continue }
-      prove is_waiting(claimants[at], heirs, successor)
-      prove claimants.count(each => is_waiting(each, heirs, successor)) > 0
-      prove free_count(@found, taken, successor) > 0
-      prove any signal in 0..@found.size {
-        @found[signal].ids == successor and not taken.has(signal)
-      }
-
-      edit offered = offers.get(likeness.traits(successor, @known[entry])) else continue
-      spec heirs_before = heirs
-      spec taken_before = taken
-      heirs[entry] = take_last_free(edit offered, edit taken)
-      proof share_one(@found, claimants, at, heirs_before, taken_before, heirs[entry], taken)
-    }
-  }
-
-  prove every ids: Ids { claimants.count(each => is_waiting(each, heirs, ids)) == 0 }
-  prove every signal, each in @found {
-    if claimant_count(claimants, each.ids) == signal_count(@found, each.ids) { taken.has(signal) }
-  } by {
-    prove free_count(@found, taken, each.ids) == 0
+    @offer(likeness, claimants, edit heirs, edit taken)
   }
 
   heirs
+}
+
+// Gives each claimant that has no heir yet the best free signal with this likeness, if there is
+// one.
+fn Matcher.offer(
+  self,
+  likeness: Likeness,
+  claimants: [Size],
+  edit heirs: List<Size?>,
+  edit taken: Set<Size>,
+) {
+  proved require every entry in claimants { entry < @known.size }
+  proved require @are_successors(heirs)
+    and every signal: Size { taken.has(signal) == heirs.has(signal) }
+  claim @are_successors(heirs) and every signal: Size { taken.has(signal) == heirs.has(signal) }
+  claim every entry, heir in old heirs {
+    heirs[entry] == heir or (heir is none and claimants.has(entry))
+  }
+
+  claim if every heir in old heirs { heir is none } { @serves_in_order(likeness, claimants, heirs) }
+  claim if likeness == :station { @leaves_none_waiting(claimants, heirs) }
+
+  is_needed = claimants.any(entry => heirs[entry] is none and @successor_of.has(@known[entry].ids))
+  if not is_needed { return }
+
+  var offers =
+    @best_first.reversed().group_by(signal => likeness.traits(@found[signal].ids, @found[signal]))
+
+  for at, entry in claimants {
+    invariant @are_successors(heirs)
+      and every signal: Size { taken.has(signal) == heirs.has(signal) }
+    invariant every each, heir in old heirs {
+      heirs[each] == heir
+        or (heir is none
+          and claimants[..at].has(each)
+          and heirs[each] is some(signal)
+          and @is_alike(likeness, signal, each))
+    }
+
+    invariant every traits, group in offers {
+      every signal in group {
+        signal < @found.size and likeness.traits(@found[signal].ids, @found[signal]) == traits
+      }
+    }
+
+    invariant every signal, each in @found {
+      taken.has(signal)
+        or (offers.get(likeness.traits(each.ids, each)) is some(group) and group.has(signal))
+    }
+
+    invariant every place in 0..at {
+      every signal in 0..@found.size {
+        if heirs[claimants[place]] is none and @is_alike(likeness, signal, claimants[place]) {
+          (old heirs).has(signal) or any earlier in 0..place { heirs[claimants[earlier]] == signal }
+        }
+      }
+    }
+
+    if heirs[entry] is not none { continue }
+    successor = @successor_of.get(@known[entry].ids) else continue
+    edit offered = offers.get(likeness.traits(successor, @known[entry])) else continue
+    heirs[entry] = take_last_free(edit offered, edit taken)
+  }
 }
 
 fn take_last_free(edit offered: List<Size>, edit taken: Set<Size>) -> Size? {
@@ -507,44 +469,115 @@ fn Matcher.doubts(self) -> List<Doubt> {
   doubts
 }
 
-fn Matcher.fates(self, heirs: [Size?], doubts: [Doubt]) -> List<Fate> {
-  proved require heirs.size == @known.size
-  claim result.size == heirs.size
-  claim every entry, fate in result {
-    match fate {
-      :kept(signal) => heirs[entry] == signal
-      :merged(signal) => heirs[entry] is none
-        and any other, each in @known { each.ids == @known[entry].ids and heirs[other] == signal }
-      :uncertain | :vanished => every other, each in @known {
-        each.ids != @known[entry].ids or heirs[other] is none
+// A station's entry with the lowest number, and the signal that takes that number over.
+data Lowest { entry: Size, signal: Size }
+
+// No other entry of this station comes earlier in channel order.
+spec fn Matcher.is_lowest(self, entry: Size, ids: Ids) -> Bool {
+  any place in 0..@entries.size {
+    @entries[place] == entry
+      and @known[entry].ids == ids
+      and every earlier in 0..place { @known[@entries[earlier]].ids != ids }
+  }
+}
+
+// Returns the lowest number of each recognized station. One that was left without an heir gets the
+// signal that it would have chosen as the station's only number.
+fn Matcher.lowest_numbers(self, heirs: [Size?]) -> Map<Ids, Lowest> {
+  proved require @are_successors(heirs)
+  claim every ids, lowest in result {
+    @is_lowest(lowest.entry, ids)
+      and @succeeds_to(lowest.signal, lowest.entry)
+      and (heirs[lowest.entry] is none or heirs[lowest.entry] == lowest.signal)
+  }
+
+  claim every was in @known { result.has(was.ids) == @successor_of.has(was.ids) }
+
+  var first_entries = Map<Ids, Size>()
+  for at, entry in @entries {
+    invariant every ids, first in first_entries { @is_lowest(first, ids) }
+    invariant every earlier in 0..at { first_entries.has(@known[@entries[earlier]].ids) }
+
+    _ = first_entries.get_or_insert(@known[entry].ids, entry)
+  }
+
+  left_out = first_entries.values().filter(entry => heirs[entry] is none)
+  alone = @share_out(left_out)
+  prove every _, now in @successor_of { identity.has_station(@found, now) }
+  prove every ids, entry in first_entries {
+    if @successor_of.has(ids) and heirs[entry] is none { left_out.has(entry) }
+  }
+
+  prove every a in left_out {
+    every b in left_out {
+      if @successor_of.get(@known[a].ids) is some(ids) and @successor_of.get(@known[b].ids) == ids {
+        a == b
       }
     }
   }
 
-  claim every entry, fate in result {
-    if fate is :uncertain | :vanished {
-      (fate == :uncertain) == any doubt in doubts { doubt.entries.has(entry) }
+  prove every entry in left_out {
+    every signal in 0..@found.size {
+      if @succeeds_to(signal, entry) { alone[entry] is not none }
     }
   }
+
+  prove every ids, entry in first_entries {
+    @successor_of.has(ids) == (heirs[entry] is not none or alone[entry] is not none)
+  }
+
+  var lowest = Map<Ids, Lowest>()
+  for ids, entry in first_entries {
+    invariant every each, found in lowest {
+      first_entries.get(each) == found.entry
+        and (heirs[found.entry] else alone[found.entry]) == found.signal
+    }
+
+    invariant every each, _ in first_entries {
+      _rest.has(each) or lowest.has(each) == @successor_of.has(each)
+    }
+
+    lowest[ids] = Lowest { entry, signal: heirs[entry] else alone[entry] else continue }
+  }
+
+  lowest
+}
+
+// Each recognized entry leads to its heir if it has one. It keeps its number too, unless its
+// station's lowest number had no heir and took that one.
+spec fn Matcher.are_settled(self, heirs: [Size?], fates: [Fate]) -> Bool {
+  heirs.size == @known.size and fates.size == heirs.size and every entry, fate in fates {
+    match fate {
+      :kept(signal) => @succeeds_to(signal, entry) and (heirs[entry] else signal) == signal
+      :merged(signal) => @succeeds_to(signal, entry)
+        and (heirs[entry] else signal) == signal
+        and any lowest in 0..fates.size {
+          fates[lowest] == :kept(signal)
+            and @is_lowest(lowest, @known[entry].ids)
+            and (heirs[entry] is none or heirs[lowest] is none)
+        }
+      :uncertain | :vanished => heirs[entry] is none and not @successor_of.has(@known[entry].ids)
+    }
+  }
+}
+
+fn Matcher.fates(self, heirs: [Size?], doubts: [Doubt]) -> List<Fate> {
+  proved require @are_successors(heirs)
+  claim @are_settled(heirs, result) and has_distinct_heirs(result)
+  claim if lists_doubts(@known, @found, doubts) { tells_doubt_from_loss(@known, @found, result) }
 
   in_doubt = Set.of(doubts.flat_map(doubt => doubt.entries))
-  var first_heirs = Map<Ids, Size>()
-  for at, entry in reverse @entries {
-    invariant every ids, signal in first_heirs {
-      any other, each in @known { each.ids == ids and heirs[other] == signal }
-    }
-
-    invariant every later in at..@entries.size {
-      heirs[@entries[later]] is none or first_heirs.has(@known[@entries[later]].ids)
-    }
-
-    first_heirs[@known[entry].ids] = heirs[entry] else continue
-  }
-
+  lowest_numbers = @lowest_numbers(heirs)
   List.filled_by(heirs.size, entry => {
-    if heirs[entry] is some(signal) { return Fate.kept(signal) }
-    if first_heirs.get(@known[entry].ids) is some(signal) { return :merged(signal) }
-    if in_doubt.has(entry) { :uncertain } else { :vanished }
+    lowest = lowest_numbers.get(@known[entry].ids) else {
+      return if in_doubt.has(entry) { Fate.uncertain } else { :vanished }
+    }
+
+    if entry == lowest.entry { return :kept(lowest.signal) }
+
+    // The lowest number may have taken this entry's heir.
+    if heirs[entry] is some(signal) and signal != lowest.signal { return :kept(signal) }
+    :merged(lowest.signal)
   })
 }
 

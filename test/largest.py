@@ -10,6 +10,7 @@ sys.dont_write_bytecode = True
 from lists import Station, revision1, revision2
 
 NUMBERS = range(1, 65_536)
+HALF = range(1, 32_768)
 
 
 def run(*arguments):
@@ -17,7 +18,7 @@ def run(*arguments):
     return subprocess.run(command, check=True, stdout=subprocess.PIPE, timeout=30).stdout.decode()
 
 
-def check(title, old, scan, new, kept):
+def check(title, old, scan, new, kept, signals=len(NUMBERS)):
     Path("old").write_bytes(old)
     Path("scan").write_bytes(scan)
     started = time.monotonic()
@@ -25,12 +26,12 @@ def check(title, old, scan, new, kept):
     print(f"{title}: {time.monotonic() - started:.2f} s")
     assert report.startswith(f"Kept {kept:,} of 65,535 channels"), title
     assert Path("new").read_bytes() == new, title
-    assert run("show", "new").count("MHz") == len(NUMBERS), title
+    assert run("show", "new").count("MHz") == signals, title
 
 
-def each(station):
+def each(station, numbers=NUMBERS):
     """Gives each station a frequency of its own."""
-    return [(number, 50, [station(number)]) for number in NUMBERS]
+    return [(number, 50, [station(number)]) for number in numbers]
 
 
 def flipped(number):
@@ -70,6 +71,15 @@ check(
     revision2(each(lambda n: Station(flipped(n), 1, "One"))),
     revision2(each(lambda n: Station(flipped(n), 1, "One", locked=True))),
     kept=65_535,
+)
+
+check(
+    "each station loses the edition on its lowest number",
+    revision2(each(lambda n: Station(n, n // 2, "One", region=n % 2))),
+    revision2(each(lambda n: Station(flipped(n), n, "One", region=1), HALF)),
+    revision2(each(lambda n: Station(2 * n, n, "One", region=1), HALF)),
+    kept=len(HALF),
+    signals=len(HALF),
 )
 
 check(

@@ -1,93 +1,63 @@
-// The counting argument by which each claimant gets a signal. None of this is built.
+// How the rules of a matching follow from the way that the signals were shared out. None of this is
+// built.
 part of matching
 
-spec fn signal_count(found: [Identity], ids: Ids) -> Int {
-  range_list(0, found.size).count(signal => found[signal].ids == ids)
+// The matcher's entries are the old list's, in channel order.
+spec fn Matcher.is_about(self, previous: ChannelList) -> Bool {
+  identity.have_ids_and_regions(@known, previous.stations) and every later in 0..@entries.size {
+    every earlier in 0..later {
+      previous.stations[@entries[earlier]].number < previous.stations[@entries[later]].number
+    }
+  }
 }
 
-spec fn claimant_count(claimants: [Claimant], ids: Ids) -> Int {
-  claimants.count(claimant => claimant.1 == ids)
-}
+proof fn shortage_is_real(matcher: Matcher, previous: ChannelList, heirs: [Size?], fates: [Fate]) {
+  require matcher.is_about(previous) and matcher.are_settled(heirs, fates)
+  require matcher.are_successors(heirs) and matcher.leaves_none_waiting(matcher.entries, heirs)
+  claim merges_only_if_short(previous, matcher.found, fates)
 
-spec fn free_count(found: [Identity], taken: Set<Size>, ids: Ids) -> Int {
-  range_list(0, found.size).count(signal => found[signal].ids == ids and not taken.has(signal))
-}
+  prove every entry, fate in fates {
+    every signal in 0..matcher.found.size {
+      if fate is :merged(_) and matcher.succeeds_to(signal, entry) { heirs.has(signal) }
+    }
+  }
 
-spec fn is_waiting(claimant: Claimant, heirs: [Size?], ids: Ids) -> Bool {
-  claimant.1 == ids and claimant.0 < heirs.size and heirs[claimant.0] is none
-}
-
-// Each heir is a signal of its claimant's station, and those are all the signals that are taken. So
-// a station has as many more free signals than waiting claimants as it had at the start.
-spec fn is_shared_out(
-  found: [Identity],
-  claimants: [Claimant],
-  heirs: [Size?],
-  taken: Set<Size>,
-) -> Bool {
-  (every entry, heir in heirs {
+  prove every entry, heir in heirs {
     if heir is some(signal) {
-      signal < found.size and claimants.has((entry, found[signal].ids))
+      any other, each in matcher.known {
+        fates[other] == :kept(signal) and each.ids == matcher.known[entry].ids
+      }
     }
-  })
-    and (every signal in taken { heirs.has(signal) })
-    and every ids: Ids {
-      free_count(found, taken, ids) - claimants.count(each => is_waiting(each, heirs, ids))
-        == signal_count(found, ids) - claimant_count(claimants, ids)
-    }
+  }
 }
 
-// Giving a waiting claimant a free signal of its station, or nothing, keeps the count.
-proof fn share_one(
-  found: [Identity],
-  claimants: [Claimant],
-  at: Int,
-  heirs: [Size?],
-  taken: Set<Size>,
-  heir: Size?,
-  now_taken: Set<Size>,
-) {
-  require is_shared_out(found, claimants, heirs, taken) and claimants.all_distinct(each => each.0)
-  require 0 <= at < claimants.size and is_waiting(claimants[at], heirs, claimants[at].1)
-  require if heir is some(signal) {
-    signal < found.size and found[signal].ids == claimants[at].1 and not taken.has(signal)
-  }
+proof fn lowest_is_kept(matcher: Matcher, previous: ChannelList, heirs: [Size?], fates: [Fate]) {
+  require matcher.is_about(previous) and matcher.are_settled(heirs, fates)
+  claim merges_into_lowest(previous, fates)
 
-  require every signal: Size {
-    now_taken.has(signal) == (taken.has(signal) or heir == signal)
-  }
-
-  claim is_shared_out(found, claimants, heirs.with_item_at(claimants[at].0, heir), now_taken)
-
-  now = heirs.with_item_at(claimants[at].0, heir)
-  if heir is some(signal) {
-    prove every ids: Ids {
-      free_count(found, now_taken, ids)
-        == free_count(found, taken, ids) - Int(ids == claimants[at].1)
-    } by {
-      count_differs_at(
-        range_list(0, found.size),
-        signal,
-        each => found[each].ids == ids and not taken.has(each),
-        each => found[each].ids == ids and not now_taken.has(each),
-      )
+  prove every lowest, station in previous.stations {
+    every entry, other in previous.stations {
+      if matcher.is_lowest(lowest, other.ids) {
+        station.ids == other.ids and station.number <= other.number
+      }
     }
+  } by {
+    prove matcher.entries.has(entry)
+  }
+}
 
-    prove every ids: Ids {
-      claimants.count(each => is_waiting(each, now, ids))
-        == claimants.count(each => is_waiting(each, heirs, ids)) - Int(ids == claimants[at].1)
-    } by {
-      count_differs_at(
-        claimants,
-        at,
-        each => is_waiting(each, heirs, ids),
-        each => is_waiting(each, now, ids),
-      )
-    }
-  } else {
-    prove now == heirs
-    prove every ids: Ids {
-      free_count(found, now_taken, ids) == free_count(found, taken, ids)
+proof fn editions_stay(matcher: Matcher, previous: ChannelList, heirs: [Size?], fates: [Fate]) {
+  require matcher.is_about(previous) and matcher.are_settled(heirs, fates)
+  require matcher.serves_in_order(:whole_name_and_region, matcher.entries, heirs)
+  claim keeps_editions(previous, matcher.known, matcher.found, fates)
+
+  prove every entry, was in matcher.known {
+    every signal, now in matcher.found {
+      matcher.is_alike(:whole_name_and_region, signal, entry)
+        == (identity.has_become(matcher.known, was.ids, matcher.found, now.ids)
+          and are_one_edition(was, now))
     }
   }
+
+  prove every entry, heir in heirs { heir is none or fates[entry].signal() == heir }
 }

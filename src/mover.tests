@@ -73,6 +73,33 @@ test "a lowest number whose edition closes takes one signal, and no other moves"
     """
 }
 
+test "editions keep their numbers when their region codes change" {
+  previous =
+    list_of([station(5, 10, "One North", region: 1), station(6, 10, "One South", region: 2)])
+  south = station(1, 10, "One South", region: 12, on: strong)
+  north = station(2, 10, "One North", region: 11)
+  moved = carry_over(previous, list_of([south, north]))
+  expect moved.list == list_of([Station { ..north, number: 5 }, Station { ..south, number: 6 }])
+  expect report.describe(previous, moved) == """
+    Kept 2 of 2 channels on the same number.
+
+    Kept, with changes:
+      5  One North  region 11  was region 1
+      6  One South  region 12  was region 2
+
+    """
+}
+
+test "the owner's region comes before the same name in another" {
+  previous = list_of([station(5, 10, "One North", region: 1)])
+  north = station(1, 10, "One North", region: 11, on: strong)
+  local = station(2, 10, "One", region: 1)
+  moved = carry_over(previous, list_of([north, local]))
+  expect moved.list == list_of([Station { ..local, number: 5 }, Station { ..north, number: 6 }])
+  expect report.describe(previous, moved)
+    .ends_with("Spare duplicates:\n  6  One North  region 11\n")
+}
+
 fn outcome(previous: ChannelList, scan: ChannelList) -> model.Outcome {
   Move { list, matches } = carry_over(previous, scan)
   model.Outcome {

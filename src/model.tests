@@ -198,7 +198,7 @@ fn kept_numbers(world: World, best_first: [Station]) -> Map<Int, Int> {
 // Shares one station's signals among these channels of it.
 fn share(world: World, channels: [Station], signals: [Station]) -> Map<Int, Int> {
   var numbers = Map<Int, Int>()
-  for step in 0..4 {
+  for step in 0..6 {
     for was in channels {
       if numbers.values().has(was.number) { continue }
       chosen =
@@ -216,6 +216,8 @@ fn suits(world: World, step: Int, was: Station, now: Station) -> Bool {
     0 => now.region == was.region and is_very_same
     1 => now.region == was.region and world.name(now) == world.name(was)
     2 => now.region == was.region
+    3 => world.same_name(was, now) and is_very_same
+    4 => world.same_name(was, now)
     else => true
   }
 }

@@ -155,3 +155,17 @@ fn on_screen(list: ChannelList, positions: [Size]) -> List<Text> {
     "{shown.number} {shown.ids} {model.whole_name(shown.name)} {shown.region}"
   })
 }
+
+test "new region codes leave each name on its number" (sketch: StationSketch) {
+  list = sketch.build()
+  rescan = list.stations.map(each => {
+    Station { ..each, number: channels.max_number + 1 - each.number, region: each.region + 10 }
+  })
+
+  moved = carry_over(list, list_of(rescan, [], list.revision)).list
+  expect names_by_number(moved) == names_by_number(list)
+}
+
+fn names_by_number(list: ChannelList) -> Map<Int, Text> {
+  Map.of(list.stations, each => (Int(each.number), model.whole_name(each.name)))
+}

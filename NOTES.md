@@ -6,7 +6,6 @@
 - **What happens to a station that can't be matched confidently?** Nothing is guessed. Its number stays empty and it leaves the favorites, but its lock goes to all the stations that the report says it may be, even in a region whose edition the owner had left unlocked.
 - **What if revision 1's cut hides whether two names are the same?** They count as the same, so that no lock is lost. "Sky Sports 1 HD" and "Sky Sports 1 HDR" could both be what's left of "Sky Sports 1 HDŘ". So in revision 1 they share a lock, and are in doubt if both get new identifiers. If one closes as the other arrives, the arrival gets its number and favorites. The alternative is to leave that in doubt.
 - **Should the cut spread a lock between stations whose identifiers tell them apart?** It does. If "Northern Sports 1" was locked in revision 1, "Northern Sports 2" is locked too, even if the owner had left it unlocked and both keep their identifiers. The alternative is to trust the identifiers there.
-- **Does a name count among duplicates when none is in the owner's region?** No, only quality does. So if the region codes change, two editions can trade numbers, which the report shows. The alternative is to try the name first.
 - **Where does a favorite go when its duplicate is gone, and its station is already in the list?** The earlier place wins, so 801, 2, 1 becomes 1, 2 if 801 was a duplicate of 1. The alternative is 2, 1, which keeps the order of the channels that are left.
 - **How far should two names be allowed to differ?** Turkish capitals ("Kırmızı" and "KIRMIZI") and invisible characters make different names. So can a cut in or just before a ligature, a phonetic letter, or a letter of polytonic Greek or pointed Hebrew, if the lists spell it differently. Such a station loses its number and its lock if it also gets new identifiers, and is reported as vanished.
 
@@ -20,8 +19,8 @@
 
 ## Other rules
 - Names are compared without regard to case, spaces at either end, or how an accent is encoded. A name that has nothing but spaces, including zero-width ones, matches nothing, and nor does one that revision 1 cut down to spaces.
-- If either list is revision 1, names are also the same if their first 16 bytes are, or if one may be what revision 1 kept of the other in some spelling. For locks and doubts, names that are the same as a third are the same as each other. So long names that begin alike can be in doubt, and can share a lock. A match by name, or a reported change of name, rests on the two stations' own names.
-- A duplicate with the very same name comes before one whose name is only the same because of the cut. Between duplicates that are otherwise equal, the one with the lower number in the scan is chosen.
+- If either list is revision 1, names are also the same if their first 16 bytes are, or if one may be what revision 1 kept of the other in some spelling. For locks, doubts and the choice among duplicates, names that are the same as a third are the same as each other. So long names that begin alike can be in doubt, and can share a lock. A match by name, or a reported change of name, rests on the two stations' own names.
+- A duplicate with the very same name comes before one whose name is only the same because of the cut. Two blank names count as the same there, but only within the owner's region. Between duplicates that are otherwise equal, the one with the lower number in the scan is chosen.
 - A station's signals are shared among all of its old numbers, in the steps that README.md gives. At each step the lowest number chooses first. Numbers that are left empty are reported as duplicates that are gone.
 - If a station's lowest number ends up empty, it takes the signal that it would have chosen as the station's only number. The number that had that signal is then gone, and no other moves.
 - A favorite on a duplicate that's gone moves to its station's lowest number. If that puts a channel in a list twice, it keeps the earlier place.

@@ -31,7 +31,7 @@ It exits with 0 once the list is written, even if stations vanished or are in do
 
 ## How it decides
 - **Matching.** A station is matched by its network and service identifiers. Failing that, it's matched by its name and region, if those leave just one choice in both lists. If only doubtful stations have its name, the report lists them, and none gets its number.
-- **Duplicates.** Among a station's signals, the owner's region comes first, then the same name within that region, and then the best quality. The other signals stay in the list as spares.
+- **Duplicates.** A station's old numbers choose among its signals in three rounds: the same region, preferring the same name; then the same name in another region; and then any that's left. At each step, the best quality wins. The other signals stay in the list as spares.
 - **Numbers.** A matched station keeps its lowest number, and its others while it has signals for them. Arrivals follow the old list's highest number in the scan's order, and spares follow them.
 - **Locks.** A lock goes to every signal with the station's identifiers or any of its names, and to their duplicates. The exception is another region's edition that has its own identifiers, and that the owner had left unlocked. Even that is locked if a locked station is in doubt, and may have become it.
 

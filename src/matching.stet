@@ -236,15 +236,18 @@ pub fn match_lists(previous: ChannelList, scan: ChannelList) -> Matching {
 
 // How much a duplicate has in common with an entry, from the most to the least. The region counts
 // for more than the quality, since another region's edition has other programs.
-type Likeness = whole_name_and_region | name_and_region | region | station
+type Likeness = whole_name_and_region | name_and_region | region | whole_name | name | station
 
 type Traits = (Ids, u16?, Tag?)
 
-fn Likeness.traits(self, station: Ids, each: Identity) -> Traits {
+// Returns none if this likeness goes by the name alone, and the name is blank.
+fn Likeness.traits(self, station: Ids, each: Identity) -> Traits? {
   match self {
     :whole_name_and_region => (station, each.region, each.whole_name)
     :name_and_region => (station, each.region, each.name)
     :region => (station, each.region, none)
+    :whole_name => (station, none, some(try each.whole_name))
+    :name => (station, none, some(try each.name))
     :station => (station, none, none)
   }
 }
@@ -259,6 +262,7 @@ spec fn Matcher.succeeds_to(self, signal: Size, entry: Size) -> Bool {
 spec fn Matcher.is_alike(self, likeness: Likeness, signal: Size, entry: Size) -> Bool {
   ids = @found.get(signal)?.ids else return false
   @succeeds_to(signal, entry)
+    and likeness.traits(ids, @known[entry]) is not none
     and likeness.traits(ids, @found[signal]) == likeness.traits(ids, @known[entry])
 }
 
@@ -369,6 +373,10 @@ fn Matcher.offer(
         or (offers.get(likeness.traits(each.ids, each)) is some(group) and group.has(signal))
     }
 
+    invariant every signal in taken {
+      (old heirs).has(signal) or any earlier in 0..at { heirs[claimants[earlier]] == signal }
+    }
+
     invariant every place in 0..at {
       every signal in 0..@found.size {
         if heirs[claimants[place]] is none and @is_alike(likeness, signal, claimants[place]) {
@@ -379,7 +387,8 @@ fn Matcher.offer(
 
     if heirs[entry] is not none { continue }
     successor = @successor_of.get(@known[entry].ids) else continue
-    edit offered = offers.get(likeness.traits(successor, @known[entry])) else continue
+    wanted = likeness.traits(successor, @known[entry]) else continue
+    edit offered = offers.get(wanted) else continue
     heirs[entry] = take_last_free(edit offered, edit taken)
   }
 }

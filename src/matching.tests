@@ -31,6 +31,24 @@ test "within a region, the same name beats a stronger signal" {
   expect fates([station(5, 10, "One Hills")], found) == "kept 2"
 }
 
+test "in another region, the very same name beats one that only the cut makes the same" {
+  previous = list_of([station(5, 10, "Sky Sports 1 HD", region: 1)], [], :one)
+  found = [
+    station(1, 10, "Sky Sports 1 HD", on: weak),
+    station(2, 10, "Sky Sports 1 HDR"),
+    station(3, 10, "Sky News", on: strong),
+  ]
+
+  expect match_lists(previous, list_of(found, [], :one)).fates == [:kept(0)]
+  expect match_lists(previous, list_of(found[1..], [], :one)).fates == [:kept(0)]
+}
+
+test "a blank name only counts within the owner's region" {
+  found = [station(1, 10, "", region: 1, on: weak), station(2, 10, "One", region: 1)]
+  expect fates([station(5, 10, "", region: 1)], found) == "kept 1"
+  expect fates([station(5, 10, "", region: 2)], found) == "kept 2"
+}
+
 test "the lowest number gets the best signal" {
   known = [station(801, 10, "One", on: weak), station(5, 10, "One")]
   found = [station(1, 10, "One", on: weak), station(2, 10, "One", on: strong)]

@@ -100,6 +100,12 @@ test "the owner's region comes before the same name in another" {
     .ends_with("Spare duplicates:\n  6  One North  region 11\n")
 }
 
+test "a favorite on a duplicate that's gone doesn't move one that's kept" {
+  stations = [station(1, 10, "One"), station(2, 20, "Two")]
+  previous = list_of(stations + [station(801, 10, "One")], [[801, 2, 1], [801, 2]])
+  expect carry_over(previous, list_of(stations)).list == list_of(stations, [[2, 1], [1, 2]])
+}
+
 fn outcome(previous: ChannelList, scan: ChannelList) -> model.Outcome {
   Move { list, matches } = carry_over(previous, scan)
   model.Outcome {

@@ -27,9 +27,27 @@ spec fn are_first_of_each(carried: [Size], signals: [Size]) -> Bool {
 
 spec fn place(signal: Size, signals: [Size]) -> Int { signals.find(signal) else signals.size }
 
+// Two favorites that both keep their numbers don't change places.
+pub spec fn keeps_order(carried: [Size], members: [Size], fates: [Fate]) -> Bool {
+  every later in 0..carried.size {
+    every earlier in 0..later {
+      if first_with(:kept(carried[earlier]), members, fates) is some(first)
+          and first_with(:kept(carried[later]), members, fates) is some(second) {
+        first < second
+      }
+    }
+  }
+}
+
+// Returns the place in the list of the first member that has this fate.
+spec fn first_with(fate: Fate, members: [Size], fates: [Fate]) -> Int? {
+  members.find_where(member => fates.get(member) == fate)
+}
+
 pub fn carry(members: [Size], fates: [Fate]) -> List<Size> {
   require members.all(member => member < fates.size)
   claim is_carried(result, members, fates)
+  claim keeps_order(result, members, fates)
 
   signals = members.filter_map(member => fates[member].signal())
   var carried = List<Size>(), seen = Set<Size>()

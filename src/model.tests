@@ -153,11 +153,15 @@ pub fn outcome(previous: ChannelList, scan: ChannelList) -> Outcome {
   locked = locked_numbers(world)
 
   favorites = List.filled_by(8, list => {
+    members = (previous.favorites.get(list) else []).map(member => previous.stations[member])
     var carried = List<Int>()
-    for member in previous.favorites.get(list) else [] {
-      was = previous.stations[member]
-      choices = [copy was] + world.known.filter(each => each.ids == was.ids)
-      carried.push_unique((choices.first_where(each => kept.has(each.number)) else continue).number)
+    for was in members {
+      lowest = world.known.first_where(each => each.ids == was.ids) else panic("it has a number")
+      if kept.has(was.number) {
+        carried.push(was.number)
+      } else if kept.has(lowest.number) and not members.has(lowest) {
+        carried.push_unique(lowest.number)
+      }
     }
 
     carried

@@ -120,11 +120,9 @@ spec fn stays_in_place(previous: ChannelList, list: ChannelList) -> Bool {
 // A list of favorites that either revision lacks counts as empty.
 spec fn keeps_favorites(previous: ChannelList, move: Move) -> Bool {
   every list in 0..max(previous.favorites.size, move.list.favorites.size) {
-    favorites.is_carried(
-      members_of(move.list, list),
-      members_of(previous, list),
-      move.matches.fates,
-    )
+    (carried, members) = (members_of(move.list, list), members_of(previous, list))
+    favorites.is_carried(carried, members, move.matches.fates)
+      and favorites.keeps_order(carried, members, move.matches.fates)
   }
 }
 

@@ -6,14 +6,13 @@
 - **What happens to a station that can't be matched confidently?** Nothing is guessed. Its number stays empty and it leaves the favorites, but its lock goes to all the stations that the report says it may be, even in a region whose edition the owner had left unlocked.
 - **What if revision 1's cut hides whether two names are the same?** They count as the same, so that no lock is lost. "Sky Sports 1 HD" and "Sky Sports 1 HDR" could both be what's left of "Sky Sports 1 HDŘ". So in revision 1 they share a lock, and are in doubt if both get new identifiers. If one closes as the other arrives, the arrival gets its number and favorites. The alternative is to leave that in doubt.
 - **Should the cut spread a lock between stations whose identifiers tell them apart?** It does. If "Northern Sports 1" was locked in revision 1, "Northern Sports 2" is locked too, even if the owner had left it unlocked and both keep their identifiers. The alternative is to trust the identifiers there.
-- **Where does a favorite go when its duplicate is gone, and its station is already in the list?** The earlier place wins, so 801, 2, 1 becomes 1, 2 if 801 was a duplicate of 1. The alternative is 2, 1, which keeps the order of the channels that are left.
 - **How far should two names be allowed to differ?** Turkish capitals ("Kırmızı" and "KIRMIZI") and invisible characters make different names. So can a cut in or just before a ligature, a phonetic letter, or a letter of polytonic Greek or pointed Hebrew, if the lists spell it differently. Such a station loses its number and its lock if it also gets new identifiers, and is reported as vanished.
 
 ## Rules that must always hold
 1. No two stations share a channel number.
 2. A station that was matched always keeps its lowest number, and no new arrival takes it. An edition that's still on the air, with its region and name unchanged, only leaves my number for that lowest one, or for a lower number that had the same region and name.
 3. A station that I locked is still locked, on every signal that carries it.
-4. My favorites stay in my order, and none that was matched is dropped.
+4. Two favorites that both keep their numbers never change places, and no matched station leaves a list of favorites.
 5. Every station that the scan found is in the new list, tuned as the scan found it.
 6. My old list and the scan are never changed, and the new list is never half written.
 
@@ -23,7 +22,7 @@
 - A duplicate with the very same name comes before one whose name is only the same because of the cut. Two blank names count as the same there, but only within the owner's region. Between duplicates that are otherwise equal, the one with the lower number in the scan is chosen.
 - A station's signals are shared among all of its old numbers, in the steps that README.md gives. At each step the lowest number chooses first. Numbers that are left empty are reported as duplicates that are gone.
 - If a station's lowest number ends up empty, it takes the signal that it would have chosen as the station's only number. The number that had that signal is then gone, and no other moves.
-- A favorite on a duplicate that's gone moves to its station's lowest number. If that puts a channel in a list twice, it keeps the earlier place.
+- A favorite whose number is kept holds its own place. One whose number is gone moves to its station's lowest number if that list didn't already have that number, and is otherwise dropped. If several move to one number, the earliest place wins.
 - A lock on any one of a station's old numbers counts for the whole station, under each name and region that it had.
 - The scan's own favorites are replaced by the owner's. Its own locks stay, and go to their duplicates.
 - Past channel 65,535, arrivals fill the gaps from 1. They take a number that was in the old list only if no other is left.

@@ -47,7 +47,7 @@ These are proved of every list that the program saves (src/mover.stet has the cl
 - A station is in doubt just if it wasn't matched, and nor was a signal that has its name.
 - A locked station's lock is on every signal of the station that it was matched with, on every signal with the same identifiers, or with a name and region that it had on any of its numbers, and on every signal that it may be if it's in doubt. No locked signal has an unlocked duplicate, and no lock in the scan is lifted.
 - Nothing is locked without cause: the locks are exactly those that "How it decides" gives, the scan's own, and their duplicates.
-- Each list of favorites has exactly the channels that its members were matched with, once each and in their old order.
+- Each list of favorites has exactly the channels that its members were matched with, once each. Two that both keep their numbers never change places. One whose number is gone leads to its station's lowest, which takes the earliest such place unless the list already had it.
 - Every frequency and station of the scan is there, with nothing changed but numbers and locks.
 
 It's also proved that two lists which were read are never refused if the scan's revision has each list of favorites that's in use. And a move reads the lists that `--old` and `--scan` name, and saves only to `--out`, after the system has said that this is neither of them (src/main.stet).

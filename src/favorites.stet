@@ -1,31 +1,26 @@
 // Carries one list of favorites over to the scan's signals.
 import ./matching { Fate }
 
-// `carried` has each member's signal once and nothing else, in the order of the members. A signal
-// that two members have become takes the place of the first.
+// `carried` has each member's signal once and nothing else, in the order of their places.
 pub spec fn is_carried(carried: [Size], members: [Size], fates: [Fate]) -> Bool {
-  are_first_of_each(carried, members.filter_map(member => signal_of(member, fates)))
-}
-
-spec fn signal_of(member: Int, fates: [Fate]) -> Size? {
-  match try fates.get(member) {
-    :kept(signal) | :merged(signal) => signal
-    :uncertain | :vanished => none
-  }
-}
-
-spec fn are_first_of_each(carried: [Size], signals: [Size]) -> Bool {
   carried.all_distinct(signal => signal)
-    and (every signal in signals { carried.has(signal) })
-    and (every signal in carried { signals.has(signal) })
+    and (every signal: Size {
+      carried.has(signal) == (place(signal, members, fates) < members.size)
+    })
     and every later in 0..carried.size {
       every earlier in 0..later {
-        place(carried[earlier], signals) < place(carried[later], signals)
+        place(carried[earlier], members, fates) < place(carried[later], members, fates)
       }
     }
 }
 
-spec fn place(signal: Size, signals: [Size]) -> Int { signals.find(signal) else signals.size }
+// A signal has the place of the member whose number it took over, or else of the first that moved
+// to it. If there's neither, this is past the end.
+spec fn place(signal: Size, members: [Size], fates: [Fate]) -> Int {
+  first_with(:kept(signal), members, fates)
+    else first_with(:merged(signal), members, fates)
+    else members.size
+}
 
 // Two favorites that both keep their numbers don't change places.
 pub spec fn keeps_order(carried: [Size], members: [Size], fates: [Fate]) -> Bool {
@@ -49,18 +44,19 @@ pub fn carry(members: [Size], fates: [Fate]) -> List<Size> {
   claim is_carried(result, members, fates)
   claim keeps_order(result, members, fates)
 
-  signals = members.filter_map(member => fates[member].signal())
+  listed = Set.of(members.map(member => fates[member]))
   var carried = List<Size>(), seen = Set<Size>()
-  for at, signal in signals {
-    invariant every each in carried { place(each, signals) < at }
+  for at, member in members {
     invariant every each: Size { seen.has(each) == carried.has(each) }
-    invariant every each in signals[..at] { carried.has(each) }
+    invariant every each: Size { carried.has(each) == (place(each, members, fates) < at) }
     invariant every later in 0..carried.size {
       every earlier in 0..later {
-        place(carried[earlier], signals) < place(carried[later], signals)
+        place(carried[earlier], members, fates) < place(carried[later], members, fates)
       }
     }
 
+    signal = fates[member].signal() else continue
+    if fates[member] is :merged(_) and listed.has(:kept(signal)) { continue }
     if seen.add(signal) { carried.push(signal) }
   }
 

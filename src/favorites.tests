@@ -7,6 +7,11 @@ test "favorites keep their order, and lose only what wasn't matched" {
 test "a favorite whose duplicate is gone follows its station" {
   fates: List<Fate> = [:kept(7), :kept(2), :merged(7)]
   expect carry([2, 1], fates) == [7, 2]
-  expect carry([2, 1, 0], fates) == [7, 2]
+  expect carry([2, 1, 0], fates) == [2, 7]
   expect carry([1, 0, 2], fates) == [2, 7]
+}
+
+test "of several favorites that move to one number, the earliest has the place" {
+  fates: List<Fate> = [:kept(7), :kept(2), :merged(7), :merged(7)]
+  expect carry([3, 1, 2], fates) == [7, 2]
 }

@@ -171,3 +171,35 @@ test "case, spaces and accents make no difference, in any mix and either revisio
 test "a name that's shown as no name matches nothing" {
   expect not is_same("\u{200b}", each(Revision.all), "\u{200b}", each(Revision.all))
 }
+
+test "invisible characters don't cost a station its number, lock or favorite" {
+  known = [station(8, 80, "After Dark", is_locked: true), station(9, 90, "Late", is_locked: true)]
+  (dark, late) = ("\u{86}After\u{87} Dark", "Late \u{200b}")
+  previous = list_of(known, [[9, 8]])
+  moved = mover.carry_over(previous, list_of([station(1, 81, dark), station(2, 91, late)]))
+  expected = [station(8, 81, dark, is_locked: true), station(9, 91, late, is_locked: true)]
+  expect moved.list == list_of(expected, [[9, 8]])
+
+  lines = report.describe(previous, moved).lines()
+  expect lines[..3] == ["Kept 2 of 2 channels on the same number.", "", "Kept, with changes:"]
+  expect lines.count(line => line.ends_with("  region 0  matched by name and region")) == 2
+}
+
+test "Turkish capitals make no difference, but another accent on an i does" {
+  previous = list_of([station(8, 80, "Kırmızı", is_locked: true), station(9, 90, "Dizi")], [], :one)
+  found = [station(1, 81, "KIRMIZI"), station(2, 91, "DİZİ"), station(3, 92, "Dízi")]
+  expected = [
+    station(8, 81, "KIRMIZI", is_locked: true),
+    station(9, 91, "DİZİ"),
+    station(10, 92, "Dízi"),
+  ]
+
+  expect mover.carry_over(previous, list_of(found)).list == list_of(expected)
+}
+
+test "a name with nothing but emphasis marks is blank" {
+  previous = list_of([station(9, 90, "\u{86}\u{87}")])
+  moved = mover.carry_over(previous, list_of([station(1, 91, "\u{86}\u{87}")]))
+  expect moved.matches.fates == [:vanished] and moved.matches.roles == [:arrival]
+  expect moved.list == list_of([station(10, 91, "\u{86}\u{87}")])
+}

@@ -19,15 +19,18 @@ type World {
   links: List<(Ids, Ids)>,
 }
 
+const invisible = "\u{86}\u{87}\u{ad}\u{200b}\u{200c}\u{200d}\u{200e}\u{200f}\u{2060}\u{feff}"
+
 // The samples' only accent is on an e. This leaves any spaces at the end.
 fn plain(name: Str) -> Text {
-  name.trim_start().replace("É", "e\u{301}").replace("é", "e\u{301}").lower_ascii()
+  var text: Text = name
+  for mark in invisible.chars { text = text.replace("{mark}", "") }
+  text = text.trim_start().replace("É", "e\u{301}").replace("é", "e\u{301}").lower_ascii()
+  text.replace("İ", "i").replace("ı", "i").replace("i\u{307}", "i")
 }
 
 // Returns the same text for each spelling of a name, with no allowance for a cut.
-pub fn whole_name(name: Str) -> Text {
-  if name.is_blank() { "" } else { plain(name).trim() }
-}
+pub fn whole_name(name: Str) -> Text { plain(name).trim() }
 
 // Returns each way that a name could have gone on, with a character that had no room. Any letter
 // could have had an accent, and the two together can take three bytes.
@@ -58,7 +61,7 @@ fn name_groups(
   var spellings = Map<(Text, Revision), Spelling>()
   for list in [previous, scan] {
     for each in list.stations.filter(counts) {
-      if each.name.is_blank() or spellings.has((each.name, list.revision)) { continue }
+      if whole_name(each.name).is_empty() or spellings.has((each.name, list.revision)) { continue }
       spellings[(each.name, list.revision)] = Spelling {
         whole: whole_name(each.name),
         cut: plain(each.name.first_bytes(name_bytes)).trim(),

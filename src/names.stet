@@ -15,7 +15,14 @@ pub data Stored { text: Str, revision: Revision }
 // Names that are the same have the same tag.
 pub type Tag = Size
 
-spec fn is_name(text: Str) -> Bool { not text.is_blank() and unicode.name_key(text).size > 0 }
+// It has nothing but spaces and invisible characters.
+spec fn is_blank(text: Str) -> Bool {
+  every code in utf8_chars(text) {
+    is_blank_char(code) or code is 0x86 | 0x87 | 0xad | 0x200b..=0x200f | 0x2060 | 0xfeff
+  }
+}
+
+spec fn is_name(text: Str) -> Bool { not is_blank(text) and unicode.name_key(text).size > 0 }
 
 // Neither is blank, and they differ only in case, in spaces at either end, or in how an accent is
 // encoded.

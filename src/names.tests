@@ -168,6 +168,116 @@ test "case, spaces and accents make no difference, in any mix and either revisio
   expect is_same(ours.around(was), ours.revision, theirs.around(now), theirs.revision)
 }
 
+table Invisible | text: Str {
+  emphasis_on   | "\u{86}"
+  emphasis_off  | "\u{87}"
+  soft_hyphen   | "\u{ad}"
+  zero_width    | "\u{200b}"
+  non_joiner    | "\u{200c}"
+  joiner        | "\u{200d}"
+  left_to_right | "\u{200e}"
+  right_to_left | "\u{200f}"
+  word_joiner   | "\u{2060}"
+  byte_order    | "\u{feff}"
+}
+
+table LetterI   | text: Str {
+  small         | "i"
+  capital       | "I"
+  dotless       | "ı"
+  dotted        | "İ"
+  dotted_apart  | "I\u{307}"
+  lowered_apart | "i\u{307}"
+}
+
+// The same letter, as each of two lists writes it.
+type Pair = letter(Letter, Form, Form) | i(LetterI, LetterI)
+type Pairs = List<Pair> where it.size <= 12
+type Insertions = List<(u8, Invisible)> where it.size <= 6
+
+fn with_invisible(name: Str, insertions: Insertions) -> Text {
+  var pieces = name.char_list().map(char => "{char}")
+  for (place, invisible) in insertions {
+    pieces.insert(Int(place) % (pieces.size + 1), invisible.text)
+  }
+
+  pieces.join("")
+}
+
+test "names that read the same are the same, in any list that holds them whole" (
+  pairs: Pairs,
+  ours: Spelling,
+  theirs: Spelling,
+  our_insertions: Insertions,
+  their_insertions: Insertions,
+) {
+  var was = "x", now = "X"
+  for pair in pairs {
+    (our_letter, their_letter) = match pair {
+      :letter(letter, a, b) => (letter.written(a), letter.written(b))
+      :i(a, b) => (a.text, b.text)
+    }
+
+    was.add(our_letter)
+    now.add(their_letter)
+  }
+
+  was = with_invisible(ours.around(was), our_insertions)
+  now = with_invisible(theirs.around(now), their_insertions)
+  from = if was.size <= 16 { ours.revision } else { :two }
+  expect is_same(was, from, now, if now.size <= 16 { theirs.revision } else { :two })
+}
+
+test "each invisible character is ignored, and is no name by itself" {
+  (mark, from, to) = (each(Invisible.all).text, each(Revision.all), each(Revision.all))
+  expect is_same("Télé", from, "{mark} Te{mark}\u{301}lé", to)
+  expect not is_same("{mark} {mark}", from, "{mark} {mark}", to)
+  expect not is_same(mark.repeat(8), from, "{mark.repeat(8)}Late", to)
+}
+
+test "every way to write an i is one letter, whatever other accent it has" {
+  (ours, theirs) = (each(LetterI.all).text, each(LetterI.all).text)
+  for accent in ["", "\u{301}", "\u{323}", "\u{328}\u{301}"] {
+    expect is_same("D{ours}{accent}z", :two, "D{theirs}{accent}z", :two)
+    expect is_same("D{ours}{accent}z", :two, "D{theirs}z", :two) == accent.is_empty()
+  }
+}
+
+test "a dot above still counts on another letter, or over another accent" {
+  (dotted, bare) = each(("iż", "iz"), ("iz\u{307}", "iz"), ("í\u{307}", "í"))
+  expect not is_same(dotted, :two, bare, :two)
+}
+
+test "these characters don't hide a cut that an accent has moved" {
+  (was, now) = each(
+    ("Tıélévision d'été", "Tİe\u{301}le\u{301}vision d'e\u{301}te\u{301}"),
+    ("\u{86}Télé Ciné Été", "\u{ad}Te\u{301}le\u{301} Cine\u{301} E\u{301}te\u{301}"),
+  )
+
+  (from, to) = (each(Revision.all), each(Revision.all))
+  expect is_same(was, from, now, to)
+  expect is_same(now, from, was, to)
+}
+
+test "a name may have been cut before one of these characters, if the other name has it there" {
+  next = each("ı", "İ", "\u{ad}", "\u{200b}")
+  expect is_same(" Discovery Kids{next}TV", :one, "Discovery Kids{next}TV", :two)
+}
+
+test "no cut is guessed from one of these characters that neither name has there" {
+  (short, long) = each(
+    ("Discovery Sport", "Discovery Sporti"),
+    ("Dıscovery Kids", "Dıscovery Kidsi"),
+    ("Discovery Kidİ", "Discovery KidİX"),
+    ("Discovery Ki\u{ad}", "Discovery Ki\u{ad}ds"),
+  )
+
+  // In revision 1, the longer name's last letter could have lost an accent.
+  revision = each(Revision.all)
+  expect not is_same(short, revision, long, :two)
+  expect not is_same(long, :two, short, revision)
+}
+
 test "a name that's shown as no name matches nothing" {
   expect not is_same("\u{200b}", each(Revision.all), "\u{200b}", each(Revision.all))
 }

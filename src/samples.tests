@@ -55,6 +55,9 @@ pub table Name | text: Str {
   winter       | "Télévision d'hiver"
   unaccented   | "Television d'ete"
   indented     | "  northern sports 2"
+  emphasized   | "\u{86}News\u{87} \u{200e}"
+  turkish      | "KİDS"
+  only_marks   | "\u{86}\u{87}"
   spaces       | "  "
   zero_width   | "\u{200b}"
   blank        | ""

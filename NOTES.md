@@ -6,19 +6,19 @@
 - **What happens to a station that can't be matched confidently?** Nothing is guessed. Its number stays empty and it leaves the favorites, but its lock goes to all the stations that the report says it may be, even in a region whose edition the owner had left unlocked.
 - **What if revision 1's cut hides whether two names are the same?** They count as the same, so that no lock is lost. "Sky Sports 1 HD" and "Sky Sports 1 HDR" could both be what's left of "Sky Sports 1 HDŘ". So in revision 1 they share a lock, and are in doubt if both get new identifiers. If one closes as the other arrives, the arrival gets its number and favorites. The alternative is to leave that in doubt.
 - **Should the cut spread a lock between stations whose identifiers tell them apart?** It does. If "Northern Sports 1" was locked in revision 1, "Northern Sports 2" is locked too, even if the owner had left it unlocked and both keep their identifiers. The alternative is to trust the identifiers there.
-- **How far should two names be allowed to differ?** Turkish capitals ("Kırmızı" and "KIRMIZI") and invisible characters make different names. So can a cut in or just before a ligature, a phonetic letter, or a letter of polytonic Greek or pointed Hebrew, if the lists spell it differently. Such a station loses its number and its lock if it also gets new identifiers, and is reported as vanished.
 
 ## Rules that must always hold
 1. No two stations share a channel number.
 2. A station that was matched always keeps its lowest number, and no new arrival takes it. An edition that's still on the air, with its region and name unchanged, only leaves my number for that lowest one, or for a lower number that had the same region and name.
-3. A station that I locked is still locked, on every signal that carries it.
+3. A station that I locked is still locked, on every signal that carries it. That holds when its name differs only in the ways that the rules below ignore, short of README.md's limit on revision 1's cut.
 4. Two favorites that both keep their numbers never change places, and no matched station leaves a list of favorites.
 5. Every station that the scan found is in the new list, tuned as the scan found it.
 6. My old list and the scan are never changed, and the new list is never half written.
 
 ## Other rules
-- Names are compared without regard to case, spaces at either end, or how an accent is encoded. A name that has nothing but spaces, including zero-width ones, matches nothing, and nor does one that revision 1 cut down to spaces.
-- If either list is revision 1, names are also the same if their first 16 bytes are, or if one may be what revision 1 kept of the other in some spelling. For locks, doubts and the choice among duplicates, names that are the same as a third are the same as each other. So long names that begin alike can be in doubt, and can share a lock. A match by name, or a reported change of name, rests on the two stations' own names.
+- Wherever names are compared, U+0086, U+0087, U+00AD, U+200B to U+200F, U+2060 and U+FEFF are ignored, and then any spaces at either end. A name with nothing else is blank, even if revision 1 cut it down to that, and matches nothing.
+- Case and the encoding of accents make no difference either, and I, i, İ and ı are one letter, however İ is encoded. Names are saved exactly as scanned.
+- If either list is revision 1, names are also the same if their first 16 bytes are, or if one may be what revision 1 kept of the other in some spelling. The cut is never put down to an invisible character, an İ or an ı that neither name has. For locks, doubts and the choice among duplicates, names that are the same as a third are the same as each other. So long names that begin alike can be in doubt, and can share a lock. A match by name, or a reported change of name, rests on the two stations' own names.
 - A duplicate with the very same name comes before one whose name is only the same because of the cut. Two blank names count as the same there, but only within the owner's region. Between duplicates that are otherwise equal, the one with the lower number in the scan is chosen.
 - A station's signals are shared among all of its old numbers, in the steps that README.md gives. At each step the lowest number chooses first. Numbers that are left empty are reported as duplicates that are gone.
 - If a station's lowest number ends up empty, it takes the signal that it would have chosen as the station's only number. The number that had that signal is then gone, and no other moves.

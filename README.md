@@ -37,6 +37,9 @@ It exits with 0 once the list is written, even if stations vanished or are in do
 
 NOTES.md has the finer rules.
 
+## Limits
+- Revision 1 keeps 16 bytes of a name. Where an invisible character, an İ or an ı moves that cut, a match may be missed. So may one where the cut falls in or just before a ligature, a phonetic letter, or a letter of polytonic Greek or pointed Hebrew, if the lists spell it differently. If such a station also gets new identifiers, it's reported as vanished, and loses its number and its lock.
+
 ## What's proved and what's tested
 These are proved of every list that the program saves (src/mover.stet has the claims):
 - No two stations share a channel number.
@@ -52,12 +55,13 @@ These are proved of every list that the program saves (src/mover.stet has the cl
 
 It's also proved that two lists which were read are never refused if the scan's revision has each list of favorites that's in use. And a move reads the lists that `--old` and `--scan` name, and saves only to `--out`, after the system has said that this is neither of them (src/main.stet).
 
-The proofs about names stop at Stet's `unicode.name_key`. A blank name is never the same as another. The rest count as the same if it gives them one key. Between two lists of revision 2, no others do. If either is revision 1, so do names whose first 16 bytes have one key. Which further names the cut makes the same is only tested, so there "matched", "in doubt" and "without cause" are proved of whatever the program takes for the same name.
+A blank name, which has nothing but spaces and the invisible characters in NOTES.md, is never the same as another. For the rest, the proofs stop at the key that a name gets from `plain` (src/names.stet) and Stet's `unicode.name_key`. Names count as the same if they have one key. Between two lists of revision 2, no others do. If either is revision 1, so do names whose first 16 bytes have one key. Which further names the cut makes the same is only tested, so there "matched", "in doubt" and "without cause" are proved of whatever the program takes for the same name.
 
 That the saved bytes read back as the list is checked on every run, before they're saved.
 
 These are only tested:
-- That case, spaces at either end and the encoding of accents make no difference, wherever revision 1's cut falls, and that other names stay apart. The tests write out each spelling by hand, and NOTES.md names the exceptions.
+- That case, spaces at either end and the encoding of accents make no difference, wherever revision 1's cut falls, and that other names stay apart. The tests write out each spelling by hand, and "Limits" names the exceptions.
+- That invisible characters and the ways to write an i make no difference, short of those limits. So it's only tested that such a station keeps its lock under new identifiers.
 - That a match by name rests on the two stations' own names, and not on a third that the cut makes the same as both.
 - Which duplicate is chosen, apart from an edition that's unchanged, and which of the free numbers each arrival gets. Generated lists are compared with a plain model.
 - The two file layouts, against files written by hand and by a second writer, and the refusal of damaged files.

@@ -17,17 +17,19 @@ pub type Tag = Size
 
 // It has nothing but spaces and invisible characters.
 spec fn is_blank(text: Str) -> Bool {
-  every code in utf8_chars(text) {
-    is_blank_char(code) or code is 0x86 | 0x87 | 0xad | 0x200b..=0x200f | 0x2060 | 0xfeff
+  every char in text.chars.remaining() {
+    char.is_space() or u32(char) is 0x86 | 0x87 | 0xad | 0x200b..=0x200f | 0x2060 | 0xfeff
   }
 }
 
-spec fn is_name(text: Str) -> Bool { not is_blank(text) and unicode.name_key(text).size > 0 }
+spec fn is_name(text: Str) -> Bool {
+  not is_blank(text) and unicode.name_key(plain(text)).size > 0
+}
 
-// Neither is blank, and they differ only in case, in spaces at either end, or in how an accent is
-// encoded.
+// Neither is blank, and their plain spellings differ only in case, in spaces at either end, or in
+// how an accent is encoded.
 pub spec fn are_spelled_alike(a: Str, b: Str) -> Bool {
-  is_name(a) and is_name(b) and unicode.name_key(a) == unicode.name_key(b)
+  is_name(a) and is_name(b) and unicode.name_key(plain(a)) == unicode.name_key(plain(b))
 }
 
 // The same is true of their first 16 bytes.
@@ -37,6 +39,8 @@ pub spec fn begin_alike(a: Str, b: Str) -> Bool {
 
 // What's proved of two names' tags. Which other names a cut makes the same is only tested.
 pub spec fn are_tagged_rightly(a: Str, a_tag: Tag?, b: Str, b_tag: Tag?, is_cut: Bool) -> Bool {
+  opaque
+
   is_same = a_tag is not none and a_tag == b_tag
   if is_cut {
     if is_same {
@@ -63,7 +67,7 @@ pub fn tags(names: [Stored], is_cut: Bool) -> List<Tag?> {
   join_equal(edit same, keys)
   if is_cut {
     join_equal(edit same, names.map(name => key_of(name.text.first_bytes(cut_bytes))))
-    join_pairs(edit same, continuations(names, keys))
+    join_pairs(edit same, cut_pairs(names, keys))
   }
 
   roots = same.labels(names.size)
@@ -128,9 +132,48 @@ pub fn are_same(a: Stored, b: Stored) -> Bool {
   both[0] == both[1]
 }
 
-// A blank name's key is empty. `name_key` alone would keep a zero-width space.
+// A blank name's key is empty.
 fn key_of(name: Str) -> Text {
-  if name.is_blank() { "" } else { unicode.name_key(name) }
+  claim result == if is_blank(name) { "" } else { unicode.name_key(plain(name)) }
+
+  if name.chars.all(char => char.is_space() or is_invisible(char)) { return "" }
+  unicode.name_key(plain(name))
+}
+
+// Broadcasters' emphasis marks, the soft hyphen, and the zero-width characters and direction marks.
+fn is_invisible(char: Char) -> Bool {
+  char is '\u{86}' | '\u{87}' | '\u{ad}' | '\u{200b}'..='\u{200f}' | '\u{2060}' | '\u{feff}'
+}
+
+const dot_above = '\u{307}'
+
+fn needs_respelling(char: Char) -> Bool {
+  is_invisible(char) or char is 'İ' | 'ı' or char == dot_above
+}
+
+// Returns a spelling with no invisible characters, and with i for İ and ı.
+fn plain(name: Str) -> Text {
+  if name.is_ascii() or not name.chars.any(needs_respelling) { return name }
+
+  var visible = ""
+  for char in name.chars {
+    if not is_invisible(char) { visible.push_char(char) }
+  }
+
+  // Each İ is now an i and a dot, though an accent below the letter comes between the two.
+  var spelling = "", is_on_i = false
+  for char in unicode.fold_full(unicode.nfd(visible)).replace("ı", "i").chars {
+    if is_on_i and char == dot_above { continue }
+    is_on_i = char == 'i' or (is_on_i and comes_before_dot(char))
+    spelling.push_char(char)
+  }
+
+  spelling
+}
+
+// Returns whether this is an accent that Unicode puts before a dot above.
+fn comes_before_dot(char: Char) -> Bool {
+  unicode.nfd("{dot_above}{char}").chars.first() != dot_above
 }
 
 spec fn are_joined(same: UnionFind, a: Int, b: Int) -> Bool {
@@ -187,26 +230,45 @@ fn Stored.room(self) -> Int? {
   if @revision == :one and room < 4 { room } else { none }
 }
 
+// A way to spell a name, with its key, and the room that the name had as it was stored.
+data Spelled { text: Text, key: Text, room: Int? }
+
+// Returns the positions of each name that may have been cut short, and of one that it may have been
+// cut from. A plain spelling doesn't show that the character at the cut was an İ, an ı or an
+// invisible one, which need more room, so the names are tried as they stand too.
+fn cut_pairs(names: [Stored], keys: [Text]) -> List<(Size, Size)> {
+  plainly = List.filled_by(names.size, at => {
+    Spelled { text: plain(names[at].text), key: keys[at], room: names[at].room() }
+  })
+
+  as_stored = List.filled_by(names.size, at => {
+    text = names[at].text
+    if keys[at].is_empty() or text == plainly[at].text { return plainly[at] }
+    Spelled { text, key: unicode.name_key(text), room: plainly[at].room }
+  })
+
+  pairs = continuations(plainly)
+  if as_stored == plainly { pairs } else { pairs + continuations(as_stored) }
+}
+
 // A name that may have been cut short, by its position, and the room that it had to spare.
 data Stump { at: Size, room: Int }
 
-// Returns the positions of each name that may have been cut short, and of one that it may have been
-// cut from. Accents are split off their letters, since the cut can fall between the two.
-fn continuations(names: [Stored], keys: [Text]) -> List<(Size, Size)> {
-  stumps = stumps_by_spelling(names, keys)
+// Pairs each stump with the names that begin with it, and whose next character had no room. Accents
+// are split off their letters, since the cut can fall between the two.
+fn continuations(names: [Spelled]) -> List<(Size, Size)> {
+  stumps = stumps_by_spelling(names)
   sizes = Set.of(stumps.map((spelling, _) => spelling.size))
 
   var pairs = List<(Size, Size)>()
-  for at, key in keys {
-    for spelling in [unicode.nfd(key.first_bytes(reach))] + with_lost_accent(names[at]) {
+  for at, name in names {
+    for spelling in [unicode.nfd(name.key.first_bytes(reach))] + with_lost_accent(name) {
       for size in sizes {
         if size > spelling.size { continue }
         start = spelling.first_bytes(size)
         stump = stumps.get(start) else continue
         rest = spelling[start.size..]
-        if rest.is_empty() or stump.room < widest_next(rest, names[at]) {
-          pairs.push((stump.at, at))
-        }
+        if rest.is_empty() or stump.room < widest_next(rest, name) { pairs.push((stump.at, at)) }
       }
     }
   }
@@ -215,15 +277,15 @@ fn continuations(names: [Stored], keys: [Text]) -> List<(Size, Size)> {
 }
 
 // Of the stumps that are spelled alike, this keeps the one that had the least room.
-fn stumps_by_spelling(names: [Stored], keys: [Text]) -> Map<Text, Stump> {
+fn stumps_by_spelling(names: [Spelled]) -> Map<Text, Stump> {
   var stumps = Map<Text, Stump>()
   for at, name in names {
-    room = name.room() else continue
-    if keys[at].is_empty() { continue }
+    room = name.room else continue
+    if name.key.is_empty() { continue }
 
     // Spaces before the cut count, or "News" padded with them would be the start of "Newsround".
     (_, spaces) = unicode.split_suffix_where(name.text, char => char.is_space())
-    edit stump = stumps.get_or_insert(unicode.nfd(keys[at] + spaces), Stump { at, room })
+    edit stump = stumps.get_or_insert(unicode.nfd(name.key + spaces), Stump { at, room })
     if room < stump.room { stump = Stump { at, room } }
     for spelling in with_lost_accent(name) { stumps[spelling] = Stump { at, room: 0 } }
   }
@@ -241,25 +303,25 @@ const early_accents: List<Text> = ["\u{31b}", "\u{323}", "\u{327}", "\u{328}"]
 // Unicode puts some accents before a letter's others, whichever was stored first. So "Viê" can be
 // what's left of "Việt", and yet not be its start. This returns the name's spellings with each such
 // accent that had no room.
-fn with_lost_accent(name: Stored) -> List<Text> {
-  room = name.room() else return []
+fn with_lost_accent(name: Spelled) -> List<Text> {
+  room = name.room else return []
   last = unicode.nfd(name.text).char_list().last() else return []
   if room >= accent_bytes or not is_accent(last) { return [] }
   early_accents.filter_map(accent => {
-    spelling = unicode.nfd(key_of(name.text + accent))
+    spelling = unicode.nfd(unicode.name_key(name.text + accent))
     if spelling.ends_with(accent) { none } else { spelling }
   })
 }
 
 // Returns the most bytes that the first character of `rest`, which ends `name`, could have taken in
 // another spelling.
-fn widest_next(rest: Str, name: Stored) -> Int {
+fn widest_next(rest: Str, name: Spelled) -> Int {
   if rest.starts_with("ss") { return "ẞ".size }
   if rest.chars.first() is some(char) and is_accent(char) { return accent_bytes }
   next = unicode.first_graphemes(rest, 1)
   size = unicode.nfc(next).size
 
   // The last letter of a name that was cut short may have lost its accents.
-  may_lack_accents = next == rest and name.room() is not none and next.chars.any(unicode.is_letter)
+  may_lack_accents = next == rest and name.room is not none and next.chars.any(unicode.is_letter)
   if may_lack_accents { max(size, "ế".size) } else { size }
 }

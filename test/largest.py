@@ -57,11 +57,23 @@ def accented(number, accent):
     return f"{number:05} T{accent}l{accent}vision ".ljust(120, "é")
 
 
+def turkish(number, mark, letter):
+    return f"{mark}{number:05} D{letter}z{letter} ".ljust(120, letter)
+
+
 check(
     "matched by name, cut at another letter",
     revision1(each(lambda n: Station(n, n, accented(n, "e\u0301"), locked=n % 2))),
     revision2(each(lambda n: Station(flipped(n), n, accented(n, "É"), network=8))),
     revision2(each(lambda n: Station(n, n, accented(n, "É"), 0, n % 2, 8))),
+    kept=65_535,
+)
+
+check(
+    "matched by name, with invisible characters and Turkish capitals",
+    revision1(each(lambda n: Station(n, n, turkish(n, "\u0086", "ı"), locked=n % 2))),
+    revision2(each(lambda n: Station(flipped(n), n, turkish(n, "\u00ad", "İ"), network=8))),
+    revision2(each(lambda n: Station(n, n, turkish(n, "\u00ad", "İ"), 0, n % 2, 8))),
     kept=65_535,
 )
 

@@ -39,6 +39,7 @@ NOTES.md has the finer rules.
 
 ## Limits
 - Revision 1 keeps 16 bytes of a name. Where an invisible character, an İ or an ı moves that cut, a match may be missed. So may one where the cut falls in or just before a ligature, a phonetic letter, or a letter of polytonic Greek or pointed Hebrew, if the lists spell it differently. If such a station also gets new identifiers, it's reported as vanished, and loses its number and its lock.
+- On a FAT stick, a power cut can lose the output file, both the new one and any that it was replacing. The old list and the scan are only read, so the move can be run again.
 
 ## What's proved and what's tested
 These are proved of every list that the program saves (src/mover.stet has the claims):

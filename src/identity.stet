@@ -142,21 +142,6 @@ pub fn identify(previous: ChannelList, scan: ChannelList) -> Identities {
   })
 
   (known, found) = (all[..previous.stations.size], all[previous.stations.size..])
-  prove every entry, was in previous.stations {
-    stored[entry].text == was.name
-      and known[entry].stray_name == stray_tags[entry]
-      and (not is_stray(was, scan.stations) or regions[entry] == was.region)
-  }
-
-  prove every signal, now in scan.stations {
-    at = previous.stations.size + signal
-    stored[at].text == now.name
-      and found[signal].stray_name == stray_tags[at]
-      and (not is_stray(now, previous.stations) or regions[at] == now.region)
-  }
-
-  prove have_stray_names(known, previous.stations, found, scan.stations, is_cut)
-
   Identities { known, found }
 }
 

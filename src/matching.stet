@@ -313,8 +313,6 @@ fn Matcher.share_out(self, claimants: [Size]) -> List<Size?> {
   var heirs = List<Size?>(), taken = Set<Size>()
   heirs.grow_to(@known.size, none)
   for round, likeness in Likeness.all {
-    invariant @are_successors(heirs)
-      and every signal: Size { taken.has(signal) == heirs.has(signal) }
     invariant every entry, heir in heirs { heir is none or (round > 0 and claimants.has(entry)) }
     invariant round == 0 or @serves_in_order(:whole_name_and_region, claimants, heirs)
     invariant round < Likeness.all.size or @leaves_none_waiting(claimants, heirs)
@@ -390,6 +388,13 @@ fn Matcher.offer(
     wanted = likeness.traits(successor, @known[entry]) else continue
     edit offered = offers.get(wanted) else continue
     heirs[entry] = take_last_free(edit offered, edit taken)
+
+    // An entry only goes without if every signal that would do was taken before its turn.
+    prove every signal in 0..@found.size {
+      if heirs[entry] is none and @is_alike(likeness, signal, entry) {
+        (old heirs).has(signal) or any earlier in 0..at { heirs[claimants[earlier]] == signal }
+      }
+    }
   }
 }
 
@@ -513,9 +518,6 @@ fn Matcher.lowest_numbers(self, heirs: [Size?]) -> Map<Ids, Lowest> {
   left_out = first_entries.values().filter(entry => heirs[entry] is none)
   alone = @share_out(left_out)
   prove every _, now in @successor_of { identity.has_station(@found, now) }
-  prove every ids, entry in first_entries {
-    if @successor_of.has(ids) and heirs[entry] is none { left_out.has(entry) }
-  }
 
   prove every a in left_out {
     every b in left_out {

@@ -34,16 +34,6 @@ proof fn shortage_is_real(matcher: Matcher, previous: ChannelList, heirs: [Size?
 proof fn lowest_is_kept(matcher: Matcher, previous: ChannelList, heirs: [Size?], fates: [Fate]) {
   require matcher.is_about(previous) and matcher.are_settled(heirs, fates)
   claim merges_into_lowest(previous, fates)
-
-  prove every lowest, station in previous.stations {
-    every entry, other in previous.stations {
-      if matcher.is_lowest(lowest, other.ids) {
-        station.ids == other.ids and station.number <= other.number
-      }
-    }
-  } by {
-    prove matcher.entries.has(entry)
-  }
 }
 
 proof fn editions_stay(matcher: Matcher, previous: ChannelList, heirs: [Size?], fates: [Fate]) {

@@ -17,9 +17,10 @@
 - A doubt is never guessed. The station's number stays empty and it leaves the favorites, but its lock goes to every candidate, even in a region whose edition the owner had left unlocked.
 - Wherever names are compared, U+0086, U+0087, U+00AD, U+200B to U+200F, U+2060 and U+FEFF are ignored, and then any spaces at either end. A name with nothing else is blank, even if revision 1 cut it down to that, and matches nothing.
 - Case and the encoding of accents make no difference either, and I, i, İ and ı are one letter, however İ is encoded. Names are saved exactly as scanned.
-- If either list is revision 1, names are also the same if their first 16 bytes are, or if one may be what revision 1 kept of the other in some spelling. The cut is never put down to an invisible character, an İ or an ı that neither name has. For locks, doubts and the choice among duplicates, names that are the same as a third are the same as each other. So long names that begin alike can be in doubt, and can share a lock. A match by name, or a reported change of name, rests on the two stations' own names.
+- If either list is revision 1, names are also the same if their first 16 bytes are, or if one may be what revision 1 kept of the other in some spelling. For locks, doubts and the choice among duplicates, names that are the same as a third are the same as each other. So long names that begin alike can be in doubt, and can share a lock. A match by name, or a reported change of name, rests on the two stations' own names.
 - Names that the cut may hide count as the same. In revision 1, "Sky Sports 1 HD" and "Sky Sports 1 HDR" could both be what's left of "Sky Sports 1 HDŘ". So they're in doubt if both get new identifiers, and if one closes as the other arrives, the arrival gets its number and favorites.
 - Such names share a lock even where their identifiers differ. If "Northern Sports 1" was locked in revision 1, "Northern Sports 2" is locked too, even if the owner had left it unlocked.
+- No further guess is made about the cut for the sake of an invisible character, an İ or an ı.
 - A duplicate with the very same name comes before one whose name is only the same because of the cut. Two blank names count as the same there, but only within the owner's region. Between duplicates that are otherwise equal, the one with the lower number in the scan is chosen.
 - A station's signals are shared among all of its old numbers, in the steps that README.md gives. At each step the lowest number chooses first. Numbers that are left empty are reported as duplicates that are gone.
 - If a station's lowest number ends up empty, it takes the signal that it would have chosen as the station's only number. The number that had that signal is then gone, and no other moves.

@@ -1,22 +1,26 @@
 # Notes
 
 ## Open questions about the spec
-- **Should the invisible characters be left out when a name is shown?** They're only ignored when names are compared. So the report and `show` print U+0086 and U+0087 as �, like any control character, and a blank name that has one of those, a soft hyphen or a direction mark isn't shown as "(no name)".
+None.
 
 ## Rules that must always hold
 1. No two stations share a channel number.
-2. A station that was matched always keeps its lowest number, and no new arrival takes it. An edition that's still on the air, with its region and name unchanged, only leaves my number for that lowest one, or for a lower number that had the same region and name.
+2. A station that was matched always keeps its lowest number, and no new arrival takes it. Unless I chose otherwise, an edition that's still on the air, with its region and name unchanged, only leaves my number for that lowest one, or for a lower number that had the same region and name. Old numbers that lead to one scanned station count as one station, so choices can split a station or join two.
 3. A station that I locked is still locked, on every signal that carries it. That holds when its name differs only in the ways that the rules below ignore, short of README.md's limit on revision 1's cut.
 4. Two favorites that both keep their numbers never change places, and no matched station leaves a list of favorites.
 5. Every station that the scan found is in the new list, tuned as the scan found it.
-6. My old list and the scan are never changed, and the new list is never half written.
+6. My old list, the scan and my choices are never changed, and the new list is never half written.
+7. Every choice is obeyed, or the move is refused and nothing is written.
+8. A choice never unlocks anything, and a station that I locked is locked wherever my choices lead it.
+9. With no choices, or a file that has none, the new list is the one that the other rules give.
 
 ## Other rules
 - For choosing a signal, a duplicate is one with the same identifiers. For a lock, it's also one with the same name and region, since a lock too many costs a PIN and a lock too few doesn't protect a child.
-- If identifiers and names disagree, the identifiers win, and the report shows the change of name. If the station was locked, both its identifiers and its name are locked.
+- If identifiers and names disagree, and no choice settles it, the identifiers win, and the report shows the change of name. If the station was locked, both its identifiers and its name are locked.
 - A doubt is never guessed. The station's number stays empty and it leaves the favorites, but its lock goes to every candidate, even in a region whose edition the owner had left unlocked.
 - Wherever names are compared, U+0086, U+0087, U+00AD, U+200B to U+200F, U+2060 and U+FEFF are ignored, and then any spaces at either end. A name with nothing else is blank, even if revision 1 cut it down to that, and matches nothing.
 - Case and the encoding of accents make no difference either, and I, i, İ and ı are one letter, however İ is encoded. Names are saved exactly as scanned.
+- `show` and the report leave out U+0086 and U+0087, and print any blank name as "(no name)".
 - If either list is revision 1, names are also the same if their first 16 bytes are, or if one may be what revision 1 kept of the other in some spelling. For locks, doubts and the choice among duplicates, names that are the same as a third are the same as each other. So long names that begin alike can be in doubt, and can share a lock. A match by name, or a reported change of name, rests on the two stations' own names.
 - Names that the cut may hide count as the same. In revision 1, "Sky Sports 1 HD" and "Sky Sports 1 HDR" could both be what's left of "Sky Sports 1 HDŘ". So they're in doubt if both get new identifiers, and if one closes as the other arrives, the arrival gets its number and favorites.
 - Such names share a lock even where their identifiers differ. If "Northern Sports 1" was locked in revision 1, "Northern Sports 2" is locked too, even if the owner had left it unlocked.
@@ -30,4 +34,16 @@
 - Past channel 65,535, arrivals fill the gaps from 1. They take a number that was in the old list only if no other is left.
 - A vanished station isn't in the new list, so its lock isn't remembered if it comes back in a later scan. The report says that it was locked.
 - A move from revision 2 to revision 1 is refused if favorites E to H still have a matched station.
-- `--out` replaces an existing file, unless that's one of the two inputs.
+- `--out` replaces an existing file, unless that's the old list, the scan or the choices.
+
+## Rules for choices
+- Choices outrank identifiers, names, regions and quality. `7 = 8` puts that very signal on 7, and leads 7 to that signal's station. A chosen signal never moves.
+- `5 = none` leaves 5 out of matching and doubts. It has vanished and leaves the favorites, even if its station is still on another number. A lock on it still counts for its station.
+- A station's numbers that have no choice go to the same station as its lowest number that was given a signal, if any was.
+- Everything else is matched or doubted as though those old numbers, and the scanned stations that they lead to, weren't in the lists. So their names no longer link two others there, though they still do for locks and in the choice among duplicates.
+- A station's unchosen numbers share its unchosen signals, and only its one lowest number may take a signal from another. If choices take all of its signals and leave that number empty, they're refused, at the line of the choice that it followed.
+- Whatever would be locked without choices is still locked. A locked old station's lock also goes to every station that any of its numbers now leads to or may be, and to their duplicates. Nothing else is locked.
+- A kept number that was chosen, or that followed a chosen one, is under "Kept, with changes", and a `none` is under "Vanished". Their first note is "by choice", which replaces "matched by name and region".
+- With or without choices, each row of "may be", "Arrived", "Kept, with changes" and "Spare duplicates" ends with that signal's number in the scan.
+- In the file, a number may have leading zeros but no sign, and `none` is in lower case. A line that isn't UTF-8 is malformed, even in its comment.
+- A refusal names the first line that's malformed or repeats a number, and failing that the first with a number that its list doesn't have.

@@ -1,6 +1,7 @@
 // Describes a channel list for a person to read.
 import unicode
 import ./channels { ChannelList, Frequency, Station }
+import ./names
 
 pub fn describe(list: ChannelList) -> Text {
   var text =
@@ -36,8 +37,10 @@ fn row(list: ChannelList, station: Station) -> List<Text> {
   cells
 }
 
+// Broadcasters' emphasis marks are left out, or they'd be printed like other control characters.
 pub fn name(station: Station) -> Text {
-  if station.name.is_blank() { "(no name)" } else { station.name }
+  if names.has_nothing_to_see(station.name) { return "(no name)" }
+  station.name.replace("\u{86}", "").replace("\u{87}", "")
 }
 
 fn signal(frequency: Frequency) -> Text {

@@ -56,6 +56,21 @@ test "a broadcast name can't control the terminal" with scenarios {
   })
 }
 
+test "emphasis marks aren't shown, but are saved" with scenarios {
+  marked = list_of([station(1, 1, "\u{86}After\u{87} Dark"), station(2, 2, "\u{86}\u{87}")])
+  with_tool(() => {
+    write_file("marked", list_file.encode(marked))
+    expect run_command("show marked").stdout.ends_with("""
+        1  After Dark  0       7:1  522.000 MHz, 60%
+        2  (no name)   0       7:2  522.000 MHz, 60%
+
+      """)
+
+    expect run_command("move --old marked --scan marked --out new").exit_code == 0
+    expect read_file_bytes("new") == list_file.encode(marked)
+  })
+}
+
 test "a file that's missing or isn't a list is reported" with scenarios {
   with_tool(() => {
     expect run_command("show notes")

@@ -136,8 +136,13 @@ pub fn are_same(a: Stored, b: Stored) -> Bool {
 fn key_of(name: Str) -> Text {
   claim result == if is_blank(name) { "" } else { unicode.name_key(plain(name)) }
 
-  if name.chars.all(char => char.is_space() or is_invisible(char)) { return "" }
-  unicode.name_key(plain(name))
+  if has_nothing_to_see(name) { "" } else { unicode.name_key(plain(name)) }
+}
+
+pub fn has_nothing_to_see(name: Str) -> Bool {
+  claim result == is_blank(name)
+
+  name.chars.all(char => char.is_space() or is_invisible(char))
 }
 
 // Broadcasters' emphasis marks, the soft hyphen, and the zero-width characters and direction marks.

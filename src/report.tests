@@ -72,6 +72,14 @@ test "a broadcast name can't control the terminal or forge a line" {
     .ends_with("Vanished:\n  1  A\u{fffd}\u{fffd}B  region 0\n")
 }
 
+test "a name has no emphasis marks, and any blank one is called that" {
+  blank = each("", " \u{a0}", "\u{86} \u{87}", "\u{ad}", "\u{200b}\u{200e}\u{200f}", "\u{feff}")
+  previous = list_of([station(1, 10, blank), station(2, 20, "\u{86}After\u{87} Dark")])
+  expect report(previous, list_of([]))
+    .ends_with("Vanished:\n  1  (no name)   region 0\n  2  After Dark  region 0\n")
+  expect report(previous, list_of([station(1, 10, "One")])).contains("  was named (no name)")
+}
+
 test "whatever a locked station may be is shown as locked" (sketch: MoveSketch) {
   (previous, scan) = sketch.build()
   moved = mover.carry_over(previous, scan) catch _ { return }

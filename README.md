@@ -14,18 +14,18 @@ The move prints this report:
 
     Not matched confidently:
       was      7  Town News  region 3
-      may be  22  Town News  region 4
+      may be  22  Town News  region 4  scan 8
 
     Arrived:
-      21  Bargain Hour  region 0
+      21  Bargain Hour  region 0  scan 2
 
     Kept, with changes:
-      2  Harbor Plus           region 0  was named Harbor Two
-      4  Nature and Discovery  region 0  matched by name and region
+      2  Harbor Plus           region 0  was named Harbor Two, scan 4
+      4  Nature and Discovery  region 0  matched by name and region, scan 6
 
     Spare duplicates:
-      23  Harbor One  region 4
-      24  After Dark  region 0  locked
+      23  Harbor One  region 4  scan 1
+      24  After Dark  region 0  locked, scan 7
 
 It exits with 0 once the list is written, even if stations vanished or are in doubt. It exits with 1 for a list that's damaged or doesn't fit the scan's revision, with 2 for a wrong command line or a file that can't be read, and with 3 if the list or the report couldn't be written. If the report's reader closes the pipe, it exits with 141, and the list has been written.
 

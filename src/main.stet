@@ -113,7 +113,7 @@ fn move_channels(files: Files) {
     fail Failure { trouble: :unwritable, message: "{e}" }
   }
 
-  print(report.describe(previous, moved))
+  print(report.describe(previous, scan, moved))
 }
 
 fn run(command: Command) {

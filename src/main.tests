@@ -98,7 +98,7 @@ test "move writes the new list in the scan's revision, and reports" with scenari
       2  Kids  region 0  was a favorite
 
     Arrived:
-      10  New  region 0
+      10  New  region 0  scan 1
 
     """
 

@@ -44,9 +44,10 @@ test "an edition keeps its number and its favorite when a lower one closes" {
   previous = list_of(editions_of_one(), [[7]])
   found = [station(1, 10, "One", region: 1), station(2, 10, "One", region: 3)]
   expected = [station(5, 10, "One", region: 1), station(7, 10, "One", region: 3)]
-  moved = carry_over(previous, list_of(found))
+  scan = list_of(found)
+  moved = carry_over(previous, scan)
   expect moved.list == list_of(expected, [[7]])
-  expect report.describe(previous, moved) == """
+  expect report.describe(previous, scan, moved) == """
     Kept 2 of 3 channels on the same number.
 
     Duplicates that are gone:
@@ -59,13 +60,14 @@ test "a lowest number whose edition closes takes one signal, and no other moves"
   previous = list_of(editions_of_one(), [[7, 6]])
   found = [station(1, 10, "One", region: 2, on: strong), station(2, 10, "One", region: 3)]
   expected = [station(5, 10, "One", region: 2, on: strong), station(7, 10, "One", region: 3)]
-  moved = carry_over(previous, list_of(found))
+  scan = list_of(found)
+  moved = carry_over(previous, scan)
   expect moved.list == list_of(expected, [[7, 5]])
-  expect report.describe(previous, moved) == """
+  expect report.describe(previous, scan, moved) == """
     Kept 2 of 3 channels on the same number.
 
     Kept, with changes:
-      5  One  region 2  was region 1
+      5  One  region 2  was region 1, scan 1
 
     Duplicates that are gone:
       6  One  region 2  still on 5
@@ -78,14 +80,15 @@ test "editions keep their numbers when their region codes change" {
     list_of([station(5, 10, "One North", region: 1), station(6, 10, "One South", region: 2)])
   south = station(1, 10, "One South", region: 12, on: strong)
   north = station(2, 10, "One North", region: 11)
-  moved = carry_over(previous, list_of([south, north]))
+  scan = list_of([south, north])
+  moved = carry_over(previous, scan)
   expect moved.list == list_of([Station { ..north, number: 5 }, Station { ..south, number: 6 }])
-  expect report.describe(previous, moved) == """
+  expect report.describe(previous, scan, moved) == """
     Kept 2 of 2 channels on the same number.
 
     Kept, with changes:
-      5  One North  region 11  was region 1
-      6  One South  region 12  was region 2
+      5  One North  region 11  was region 1, scan 2
+      6  One South  region 12  was region 2, scan 1
 
     """
 }
@@ -94,10 +97,11 @@ test "the owner's region comes before the same name in another" {
   previous = list_of([station(5, 10, "One North", region: 1)])
   north = station(1, 10, "One North", region: 11, on: strong)
   local = station(2, 10, "One", region: 1)
-  moved = carry_over(previous, list_of([north, local]))
+  scan = list_of([north, local])
+  moved = carry_over(previous, scan)
   expect moved.list == list_of([Station { ..local, number: 5 }, Station { ..north, number: 6 }])
-  expect report.describe(previous, moved)
-    .ends_with("Spare duplicates:\n  6  One North  region 11\n")
+  expect report.describe(previous, scan, moved)
+    .ends_with("Spare duplicates:\n  6  One North  region 11  scan 1\n")
 }
 
 test "a favorite on a duplicate that's gone doesn't move one that's kept" {

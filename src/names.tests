@@ -80,7 +80,7 @@ test "two spellings in the scan share a lock, though revision 1 would cut them d
 fn verdict(previous: ChannelList, scan: ChannelList) -> (Bool, Bool) {
   moved = mover.carry_over(previous, scan) catch _ { panic("there are no favorites") }
   is_kept = moved.list.stations.any(each => each.number == 5)
-  (is_kept, report.describe(previous, moved).contains("was named"))
+  (is_kept, report.describe(previous, scan, moved).contains("was named"))
 }
 
 test "a station that can't be confused with it has no say in whether a name has changed" {
@@ -286,13 +286,14 @@ test "invisible characters don't cost a station its number, lock or favorite" {
   known = [station(8, 80, "After Dark", is_locked: true), station(9, 90, "Late", is_locked: true)]
   (dark, late) = ("\u{86}After\u{87} Dark", "Late \u{200b}")
   previous = list_of(known, [[9, 8]])
-  moved = mover.carry_over(previous, list_of([station(1, 81, dark), station(2, 91, late)]))
+  scan = list_of([station(1, 81, dark), station(2, 91, late)])
+  moved = mover.carry_over(previous, scan)
   expected = [station(8, 81, dark, is_locked: true), station(9, 91, late, is_locked: true)]
   expect moved.list == list_of(expected, [[9, 8]])
 
-  lines = report.describe(previous, moved).lines()
+  lines = report.describe(previous, scan, moved).lines()
   expect lines[..3] == ["Kept 2 of 2 channels on the same number.", "", "Kept, with changes:"]
-  expect lines.count(line => line.ends_with("  region 0  matched by name and region")) == 2
+  expect lines.count(line => line.contains("  region 0  matched by name and region, scan ")) == 2
 }
 
 test "Turkish capitals make no difference, but another accent on an i does" {

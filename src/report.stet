@@ -8,17 +8,17 @@ import ./names { Stored }
 
 type Row = List<Text>
 
-pub fn describe(previous: ChannelList, move: Move) -> Text {
+pub fn describe(previous: ChannelList, scan: ChannelList, move: Move) -> Text {
   kept = move.matches.fates.count(fate => fate is :kept(_))
   total = previous.stations.size.with_noun("channel", "channels")
   sections: List<Text> = [
     "Kept {kept.with_commas()} of {total} on the same number.\n",
     section("Vanished", vanished(previous, move), [:right]),
-    section("Not matched confidently", doubts(previous, move), [:left, :right]),
-    section("Arrived", newcomers(:arrival, move), [:right]),
-    section("Kept, with changes", changes(previous, move), [:right]),
+    section("Not matched confidently", doubts(previous, scan, move), [:left, :right]),
+    section("Arrived", newcomers(:arrival, scan, move), [:right]),
+    section("Kept, with changes", changes(previous, scan, move), [:right]),
     section("Duplicates that are gone", merges(previous, move), [:right]),
-    section("Spare duplicates", newcomers(:spare, move), [:right]),
+    section("Spare duplicates", newcomers(:spare, scan, move), [:right]),
   ]
 
   sections.join("")
@@ -44,8 +44,14 @@ fn lost_row(previous: ChannelList, entry: Size, favorites: Set<Size>) -> Row {
   row(previous.stations[entry], notes)
 }
 
-fn new_row(station: Station) -> Row {
-  row(station, if station.is_locked { ["locked"] } else { [] })
+// The row of a signal ends with its number in the scan, which is what a choice calls it.
+fn signal_row(scan: ChannelList, move: Move, signal: Size, take notes: List<Text>) -> Row {
+  notes.push("scan {scan.stations[signal].number}")
+  row(move.list.stations[signal], notes)
+}
+
+fn new_row(scan: ChannelList, move: Move, signal: Size) -> Row {
+  signal_row(scan, move, signal, if move.list.stations[signal].is_locked { ["locked"] } else { [] })
 }
 
 fn all_favorites(list: ChannelList) -> Set<Size> {
@@ -59,7 +65,7 @@ fn vanished(previous: ChannelList, move: Move) -> List<Row> {
     .map(entry => lost_row(previous, entry, favorites))
 }
 
-fn doubts(previous: ChannelList, move: Move) -> List<Row> {
+fn doubts(previous: ChannelList, scan: ChannelList, move: Move) -> List<Row> {
   favorites = all_favorites(previous)
   var rows = List<Row>()
   for doubt in move.matches.doubts {
@@ -67,9 +73,8 @@ fn doubts(previous: ChannelList, move: Move) -> List<Row> {
       rows.push(after("was", lost_row(previous, entry, favorites)))
     }
 
-    candidates = doubt.signals.map(signal => move.list.stations[signal])
-    for candidate in candidates.sorted_by(each => each.number) {
-      rows.push(after("may be", new_row(candidate)))
+    for signal in doubt.signals.sorted_by(each => move.list.stations[each].number) {
+      rows.push(after("may be", new_row(scan, move, signal)))
     }
   }
 
@@ -82,14 +87,14 @@ fn after(words: Str, take cells: Row) -> Row {
 }
 
 // Leaves out the signals that are already listed as in doubt.
-fn newcomers(role: Role, move: Move) -> List<Row> {
+fn newcomers(role: Role, scan: ChannelList, move: Move) -> List<Row> {
   in_doubt = Set.of(move.matches.doubts.flat_map(doubt => doubt.signals))
   move.list.in_channel_order()
     .filter(signal => move.matches.roles[signal] == role and not in_doubt.has(signal))
-    .map(signal => new_row(move.list.stations[signal]))
+    .map(signal => new_row(scan, move, signal))
 }
 
-fn changes(previous: ChannelList, move: Move) -> List<Row> {
+fn changes(previous: ChannelList, scan: ChannelList, move: Move) -> List<Row> {
   var rows = List<Row>()
   for entry in previous.in_channel_order() {
     :kept(signal) = move.matches.fates[entry] else continue
@@ -105,7 +110,7 @@ fn changes(previous: ChannelList, move: Move) -> List<Row> {
 
     if now.region != was.region { notes.push("was region {was.region}") }
     if now.is_locked and not was.is_locked { notes.push("now locked") }
-    if not notes.is_empty() { rows.push(row(now, notes)) }
+    if not notes.is_empty() { rows.push(signal_row(scan, move, signal, notes)) }
   }
 
   rows

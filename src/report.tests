@@ -2,7 +2,7 @@ import ./model
 import ./samples { MoveSketch, list_of, station, strong, weak }
 
 fn report(previous: ChannelList, scan: ChannelList) -> Text {
-  describe(previous, mover.carry_over(previous, scan) catch _ { panic("the favorites fit") })
+  describe(previous, scan, mover.carry_over(previous, scan) catch _ { panic("the favorites fit") })
 }
 
 test "a move that changes nothing has one line" {
@@ -38,22 +38,22 @@ test "each kind of change has its section" {
 
     Not matched confidently:
       was      4  Shop  region 0  was a favorite
-      may be  11  Shop  region 0
-      may be  12  Shop  region 2
-      may be  14  Shop  region 0
+      may be  11  Shop  region 0  scan 1
+      may be  12  Shop  region 2  scan 2
+      may be  14  Shop  region 0  scan 7
 
     Arrived:
-      13  (no name)  region 0
+      13  (no name)  region 0  scan 3
 
     Kept, with changes:
-      1  Uno  region 2  was named One, was region 1, now locked
-      2  Two  region 0  matched by name and region
+      1  Uno  region 2  was named One, was region 1, now locked, scan 6
+      2  Two  region 0  matched by name and region, scan 5
 
     Duplicates that are gone:
       10  One  region 1  still on 1
 
     Spare duplicates:
-      15  Two  region 0
+      15  Two  region 0  scan 4
 
     """
 
@@ -64,7 +64,7 @@ test "a third station doesn't hide a change of name" {
   third = station(3, 30, "Te\u{301}le\u{301} Cine\u{301} ")  // Revision 1 has cut off its 3.
   previous = list_of([station(1, 10, "Télé Ciné 1"), third], [], :one)
   expect report(previous, list_of([station(1, 10, "Télé Ciné 2"), third]))
-    .ends_with("Kept, with changes:\n  1  Télé Ciné 2  region 0  was named Télé Ciné 1\n")
+    .ends_with("Kept, with changes:\n  1  Télé Ciné 2  region 0  was named Télé Ciné 1, scan 1\n")
 }
 
 test "a broadcast name can't control the terminal or forge a line" {
@@ -77,31 +77,36 @@ test "a name has no emphasis marks, and any blank one is called that" {
   previous = list_of([station(1, 10, blank), station(2, 20, "\u{86}After\u{87} Dark")])
   expect report(previous, list_of([]))
     .ends_with("Vanished:\n  1  (no name)   region 0\n  2  After Dark  region 0\n")
-  expect report(previous, list_of([station(1, 10, "One")])).contains("  was named (no name)")
+  expect report(previous, list_of([station(1, 10, "One")]))
+    .ends_with("  was named (no name), scan 1\n")
 }
 
 test "whatever a locked station may be is shown as locked" (sketch: MoveSketch) {
   (previous, scan) = sketch.build()
   moved = mover.carry_over(previous, scan) catch _ { return }
   var was_locked = false, is_new_doubt = true
-  for line in describe(previous, moved).lines() {
+  for line in describe(previous, scan, moved).lines() {
     if line.starts_with("  was ") {
       was_locked = line.contains("was locked") or (was_locked and not is_new_doubt)
       is_new_doubt = false
     } else if line.starts_with("  may be ") {
-      expect line.ends_with("  locked") or not was_locked
+      expect line.contains("  locked, scan ") or not was_locked
       is_new_doubt = true
     }
   }
 }
 
-// Returns the channel number on each of a section's lines that begins with `words`.
-fn numbers_under(title: Str, text: Str, words: Str = "") -> List<Int> {
+// Returns the rest of each of a section's lines that begins with `words`.
+fn rows_under(title: Str, text: Str, words: Str = "") -> List<Text> {
   (_, some(rest)) = text.cut_text("\n{title}:\n") else return []
-  rest.cut_text("\n\n").0.lines().filter_map(line => {
-    cells = try line.trim().strip_prefix(words)
-    cells.trim().cut(' ').0.to_int() else panic("a line has no number")
-  })
+  rest.cut_text("\n\n").0
+    .lines()
+    .filter_map(line => copy (try line.trim().strip_prefix(words)).trim())
+}
+
+fn numbers_under(title: Str, text: Str, words: Str = "") -> List<Int> {
+  rows_under(title, text, words)
+    .map(cells => cells.cut(' ').0.to_int() else panic("a line has no number"))
 }
 
 test "each old number that's lost and each new one is reported once" (sketch: MoveSketch) {
@@ -121,4 +126,19 @@ test "each old number that's lost and each new one is reported once" (sketch: Mo
     + numbers_under("Not matched confidently", text, "may be")
     + numbers_under("Spare duplicates", text)
   expect gained.sorted() == after.filter(number => not before.has(number))
+}
+
+test "each row of a signal ends with its number in the scan" (sketch: MoveSketch) {
+  (previous, scan) = sketch.build()
+  moved = mover.carry_over(previous, scan) catch _ { return }
+  text = describe(previous, scan, moved)
+  rows = rows_under("Not matched confidently", text, "may be")
+    + ["Arrived", "Kept, with changes", "Spare duplicates"].flat_map(
+      title => rows_under(title, text)
+    )
+
+  for cells in rows {
+    signal = moved.list.stations.find_where(each => cells.starts_with("{each.number} "))
+    expect signal is some(at) and cells.ends_with(" scan {scan.stations[at].number}")
+  }
 }

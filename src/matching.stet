@@ -1,5 +1,6 @@
 // Decides which signal of the scan takes over each channel of the old list. An "entry" is a
-// position in the old list's stations, and a "signal" is a position in the scan's.
+// position in the old list's stations, and a "signal" is a position in the scan's. An entry's
+// "lead" is the scan's station that it goes to, and entries with one lead count as one station.
 part proofs/matching
 
 import ./channels { ChannelList, Ids }
@@ -26,6 +27,7 @@ pub data Doubt { entries: List<Size>, signals: List<Size> }
 pub data Matching {
   known: List<Identity>,  // For each entry.
   found: List<Identity>,  // For each signal.
+  leads: List<Ids?>,
   fates: List<Fate>,
   roles: List<Role>,
   doubts: List<Doubt>,
@@ -55,42 +57,45 @@ pub spec fn has_no_repeats<T: Exact>(slots: [T?]) -> Bool {
   }
 }
 
-// An entry has a signal just if its station is recognized, and that's a signal of the station that
-// it has become.
-pub spec fn follows_stations(known: [Identity], found: [Identity], fates: [Fate]) -> Bool {
-  fates.size == known.size and every entry, fate in fates {
+// An entry leads to the station that its own has become, if there is one.
+pub spec fn are_leads(leads: [Ids?], known: [Identity], found: [Identity]) -> Bool {
+  leads.size == known.size and every entry, lead in leads {
+    every now: Ids {
+      (lead == now) == identity.has_become(known, known[entry].ids, found, now)
+    }
+  }
+}
+
+// An entry has a signal just if it leads to a station, and that's one of the station's signals.
+pub spec fn follows_stations(leads: [Ids?], found: [Identity], fates: [Fate]) -> Bool {
+  fates.size == leads.size and every entry, fate in fates {
     match fate {
-      :kept(signal) | :merged(signal) => signal < found.size
-        and identity.has_become(known, known[entry].ids, found, found[signal].ids)
-      :uncertain | :vanished => every now: Ids {
-        not identity.has_become(known, known[entry].ids, found, now)
-      }
+      :kept(signal) | :merged(signal) => signal < found.size and leads[entry] == found[signal].ids
+      :uncertain | :vanished => leads[entry] is none
     }
   }
 }
 
 // A recognized station only gives up a number if each of its signals is on another one of its own.
-pub spec fn merges_only_if_short(previous: ChannelList, found: [Identity], fates: [Fate]) -> Bool {
-  fates.size == previous.stations.size and every entry, fate in fates {
+pub spec fn merges_only_if_short(leads: [Ids?], found: [Identity], fates: [Fate]) -> Bool {
+  fates.size == leads.size and every entry, fate in fates {
     every signal, each in found {
-      if fate is :merged(heir) and heir < found.size and each.ids == found[heir].ids {
-        any other, station in previous.stations {
-          fates[other] == :kept(signal) and station.ids == previous.stations[entry].ids
-        }
+      if fate is :merged(_) and leads[entry] == each.ids {
+        any other, lead in leads { fates[other] == :kept(signal) and lead == leads[entry] }
       }
     }
   }
 }
 
 // A recognized station keeps its lowest number, and that's where each number that's gone leads.
-pub spec fn merges_into_lowest(previous: ChannelList, fates: [Fate]) -> Bool {
-  fates.size == previous.stations.size and every entry, was in previous.stations {
-    if fates[entry] is :merged(signal) {
+pub spec fn merges_into_lowest(previous: ChannelList, leads: [Ids?], fates: [Fate]) -> Bool {
+  leads.size == previous.stations.size and fates.size == leads.size and every entry, fate in fates {
+    if fate is :merged(signal) {
       any lowest, station in previous.stations {
         fates[lowest] == :kept(signal)
-          and station.ids == was.ids
-          and every other in previous.stations {
-            other.ids != was.ids or station.number <= other.number
+          and leads[lowest] == leads[entry]
+          and every other, lead in leads {
+            lead != leads[entry] or station.number <= previous.stations[other].number
           }
       }
     }
@@ -108,23 +113,27 @@ pub spec fn keeps_editions(
   previous: ChannelList,
   known: [Identity],
   found: [Identity],
+  leads: [Ids?],
   fates: [Fate],
 ) -> Bool {
-  known.size == previous.stations.size and fates.size == known.size and every entry, was in known {
-    every signal, now in found {
-      if identity.has_become(known, was.ids, found, now.ids) and are_one_edition(was, now) {
-        (fates[entry].signal() is some(heir)
-            and heir < found.size
-            and are_one_edition(was, found[heir]))
-          or any lower, other in known {
-            fates[lower].signal() == signal
-              and other.ids == was.ids
-              and are_one_edition(was, other)
-              and previous.stations[lower].number < previous.stations[entry].number
-          }
+  known.size == previous.stations.size
+    and leads.size == known.size
+    and fates.size == known.size
+    and every entry, was in known {
+      every signal, now in found {
+        if leads[entry] == now.ids and are_one_edition(was, now) {
+          (fates[entry].signal() is some(heir)
+              and heir < found.size
+              and are_one_edition(was, found[heir]))
+            or any lower, other in known {
+              fates[lower].signal() == signal
+                and leads[lower] == leads[entry]
+                and are_one_edition(was, other)
+                and previous.stations[lower].number < previous.stations[entry].number
+            }
+        }
       }
     }
-  }
 }
 
 // The two stations share a name, and neither was recognized.
@@ -175,7 +184,8 @@ type Matcher {
   known: List<Identity>,
   found: List<Identity>,
   successor_of: Map<Ids, Ids>,
-  recognized: Set<Ids>,    // The scan's stations that succeed an old one.
+  recognized: Set<Ids>,  // The scan's stations that succeed an old one.
+  leads: List<Ids?>,
   entries: List<Size>,     // In channel order.
   signals: List<Size>,     // In the scan's channel order.
   best_first: List<Size>,  // The signals by quality, and then in that order.
@@ -195,29 +205,35 @@ type Matcher {
   claim every ids in @recognized {
     any _, now in @successor_of { now == ids }
   }
-  claim every ours, now in @successor_of {
-    every theirs, other in @successor_of { ours == theirs or now != other }
+  claim @leads.size == @known.size
+  claim every lead in @leads {
+    if lead is some(ids) {
+      any each in @found { each.ids == ids }
+    }
   }
 
 pub fn match_lists(previous: ChannelList, scan: ChannelList) -> Matching {
   claim result.fates.size == previous.stations.size
   claim has_distinct_heirs(result.fates)
   claim identity.are_faithful(result.known, result.found, previous, scan)
-  claim follows_stations(result.known, result.found, result.fates)
-  claim merges_only_if_short(previous, result.found, result.fates)
-  claim merges_into_lowest(previous, result.fates)
-  claim keeps_editions(previous, result.known, result.found, result.fates)
+  claim are_leads(result.leads, result.known, result.found)
+  claim follows_stations(result.leads, result.found, result.fates)
+  claim merges_only_if_short(result.leads, result.found, result.fates)
+  claim merges_into_lowest(previous, result.leads, result.fates)
+  claim keeps_editions(previous, result.known, result.found, result.leads, result.fates)
   claim lists_doubts(result.known, result.found, result.doubts)
   claim tells_doubt_from_loss(result.known, result.found, result.fates)
 
   Identities { known, found } = identity.identify(previous, scan)
   successor_of = identity.successors(known, found)
+  leads: List<Ids?> = known.map(was => successor_of.get(was.ids))
   signals = scan.in_channel_order()
   matcher = Matcher {
     known,
     found,
     successor_of,
     recognized: Set.of(successor_of.values()),
+    leads,
     entries: previous.in_channel_order(),
     signals,
     best_first: signals.sorted_by(signal => -scan.frequency_of(scan.stations[signal]).quality),
@@ -226,12 +242,12 @@ pub fn match_lists(previous: ChannelList, scan: ChannelList) -> Matching {
   heirs = matcher.share_out(matcher.entries)
   doubts = matcher.doubts()
   fates = matcher.fates(heirs, doubts)
-  proof shortage_is_real(matcher, previous, heirs, fates)
+  proof shortage_is_real(matcher, heirs, fates)
   proof lowest_is_kept(matcher, previous, heirs, fates)
   proof editions_stay(matcher, previous, heirs, fates)
 
   roles = matcher.roles(heirs)
-  Matching { known: matcher.known, found: matcher.found, fates, roles, doubts }
+  Matching { known: matcher.known, found: matcher.found, leads, fates, roles, doubts }
 }
 
 // How much a duplicate has in common with an entry, from the most to the least. The region counts
@@ -252,11 +268,9 @@ fn Likeness.traits(self, station: Ids, each: Identity) -> Traits? {
   }
 }
 
-// The signal is one of the station that the entry has become.
+// The signal is one of the station that the entry leads to.
 spec fn Matcher.succeeds_to(self, signal: Size, entry: Size) -> Bool {
-  entry < @known.size
-    and signal < @found.size
-    and @successor_of.get(@known[entry].ids) == @found[signal].ids
+  entry < @known.size and signal < @found.size and @leads[entry] == @found[signal].ids
 }
 
 spec fn Matcher.is_alike(self, likeness: Likeness, signal: Size, entry: Size) -> Bool {
@@ -343,7 +357,7 @@ fn Matcher.offer(
   claim if every heir in old heirs { heir is none } { @serves_in_order(likeness, claimants, heirs) }
   claim if likeness == :station { @leaves_none_waiting(claimants, heirs) }
 
-  is_needed = claimants.any(entry => heirs[entry] is none and @successor_of.has(@known[entry].ids))
+  is_needed = claimants.any(entry => heirs[entry] is none and @leads[entry] is not none)
   if not is_needed { return }
 
   var offers =
@@ -384,8 +398,8 @@ fn Matcher.offer(
     }
 
     if heirs[entry] is not none { continue }
-    successor = @successor_of.get(@known[entry].ids) else continue
-    wanted = likeness.traits(successor, @known[entry]) else continue
+    lead = @leads[entry] else continue
+    wanted = likeness.traits(lead, @known[entry]) else continue
     edit offered = offers.get(wanted) else continue
     heirs[entry] = take_last_free(edit offered, edit taken)
 
@@ -486,16 +500,16 @@ fn Matcher.doubts(self) -> List<Doubt> {
 // A station's entry with the lowest number, and the signal that takes that number over.
 data Lowest { entry: Size, signal: Size }
 
-// No other entry of this station comes earlier in channel order.
+// No other entry that leads to this station comes earlier in channel order.
 spec fn Matcher.is_lowest(self, entry: Size, ids: Ids) -> Bool {
   any place in 0..@entries.size {
     @entries[place] == entry
-      and @known[entry].ids == ids
-      and every earlier in 0..place { @known[@entries[earlier]].ids != ids }
+      and @leads[entry] == ids
+      and every earlier in 0..place { @leads[@entries[earlier]] != ids }
   }
 }
 
-// Returns the lowest number of each recognized station. One that was left without an heir gets the
+// Returns the lowest number that leads to each station. One that was left without an heir gets the
 // signal that it would have chosen as the station's only number.
 fn Matcher.lowest_numbers(self, heirs: [Size?]) -> Map<Ids, Lowest> {
   proved require @are_successors(heirs)
@@ -505,25 +519,26 @@ fn Matcher.lowest_numbers(self, heirs: [Size?]) -> Map<Ids, Lowest> {
       and (heirs[lowest.entry] is none or heirs[lowest.entry] == lowest.signal)
   }
 
-  claim every was in @known { result.has(was.ids) == @successor_of.has(was.ids) }
+  claim every lead in @leads {
+    if lead is some(ids) { result.has(ids) }
+  }
 
   var first_entries = Map<Ids, Size>()
   for at, entry in @entries {
     invariant every ids, first in first_entries { @is_lowest(first, ids) }
-    invariant every earlier in 0..at { first_entries.has(@known[@entries[earlier]].ids) }
+    invariant every earlier in 0..at {
+      if @leads[@entries[earlier]] is some(ids) { first_entries.has(ids) }
+    }
 
-    _ = first_entries.get_or_insert(@known[entry].ids, entry)
+    _ = first_entries.get_or_insert(@leads[entry] else continue, entry)
   }
 
   left_out = first_entries.values().filter(entry => heirs[entry] is none)
   alone = @share_out(left_out)
-  prove every _, now in @successor_of { identity.has_station(@found, now) }
 
   prove every a in left_out {
     every b in left_out {
-      if @successor_of.get(@known[a].ids) is some(ids) and @successor_of.get(@known[b].ids) == ids {
-        a == b
-      }
+      if @leads[a] == @leads[b] { a == b }
     }
   }
 
@@ -533,9 +548,7 @@ fn Matcher.lowest_numbers(self, heirs: [Size?]) -> Map<Ids, Lowest> {
     }
   }
 
-  prove every ids, entry in first_entries {
-    @successor_of.has(ids) == (heirs[entry] is not none or alone[entry] is not none)
-  }
+  prove every _, entry in first_entries { heirs[entry] is not none or alone[entry] is not none }
 
   var lowest = Map<Ids, Lowest>()
   for ids, entry in first_entries {
@@ -544,9 +557,7 @@ fn Matcher.lowest_numbers(self, heirs: [Size?]) -> Map<Ids, Lowest> {
         and (heirs[found.entry] else alone[found.entry]) == found.signal
     }
 
-    invariant every each, _ in first_entries {
-      _rest.has(each) or lowest.has(each) == @successor_of.has(each)
-    }
+    invariant every each, _ in first_entries { _rest.has(each) or lowest.has(each) }
 
     lowest[ids] = Lowest { entry, signal: heirs[entry] else alone[entry] else continue }
   }
@@ -564,10 +575,10 @@ spec fn Matcher.are_settled(self, heirs: [Size?], fates: [Fate]) -> Bool {
         and (heirs[entry] else signal) == signal
         and any lowest in 0..fates.size {
           fates[lowest] == :kept(signal)
-            and @is_lowest(lowest, @known[entry].ids)
+            and @is_lowest(lowest, @found[signal].ids)
             and (heirs[entry] is none or heirs[lowest] is none)
         }
-      :uncertain | :vanished => heirs[entry] is none and not @successor_of.has(@known[entry].ids)
+      :uncertain | :vanished => heirs[entry] is none and @leads[entry] is none
     }
   }
 }
@@ -575,15 +586,18 @@ spec fn Matcher.are_settled(self, heirs: [Size?], fates: [Fate]) -> Bool {
 fn Matcher.fates(self, heirs: [Size?], doubts: [Doubt]) -> List<Fate> {
   proved require @are_successors(heirs)
   claim @are_settled(heirs, result) and has_distinct_heirs(result)
-  claim if lists_doubts(@known, @found, doubts) { tells_doubt_from_loss(@known, @found, result) }
+  claim if are_leads(@leads, @known, @found) and lists_doubts(@known, @found, doubts) {
+    tells_doubt_from_loss(@known, @found, result)
+  }
 
   in_doubt = Set.of(doubts.flat_map(doubt => doubt.entries))
   lowest_numbers = @lowest_numbers(heirs)
   List.filled_by(heirs.size, entry => {
-    lowest = lowest_numbers.get(@known[entry].ids) else {
+    lead = @leads[entry] else {
       return if in_doubt.has(entry) { Fate.uncertain } else { :vanished }
     }
 
+    lowest = lowest_numbers.get(lead) else panic("each lead has a lowest number")
     if entry == lowest.entry { return :kept(lowest.signal) }
 
     // The lowest number may have taken this entry's heir.
@@ -593,7 +607,7 @@ fn Matcher.fates(self, heirs: [Size?], doubts: [Doubt]) -> List<Fate> {
 }
 
 fn Matcher.roles(self, heirs: [Size?]) -> List<Role> {
-  var roles = List.filled(@found.size, Role.spare), seen = copy @recognized
+  var roles = List.filled(@found.size, Role.spare), seen = Set.of(@leads)
   for signal in @best_first {
     if seen.add(@found[signal].ids) { roles[signal] = :arrival }
   }

@@ -21,14 +21,20 @@ pub fn carry_over(previous: ChannelList, scan: ChannelList) -> Move {
   }
 
   claim if succeeds {
-    matching.follows_stations(result.matches.known, result.matches.found, result.matches.fates)
-      and matching.merges_only_if_short(previous, result.matches.found, result.matches.fates)
+    matching.are_leads(result.matches.leads, result.matches.known, result.matches.found)
+      and matching.follows_stations(
+        result.matches.leads, result.matches.found, result.matches.fates,
+      )
+      and matching.merges_only_if_short(
+        result.matches.leads, result.matches.found, result.matches.fates,
+      )
   }
 
   claim if succeeds {
-    matching.merges_into_lowest(previous, result.matches.fates)
+    matching.merges_into_lowest(previous, result.matches.leads, result.matches.fates)
       and matching.keeps_editions(
-        previous, result.matches.known, result.matches.found, result.matches.fates,
+        previous, result.matches.known, result.matches.found, result.matches.leads,
+        result.matches.fates,
       )
   }
 

@@ -11,10 +11,10 @@ spec fn Matcher.is_about(self, previous: ChannelList) -> Bool {
   }
 }
 
-proof fn shortage_is_real(matcher: Matcher, previous: ChannelList, heirs: [Size?], fates: [Fate]) {
-  require matcher.is_about(previous) and matcher.are_settled(heirs, fates)
+proof fn shortage_is_real(matcher: Matcher, heirs: [Size?], fates: [Fate]) {
+  require matcher.are_settled(heirs, fates)
   require matcher.are_successors(heirs) and matcher.leaves_none_waiting(matcher.entries, heirs)
-  claim merges_only_if_short(previous, matcher.found, fates)
+  claim merges_only_if_short(matcher.leads, matcher.found, fates)
 
   prove every entry, fate in fates {
     every signal in 0..matcher.found.size {
@@ -24,8 +24,8 @@ proof fn shortage_is_real(matcher: Matcher, previous: ChannelList, heirs: [Size?
 
   prove every entry, heir in heirs {
     if heir is some(signal) {
-      any other, each in matcher.known {
-        fates[other] == :kept(signal) and each.ids == matcher.known[entry].ids
+      any other, lead in matcher.leads {
+        fates[other] == :kept(signal) and lead == matcher.leads[entry]
       }
     }
   }
@@ -33,19 +33,18 @@ proof fn shortage_is_real(matcher: Matcher, previous: ChannelList, heirs: [Size?
 
 proof fn lowest_is_kept(matcher: Matcher, previous: ChannelList, heirs: [Size?], fates: [Fate]) {
   require matcher.is_about(previous) and matcher.are_settled(heirs, fates)
-  claim merges_into_lowest(previous, fates)
+  claim merges_into_lowest(previous, matcher.leads, fates)
 }
 
 proof fn editions_stay(matcher: Matcher, previous: ChannelList, heirs: [Size?], fates: [Fate]) {
   require matcher.is_about(previous) and matcher.are_settled(heirs, fates)
   require matcher.serves_in_order(:whole_name_and_region, matcher.entries, heirs)
-  claim keeps_editions(previous, matcher.known, matcher.found, fates)
+  claim keeps_editions(previous, matcher.known, matcher.found, matcher.leads, fates)
 
   prove every entry, was in matcher.known {
     every signal, now in matcher.found {
       matcher.is_alike(:whole_name_and_region, signal, entry)
-        == (identity.has_become(matcher.known, was.ids, matcher.found, now.ids)
-          and are_one_edition(was, now))
+        == (matcher.leads[entry] == now.ids and are_one_edition(was, now))
     }
   }
 

@@ -1,0 +1,65 @@
+// The matches that the owner has settled, in a file with lines such as "7 = 8" and "5 = none".
+import ./channels { Number }
+
+// The old list's `number` is the scan's `scan_number`, or is gone if that's none.
+pub data Choice { line: Int, number: Number, scan_number: Number? }
+
+pub type Choices { pub readonly all: List<Choice> }
+  // No number of either list is used twice.
+  claim every later, choice in @all {
+    every earlier in 0..later {
+      @all[earlier].number != choice.number
+        and (choice.scan_number is none or @all[earlier].scan_number != choice.scan_number)
+    }
+  }
+
+pub fn Choices.new() -> Choices { Choices { all: [] } }
+
+pub type Problem = not_utf8 | malformed | repeated_number(Number) | repeated_scan_number(Number)
+
+pub data Refusal { line: Int, problem: Problem }
+
+pub fn explain(refusal: Refusal) -> Text {
+  reason: Text = match refusal.problem {
+    :not_utf8 => "it isn't UTF-8 text"
+    :malformed => "expected a choice such as 7 = 8 or 5 = none, with numbers from 1 to 65535"
+    :repeated_number(number) => "old channel {number} already has a choice"
+    :repeated_scan_number(number) => "the scan's channel {number} is already chosen"
+  }
+
+  "line {refusal.line}: {reason}"
+}
+
+const padding = ascii_set(" \t")
+
+pub fn parse(file: [u8]) -> Choices {
+  var all = List<Choice>(), numbers = Set<Number>(), scan_numbers = Set<Number>()
+  for at, bytes in (file.strip_prefix("\u{feff}") else file).split('\n').list() {
+    line = at + 1
+    text = bytes.utf8() else fail Refusal { line, problem: :not_utf8 }
+    words = text.trim_suffix("\r").cut('#').0.trim_chars(padding)
+    if words.is_empty() { continue }
+
+    choice = parse_choice(words, line) else fail Refusal { line, problem: :malformed }
+    if not numbers.add(choice.number) {
+      fail Refusal { line, problem: :repeated_number(choice.number) }
+    }
+
+    if choice.scan_number is some(number) and not scan_numbers.add(number) {
+      fail Refusal { line, problem: :repeated_scan_number(number) }
+    }
+
+    all.push(choice)
+  }
+
+  Choices { all }
+}
+
+fn parse_choice(words: Str, line: Int) -> Choice? {
+  (left, some(right)) = words.cut('=') else return none
+  is_gone = right.trim_chars(padding) == "none"
+  scan_number = if is_gone { none } else { some(try parse_number(right)) }
+  Choice { line, number: try parse_number(left), scan_number }
+}
+
+fn parse_number(text: Str) -> Number? { Number.of(try text.trim_chars(padding).parse_digits(10)) }

@@ -1,0 +1,57 @@
+test "comments, blank lines, padding and a byte order mark are ignored" {
+  file = "\u{feff}# my choices\r\n\r\n7=8\r\n\t5 = none  # closed = 3\r\n \t\n6\t=none#é\n8 = 007\n65535 = 65535\r"
+  expect parse(file).all == [
+    Choice { line: 3, number: 7, scan_number: 8 },
+    Choice { line: 4, number: 5, scan_number: none },
+    Choice { line: 6, number: 6, scan_number: none },
+    Choice { line: 7, number: 8, scan_number: 7 },
+    Choice { line: 8, number: 65_535, scan_number: 65_535 },
+  ]
+}
+
+test "a file may have no choices" {
+  expect parse(each("", "\u{feff}", "\n", "# 7 = 8")).all == []
+}
+
+test "a number is decimal, and from 1 to 65535" {
+  number =
+    each("", "0", "65536", "99999999999999999999", "+7", "-7", "7.0", "1,000", "0x7", "7 7", "７")
+  line: Text = each("{number} = 8", "7 = {number}", "{number} = none")
+  expect parse("1 = 1\n{line}") fails Refusal { line: 2, problem: :malformed }
+}
+
+test "anything else on a line is refused" {
+  line = each(
+    "7 is 8",
+    "7",
+    "=",
+    "7 == 8",
+    "7 = 8 = 9",
+    "7 = # 8",
+    "none = 8",
+    "7 = None",
+    "7 = none 8",
+    "7 = 8\r9 = 10",
+    "7 =\u{a0}8",
+    "\u{feff}7 = 8",
+  )
+
+  expect parse("# my choices\n\n{line}\n") fails Refusal { line: 3, problem: :malformed }
+}
+
+test "a file that isn't UTF-8 is refused" {
+  start = each("", "7 = 8 # caf")
+  expect parse(concat(["1 = 1\n", start, [0xe9]])) fails Refusal { line: 2, problem: :not_utf8 }
+}
+
+test "a number that's used twice is refused at the later line" {
+  again = each("7 = none", "7 = 8", "07 = 9")
+  expect parse("7 = 8\n5 = none\n{again}\n") fails Refusal { line: 3, problem: :repeated_number(7) }
+  expect parse("7 = 8\n9 = 8\n") fails Refusal { line: 2, problem: :repeated_scan_number(8) }
+}
+
+test "whatever a file holds, it's read or one of its lines is refused" (file: List<u8>) {
+  _ = parse(file) catch refusal {
+    expect 1 <= refusal.line <= file.count(byte => byte == '\n') + 1
+  }
+}

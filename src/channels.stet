@@ -111,6 +111,10 @@ pub fn ChannelList.in_channel_order(self) -> List<Size> {
   positions(@stations).sorted_by(at => @stations[at].number)
 }
 
+pub fn ChannelList.positions_by_number(self) -> Map<Number, Size> {
+  Map.of(positions(@stations), at => (@stations[at].number, at))
+}
+
 pub fn ChannelList.frequency_of(self, station: Station) -> Frequency {
   @frequencies[station.frequency]
 }

@@ -15,7 +15,14 @@ pub type Choices { pub readonly all: List<Choice> }
 
 pub fn Choices.new() -> Choices { Choices { all: [] } }
 
-pub type Problem = not_utf8 | malformed | repeated_number(Number) | repeated_scan_number(Number)
+pub type Problem =
+  | not_utf8
+  | malformed
+  | repeated_number(Number)
+  | repeated_scan_number(Number)
+  | no_such_number(Number)
+  | no_such_scan_number(Number)
+  | no_signal_left(lowest: Number)
 
 pub data Refusal { line: Int, problem: Problem }
 
@@ -25,6 +32,10 @@ pub fn explain(refusal: Refusal) -> Text {
     :malformed => "expected a choice such as 7 = 8 or 5 = none, with numbers from 1 to 65535"
     :repeated_number(number) => "old channel {number} already has a choice"
     :repeated_scan_number(number) => "the scan's channel {number} is already chosen"
+    :no_such_number(number) => "the old list has no channel {number}"
+    :no_such_scan_number(number) => "the scan has no channel {number}"
+    :no_signal_left(lowest) =>
+      "no signal is left for {lowest}, the station's lowest number, so choose one for it, or none"
   }
 
   "line {refusal.line}: {reason}"

@@ -1,0 +1,202 @@
+// Works out what the choices say of each channel of the old list, and refuses those that don't fit
+// the two lists. An "entry" is a position in the old list's stations, and a "signal" is a position
+// in the scan's.
+import ./channels { ChannelList, Ids, Number }
+import ./choices { Choice, Choices, Refusal }
+
+pub type Verdict =
+  | given(signal: Size)  // This very signal was chosen for it.
+  // It has no choice, and goes to the station of the signal that was chosen on this line.
+  | follows(signal: Size, line: Int)
+  | gone
+
+// The entries that aren't here are "open", and are left to the matching.
+pub type Verdicts = Map<Size, Verdict>
+
+// Returns a signal of the station that the entry goes to.
+pub fn Verdict.signal(self) -> Size? {
+  match self {
+    :given(signal) | :follows(signal, _) => signal
+    :gone => none
+  }
+}
+
+// Returns the scan's station that the entry goes to.
+pub fn Verdict.lead(self, scan: ChannelList) -> Ids? { scan.stations[try @signal()].ids }
+
+pub spec fn is_given(signal: Size, verdicts: Verdicts) -> Bool {
+  any _, verdict in verdicts { verdict == :given(signal) }
+}
+
+// Some verdict leads to this station of the scan.
+pub spec fn is_spoken_for(ids: Ids, verdicts: Verdicts, scan: ChannelList) -> Bool {
+  any _, verdict in verdicts { leads_to(verdict, ids, scan) }
+}
+
+pub spec fn leads_to(verdict: Verdict, ids: Ids, scan: ChannelList) -> Bool {
+  verdict.signal() is some(signal)
+    and signal < scan.stations.size
+    and scan.stations[signal].ids == ids
+}
+
+spec fn has_number(list: ChannelList, number: Number) -> Bool {
+  any station in list.stations { station.number == number }
+}
+
+pub spec fn is_in_lists(choice: Choice, previous: ChannelList, scan: ChannelList) -> Bool {
+  has_number(previous, choice.number)
+    and if choice.scan_number is some(number) { has_number(scan, number) } else { true }
+}
+
+spec fn states(verdict: Verdict?, choice: Choice, scan: ChannelList) -> Bool {
+  match verdict {
+    some(:given(signal)) =>
+      signal < scan.stations.size and choice.scan_number == scan.stations[signal].number
+    some(:gone) => choice.scan_number is none
+    some(:follows(_, _)) | none => false
+  }
+}
+
+// Each choice is the verdict on its number, and there are no others but those that follow.
+pub spec fn state_choices(
+  verdicts: Verdicts,
+  choices: [Choice],
+  previous: ChannelList,
+  scan: ChannelList,
+) -> Bool {
+  (every choice in choices {
+    any entry, was in previous.stations {
+      was.number == choice.number and states(verdicts.get(entry), choice, scan)
+    }
+  })
+    and every entry, verdict in verdicts {
+      entry < previous.stations.size
+        and (verdict is :follows(_, _) or any choice in choices {
+          previous.stations[entry].number == choice.number and states(verdict, choice, scan)
+        })
+    }
+}
+
+// A number with no choice follows its station's lowest that was given a signal, if any was.
+pub spec fn follow_lowest(verdicts: Verdicts, previous: ChannelList) -> Bool {
+  every entry, was in previous.stations {
+    match verdicts.get(entry) {
+      some(:follows(signal, _)) => any leader, station in previous.stations {
+        station.ids == was.ids
+          and verdicts.get(leader) == :given(signal)
+          and every other, each in previous.stations {
+            each.ids != was.ids
+              or verdicts.get(other) is not some(:given(_))
+              or station.number <= each.number
+          }
+      }
+      none => every other, each in previous.stations {
+        each.ids != was.ids or verdicts.get(other) is not some(:given(_))
+      }
+      some(:given(_)) | some(:gone) => true
+    }
+  }
+}
+
+// The entry is the lowest number that leads to its station, and every signal was chosen for others.
+pub spec fn is_left_empty(
+  entry: Size,
+  verdicts: Verdicts,
+  previous: ChannelList,
+  scan: ChannelList,
+) -> Bool {
+  some(:follows(followed, _)) = verdicts.get(entry) else return false
+  ids = scan.stations.get(followed)?.ids else return false
+  entry < previous.stations.size
+    and (every other, was in previous.stations {
+      if verdicts.get(other) is some(verdict) and leads_to(verdict, ids, scan) {
+        previous.stations[entry].number <= was.number
+      }
+    })
+    and every signal, now in scan.stations { now.ids != ids or is_given(signal, verdicts) }
+}
+
+// The verdicts are about these lists, and each can be obeyed.
+pub spec fn fit(verdicts: Verdicts, previous: ChannelList, scan: ChannelList) -> Bool {
+  (every entry, verdict in verdicts {
+    entry < previous.stations.size
+      and (verdict.signal() else -1) < scan.stations.size
+      and not is_left_empty(entry, verdicts, previous, scan)
+  })
+    and every entry, verdict in verdicts {
+      every other, each in verdicts {
+        entry == other or verdict is not :given(_) or verdict != each
+      }
+    }
+}
+
+pub fn resolve(choices: Choices, previous: ChannelList, scan: ChannelList) -> Verdicts {
+  claim if succeeds {
+    state_choices(result, choices.all, previous, scan) and follow_lowest(result, previous)
+  }
+
+  claim if succeeds { fit(result, previous, scan) }
+  claim if choices.all.is_empty() { succeeds and result.is_empty() }
+
+  // Choices are only refused for a number that isn't there, or a lowest number that's left empty.
+  claim if fails {
+    (any choice in choices.all { not is_in_lists(choice, previous, scan) })
+      or any verdicts: Verdicts {
+        state_choices(verdicts, choices.all, previous, scan)
+          and follow_lowest(verdicts, previous)
+          and any entry, _ in verdicts { is_left_empty(entry, verdicts, previous, scan) }
+      }
+  }
+
+  if choices.all.is_empty() { return Map() }
+
+  (entry_on, signal_on) = (previous.positions_by_number(), scan.positions_by_number())
+  var verdicts = Verdicts(), lines = Map<Size, Int>()
+  for Choice { line, number, scan_number } in choices.all {
+    entry = entry_on.get(number) else fail Refusal { line, problem: :no_such_number(number) }
+    verdicts[entry] = if scan_number is some(wanted) {
+      :given(signal_on.get(wanted)
+        else fail Refusal { line, problem: :no_such_scan_number(wanted) })
+    } else {
+      :gone
+    }
+
+    lines[entry] = line
+  }
+
+  add_followers(edit verdicts, lines, previous)
+  refuse_empty_lowest(verdicts, previous, scan)
+  verdicts
+}
+
+// `lines` has the line of each entry's choice.
+fn add_followers(edit verdicts: Verdicts, lines: Map<Size, Int>, previous: ChannelList) {
+  var for_station = Map<Ids, Verdict>()
+  for entry in previous.in_channel_order() {
+    some(:given(signal)) = verdicts.get(entry) else continue
+    line = lines.get(entry) else panic("each choice has a line")
+    _ = for_station.get_or_insert(previous.stations[entry].ids, :follows(signal, line))
+  }
+
+  for entry, was in previous.stations {
+    if not verdicts.has(entry) { verdicts[entry] = for_station.get(was.ids) else continue }
+  }
+}
+
+fn refuse_empty_lowest(verdicts: Verdicts, previous: ChannelList, scan: ChannelList) {
+  claim fails == any entry, _ in verdicts { is_left_empty(entry, verdicts, previous, scan) }
+
+  given = Set.of(verdicts.values())
+  unchosen = channels.positions(scan.stations).filter(signal => not given.has(:given(signal)))
+  with_unchosen = Set.of(unchosen.map(signal => scan.stations[signal].ids))
+
+  var seen = Set<Ids>()
+  for entry in previous.in_channel_order() {
+    verdict = verdicts.get(entry) else continue
+    lead = verdict.lead(scan) else continue
+    is_lowest = seen.add(lead)
+    if is_lowest and verdict is :follows(_, line) and not with_unchosen.has(lead) {
+      fail Refusal { line, problem: :no_signal_left(previous.stations[entry].number) }
+    }
+  }
+}

@@ -1,15 +1,20 @@
 // What a station is recognized by, and which station of a scan an old one has become.
 import ./channels { ChannelList, Ids, Station }
 import ./names { Stored, Tag }
+import ./verdicts { Verdicts, is_spoken_for }
 
-// A blank name has no tags. A "stray" is a station whose identifiers are in just one of the lists.
+// A blank name has no tags. A station is "open" if the choices leave it to be recognized, which is
+// done as though the others weren't in the lists. A "stray" is an open station whose identifiers
+// are then in just one of them.
 pub data Identity {
   ids: Ids,
   region: u16,
   name: Tag?,        // Allows for revision 1's cut.
   whole_name: Tag?,  // Doesn't.
+  is_open: Bool,
+  open_name: Tag?,   // Allows for it among the open stations.
   stray_name: Tag?,  // Allows for it among the region's strays, so that no bystander links two.
-}
+} where is_open or (open_name is none and stray_name is none)
 
 // A name and a region.
 pub type Label = (Tag, u16)
@@ -37,6 +42,7 @@ pub spec fn are_faithful(
     and have_names(found, scan.stations, found, scan.stations, is_cut)
     and have_whole_names(known, previous.stations, known, previous.stations)
     and have_whole_names(known, previous.stations, found, scan.stations)
+    and have_open_names(known, previous.stations, found, scan.stations, is_cut)
     and have_stray_names(known, previous.stations, found, scan.stations, is_cut)
 }
 
@@ -44,6 +50,43 @@ pub spec fn have_ids_and_regions(these: [Identity], stations: [Station]) -> Bool
   these.size == stations.size and every at, station in stations {
     these[at].ids == station.ids and these[at].region == station.region
   }
+}
+
+// The open ones are the entries that have no verdict, and the stations that none leads to.
+pub spec fn are_open(
+  known: [Identity],
+  found: [Identity],
+  verdicts: Verdicts,
+  scan: ChannelList,
+) -> Bool {
+  (every entry, was in known { was.is_open == not verdicts.has(entry) })
+    and every now in found { now.is_open == not is_spoken_for(now.ids, verdicts, scan) }
+}
+
+spec fn have_open_names(
+  known: [Identity],
+  old_stations: [Station],
+  found: [Identity],
+  new_stations: [Station],
+  is_cut: Bool,
+) -> Bool {
+  opaque
+
+  known.size == old_stations.size
+    and found.size == new_stations.size
+    and every entry, was in known {
+      every signal, now in found {
+        if was.is_open and now.is_open {
+          names.are_tagged_rightly(
+            old_stations[entry].name,
+            was.open_name,
+            new_stations[signal].name,
+            now.open_name,
+            is_cut,
+          )
+        }
+      }
+    }
 }
 
 spec fn have_stray_names(
@@ -60,8 +103,8 @@ spec fn have_stray_names(
     and every entry, was in old_stations {
       every signal, now in new_stations {
         if was.region == now.region
-            and is_stray(was, new_stations)
-            and is_stray(now, old_stations) {
+            and is_stray(known[entry], found)
+            and is_stray(found[signal], known) {
           names.are_tagged_rightly(
             was.name,
             known[entry].stray_name,
@@ -74,8 +117,8 @@ spec fn have_stray_names(
     }
 }
 
-spec fn is_stray(station: Station, others: [Station]) -> Bool {
-  every other in others { other.ids != station.ids }
+spec fn is_stray(each: Identity, others: [Identity]) -> Bool {
+  each.is_open and not has_station(others, each.ids)
 }
 
 spec fn have_names(
@@ -121,15 +164,29 @@ spec fn have_whole_names(
     }
 }
 
-pub fn identify(previous: ChannelList, scan: ChannelList) -> Identities {
+pub fn identify(
+  previous: ChannelList,
+  scan: ChannelList,
+  verdicts: Verdicts = Map(),
+) -> Identities {
   claim are_faithful(result.known, result.found, previous, scan)
+  claim are_open(result.known, result.found, verdicts, scan)
 
   is_cut = previous.revision == :one or scan.revision == :one
   stations = previous.stations + scan.stations
   stored = stored_names(previous) + stored_names(scan)
   tags = names.tags(stored, is_cut)
   whole_tags = if is_cut { names.tags(stored, is_cut: false) } else { copy tags }
-  regions = stray_regions(previous, scan) + stray_regions(scan, previous)
+
+  (old_ids, new_ids) = (open_entries(previous, verdicts), open_signals(scan, verdicts))
+  open = (old_ids + new_ids).map(ids => ids.map(_ => u16(0)))
+  open_tags = if verdicts.is_empty() {
+    copy tags
+  } else {
+    names.tags_by_group(stored, open, is_cut)
+  }
+
+  regions = stray_regions(previous, old_ids, new_ids) + stray_regions(scan, new_ids, old_ids)
   stray_tags = names.tags_by_group(stored, regions, is_cut)
   all = List.filled_by(stations.size, at => {
     Identity {
@@ -137,6 +194,8 @@ pub fn identify(previous: ChannelList, scan: ChannelList) -> Identities {
       region: stations[at].region,
       name: tags[at],
       whole_name: whole_tags[at],
+      is_open: open[at] is not none,
+      open_name: open_tags[at],
       stray_name: stray_tags[at],
     }
   })
@@ -149,19 +208,40 @@ fn stored_names(list: ChannelList) -> List<Stored> {
   list.stations.map(station => Stored { text: station.name, revision: list.revision })
 }
 
-// Returns the region of each station whose identifiers aren't in the other list.
-fn stray_regions(list: ChannelList, other: ChannelList) -> List<u16?> {
-  claim result.size == list.stations.size
-  claim every at, station in list.stations {
-    result[at] == if is_stray(station, other.stations) { some(station.region) } else { none }
+// Returns each entry's identifiers, if it's open.
+fn open_entries(previous: ChannelList, verdicts: Verdicts) -> List<Ids?> {
+  List.filled_by(previous.stations.size, entry => {
+    if verdicts.has(entry) { none } else { previous.stations[entry].ids }
+  })
+}
+
+// Returns each signal's identifiers, if it's open.
+fn open_signals(scan: ChannelList, verdicts: Verdicts) -> List<Ids?> {
+  claim result.size == scan.stations.size
+  claim every signal, now in scan.stations {
+    result[signal] == if is_spoken_for(now.ids, verdicts, scan) { none } else { some(now.ids) }
   }
 
-  other_ids = Set.of(other.stations.map(station => station.ids))
-  list.stations.map(station => if other_ids.has(station.ids) { none } else { station.region })
+  leads = Set.of(verdicts.values().map(verdict => verdict.lead(scan)))
+  scan.stations.map(now => if leads.has(now.ids) { none } else { now.ids })
+}
+
+// Returns the region of each open station whose identifiers aren't open in the other list.
+fn stray_regions(list: ChannelList, ours: [Ids?], theirs: [Ids?]) -> List<u16?> {
+  proved require ours.size == list.stations.size
+  claim result.size == ours.size
+  claim every at, ids in ours {
+    result[at] == if ids is none or theirs.has(ids) { none } else { some(list.stations[at].region) }
+  }
+
+  other_ids = Set.of(theirs)
+  List.filled_by(ours.size, at => {
+    if ours[at] is none or other_ids.has(ours[at]) { none } else { list.stations[at].region }
+  })
 }
 
 pub spec fn has_station(these: [Identity], ids: Ids) -> Bool {
-  any each in these { each.ids == ids }
+  any each in these { each.is_open and each.ids == ids }
 }
 
 spec fn are_namesakes(a: Identity, b: Identity) -> Bool {
@@ -197,7 +277,7 @@ pub spec fn has_become(known: [Identity], was: Ids, found: [Identity], now: Ids)
     })
 }
 
-// Maps the identifiers of each old station that's recognized with confidence to those that it has
+// Maps the identifiers of each open station that's recognized with confidence to those that it has
 // in the scan.
 pub fn successors(known: [Identity], found: [Identity]) -> Map<Ids, Ids> {
   claim every was: Ids {
@@ -206,8 +286,8 @@ pub fn successors(known: [Identity], found: [Identity]) -> Map<Ids, Ids> {
     }
   }
 
-  known_ids = Set.of(known.map(each => each.ids))
-  found_ids = Set.of(found.map(each => each.ids))
+  known_ids = Set.of(known.filter(each => each.is_open).map(each => each.ids))
+  found_ids = Set.of(found.filter(each => each.is_open).map(each => each.ids))
   missing = known.filter(each => not found_ids.has(each.ids))
   unfamiliar = found.filter(each => not known_ids.has(each.ids))
 

@@ -103,7 +103,7 @@ pub fn carry(previous: ChannelList, scan: ChannelList, matches: Matching) -> Lis
   proved require matches.fates.size == previous.stations.size
   proved require identity.have_ids_and_regions(matches.known, previous.stations)
   proved require matches.found.size == scan.stations.size
-  proved require matching.are_leads(matches.leads, matches.known, matches.found)
+  proved require matching.are_leads(matches, scan) and matches.verdicts.is_empty()
   proved require matching.follows_stations(matches.leads, matches.found, matches.fates)
   proved require matching.lists_doubts(matches.known, matches.found, matches.doubts)
   claim result.size == scan.stations.size

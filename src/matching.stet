@@ -6,6 +6,7 @@ part proofs/matching
 import ./channels { ChannelList, Ids }
 import ./identity { Identities, Identity }
 import ./names { Tag }
+import ./verdicts { Verdicts, fit, is_given, leads_to }
 
 // What became of an entry.
 pub type Fate =
@@ -27,6 +28,7 @@ pub data Doubt { entries: List<Size>, signals: List<Size> }
 pub data Matching {
   known: List<Identity>,  // For each entry.
   found: List<Identity>,  // For each signal.
+  verdicts: Verdicts,
   leads: List<Ids?>,
   fates: List<Fate>,
   roles: List<Role>,
@@ -57,11 +59,27 @@ pub spec fn has_no_repeats<T: Exact>(slots: [T?]) -> Bool {
   }
 }
 
-// An entry leads to the station that its own has become, if there is one.
-pub spec fn are_leads(leads: [Ids?], known: [Identity], found: [Identity]) -> Bool {
+// An entry leads where its verdict says. An open one leads to the station that its own has become,
+// if there is one.
+pub spec fn are_leads(matches: Matching, scan: ChannelList) -> Bool {
+  Matching { known, found, verdicts, leads, .. } = matches
   leads.size == known.size and every entry, lead in leads {
     every now: Ids {
-      (lead == now) == identity.has_become(known, known[entry].ids, found, now)
+      (lead == now) == match verdicts.get(entry) {
+        some(verdict) => leads_to(verdict, now, scan)
+        none => identity.has_become(known, known[entry].ids, found, now)
+      }
+    }
+  }
+}
+
+// A signal that was chosen for a number takes it over, and a number that's gone has vanished.
+pub spec fn obeys(verdicts: Verdicts, fates: [Fate]) -> Bool {
+  every entry, verdict in verdicts {
+    entry < fates.size and match verdict {
+      :given(signal) => fates[entry] == :kept(signal)
+      :follows(_, _) => fates[entry].signal() is not none
+      :gone => fates[entry] == :vanished
     }
   }
 }
@@ -108,11 +126,12 @@ spec fn are_one_edition(a: Identity, b: Identity) -> Bool {
 
 // If an entry's edition is still on the air, the entry leads to it, on its own number or its
 // station's lowest. The exception is when lower numbers had that edition too, and lead to each of
-// its signals.
+// its signals. This leaves out the numbers and signals that were chosen.
 pub spec fn keeps_editions(
   previous: ChannelList,
   known: [Identity],
   found: [Identity],
+  verdicts: Verdicts,
   leads: [Ids?],
   fates: [Fate],
 ) -> Bool {
@@ -121,7 +140,10 @@ pub spec fn keeps_editions(
     and fates.size == known.size
     and every entry, was in known {
       every signal, now in found {
-        if leads[entry] == now.ids and are_one_edition(was, now) {
+        if leads[entry] == now.ids
+            and are_one_edition(was, now)
+            and verdicts.get(entry) is not some(:given(_))
+            and not is_given(signal, verdicts) {
           (fates[entry].signal() is some(heir)
               and heir < found.size
               and are_one_edition(was, found[heir]))
@@ -136,10 +158,10 @@ pub spec fn keeps_editions(
     }
 }
 
-// The two stations share a name, and neither was recognized.
+// The two stations are open and share a name, and neither was recognized.
 pub spec fn may_be(known: [Identity], was: Identity, found: [Identity], now: Identity) -> Bool {
-  was.name is not none
-    and was.name == now.name
+  was.open_name is not none
+    and was.open_name == now.open_name
     and (every other: Ids { not identity.has_become(known, was.ids, found, other) })
     and (every other: Ids { not identity.has_become(known, other, found, now.ids) })
 }
@@ -186,6 +208,7 @@ type Matcher {
   successor_of: Map<Ids, Ids>,
   recognized: Set<Ids>,  // The scan's stations that succeed an old one.
   leads: List<Ids?>,
+  given: List<Size?>,      // The signal that was chosen for each entry.
   entries: List<Size>,     // In channel order.
   signals: List<Size>,     // In the scan's channel order.
   best_first: List<Size>,  // The signals by quality, and then in that order.
@@ -211,22 +234,41 @@ type Matcher {
       any each in @found { each.ids == ids }
     }
   }
+  claim @given.size == @known.size and has_no_repeats(@given)
+  claim every entry, signal in @given {
+    if signal is some(at) { at < @found.size and @leads[entry] == @found[at].ids }
+  }
 
-pub fn match_lists(previous: ChannelList, scan: ChannelList) -> Matching {
+pub fn match_lists(
+  previous: ChannelList,
+  scan: ChannelList,
+  verdicts: Verdicts = Map(),
+) -> Matching {
+  proved require fit(verdicts, previous, scan)
+  claim identical(result.verdicts, verdicts) and obeys(verdicts, result.fates)
   claim result.fates.size == previous.stations.size
   claim has_distinct_heirs(result.fates)
   claim identity.are_faithful(result.known, result.found, previous, scan)
-  claim are_leads(result.leads, result.known, result.found)
+  claim identity.are_open(result.known, result.found, verdicts, scan)
+  claim are_leads(result, scan)
   claim follows_stations(result.leads, result.found, result.fates)
   claim merges_only_if_short(result.leads, result.found, result.fates)
   claim merges_into_lowest(previous, result.leads, result.fates)
-  claim keeps_editions(previous, result.known, result.found, result.leads, result.fates)
+  claim keeps_editions(previous, result.known, result.found, verdicts, result.leads, result.fates)
   claim lists_doubts(result.known, result.found, result.doubts)
   claim tells_doubt_from_loss(result.known, result.found, result.fates)
 
-  Identities { known, found } = identity.identify(previous, scan)
+  Identities { known, found } = identity.identify(previous, scan, verdicts)
   successor_of = identity.successors(known, found)
-  leads: List<Ids?> = known.map(was => successor_of.get(was.ids))
+  leads: List<Ids?> = List.filled_by(known.size, entry => match verdicts.get(entry) {
+    some(verdict) => verdict.lead(scan)
+    none => successor_of.get(known[entry].ids)
+  })
+
+  given: List<Size?> = List.filled_by(known.size, entry => {
+    if verdicts.get(entry) is some(:given(signal)) { signal } else { none }
+  })
+
   signals = scan.in_channel_order()
   matcher = Matcher {
     known,
@@ -234,6 +276,7 @@ pub fn match_lists(previous: ChannelList, scan: ChannelList) -> Matching {
     successor_of,
     recognized: Set.of(successor_of.values()),
     leads,
+    given,
     entries: previous.in_channel_order(),
     signals,
     best_first: signals.sorted_by(signal => -scan.frequency_of(scan.stations[signal]).quality),
@@ -244,10 +287,10 @@ pub fn match_lists(previous: ChannelList, scan: ChannelList) -> Matching {
   fates = matcher.fates(heirs, doubts)
   proof shortage_is_real(matcher, heirs, fates)
   proof lowest_is_kept(matcher, previous, heirs, fates)
-  proof editions_stay(matcher, previous, heirs, fates)
+  proof editions_stay(matcher, previous, verdicts, heirs, fates)
 
   roles = matcher.roles(heirs)
-  Matching { known: matcher.known, found: matcher.found, leads, fates, roles, doubts }
+  Matching { known: matcher.known, found: matcher.found, verdicts, leads, fates, roles, doubts }
 }
 
 // How much a duplicate has in common with an entry, from the most to the least. The region counts
@@ -273,17 +316,22 @@ spec fn Matcher.succeeds_to(self, signal: Size, entry: Size) -> Bool {
   entry < @known.size and signal < @found.size and @leads[entry] == @found[signal].ids
 }
 
+// Neither was chosen, and they have this likeness.
 spec fn Matcher.is_alike(self, likeness: Likeness, signal: Size, entry: Size) -> Bool {
   ids = @found.get(signal)?.ids else return false
   @succeeds_to(signal, entry)
+    and @given[entry] is none
+    and not @given.has(signal)
     and likeness.traits(ids, @known[entry]) is not none
     and likeness.traits(ids, @found[signal]) == likeness.traits(ids, @known[entry])
 }
 
-// Each heir is a signal of its entry's station, and takes over just that entry's number.
+// Each heir is a signal of its entry's station, and takes over just that entry's number. A chosen
+// signal is its entry's heir.
 spec fn Matcher.are_successors(self, heirs: [Size?]) -> Bool {
   heirs.size == @known.size and has_no_repeats(heirs) and every entry, heir in heirs {
-    if heir is some(signal) { @succeeds_to(signal, entry) }
+    (@given[entry] is none or heir == @given[entry])
+      and if heir is some(signal) { @succeeds_to(signal, entry) } else { true }
   }
 }
 
@@ -315,19 +363,21 @@ spec fn Matcher.serves_in_order(
   }
 }
 
-// Shares the signals among these entries, which choose in this order, and returns each entry's
-// heir. All of them try for a close likeness before any settles for less, so that none takes the
-// edition that belongs on another number.
+// Shares the unchosen signals among these entries, which choose in this order, and returns each
+// entry's heir. All of them try for a close likeness before any settles for less, so that none
+// takes the edition that belongs on another number.
 fn Matcher.share_out(self, claimants: [Size]) -> List<Size?> {
   proved require every entry in claimants { entry < @known.size }
   claim @are_successors(result) and @leaves_none_waiting(claimants, result)
   claim @serves_in_order(:whole_name_and_region, claimants, result)
-  claim every entry, heir in result { heir is none or claimants.has(entry) }
+  claim every entry, heir in result { heir == @given[entry] or claimants.has(entry) }
 
-  var heirs = List<Size?>(), taken = Set<Size>()
-  heirs.grow_to(@known.size, none)
+  var heirs = copy @given, taken = Set.of(@given.filter_map(signal => signal))
   for round, likeness in Likeness.all {
-    invariant every entry, heir in heirs { heir is none or (round > 0 and claimants.has(entry)) }
+    invariant every entry, heir in heirs {
+      heir == @given[entry] or (round > 0 and claimants.has(entry))
+    }
+
     invariant round == 0 or @serves_in_order(:whole_name_and_region, claimants, heirs)
     invariant round < Likeness.all.size or @leaves_none_waiting(claimants, heirs)
 
@@ -354,7 +404,7 @@ fn Matcher.offer(
     heirs[entry] == heir or (heir is none and claimants.has(entry))
   }
 
-  claim if every heir in old heirs { heir is none } { @serves_in_order(likeness, claimants, heirs) }
+  claim if old heirs == @given { @serves_in_order(likeness, claimants, heirs) }
   claim if likeness == :station { @leaves_none_waiting(claimants, heirs) }
 
   is_needed = claimants.any(entry => heirs[entry] is none and @leads[entry] is not none)
@@ -434,9 +484,9 @@ fn Matcher.doubts(self) -> List<Doubt> {
 
   missing = @entries.filter(entry => not @successor_of.has(@known[entry].ids))
   unfamiliar = @signals.filter(signal => not @recognized.has(@found[signal].ids))
-  signals_named = unfamiliar.group_by(signal => @found[signal].name)
+  signals_named = unfamiliar.group_by(signal => @found[signal].open_name)
 
-  entries_named = missing.group_by(entry => @known[entry].name)
+  entries_named = missing.group_by(entry => @known[entry].open_name)
   prove every entry, was in @known { missing.has(entry) == not @successor_of.has(was.ids) }
   prove every signal, now in @found { unfamiliar.has(signal) == not @recognized.has(now.ids) }
   prove every was in @known {
@@ -452,8 +502,8 @@ fn Matcher.doubts(self) -> List<Doubt> {
   prove every entry, was in @known {
     every signal, now in @found {
       may_be(@known, was, @found, now)
-        == (was.name is not none
-          and was.name == now.name
+        == (was.open_name is not none
+          and was.open_name == now.open_name
           and missing.has(entry)
           and unfamiliar.has(signal))
     }
@@ -461,22 +511,22 @@ fn Matcher.doubts(self) -> List<Doubt> {
 
   prove every name, group in entries_named {
     every entry in group {
-      missing.has(entry) and entry < @known.size and @known[entry].name == name
+      missing.has(entry) and entry < @known.size and @known[entry].open_name == name
     }
   }
 
   prove every name, group in signals_named {
     every signal in group {
-      unfamiliar.has(signal) and signal < @found.size and @found[signal].name == name
+      unfamiliar.has(signal) and signal < @found.size and @found[signal].open_name == name
     }
   }
 
   prove every entry in missing {
-    entries_named.get(@known[entry].name) is some(group) and group.has(entry)
+    entries_named.get(@known[entry].open_name) is some(group) and group.has(entry)
   }
 
   prove every signal in unfamiliar {
-    signals_named.get(@found[signal].name) is some(group) and group.has(signal)
+    signals_named.get(@found[signal].open_name) is some(group) and group.has(signal)
   }
 
   var doubts = List<Doubt>()
@@ -484,7 +534,7 @@ fn Matcher.doubts(self) -> List<Doubt> {
     invariant every doubt in doubts { is_real(doubt, @known, @found) }
     invariant every entry, was in @known {
       every signal, now in @found {
-        if may_be(@known, was, @found, now) and not _rest.has(was.name) {
+        if may_be(@known, was, @found, now) and not _rest.has(was.open_name) {
           any doubt in doubts { doubt.entries.has(entry) and doubt.signals.has(signal) }
         }
       }
@@ -510,7 +560,7 @@ spec fn Matcher.is_lowest(self, entry: Size, ids: Ids) -> Bool {
 }
 
 // Returns the lowest number that leads to each station. One that was left without an heir gets the
-// signal that it would have chosen as the station's only number.
+// unchosen signal that it would have chosen as the station's only number.
 fn Matcher.lowest_numbers(self, heirs: [Size?]) -> Map<Ids, Lowest> {
   proved require @are_successors(heirs)
   claim every ids, lowest in result {
@@ -559,7 +609,10 @@ fn Matcher.lowest_numbers(self, heirs: [Size?]) -> Map<Ids, Lowest> {
 
     invariant every each, _ in first_entries { _rest.has(each) or lowest.has(each) }
 
-    lowest[ids] = Lowest { entry, signal: heirs[entry] else alone[entry] else continue }
+    lowest[ids] = Lowest {
+      entry,
+      signal: heirs[entry] else alone[entry] else panic("choices leave it a signal"),
+    }
   }
 
   lowest
@@ -583,10 +636,19 @@ spec fn Matcher.are_settled(self, heirs: [Size?], fates: [Fate]) -> Bool {
   }
 }
 
+// An entry that may be some signal leads nowhere.
+spec fn Matcher.leaves_doubts_open(self) -> Bool {
+  every entry, was in @known {
+    every now in @found {
+      if may_be(@known, was, @found, now) { @leads[entry] is none }
+    }
+  }
+}
+
 fn Matcher.fates(self, heirs: [Size?], doubts: [Doubt]) -> List<Fate> {
   proved require @are_successors(heirs)
   claim @are_settled(heirs, result) and has_distinct_heirs(result)
-  claim if are_leads(@leads, @known, @found) and lists_doubts(@known, @found, doubts) {
+  claim if @leaves_doubts_open() and lists_doubts(@known, @found, doubts) {
     tells_doubt_from_loss(@known, @found, result)
   }
 

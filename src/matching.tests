@@ -1,10 +1,15 @@
 import ./channels { Station }
+import ./choices
 import ./samples { list_of, station, strong, weak }
 
 // Returns each entry's fate, in channel order, with signals named by their numbers in the scan.
-fn fates(known: [Station], found: [Station]) -> Text {
+fn fates(known: [Station], found: [Station], chosen: Str = "") -> Text {
   (previous, scan) = (list_of(known), list_of(found))
-  matching = match_lists(previous, scan)
+  settled = verdicts.resolve(choices.parse(chosen), previous, scan) catch _ {
+    panic("the choices fit")
+  }
+
+  matching = match_lists(previous, scan, settled)
   words = previous.in_channel_order().map(entry => match matching.fates[entry] {
     :kept(signal) => "kept {scan.stations[signal].number}"
     :merged(signal) => "merged {scan.stations[signal].number}"
@@ -96,4 +101,52 @@ test "a station arrives once, and its other signals are spare" {
 
   expect match_lists(list_of([station(1, 10, "One")]), scan).roles
     == [:spare, :spare, :heir, :arrival]
+}
+
+test "a choice outranks identifiers, names, regions and quality" {
+  found = [station(1, 10, "One", on: strong), station(2, 20, "Two", region: 1, on: weak)]
+  expect fates([station(5, 10, "One")], found, "5 = 2") == "kept 2"
+  expect fates([station(5, 10, "One")], found, "5 = none") == "vanished"
+}
+
+test "a number that's gone is in no doubt, and leaves none" {
+  known = [station(5, 10, "Shop"), station(6, 20, "Shop")]
+  expect fates(known, [station(1, 30, "Shop")]) == "uncertain, uncertain"
+  expect fates(known, [station(1, 30, "Shop")], "5 = none") == "vanished, kept 1"
+  expect fates(known, [station(1, 30, "Shop", region: 1)], "5 = none") == "vanished, uncertain"
+}
+
+test "no signal of a chosen station is matched or doubted for another" {
+  known = [station(5, 10, "One"), station(6, 20, "Two"), station(7, 30, "Two")]
+  expect fates(known, [station(1, 20, "One"), station(2, 20, "Two")], "5 = 1")
+    == "kept 1, vanished, vanished"
+}
+
+test "a lowest number takes an unchosen signal, and never a chosen one" {
+  known = [
+    station(5, 10, "One", region: 1),
+    station(6, 10, "One", region: 2),
+    station(7, 10, "One"),
+  ]
+  found = [station(1, 10, "One", region: 1, on: strong), station(2, 10, "One", region: 2)]
+  expect fates(known, found, "7 = 1") == "kept 2, merged 2, kept 1"
+}
+
+test "of two stations that are joined, only the lower number takes a signal from another" {
+  known = [
+    station(1, 20, "Two"),
+    station(5, 10, "One", region: 1),
+    station(6, 10, "One", region: 2),
+    station(7, 10, "One"),
+  ]
+  found = [station(1, 10, "One"), station(2, 10, "One", region: 2), station(3, 10, "One")]
+  expect fates(known, found, "1 = 1\n7 = 3") == "kept 1, merged 1, kept 2, kept 3"
+}
+
+test "a name that was settled no longer links two others in a doubt" {
+  third = station(3, 30, "Te\u{301}le\u{301} Cine\u{301} ")  // Revision 1 has cut off its 3.
+  previous = list_of([station(1, 10, "Télé Ciné 1"), third], [], :one)
+  scan = list_of([station(1, 20, "Télé Ciné 2", region: 1)])
+  expect match_lists(previous, scan).fates == [:uncertain, :uncertain]
+  expect match_lists(previous, scan, Map.of_pairs([(1, :gone)])).fates == [:vanished, :vanished]
 }

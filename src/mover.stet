@@ -21,7 +21,7 @@ pub fn carry_over(previous: ChannelList, scan: ChannelList) -> Move {
   }
 
   claim if succeeds {
-    matching.are_leads(result.matches.leads, result.matches.known, result.matches.found)
+    matching.are_leads(result.matches, scan)
       and matching.follows_stations(
         result.matches.leads, result.matches.found, result.matches.fates,
       )
@@ -33,8 +33,8 @@ pub fn carry_over(previous: ChannelList, scan: ChannelList) -> Move {
   claim if succeeds {
     matching.merges_into_lowest(previous, result.matches.leads, result.matches.fates)
       and matching.keeps_editions(
-        previous, result.matches.known, result.matches.found, result.matches.leads,
-        result.matches.fates,
+        previous, result.matches.known, result.matches.found, result.matches.verdicts,
+        result.matches.leads, result.matches.fates,
       )
   }
 

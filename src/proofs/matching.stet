@@ -36,10 +36,16 @@ proof fn lowest_is_kept(matcher: Matcher, previous: ChannelList, heirs: [Size?],
   claim merges_into_lowest(previous, matcher.leads, fates)
 }
 
-proof fn editions_stay(matcher: Matcher, previous: ChannelList, heirs: [Size?], fates: [Fate]) {
+proof fn editions_stay(
+  matcher: Matcher,
+  previous: ChannelList,
+  verdicts: Verdicts,
+  heirs: [Size?],
+  fates: [Fate],
+) {
   require matcher.is_about(previous) and matcher.are_settled(heirs, fates)
   require matcher.serves_in_order(:whole_name_and_region, matcher.entries, heirs)
-  claim keeps_editions(previous, matcher.known, matcher.found, matcher.leads, fates)
+  claim keeps_editions(previous, matcher.known, matcher.found, verdicts, matcher.leads, fates)
 
   prove every entry, was in matcher.known {
     every signal, now in matcher.found {

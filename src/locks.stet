@@ -92,13 +92,44 @@ pub spec fn are_all_needed(
   }
 }
 
-spec fn is_within(fewer: [Bool], more: [Bool]) -> Bool {
+pub spec fn is_within(fewer: [Bool], more: [Bool]) -> Bool {
   fewer.size == more.size and every at, is_locked in fewer {
     if is_locked { more[at] }
   }
 }
 
-// Returns whether each of the scan's stations is to be locked.
+// A locked station's lock is on each station that any of its numbers leads to or may be.
+pub spec fn follow_numbers(locked: [Bool], previous: ChannelList, matches: Matching) -> Bool {
+  matches.leads.size == matches.known.size
+    and locked.size == matches.found.size
+    and every entry, was in matches.known {
+      every signal, now in matches.found {
+        if has_lock(previous.stations, was.ids)
+            and (matches.leads[entry] == now.ids
+              or matching.may_be(matches.known, was, matches.found, now)) {
+          locked[signal]
+        }
+      }
+    }
+}
+
+// Choices lock nothing else: any locks that are enough for the `unaided` matching, which has no
+// choices, and that follow the numbers include all of these.
+pub spec fn add_only_needed(
+  locked: [Bool],
+  previous: ChannelList,
+  scan: ChannelList,
+  unaided: Matching,
+  matches: Matching,
+) -> Bool {
+  every other: List<Bool> {
+    if are_enough(other, previous, scan, unaided) and follow_numbers(other, previous, matches) {
+      is_within(locked, other)
+    }
+  }
+}
+
+// Returns whether each of the scan's stations would be locked without choices.
 pub fn carry(previous: ChannelList, scan: ChannelList, matches: Matching) -> List<Bool> {
   proved require matches.fates.size == previous.stations.size
   proved require identity.have_ids_and_regions(matches.known, previous.stations)
@@ -185,6 +216,38 @@ pub fn carry(previous: ChannelList, scan: ChannelList, matches: Matching) -> Lis
       any signal, each in found { inherited[signal] and each.ids == now.ids }
     }
   }
+
+  spread(inherited, found)
+}
+
+// Adds to the locks that there would be without choices. `matches` is the matching with them.
+pub fn follow_choices(
+  locked: [Bool],
+  previous: ChannelList,
+  found: [Identity],
+  matches: Matching,
+) -> List<Bool> {
+  proved require identity.have_ids_and_regions(matches.known, previous.stations)
+  proved require matches.fates.size == matches.known.size
+  proved require locked.size == found.size and matches.found.size == found.size
+  proved require every signal, now in found { now.ids == matches.found[signal].ids }
+  proved require matching.follows_stations(matches.leads, matches.found, matches.fates)
+  proved require matching.lists_doubts(matches.known, matches.found, matches.doubts)
+  claim is_within(locked, result) and leaves_no_duplicate(result, found)
+  claim follow_numbers(result, previous, matches)
+  claim every other: List<Bool> {
+    if is_within(locked, other)
+        and leaves_no_duplicate(other, found)
+        and follow_numbers(other, previous, matches) {
+      is_within(result, other)
+    }
+  }
+
+  old_locks = OldLocks(previous, matches.known, matches.fates)
+  suspects = old_locks.suspects(matches.known, matches.doubts)
+  inherited = List.filled_by(locked.size, signal => {
+    locked[signal] or old_locks.signals.has(signal) or suspects.has(signal)
+  })
 
   spread(inherited, found)
 }

@@ -1,12 +1,17 @@
 import ./channels { Station }
+import ./choices
+import ./mover
 import ./samples { list_of, station }
 
 // Returns the scan's numbers for the signals that end up locked.
-fn locked(known: [Station], found: [Station]) -> List<Int> {
+fn locked(known: [Station], found: [Station], chosen: Str = "") -> List<Int> {
   (previous, scan) = (list_of(known), list_of(found))
-  locks = carry(previous, scan, matching.match_lists(previous, scan))
+  moved = mover.carry_over(previous, scan, choices.parse(chosen)) catch _ {
+    panic("the choices fit")
+  }
+
   scan.in_channel_order()
-    .filter(signal => locks[signal])
+    .filter(signal => moved.list.stations[signal].is_locked)
     .map(signal => scan.stations[signal].number)
 }
 
@@ -84,4 +89,40 @@ test "an edition with a locked station's identifiers stays locked when it gets i
   known = [late(), station(801, 90, "Late", region: 2)]
   found = [station(1, 90, "Late", region: 1), station(2, 91, "Late", region: 2)]
   expect locked(known, found) == [1, 2]
+}
+
+test "a lock follows a choice to every duplicate, and stays where it would have been" {
+  found = [
+    station(1, 90, "Cartoons"),
+    station(2, 91, "Night"),
+    station(3, 91, "Dawn"),
+    station(4, 92, "Dawn"),
+    station(5, 93, "Night", region: 2),
+  ]
+  expect locked([late()], found, "9 = 2") == [1, 2, 3, 4]
+  expect locked([late()], found, "9 = none") == [1]
+}
+
+test "a lock goes with each number of a station that's split" {
+  known = [station(1, 90, "Late"), station(2, 90, "Late"), late()]
+  found = [station(1, 10, "One"), station(2, 20, "Two"), station(3, 30, "Three")]
+  expect locked(known, found, "1 = 1\n2 = 2\n9 = none") == [1, 2]
+}
+
+test "a choice that settles a doubt doesn't unlock the other candidate" {
+  found = [station(1, 91, "Late", region: 2), station(2, 92, "Late", region: 3)]
+  expect locked([late(), station(2, 80, "Late", region: 3)], found, "9 = 2") == [1, 2]
+}
+
+test "a lock goes to a station that only a choice puts in doubt" {
+  known = [late(), station(2, 80, "Late", region: 2), station(3, 30, "Kids")]
+  found = [station(1, 90, "Late", region: 1), station(2, 80, "Late", region: 2)]
+  expect locked(known, found) == [1]
+  expect locked(known, found, "3 = 1\n2 = none") == [1, 2]
+}
+
+test "a number doesn't hand on a lock that it would only have gained" {
+  known = [station(1, 10, "One")]
+  expect locked(known, [station(1, 10, "One", is_locked: true), station(2, 20, "Two")], "1 = 2")
+    == [1]
 }

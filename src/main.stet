@@ -4,6 +4,7 @@ import cli
 import io
 import system
 import ./channels { ChannelList }
+import ./choices
 import ./list_file
 import ./listing
 import ./mover
@@ -71,6 +72,12 @@ fn refuse_to_overwrite(input: cli.File, out: cli.File) {
   }
 }
 
+fn no_room(scan: ChannelList, list: Size) -> Failure {
+  letter = channels.favorites_letter(list)
+  message = "the scan's revision {scan.revision.number} has no room for favorites {letter}"
+  Failure { trouble: :bad_list, message }
+}
+
 spec fn is_apart(input: Path, out: Path) -> Bool {
   any io.is_same_file(first, second) returned is_same {
     first == input and second == out and not is_same
@@ -104,9 +111,10 @@ fn move_channels(files: Files) {
   previous = load(files.previous)
   scan = load(files.scan)
   moved = mover.carry_over(previous, scan) catch e {
-    letter = channels.favorites_letter(e.list)
-    message = "the scan's revision {scan.revision.number} has no room for favorites {letter}"
-    fail Failure { trouble: :bad_list, message }
+    fail match e {
+      mover.NoRoomForFavorites(full) => no_room(scan, full.list)
+      choices.Refusal(_) => panic("only choices are refused")
+    }
   }
 
   io.save(files.out.path(), list_file.encode(moved.list)) catch e {

@@ -1,52 +1,44 @@
 // Puts the owner's numbers, locks and favorites on a fresh scan.
-import ./channels { ChannelList, Station }
+import ./channels { ChannelList, Ids, Station }
+import ./choices { Choice, Choices }
 import ./favorites
 import ./identity
 import ./locks
 import ./matching { Matching }
 import ./names
 import ./numbering
+import ./verdicts
 
-// A signal has the same position in `list` as in the scan.
-pub data Move { list: ChannelList, matches: Matching }
+// A signal has the same position in `list` as in the scan. `unaided` is what the matching would be
+// without choices.
+pub data Move { list: ChannelList, matches: Matching, unaided: Matching }
 
 // This list of favorites is in use, but the scan's revision has fewer lists.
 pub data NoRoomForFavorites { list: Size }
 
-pub fn carry_over(previous: ChannelList, scan: ChannelList) -> Move {
-  claim if has_room_for_favorites(previous, scan) { succeeds }
+pub fn carry_over(previous: ChannelList, scan: ChannelList, choices: Choices = Choices()) -> Move {
+  claim if has_room_for_favorites(previous, scan)
+      and verdicts.can_be_obeyed(choices.all, previous, scan) {
+    succeeds
+  }
+
+  claim if has_room_for_favorites(previous, scan) and choices.all.is_empty() { succeeds }
   claim if succeeds { has_every_signal(result.list, scan) }
+  claim if succeeds { obeys_choices(choices.all, previous, scan, result) }
   claim if succeeds {
-    identity.are_faithful(result.matches.known, result.matches.found, previous, scan)
+    verdicts.state_choices(result.matches.verdicts, choices.all, previous, scan)
+      and verdicts.follow_lowest(result.matches.verdicts, previous)
   }
 
+  claim if succeeds { is_by_the_rules(result.matches, previous, scan) }
   claim if succeeds {
-    matching.are_leads(result.matches, scan)
-      and matching.follows_stations(
-        result.matches.leads, result.matches.found, result.matches.fates,
-      )
-      and matching.merges_only_if_short(
-        result.matches.leads, result.matches.found, result.matches.fates,
-      )
+    is_by_the_rules(result.unaided, previous, scan) and result.unaided.verdicts.is_empty()
   }
 
-  claim if succeeds {
-    matching.merges_into_lowest(previous, result.matches.leads, result.matches.fates)
-      and matching.keeps_editions(
-        previous, result.matches.known, result.matches.found, result.matches.verdicts,
-        result.matches.leads, result.matches.fates,
-      )
-  }
-
-  claim if succeeds {
-    matching.lists_doubts(result.matches.known, result.matches.found, result.matches.doubts)
-      and matching.tells_doubt_from_loss(
-        result.matches.known, result.matches.found, result.matches.fates,
-      )
-  }
+  claim if succeeds and choices.all.is_empty() { identical(result.matches, result.unaided) }
 
   claim if succeeds { keeps_numbers(previous, result) }
-  claim if succeeds { stays_in_place(previous, result.list) }
+  claim if succeeds { stays_in_place(choices.all, previous, scan, result.list) }
   claim if succeeds {
     numbers = result.list.stations.map(station => station.number)
     numbering.avoids_old_numbers(numbers, previous, result.matches.fates)
@@ -54,24 +46,38 @@ pub fn carry_over(previous: ChannelList, scan: ChannelList) -> Move {
 
   claim if succeeds { keeps_favorites(previous, result) }
   claim if succeeds { keeps_locks(previous, result) }
+  claim if succeeds { locks_chosen(choices.all, previous, scan, result.list) }
   claim if succeeds { locks_namesakes(previous, result.list) }
   claim if succeeds {
     locks.locks_duplicates(
       previous.stations.map(station => station.is_locked),
-      result.matches.known,
+      result.unaided.known,
       result.list.stations.map(station => station.is_locked),
-      result.matches.found,
+      result.unaided.found,
     )
   }
 
   claim if succeeds { locks_doubtful(previous, result) }
   claim if succeeds {
     locked = result.list.stations.map(station => station.is_locked)
-    locks.are_enough(locked, previous, scan, result.matches)
-      and locks.are_all_needed(locked, previous, scan, result.matches)
+    locks.are_enough(locked, previous, scan, result.unaided)
+      and locks.follow_numbers(locked, previous, result.matches)
+      and locks.add_only_needed(locked, previous, scan, result.unaided, result.matches)
   }
 
-  matches = matching.match_lists(previous, scan)
+  claim if succeeds and choices.all.is_empty() {
+    locked = result.list.stations.map(station => station.is_locked)
+    locks.are_all_needed(locked, previous, scan, result.unaided)
+  }
+
+  settled = verdicts.resolve(choices, previous, scan)
+  unaided = matching.match_lists(previous, scan)
+  matches = if settled.is_empty() {
+    copy unaided
+  } else {
+    matching.match_lists(previous, scan, settled)
+  }
+
   var carried = previous.favorites.map(members => favorites.carry(members, matches.fates))
   for list in scan.favorites.size..carried.size {
     if not carried[list].is_empty() { fail NoRoomForFavorites { list } }
@@ -80,7 +86,46 @@ pub fn carry_over(previous: ChannelList, scan: ChannelList) -> Move {
   carried.truncate(scan.favorites.size)
   carried.grow_to(scan.favorites.size, [])
   numbers = numbering.assign(previous, scan, matches)
-  Move { list: scan.arranged(numbers, locks.carry(previous, scan, matches), carried), matches }
+  var locked = locks.carry(previous, scan, unaided)
+  if not settled.is_empty() {
+    locked = locks.follow_choices(locked, previous, unaided.found, matches)
+  }
+
+  Move { list: scan.arranged(numbers, locked, carried), matches, unaided }
+}
+
+spec fn is_by_the_rules(matches: Matching, previous: ChannelList, scan: ChannelList) -> Bool {
+  identity.are_faithful(matches.known, matches.found, previous, scan)
+    and identity.are_open(matches.known, matches.found, matches.verdicts, scan)
+    and matching.obeys(matches.verdicts, matches.fates)
+    and matching.are_leads(matches, scan)
+    and matching.follows_stations(matches.leads, matches.found, matches.fates)
+    and matching.merges_only_if_short(matches.leads, matches.found, matches.fates)
+    and matching.merges_into_lowest(previous, matches.leads, matches.fates)
+    and matching.keeps_editions(
+      previous, matches.known, matches.found, matches.verdicts, matches.leads, matches.fates,
+    )
+    and matching.lists_doubts(matches.known, matches.found, matches.doubts)
+    and matching.tells_doubt_from_loss(matches.known, matches.found, matches.fates)
+}
+
+// The very signal that was chosen for a number is on it, and a number that's gone has vanished.
+spec fn obeys_choices(
+  choices: [Choice],
+  previous: ChannelList,
+  scan: ChannelList,
+  move: Move,
+) -> Bool {
+  every choice in choices {
+    match choice.scan_number {
+      some(number) => any signal, now in scan.stations {
+        now.number == number and move.list.stations.get(signal)?.number == choice.number
+      }
+      none => any entry, was in previous.stations {
+        was.number == choice.number and move.matches.fates.get(entry) == :vanished
+      }
+    }
+  }
 }
 
 // The scan's revision has each list of favorites that's in use.
@@ -109,15 +154,35 @@ spec fn keeps_numbers(previous: ChannelList, move: Move) -> Bool {
   }
 }
 
-// A station whose identifiers are still in the scan is on the lowest number that it had. This reads
-// only the two lists, and not what the matching made of them.
-spec fn stays_in_place(previous: ChannelList, list: ChannelList) -> Bool {
+// No choice names a number that these identifiers have in either list.
+spec fn is_left_alone(
+  ids: Ids,
+  choices: [Choice],
+  previous: ChannelList,
+  scan: ChannelList,
+) -> Bool {
+  every choice in choices {
+    (every was in previous.stations { was.ids != ids or choice.number != was.number })
+      and every now in scan.stations { now.ids != ids or choice.scan_number != now.number }
+  }
+}
+
+// A station whose identifiers are still in the scan is on the lowest number that it had, unless a
+// choice is about it. This reads only the lists, and not what the matching made of them.
+spec fn stays_in_place(
+  choices: [Choice],
+  previous: ChannelList,
+  scan: ChannelList,
+  list: ChannelList,
+) -> Bool {
   every was in previous.stations {
     is_lowest = every other in previous.stations {
       other.ids != was.ids or was.number <= other.number
     }
 
-    if is_lowest and (any now in list.stations { now.ids == was.ids }) {
+    if is_lowest
+        and is_left_alone(was.ids, choices, previous, scan)
+        and (any now in list.stations { now.ids == was.ids }) {
       any now in list.stations { now.ids == was.ids and now.number == was.number }
     }
   }
@@ -143,6 +208,27 @@ spec fn keeps_locks(previous: ChannelList, move: Move) -> Bool {
     every signal, now in move.list.stations {
       if was.is_locked and (now.ids == was.ids or move.matches.fates[entry].signal() == signal) {
         now.is_locked
+      }
+    }
+  }
+}
+
+// A locked station can't be watched through any signal of a station that was chosen for one of its
+// numbers. This reads only the lists and the choices.
+spec fn locks_chosen(
+  choices: [Choice],
+  previous: ChannelList,
+  scan: ChannelList,
+  list: ChannelList,
+) -> Bool {
+  every choice in choices {
+    every was in previous.stations {
+      every chosen in scan.stations {
+        if choice.number == was.number
+            and choice.scan_number == chosen.number
+            and locks.has_lock(previous.stations, was.ids) {
+          every now in list.stations { now.ids != chosen.ids or now.is_locked }
+        }
       }
     }
   }

@@ -111,7 +111,7 @@ test "a favorite on a duplicate that's gone doesn't move one that's kept" {
 }
 
 fn outcome(previous: ChannelList, scan: ChannelList) -> model.Outcome {
-  Move { list, matches } = carry_over(previous, scan)
+  Move { list, matches, .. } = carry_over(previous, scan)
   model.Outcome {
     stations: scan.in_channel_order().map(signal => list.stations[signal]),
     favorites: list.favorites.map(members => members.map(member => list.stations[member].number)),

@@ -130,6 +130,15 @@ pub spec fn fit(verdicts: Verdicts, previous: ChannelList, scan: ChannelList) ->
     }
 }
 
+// Each number is in its list, and no lowest number is left empty.
+pub spec fn can_be_obeyed(choices: [Choice], previous: ChannelList, scan: ChannelList) -> Bool {
+  (every choice in choices { is_in_lists(choice, previous, scan) }) and every verdicts: Verdicts {
+    if state_choices(verdicts, choices, previous, scan) and follow_lowest(verdicts, previous) {
+      every entry, _ in verdicts { not is_left_empty(entry, verdicts, previous, scan) }
+    }
+  }
+}
+
 pub fn resolve(choices: Choices, previous: ChannelList, scan: ChannelList) -> Verdicts {
   claim if succeeds {
     state_choices(result, choices.all, previous, scan) and follow_lowest(result, previous)
@@ -138,15 +147,7 @@ pub fn resolve(choices: Choices, previous: ChannelList, scan: ChannelList) -> Ve
   claim if succeeds { fit(result, previous, scan) }
   claim if choices.all.is_empty() { succeeds and result.is_empty() }
 
-  // Choices are only refused for a number that isn't there, or a lowest number that's left empty.
-  claim if fails {
-    (any choice in choices.all { not is_in_lists(choice, previous, scan) })
-      or any verdicts: Verdicts {
-        state_choices(verdicts, choices.all, previous, scan)
-          and follow_lowest(verdicts, previous)
-          and any entry, _ in verdicts { is_left_empty(entry, verdicts, previous, scan) }
-      }
-  }
+  claim if can_be_obeyed(choices.all, previous, scan) { succeeds }
 
   if choices.all.is_empty() { return Map() }
 

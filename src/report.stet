@@ -37,8 +37,9 @@ fn row(station: Station, notes: [Text]) -> Row {
 }
 
 // The row of an old channel says what the owner has lost with it.
-fn lost_row(previous: ChannelList, entry: Size, favorites: Set<Size>) -> Row {
+fn lost_row(previous: ChannelList, move: Move, entry: Size, favorites: Set<Size>) -> Row {
   var notes = List<Text>()
+  if move.matches.verdicts.has(entry) { notes.push("by choice") }
   if previous.stations[entry].is_locked { notes.push("was locked") }
   if favorites.has(entry) { notes.push("was a favorite") }
   row(previous.stations[entry], notes)
@@ -62,7 +63,7 @@ fn vanished(previous: ChannelList, move: Move) -> List<Row> {
   favorites = all_favorites(previous)
   previous.in_channel_order()
     .filter(entry => move.matches.fates[entry] == :vanished)
-    .map(entry => lost_row(previous, entry, favorites))
+    .map(entry => lost_row(previous, move, entry, favorites))
 }
 
 fn doubts(previous: ChannelList, scan: ChannelList, move: Move) -> List<Row> {
@@ -70,7 +71,7 @@ fn doubts(previous: ChannelList, scan: ChannelList, move: Move) -> List<Row> {
   var rows = List<Row>()
   for doubt in move.matches.doubts {
     for entry in doubt.entries {
-      rows.push(after("was", lost_row(previous, entry, favorites)))
+      rows.push(after("was", lost_row(previous, move, entry, favorites)))
     }
 
     for signal in doubt.signals.sorted_by(each => move.list.stations[each].number) {
@@ -102,7 +103,12 @@ fn changes(previous: ChannelList, scan: ChannelList, move: Move) -> List<Row> {
     now = move.list.stations[signal]
 
     var notes = List<Text>()
-    if now.ids != was.ids { notes.push("matched by name and region") }
+    if move.matches.verdicts.has(entry) {
+      notes.push("by choice")
+    } else if now.ids != was.ids {
+      notes.push("matched by name and region")
+    }
+
     old_name = Stored { text: was.name, revision: previous.revision }
     if not names.are_same(old_name, Stored { text: now.name, revision: move.list.revision }) {
       notes.push("was named {listing.name(was)}")

@@ -1,10 +1,10 @@
-// chanmove move --old LIST --scan LIST --out FILE
+// chanmove move --old LIST --scan LIST --out FILE [--choices FILE]
 // chanmove show LIST
 import cli
 import io
 import system
 import ./channels { ChannelList }
-import ./choices
+import ./choices { Choices }
 import ./list_file
 import ./listing
 import ./mover
@@ -20,17 +20,22 @@ data Files {
   previous: cli.File,  // the list with the household's arrangement
   scan: cli.File,      // the list from the fresh scan
   out: cli.File,       // where to write the new list
+  choices: cli.File?,  // matches of your own, one on a line, as in 7 = 8 or 5 = none
 }
 
 Command is cli.Cli
 
 Files is cli.Cli {
-  previous as "--old LIST", scan as "--scan LIST", out as "-o --out FILE"
+  previous as "--old LIST",
+  scan as "--scan LIST",
+  out as "-o --out FILE",
+  choices as "--choices FILE"
 }
 
 table Trouble  | exit_code: u8 {
   bad_list     | 1
   unreadable   | 2
+  bad_choices  | 2
   out_is_input | 2
   unwritable   | 3
 }
@@ -42,16 +47,29 @@ claim never uses files except [files.read, io.save]
 claim never uses io.save except [move_channels]
 
 claim before io.save(_, file, _) {
-  any mover.carry_over(_, _) returned moved {
+  any mover.carry_over(_, _, _) returned moved {
     any list_file.encode(list) returned encoded { list == moved.list and encoded == file }
   }
 }
 
+fn read_input(file: cli.File) -> List<u8> {
+  io.read(file.path()) catch e { fail Failure { trouble: :unreadable, message: "{e}" } }
+}
+
 fn load(file: cli.File) -> ChannelList {
-  contents = io.read(file.path()) catch e { fail Failure { trouble: :unreadable, message: "{e}" } }
+  contents = read_input(file)
   list_file.decode(contents) catch damage {
     fail Failure { trouble: :bad_list, message: "\"{file.text()}\": {list_file.explain(damage)}" }
   }
+}
+
+fn load_choices(file: cli.File) -> Choices {
+  contents = read_input(file)
+  choices.parse(contents) catch refusal { fail bad_choices(file, refusal) }
+}
+
+fn bad_choices(file: cli.File, refusal: choices.Refusal) -> Failure {
+  Failure { trouble: :bad_choices, message: "\"{file.text()}\": {choices.explain(refusal)}" }
 }
 
 fn print(text: Str) {
@@ -91,29 +109,47 @@ spec fn was_read(list: ChannelList, file: Path) -> Bool {
   }
 }
 
+spec fn were_read(chosen: Choices, file: Path) -> Bool {
+  any io.read(path, _) returned contents {
+    path == file
+      and any choices.parse(bytes) returned parsed { bytes == contents and parsed == chosen }
+  }
+}
+
 fn move_channels(files: Files) {
-  // It only saves to --out, once that has been found to be neither input.
+  // It only saves to --out, once that has been found to be none of the inputs.
   claim before io.save(path, _, _) {
     path == files.out.path()
       and is_apart(files.previous.path(), path)
       and is_apart(files.scan.path(), path)
+      and if files.choices is some(file) { is_apart(file.path(), path) } else { true }
   }
 
-  // The move is from what --old holds to what --scan holds.
-  claim before mover.carry_over(previous, scan) {
-    was_read(previous, files.previous.path()) and was_read(scan, files.scan.path())
+  // The move is from what --old holds to what --scan holds, with what --choices holds.
+  claim before mover.carry_over(previous, scan, chosen) {
+    was_read(previous, files.previous.path())
+      and was_read(scan, files.scan.path())
+      and if files.choices is some(file) {
+        were_read(chosen, file.path())
+      } else {
+        chosen.all.is_empty()
+      }
   }
 
   claim if succeeds { io.save returned _ }
 
   refuse_to_overwrite(files.previous, files.out)
   refuse_to_overwrite(files.scan, files.out)
+  if files.choices is some(file) { refuse_to_overwrite(file, files.out) }
+
+  chosen = if files.choices is some(file) { load_choices(file) } else { Choices() }
   previous = load(files.previous)
   scan = load(files.scan)
-  moved = mover.carry_over(previous, scan) catch e {
+  moved = mover.carry_over(previous, scan, chosen) catch e {
     fail match e {
       mover.NoRoomForFavorites(full) => no_room(scan, full.list)
-      choices.Refusal(_) => panic("only choices are refused")
+      choices.Refusal(refusal) =>
+        bad_choices(files.choices else panic("there were choices"), refusal)
     }
   }
 

@@ -140,6 +140,87 @@ test "a move that's refused writes nothing" with scenarios {
   })
 }
 
+test "move obeys the choices" with scenarios {
+  stations = [
+    station(2, 40, "New"),
+    station(9, 30, "Late", is_locked: true),
+    station(10, 10, "One", region: 3),
+  ]
+
+  with_tool(() => {
+    write_file("choices", "2 = 1\n1 = none\n")
+    expect run_command("{move_command} --choices choices").stdout.contains("by choice")
+    expect read_file_bytes("new") == list_file.encode(list_of(stations, [[9], [], [2]]))
+  })
+}
+
+test "a file with no choices changes nothing" with scenarios {
+  with_tool(() => {
+    write_file("choices", "# 2 = 1\n")
+    expect run_command("move --old old --scan scan --out other --choices choices")
+      == run_command(move_command)
+    expect read_file_bytes("other") == read_file_bytes("new")
+  })
+}
+
+const move_from_notes: Str = "move --old notes --scan notes --out new --choices choices.txt"
+
+test "choices that are well formed get as far as the lists" with scenarios {
+  with_tool(() => {
+    write_file(
+      "choices.txt",
+      "\u{feff}# my choices\r\n\r\n7=8\r\n\t5 = none  # closed\r\n6 = none\r\n8 = 7\r\n65535 = 65535",
+    )
+    expect run_command(move_from_notes)
+      == CommandResult { exit_code: 1, stderr: "chanmove: \"notes\": it isn't a channel list\n" }
+  })
+}
+
+fn refusal(message: Str) -> CommandResult {
+  CommandResult { exit_code: 2, stderr: "chanmove: \"choices.txt\": {message}\n" }
+}
+
+test "choices that can't be read are refused before the lists are" with scenarios {
+  malformed = "expected a choice such as 7 = 8 or 5 = none, with numbers from 1 to 65535"
+  with_tool(() => {
+    expect run_command(move_from_notes) == refusal("no such file or folder")
+    write_file("choices.txt", "# my choices\n\n7 is 8\n")
+    expect run_command(move_from_notes) == refusal("line 3: {malformed}")
+    write_file("choices.txt", "7 = 8\n9 = 65536\n")
+    expect run_command(move_from_notes) == refusal("line 2: {malformed}")
+    write_file("choices.txt", "7 = 8\n5 = none\n7 = none\n")
+    expect run_command(move_from_notes) == refusal("line 3: old channel 7 already has a choice")
+    write_file("choices.txt", "7 = 8\n9 = 8\n")
+    expect run_command(move_from_notes) == refusal("line 2: the scan's channel 8 is already chosen")
+    expect read_file_bytes("new") is none
+  })
+}
+
+test "choices that don't fit the lists are refused, and nothing is written" with scenarios {
+  command = "{move_command} --choices choices.txt"
+  with_tool(() => {
+    write_file("choices.txt", "1 = 1\n3 = 2\n")
+    expect run_command(command) == refusal("line 2: the old list has no channel 3")
+    write_file("choices.txt", "1 = 9\n")
+    expect run_command(command) == refusal("line 1: the scan has no channel 9")
+    write_file("old", list_file.encode(list_of([station(1, 10, "One"), station(801, 10, "One")])))
+    write_file("choices.txt", "\n801 = 1\n")
+    expect run_command(command) == refusal(
+      "line 2: no signal is left for 1, the station's lowest number, so choose one for it, or none"
+    )
+    expect read_file_bytes("new") is none
+  })
+}
+
+test "the choices are never overwritten" with scenarios {
+  with_tool(() => {
+    write_file("choices.txt", "7 = 8\n")
+    expect run_command("move --old notes --scan notes --out ./choices.txt --choices choices.txt")
+      == CommandResult { exit_code: 2, stderr: "chanmove: --out would overwrite \"choices.txt\"\n" }
+    expect read_file_bytes("choices.txt") == copy "7 = 8\n".bytes
+  })
+}
+
 test "no report is printed for a list that couldn't be written" with scenarios {
   with_tool(() => {
     expect run_command("move --old old --scan scan --out x/new")

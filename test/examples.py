@@ -1,5 +1,5 @@
 #!/usr/bin/env python3
-"""Spells out the lists in examples/, and checks the new list that they give, byte for byte."""
+"""Spells out the lists in examples/, and checks the new lists that they give, byte for byte."""
 import os
 import subprocess
 import sys
@@ -43,3 +43,41 @@ assert (examples / "scan.chl").read_bytes() == SCAN
 inputs = ["--old", examples / "old.chl", "--scan", examples / "scan.chl"]
 subprocess.run([os.environ["PROGRAM"], "move", *inputs, "--out", "new.chl"], check=True)
 assert Path("new.chl").read_bytes() == NEW
+
+SETTLED = scanned([1, 21, 22, 2, 3, 4, 23, 7, 20], locked=[20, 23], favorites=[[4, 1], [3]])
+REPORT = """\
+Kept 6 of 7 channels on the same number.
+
+Vanished:
+  5  Silver Screen  region 0  was a favorite
+
+Arrived:
+  21  Bargain Hour  region 0  scan 2
+
+Kept, with changes:
+  1  Harbor One            region 4  by choice, was region 3, scan 1
+  2  Harbor Plus           region 0  was named Harbor Two, scan 4
+  4  Nature and Discovery  region 0  matched by name and region, scan 6
+  7  Town News             region 4  by choice, was region 3, scan 8
+
+Spare duplicates:
+  22  Harbor One  region 3  scan 3
+  23  After Dark  region 0  locked, scan 7
+"""
+
+
+def settle(choices):
+    command = [os.environ["PROGRAM"], "move", *inputs, "--out", "new.chl", "--choices", choices]
+    return subprocess.run(command, capture_output=True, text=True)
+
+
+settled = settle(examples / "choices.txt")
+assert (settled.returncode, settled.stdout) == (0, REPORT)
+assert Path("new.chl").read_bytes() == SETTLED
+
+for choice in "6 = 8", "7 = 10":
+    Path("wrong.txt").write_text(choice)
+    refused = settle("wrong.txt")
+    assert (refused.returncode, refused.stdout) == (2, "")
+    assert '"wrong.txt": line 1: ' in refused.stderr
+    assert Path("new.chl").read_bytes() == SETTLED

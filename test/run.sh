@@ -32,6 +32,8 @@ ln notes hard
 for link in symbolic hard; do
   expect_exit 2 "$PROGRAM" move --old notes --scan notes --out "$link"
   expect_text err 'would overwrite'
+  expect_exit 2 "$PROGRAM" move --old x --scan x --choices notes --out "$link"
+  expect_text err 'would overwrite "notes"'
 done
 
 # Whatever is wrong with a path, the exit code says whether it was an input or --out.
@@ -41,6 +43,7 @@ mkdir folder
 for bad in loop loop/x folder missing/x notes/x "$(printf '%0300d' 0)"; do
   expect_exit 2 "$PROGRAM" move --old "$bad" --scan list --out new
   expect_exit 2 "$PROGRAM" move --old list --scan "$bad" --out new
+  expect_exit 2 "$PROGRAM" move --old list --scan list --choices "$bad" --out new
   expect_exit 3 "$PROGRAM" move --old list --scan list --out "$bad"
 done
 

@@ -1,6 +1,7 @@
 // A slow and obvious version of a move, written from the rules in README.md and NOTES.md. It calls
 // none of the program's logic, and tells stations apart by their channel numbers.
 import ./channels { ChannelList, Ids, Revision, Station }
+import ./samples { Picks, list_of }
 
 pub data Outcome {
   stations: List<Station>,  // In the scan's channel order.
@@ -11,6 +12,9 @@ pub data Outcome {
 
 // This list of favorites would still have a station, but the scan has no such list.
 pub data Refusal { list: Size }
+
+// The choices take all of a station's signals, and none is for its lowest number.
+pub data EmptyLowest {}
 
 type World {
   known: List<Station>,
@@ -140,29 +144,70 @@ fn World.inherits_lock(self, now: Station) -> Bool {
   })
 }
 
-pub fn outcome(previous: ChannelList, scan: ChannelList) -> Outcome {
-  world = World {
+fn World.new(previous: ChannelList, scan: ChannelList) -> World {
+  World {
     known: previous.stations.sorted_by(each => each.number),
     found: scan.stations.sorted_by(each => each.number),
     groups: name_groups(previous, scan, _ => true),
     links: name_links(previous, scan),
   }
+}
 
+// Returns the signal that was chosen for this very number.
+fn World.chosen(self, picks: Picks, was: Station) -> Station? {
+  number = try picks.get(was.number)
+  @found.first_where(now => now.number == number)
+}
+
+// Returns the station that the choices lead this number to.
+fn World.chosen_station(self, picks: Picks, was: Station) -> Ids? {
+  if picks.has(was.number) { return @chosen(picks, was)?.ids }
+  @known.filter(each => each.ids == was.ids).filter_map(each => @chosen(picks, each)).first()?.ids
+}
+
+// The choices, the whole lists, and what's left of them to be matched.
+type Plan { picks: Picks, world: World, rest: World }
+
+fn Plan.new(previous: ChannelList, scan: ChannelList, picks: Picks) -> Plan {
+  world = World(previous, scan)
+  known = world.known.filter(
+    was => not picks.has(was.number) and world.chosen_station(picks, was) is none
+  )
+  found = world.found.filter(
+    now => not world.known.any(was => world.chosen_station(picks, was) == now.ids)
+  )
+  rest = World(list_of(known, [], previous.revision), list_of(found, [], scan.revision))
+  Plan { picks, world, rest }
+}
+
+fn Plan.lead(self, was: Station) -> Ids? {
+  if @rest.known.has(was) { @rest.successor(was.ids) } else { @world.chosen_station(@picks, was) }
+}
+
+fn Plan.may_be(self, was: Station, now: Station) -> Bool {
+  @rest.known.has(was) and @rest.found.has(now) and @rest.may_have_become(was, now)
+}
+
+pub fn outcome(previous: ChannelList, scan: ChannelList, picks: Picks = Map()) -> Outcome {
+  plan = Plan(previous, scan, picks)
+  world = plan.world
   best_first =
     world.found.sorted_by(each => (-scan.frequencies[each.frequency].quality, each.number))
-  var numbers = kept_numbers(world, best_first)
+  var numbers = kept_numbers(plan, best_first)
   kept = numbers.values()
-  number_newcomers(world, best_first, edit numbers)
-  locked = locked_numbers(world)
+  number_newcomers(plan, best_first, edit numbers)
+  locked = locked_numbers(plan)
 
   favorites = List.filled_by(8, list => {
     members = (previous.favorites.get(list) else []).map(member => previous.stations[member])
     var carried = List<Int>()
     for was in members {
-      lowest = world.known.first_where(each => each.ids == was.ids) else panic("it has a number")
+      lead = plan.lead(was) else continue
+      lowest =
+        world.known.first_where(each => plan.lead(each) == lead) else panic("it has a number")
       if kept.has(was.number) {
         carried.push(was.number)
-      } else if kept.has(lowest.number) and not members.has(lowest) {
+      } else if not members.has(lowest) {
         carried.push_unique(lowest.number)
       }
     }
@@ -176,8 +221,8 @@ pub fn outcome(previous: ChannelList, scan: ChannelList) -> Outcome {
 
   var vanished = List<Int>(), uncertain = List<Int>()
   for was in world.known {
-    if world.successor(was.ids) is not none { continue }
-    in_doubt = world.found.any(now => world.may_have_become(was, now))
+    if plan.lead(was) is not none { continue }
+    in_doubt = world.found.any(now => plan.may_be(was, now))
     if in_doubt { uncertain.push(was.number) } else { vanished.push(was.number) }
   }
 
@@ -189,12 +234,17 @@ pub fn outcome(previous: ChannelList, scan: ChannelList) -> Outcome {
 }
 
 // Maps a signal's number in the scan to the old number that it takes over.
-fn kept_numbers(world: World, best_first: [Station]) -> Map<Int, Int> {
+fn kept_numbers(plan: Plan, best_first: [Station]) -> Map<Int, Int> {
+  world = plan.world
   var numbers = Map<Int, Int>()
-  for ids, channels in world.known.group_by(was => was.ids) {
-    signals = best_first.filter(now => world.successor(ids) == now.ids)
-    for signal, number in share(world, channels, signals) { numbers[signal] = number }
+  for number, signal in plan.picks { numbers[signal else continue] = number }
+  for lead, channels in world.known.group_by(was => plan.lead(was)) {
+    if lead is none { continue }
+    signals = best_first.filter(now => lead == now.ids and not numbers.has(now.number))
+    unchosen = channels.filter(was => not plan.picks.has(was.number))
+    for signal, number in share(world, unchosen, signals) { numbers[signal] = number }
     if not numbers.values().has(channels[0].number) {
+      if signals.is_empty() { fail EmptyLowest {} }
       for signal, number in share(world, channels[..1], signals) { numbers[signal] = number }
     }
   }
@@ -229,9 +279,11 @@ fn suits(world: World, step: Int, was: Station, now: Station) -> Bool {
   }
 }
 
-fn number_newcomers(world: World, best_first: [Station], edit numbers: Map<Int, Int>) {
+fn number_newcomers(plan: Plan, best_first: [Station], edit numbers: Map<Int, Int>) {
+  world = plan.world
   arrivals = world.found.filter(now => {
-    not world.is_recognized(now) and best_first.first_where(each => each.ids == now.ids) == now
+    not world.known.any(was => plan.lead(was) == now.ids)
+      and best_first.first_where(each => each.ids == now.ids) == now
   })
 
   var next: Int = world.known.last()?.number else 0
@@ -247,8 +299,16 @@ fn number_newcomers(world: World, best_first: [Station], edit numbers: Map<Int, 
 }
 
 // Returns the scan's numbers for the signals that end up locked.
-fn locked_numbers(world: World) -> List<Int> {
-  var locked = world.found.filter(now => now.is_locked or world.inherits_lock(now))
+fn locked_numbers(plan: Plan) -> List<Int> {
+  world = plan.world
+  with_lock =
+    world.known.filter(was => world.known.any(each => each.ids == was.ids and each.is_locked))
+  var locked = world.found.filter(now => {
+    now.is_locked
+      or world.inherits_lock(now)
+      or with_lock.any(was => plan.lead(was) == now.ids or plan.may_be(was, now))
+  })
+
   for _ in world.found {
     locked = world.found.filter(
       now => locked.any(each => each.ids == now.ids or world.same_label(each, now))

@@ -1,7 +1,10 @@
 import ./matching { Fate }
 import ./model
 import ./report
-import ./samples { ListSketch, MoveSketch, StationSketch, list_of, station, strong, weak }
+import ./samples {
+  ChoiceSketch, ListSketch, MoveSketch, Picks, StationSketch, choices_of, list_of, station, strong,
+  weak,
+}
 
 test "an upgrade keeps the numbers, locks and favorites" {
   known = [station(1, 10, "One"), station(2, 20, "Gone"), station(9, 90, "Late", is_locked: true)]
@@ -110,8 +113,8 @@ test "a favorite on a duplicate that's gone doesn't move one that's kept" {
   expect carry_over(previous, list_of(stations)).list == list_of(stations, [[2, 1], [1, 2]])
 }
 
-fn outcome(previous: ChannelList, scan: ChannelList) -> model.Outcome {
-  Move { list, matches, .. } = carry_over(previous, scan)
+fn outcome(previous: ChannelList, scan: ChannelList, picks: Picks = Map()) -> model.Outcome {
+  Move { list, matches, .. } = carry_over(previous, scan, choices_of(picks))
   model.Outcome {
     stations: scan.in_channel_order().map(signal => list.stations[signal]),
     favorites: list.favorites.map(members => members.map(member => list.stations[member].number)),
@@ -128,12 +131,56 @@ fn numbers_with(fate: Fate, previous: ChannelList, matches: Matching) -> List<In
 
 test "a move agrees with the model" (sketch: MoveSketch) {
   (previous, scan) = sketch.build()
-  expected = model.outcome(previous, scan) catch refusal {
+  expected = model.outcome(previous, scan) catch model.Refusal(refusal) {
     expect carry_over(previous, scan) fails NoRoomForFavorites { list } and list == refusal.list
     return
   }
 
   expect outcome(previous, scan) == expected
+}
+
+test "a move with choices agrees with the model" (sketch: ChoiceSketch) {
+  (previous, scan, picks) = sketch.build()
+  expected = model.outcome(previous, scan, picks) catch e {
+    match e {
+      model.EmptyLowest(_) => expect outcome(previous, scan, picks) fails choices.Refusal {
+        problem: :no_signal_left(_),
+        ..,
+      }
+      model.Refusal(refusal) => expect outcome(previous, scan, picks) fails NoRoomForFavorites {
+        list,
+      } and list == refusal.list
+    }
+
+    return
+  }
+
+  expect outcome(previous, scan, picks) == expected
+}
+
+test "a choice never unlocks anything" (sketch: ChoiceSketch) {
+  (previous, scan, picks) = sketch.build()
+  without = carry_over(previous, scan) catch _ { return }
+  settled = carry_over(previous, scan, choices_of(picks)) catch _ { return }
+  for signal, each in without.list.stations {
+    expect settled.list.stations[signal].is_locked or not each.is_locked
+  }
+}
+
+test "choosing what a move did anyway gives the same list" (sketch: ChoiceSketch) {
+  (previous, scan, _) = sketch.build()
+  moved = carry_over(previous, scan) catch _ { return }
+  var picks = Picks()
+  for entry, fate in moved.matches.fates {
+    number = previous.stations[entry].number
+    match fate {
+      :kept(signal) => picks[number] = scan.stations[signal].number
+      :uncertain | :vanished => picks[number] = none
+      :merged(_) => {}
+    }
+  }
+
+  expect carry_over(previous, scan, choices_of(picks)).list == moved.list
 }
 
 test "a station's editions are shared out as in the model" (

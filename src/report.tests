@@ -1,8 +1,12 @@
 import ./model
-import ./samples { MoveSketch, list_of, station, strong, weak }
+import ./samples { ChoiceSketch, MoveSketch, Picks, choices_of, list_of, station, strong, weak }
 
-fn report(previous: ChannelList, scan: ChannelList) -> Text {
-  describe(previous, scan, mover.carry_over(previous, scan) catch _ { panic("the favorites fit") })
+fn report(previous: ChannelList, scan: ChannelList, picks: Picks = Map()) -> Text {
+  moved = mover.carry_over(previous, scan, choices_of(picks)) catch _ {
+    panic("the favorites and choices fit")
+  }
+
+  describe(previous, scan, moved)
 }
 
 test "a move that changes nothing has one line" {
@@ -111,8 +115,17 @@ fn numbers_under(title: Str, text: Str, words: Str = "") -> List<Int> {
 
 test "each old number that's lost and each new one is reported once" (sketch: MoveSketch) {
   (previous, scan) = sketch.build()
-  expected = model.outcome(previous, scan) catch _ { return }
-  text = report(previous, scan)
+  expect_each_number_once(previous, scan, Map())
+}
+
+test "so is each with choices" (sketch: ChoiceSketch) {
+  (previous, scan, picks) = sketch.build()
+  expect_each_number_once(previous, scan, picks)
+}
+
+fn expect_each_number_once(previous: ChannelList, scan: ChannelList, picks: Picks) {
+  expected = model.outcome(previous, scan, picks) catch _ { return }
+  text = report(previous, scan, picks)
   expect numbers_under("Vanished", text) == expected.vanished
   expect numbers_under("Not matched confidently", text, "was").sorted() == expected.uncertain
 
@@ -141,4 +154,22 @@ test "each row of a signal ends with its number in the scan" (sketch: MoveSketch
     signal = moved.list.stations.find_where(each => cells.starts_with("{each.number} "))
     expect signal is some(at) and cells.ends_with(" scan {scan.stations[at].number}")
   }
+}
+
+test "just the numbers that were chosen, or followed one, say so first" (sketch: ChoiceSketch) {
+  (previous, scan, picks) = sketch.build()
+  expected = model.outcome(previous, scan, picks) catch _ { return }
+  text = report(previous, scan, picks)
+  rows = rows_under("Vanished", text) + rows_under("Kept, with changes", text)
+  for was in previous.stations {
+    follows = expected.stations.any(now => now.number == was.number)
+      and previous.stations.any(
+        each => each.ids == was.ids and picks.get(each.number) is some(some(_))
+      )
+    says_so =
+      rows.any(cells => cells.starts_with("{was.number} ") and cells.contains("  by choice"))
+    expect says_so == (picks.has(was.number) or follows)
+  }
+
+  expect not rows.any(cells => cells.contains("by choice") and cells.contains("matched by"))
 }

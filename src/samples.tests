@@ -1,6 +1,7 @@
 // Short ways to write channel lists in tests.
 import random
 import ./channels { ChannelList, Frequency, Ids, Number, Revision, Station }
+import ./choices { Choices }
 
 // The frequencies of every sample list, from the weakest to the strongest.
 pub const weak = 0
@@ -137,4 +138,39 @@ pub fn StationSketch.build(self) -> ChannelList {
   }
 
   list_of(stations, [favorites], @revision)
+}
+
+// Maps an old number to the scan's, or to none if it's gone.
+pub type Picks = Map<Int, Int?>
+
+// With fewer stations, each has more numbers and signals for the choices to split and join.
+pub type StationCount = u16 where 1 <= it <= 6
+
+pub data ChoiceSketch { move: MoveSketch, station_count: StationCount }
+
+// Builds an old list, a scan, and a few choices among their numbers.
+pub fn ChoiceSketch.build(self) -> (ChannelList, ChannelList, Picks) {
+  var move = copy @move, rng = random.new(@move.seed), picks = Picks()
+  move.shift %= @station_count + 1
+  for edit each in move.was.stations { each.service %= @station_count }
+  for edit each in move.now.stations { each.service %= @station_count }
+  (previous, scan) = move.build()
+
+  for _ in 0..=rng.below(4) {
+    was = rng.choice(previous.stations) else break
+    number: Int? = if rng.below(4) == 0 { none } else { rng.choice(scan.stations)?.number }
+    if number is none or not picks.values().has(number) { picks[was.number] = number }
+  }
+
+  (previous, scan, picks)
+}
+
+pub fn choices_of(picks: Picks) -> Choices {
+  lines = picks.map((number, pick) => if pick is some(signal) {
+    "{number} = {signal}"
+  } else {
+    "{number} = none"
+  })
+
+  choices.parse(lines.join("\n")) catch _ { panic("no number is picked twice") }
 }

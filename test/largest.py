@@ -18,11 +18,15 @@ def run(*arguments):
     return subprocess.run(command, check=True, stdout=subprocess.PIPE, timeout=30).stdout.decode()
 
 
-def check(title, old, scan, new, kept, signals=len(NUMBERS)):
+def check(title, old, scan, new, kept, signals=len(NUMBERS), choices=None):
     Path("old").write_bytes(old)
     Path("scan").write_bytes(scan)
+    options = []
+    if choices:
+        Path("choices").write_text("".join(f"{number} = {pick}\n" for number, pick in choices))
+        options = ["--choices", "choices"]
     started = time.monotonic()
-    report = run("move", "--old", "old", "--scan", "scan", "--out", "new")
+    report = run("move", "--old", "old", "--scan", "scan", "--out", "new", *options)
     print(f"{title}: {time.monotonic() - started:.2f} s")
     assert report.startswith(f"Kept {kept:,} of 65,535 channels"), title
     assert Path("new").read_bytes() == new, title
@@ -108,4 +112,41 @@ check(
     revision2(each(lambda n: Station(n, n // 2, f"{(n + 1) // 2}"))),
     revision2(each(lambda n: Station(n, n // 2, f"{(n + 1) // 2}", locked=True))),
     kept=65_535,
+)
+
+check(
+    "one station split by a choice for every number",
+    revision2(each(lambda n: Station(n, 1, "One", locked=n == 9)), favorites),
+    revision2(each(lambda n: Station(n, n, long_name(n), network=8))),
+    revision2(each(lambda n: Station(flipped(n), n, long_name(n), 0, True, 8)), favorites),
+    kept=65_535,
+    choices=[(n, flipped(n)) for n in NUMBERS],
+)
+
+check(
+    "half of the stations joined, and the others gone",
+    revision2(each(lambda n: Station(n, n, f"{n}"))),
+    revision2(each(lambda n: Station(n, 1, "One"), HALF)),
+    revision2(each(lambda n: Station(2 * n, 1, "One"), HALF)),
+    kept=len(HALF),
+    signals=len(HALF),
+    choices=[(n, "none" if n % 2 else n // 2) for n in NUMBERS],
+)
+
+check(
+    "every number follows one choice",
+    revision2(each(lambda n: Station(n, 1, "One"))),
+    revision2(each(lambda n: Station(n, 2, "First"))),
+    revision2(each(lambda n: Station(n - 1 or 65_535, 2, "First"))),
+    kept=65_535,
+    choices=[(65_535, 1)],
+)
+
+check(
+    "one choice, and the rest matched by name, cut at another letter",
+    revision1(each(lambda n: Station(n, n, accented(n, "e\u0301"), locked=n % 2))),
+    revision2(each(lambda n: Station(flipped(n), n, accented(n, "É"), network=8))),
+    revision2(each(lambda n: Station(n, n, accented(n, "É"), 0, n % 2, 8))),
+    kept=65_535,
+    choices=[(1, 65_535)],
 )

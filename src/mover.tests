@@ -2,8 +2,8 @@ import ./matching { Fate }
 import ./model
 import ./report
 import ./samples {
-  ChoiceSketch, ListSketch, MoveSketch, Picks, StationSketch, choices_of, list_of, station, strong,
-  weak,
+  ChoiceSketch, ListSketch, MoveSketch, Picks, StationSketch, choices_of, crowded, list_of, station,
+  strong, weak,
 }
 
 test "an upgrade keeps the numbers, locks and favorites" {
@@ -141,6 +141,17 @@ test "a move agrees with the model" (sketch: MoveSketch) {
 
 test "a move with choices agrees with the model" (sketch: ChoiceSketch) {
   (previous, scan, picks) = sketch.build()
+  expect_as_in_model(previous, scan, picks)
+}
+
+test "so does one in which choices bear on each other" {
+  for seed in 0..3000 {
+    (previous, scan, picks) = crowded(seed)
+    expect_as_in_model(previous, scan, picks)
+  }
+}
+
+fn expect_as_in_model(previous: ChannelList, scan: ChannelList, picks: Picks) {
   expected = model.outcome(previous, scan, picks) catch e {
     match e {
       model.EmptyLowest(_) => expect outcome(previous, scan, picks) fails choices.Refusal {

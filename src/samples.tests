@@ -150,19 +150,43 @@ pub data ChoiceSketch { move: MoveSketch, station_count: StationCount }
 
 // Builds an old list, a scan, and a few choices among their numbers.
 pub fn ChoiceSketch.build(self) -> (ChannelList, ChannelList, Picks) {
-  var move = copy @move, rng = random.new(@move.seed), picks = Picks()
+  var move = copy @move, rng = random.new(@move.seed)
   move.shift %= @station_count + 1
   for edit each in move.was.stations { each.service %= @station_count }
   for edit each in move.now.stations { each.service %= @station_count }
   (previous, scan) = move.build()
+  (previous, scan, pick(edit rng, previous, scan))
+}
 
+fn pick(edit rng: random.Rng, previous: ChannelList, scan: ChannelList) -> Picks {
+  var picks = Picks()
   for _ in 0..=rng.below(4) {
     was = rng.choice(previous.stations) else break
     number: Int? = if rng.below(4) == 0 { none } else { rng.choice(scan.stations)?.number }
     if number is none or not picks.values().has(number) { picks[was.number] = number }
   }
 
-  (previous, scan, picks)
+  picks
+}
+
+// Builds lists with so few stations and names that one choice often bears on another.
+pub fn crowded(seed: Size) -> (ChannelList, ChannelList, Picks) {
+  var rng = random.new(seed)
+  previous = crowded_list(edit rng, lock_odds: 4)
+  scan = crowded_list(edit rng, lock_odds: 30)
+  (previous, scan, pick(edit rng, previous, scan))
+}
+
+fn crowded_list(edit rng: random.Rng, lock_odds: Size) -> ChannelList {
+  var numbers: List<Int> = [1, 2, 3, 4, 5, 6, 7], stations = List<Station>()
+  rng.shuffle(edit numbers)
+  for number in numbers[rng.below(4)..] {
+    name = ["News", "Kids", "Late"][rng.below(3)]
+    (service, region) = (u16(rng.below(5)), u16(rng.below(3)))
+    stations.push(station(number, service, name, region, rng.below(3), rng.below(lock_odds) == 0))
+  }
+
+  list_of(stations, [stations[rng.below(4)..].map(each => Int(each.number))])
 }
 
 pub fn choices_of(picks: Picks) -> Choices {

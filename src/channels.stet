@@ -112,6 +112,9 @@ pub fn ChannelList.in_channel_order(self) -> List<Size> {
 }
 
 pub fn ChannelList.positions_by_number(self) -> Map<Number, Size> {
+  claim every at, station in @stations { result.get(station.number) == at }
+  claim every number, at in result { at < @stations.size and @stations[at].number == number }
+
   Map.of(positions(@stations), at => (@stations[at].number, at))
 }
 

@@ -5,13 +5,16 @@ import ./channels { Number }
 pub data Choice { line: Int, number: Number, scan_number: Number? }
 
 pub type Choices { pub readonly all: List<Choice> }
-  // No number of either list is used twice.
-  claim every later, choice in @all {
+  claim uses_no_number_twice(@all)
+
+spec fn uses_no_number_twice(all: [Choice]) -> Bool {
+  every later, choice in all {
     every earlier in 0..later {
-      @all[earlier].number != choice.number
-        and (choice.scan_number is none or @all[earlier].scan_number != choice.scan_number)
+      all[earlier].number != choice.number
+        and (choice.scan_number is none or all[earlier].scan_number != choice.scan_number)
     }
   }
+}
 
 pub fn Choices.new() -> Choices { Choices { all: [] } }
 
@@ -46,6 +49,12 @@ const padding = ascii_set(" \t")
 pub fn parse(file: [u8]) -> Choices {
   var all = List<Choice>(), numbers = Set<Number>(), scan_numbers = Set<Number>()
   for at, bytes in (file.strip_prefix("\u{feff}") else file).split('\n').list() {
+    invariant uses_no_number_twice(all)
+    invariant every each in all { numbers.has(each.number) }
+    invariant every each in all {
+      if each.scan_number is some(number) { scan_numbers.has(number) }
+    }
+
     line = at + 1
     text = bytes.utf8() else fail Refusal { line, problem: :not_utf8 }
     words = text.trim_suffix("\r").cut('#').0.trim_chars(padding)

@@ -249,6 +249,39 @@ pub fn follow_choices(
     locked[signal] or old_locks.signals.has(signal) or suspects.has(signal)
   })
 
+  prove every signal, now in matches.found {
+    if old_locks.signals.has(signal) or suspects.has(signal) {
+      any entry, was in matches.known {
+        old_locks.ids.has(was.ids)
+          and (matches.leads[entry] == now.ids
+            or matching.may_be(matches.known, was, matches.found, now))
+      }
+    }
+  }
+
+  prove every other: List<Bool> {
+    if is_within(locked, other) and follow_numbers(other, previous, matches) {
+      is_within(inherited, other)
+    }
+  }
+
+  prove every entry, was in matches.known {
+    if old_locks.ids.has(was.ids) and matches.leads[entry] is some(lead) {
+      matches.fates[entry].signal() is some(heir)
+        and heir < found.size
+        and inherited[heir]
+        and found[heir].ids == lead
+    }
+  }
+
+  prove every was in matches.known {
+    every signal, now in matches.found {
+      if old_locks.ids.has(was.ids) and matching.may_be(matches.known, was, matches.found, now) {
+        inherited[signal]
+      }
+    }
+  }
+
   spread(inherited, found)
 }
 

@@ -6,7 +6,7 @@ part proofs/matching
 import ./channels { ChannelList, Ids }
 import ./identity { Identities, Identity }
 import ./names { Tag }
-import ./verdicts { Verdicts, fit, is_given, leads_to }
+import ./verdicts { Verdicts, fit, is_given, is_spoken_for, leads_to }
 
 // What became of an entry.
 pub type Fate =
@@ -229,11 +229,6 @@ type Matcher {
     any _, now in @successor_of { now == ids }
   }
   claim @leads.size == @known.size
-  claim every lead in @leads {
-    if lead is some(ids) {
-      any each in @found { each.ids == ids }
-    }
-  }
   claim @given.size == @known.size and has_no_repeats(@given)
   claim every entry, signal in @given {
     if signal is some(at) { at < @found.size and @leads[entry] == @found[at].ids }
@@ -284,6 +279,7 @@ pub fn match_lists(
 
   heirs = matcher.share_out(matcher.entries)
   doubts = matcher.doubts()
+  proof lowest_has_signal(matcher, previous, scan, verdicts)
   fates = matcher.fates(heirs, doubts)
   proof shortage_is_real(matcher, heirs, fates)
   proof lowest_is_kept(matcher, previous, heirs, fates)
@@ -559,14 +555,24 @@ spec fn Matcher.is_lowest(self, entry: Size, ids: Ids) -> Bool {
   }
 }
 
+// A station's lowest number was given a signal, or there's one that wasn't given to any.
+spec fn Matcher.has_signal_for_lowest(self) -> Bool {
+  every entry, lead in @leads {
+    if lead is some(ids) and @is_lowest(entry, ids) and @given[entry] is none {
+      any signal in 0..@found.size { @succeeds_to(signal, entry) and not @given.has(signal) }
+    }
+  }
+}
+
 // Returns the lowest number that leads to each station. One that was left without an heir gets the
 // unchosen signal that it would have chosen as the station's only number.
 fn Matcher.lowest_numbers(self, heirs: [Size?]) -> Map<Ids, Lowest> {
-  proved require @are_successors(heirs)
+  proved require @are_successors(heirs) and @has_signal_for_lowest()
   claim every ids, lowest in result {
     @is_lowest(lowest.entry, ids)
       and @succeeds_to(lowest.signal, lowest.entry)
       and (heirs[lowest.entry] is none or heirs[lowest.entry] == lowest.signal)
+      and (@given[lowest.entry] is not none or not @given.has(lowest.signal))
   }
 
   claim every lead in @leads {
@@ -594,7 +600,7 @@ fn Matcher.lowest_numbers(self, heirs: [Size?]) -> Map<Ids, Lowest> {
 
   prove every entry in left_out {
     every signal in 0..@found.size {
-      if @succeeds_to(signal, entry) { alone[entry] is not none }
+      if @succeeds_to(signal, entry) and not @given.has(signal) { alone[entry] is not none }
     }
   }
 
@@ -646,7 +652,11 @@ spec fn Matcher.leaves_doubts_open(self) -> Bool {
 }
 
 fn Matcher.fates(self, heirs: [Size?], doubts: [Doubt]) -> List<Fate> {
-  proved require @are_successors(heirs)
+  proved require @are_successors(heirs) and @has_signal_for_lowest()
+  claim every entry, signal in @given {
+    if signal is some(at) { result[entry] == :kept(at) }
+  }
+
   claim @are_settled(heirs, result) and has_distinct_heirs(result)
   claim if @leaves_doubts_open() and lists_doubts(@known, @found, doubts) {
     tells_doubt_from_loss(@known, @found, result)

@@ -1,4 +1,6 @@
 // Puts the owner's numbers, locks and favorites on a fresh scan.
+part proofs/mover
+
 import ./channels { ChannelList, Ids, Station }
 import ./choices { Choice, Choices }
 import ./favorites
@@ -33,6 +35,10 @@ pub fn carry_over(previous: ChannelList, scan: ChannelList, choices: Choices = C
   claim if succeeds { is_by_the_rules(result.matches, previous, scan) }
   claim if succeeds {
     is_by_the_rules(result.unaided, previous, scan) and result.unaided.verdicts.is_empty()
+  }
+
+  claim if succeeds {
+    identical(result.unaided, matching.match_lists(previous, scan))
   }
 
   claim if succeeds and choices.all.is_empty() { identical(result.matches, result.unaided) }
@@ -91,7 +97,11 @@ pub fn carry_over(previous: ChannelList, scan: ChannelList, choices: Choices = C
     locked = locks.follow_choices(locked, previous, unaided.found, matches)
   }
 
-  Move { list: scan.arranged(numbers, locked, carried), matches, unaided }
+  move = Move { list: scan.arranged(numbers, locked, carried), matches, unaided }
+  proof others_stay(choices.all, previous, scan, move)
+  proof locks_hold(locked, previous, scan, move)
+  proof locks_follow(choices.all, locked, previous, scan, move)
+  move
 }
 
 spec fn is_by_the_rules(matches: Matching, previous: ChannelList, scan: ChannelList) -> Bool {
@@ -266,5 +276,22 @@ spec fn locks_doubtful(previous: ChannelList, move: Move) -> Bool {
             or every other in previous.stations { other.ids != was.ids or not other.is_locked })
       }
     }
+  }
+}
+
+// Whatever would be locked without choices is locked with them.
+pub proof fn choices_never_unlock(
+  previous: ChannelList,
+  scan: ChannelList,
+  blank: Choices,
+  chosen: Choices,
+) {
+  require blank.all.is_empty()
+  claim if carry_over(previous, scan, blank) returns without
+      and carry_over(previous, scan, chosen) returns settled {
+    locks.is_within(
+      without.list.stations.map(station => station.is_locked),
+      settled.list.stations.map(station => station.is_locked),
+    )
   }
 }

@@ -11,6 +11,53 @@ spec fn Matcher.is_about(self, previous: ChannelList) -> Bool {
   }
 }
 
+// The signals that the matcher has as given are those of the verdicts.
+spec fn Matcher.is_given_by(self, verdicts: Verdicts) -> Bool {
+  (every entry, _ in verdicts { entry < @given.size }) and every entry, given in @given {
+    every signal: Size { (given == signal) == (verdicts.get(entry) == :given(signal)) }
+  }
+}
+
+proof fn given_agrees(matcher: Matcher, verdicts: Verdicts) {
+  require matcher.is_given_by(verdicts)
+  claim every signal: Size { matcher.given.has(signal) == is_given(signal, verdicts) }
+
+  prove every entry, verdict in verdicts {
+    if verdict is :given(signal) { matcher.given[entry] == signal }
+  }
+}
+
+proof fn lowest_has_signal(
+  matcher: Matcher,
+  previous: ChannelList,
+  scan: ChannelList,
+  verdicts: Verdicts,
+) {
+  require matcher.is_about(previous) and matcher.is_given_by(verdicts)
+  require fit(verdicts, previous, scan)
+    and identity.have_ids_and_regions(matcher.found, scan.stations)
+  require every entry, lead in matcher.leads {
+    every now: Ids {
+      match verdicts.get(entry) {
+        some(verdict) => (lead == now) == leads_to(verdict, now, scan)
+        none => lead != now
+          or (identity.has_station(matcher.found, now) and not is_spoken_for(now, verdicts, scan))
+      }
+    }
+  }
+
+  claim matcher.has_signal_for_lowest()
+
+  given_agrees(matcher, verdicts)
+  prove every entry, lead in matcher.leads {
+    every other, each in matcher.leads {
+      if lead is some(ids) and matcher.is_lowest(entry, ids) and each == lead {
+        previous.stations[entry].number <= previous.stations[other].number
+      }
+    }
+  }
+}
+
 proof fn shortage_is_real(matcher: Matcher, heirs: [Size?], fates: [Fate]) {
   require matcher.are_settled(heirs, fates)
   require matcher.are_successors(heirs) and matcher.leaves_none_waiting(matcher.entries, heirs)
@@ -44,13 +91,18 @@ proof fn editions_stay(
   fates: [Fate],
 ) {
   require matcher.is_about(previous) and matcher.are_settled(heirs, fates)
+  require matcher.is_given_by(verdicts)
   require matcher.serves_in_order(:whole_name_and_region, matcher.entries, heirs)
   claim keeps_editions(previous, matcher.known, matcher.found, verdicts, matcher.leads, fates)
 
+  given_agrees(matcher, verdicts)
   prove every entry, was in matcher.known {
     every signal, now in matcher.found {
       matcher.is_alike(:whole_name_and_region, signal, entry)
-        == (matcher.leads[entry] == now.ids and are_one_edition(was, now))
+        == (matcher.leads[entry] == now.ids
+          and are_one_edition(was, now)
+          and verdicts.get(entry) is not some(:given(_))
+          and not is_given(signal, verdicts))
     }
   }
 

@@ -49,7 +49,6 @@ const padding = ascii_set(" \t")
 pub fn parse(file: [u8]) -> Choices {
   var all = List<Choice>(), numbers = Set<Number>(), scan_numbers = Set<Number>()
   for at, bytes in (file.strip_prefix("\u{feff}") else file).split('\n').list() {
-    invariant uses_no_number_twice(all)
     invariant every each in all { numbers.has(each.number) }
     invariant every each in all {
       if each.scan_number is some(number) { scan_numbers.has(number) }

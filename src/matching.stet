@@ -375,7 +375,6 @@ fn Matcher.share_out(self, claimants: [Size]) -> List<Size?> {
     }
 
     invariant round == 0 or @serves_in_order(:whole_name_and_region, claimants, heirs)
-    invariant round < Likeness.all.size or @leaves_none_waiting(claimants, heirs)
 
     @offer(likeness, claimants, edit heirs, edit taken)
   }
@@ -592,27 +591,25 @@ fn Matcher.lowest_numbers(self, heirs: [Size?]) -> Map<Ids, Lowest> {
   left_out = first_entries.values().filter(entry => heirs[entry] is none)
   alone = @share_out(left_out)
 
+  // No two of them compete, since each leads to another station.
   prove every a in left_out {
     every b in left_out {
       if @leads[a] == @leads[b] { a == b }
     }
   }
 
+  // So each gets one of its station's unchosen signals, if there is one.
   prove every entry in left_out {
     every signal in 0..@found.size {
       if @succeeds_to(signal, entry) and not @given.has(signal) { alone[entry] is not none }
     }
   }
 
+  // And there is, so the panic below can't happen.
   prove every _, entry in first_entries { heirs[entry] is not none or alone[entry] is not none }
 
   var lowest = Map<Ids, Lowest>()
   for ids, entry in first_entries {
-    invariant every each, found in lowest {
-      first_entries.get(each) == found.entry
-        and (heirs[found.entry] else alone[found.entry]) == found.signal
-    }
-
     invariant every each, _ in first_entries { _rest.has(each) or lowest.has(each) }
 
     lowest[ids] = Lowest {

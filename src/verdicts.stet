@@ -178,7 +178,6 @@ pub fn resolve(choices: Choices, previous: ChannelList, scan: ChannelList) -> Ve
     prove states(verdicts.get(entry), choice, scan)
   }
 
-  prove state_choices(verdicts, choices.all, previous, scan)
   add_followers(edit verdicts, lines, previous)
   prove state_choices(verdicts, choices.all, previous, scan)
   prove every entry, _ in previous.stations {
@@ -263,7 +262,6 @@ fn refuse_empty_lowest(verdicts: Verdicts, previous: ChannelList, scan: ChannelL
   given = Set.of(verdicts.values())
   unchosen = channels.positions(scan.stations).filter(signal => not given.has(:given(signal)))
   with_unchosen = Set.of(unchosen.map(signal => scan.stations[signal].ids))
-  prove every signal: Size { given.has(:given(signal)) == is_given(signal, verdicts) }
   prove every ids: Ids {
     with_unchosen.has(ids)
       == any signal, now in scan.stations { now.ids == ids and not is_given(signal, verdicts) }
@@ -288,7 +286,6 @@ fn refuse_empty_lowest(verdicts: Verdicts, previous: ChannelList, scan: ChannelL
     }
   }
 
-  prove every entry in 0..previous.stations.size { order.has(entry) }
   prove every entry in 0..previous.stations.size {
     not is_left_empty(entry, verdicts, previous, scan)
   } by {

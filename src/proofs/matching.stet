@@ -68,14 +68,6 @@ proof fn shortage_is_real(matcher: Matcher, heirs: [Size?], fates: [Fate]) {
       if fate is :merged(_) and matcher.succeeds_to(signal, entry) { heirs.has(signal) }
     }
   }
-
-  prove every entry, heir in heirs {
-    if heir is some(signal) {
-      any other, lead in matcher.leads {
-        fates[other] == :kept(signal) and lead == matcher.leads[entry]
-      }
-    }
-  }
 }
 
 proof fn lowest_is_kept(matcher: Matcher, previous: ChannelList, heirs: [Size?], fates: [Fate]) {

@@ -13,25 +13,8 @@ proof fn others_stay(choices: [Choice], previous: ChannelList, scan: ChannelList
   require matching.merges_into_lowest(previous, move.matches.leads, move.matches.fates)
   claim stays_in_place(choices, previous, scan, move.list)
 
+  // A number that follows a choice leads to no station but one that a choice names.
   matches = move.matches
-  prove every entry, was in previous.stations {
-    if is_left_alone(was.ids, choices, previous, scan) {
-      matches.verdicts.get(entry) is not some(:given(_)) and matches.verdicts.get(entry) != :gone
-    }
-  }
-
-  prove every entry, was in previous.stations {
-    if is_left_alone(was.ids, choices, previous, scan) { not matches.verdicts.has(entry) }
-  }
-
-  prove every was in previous.stations {
-    every _, verdict in matches.verdicts {
-      if is_left_alone(was.ids, choices, previous, scan) and verdict is :given(_) {
-        not verdicts.leads_to(verdict, was.ids, scan)
-      }
-    }
-  }
-
   prove every entry, _ in previous.stations {
     if matches.verdicts.get(entry) is some(:follows(signal, _)) {
       verdicts.is_given(signal, matches.verdicts)
@@ -39,53 +22,9 @@ proof fn others_stay(choices: [Choice], previous: ChannelList, scan: ChannelList
   }
 
   prove every entry, verdict in matches.verdicts {
-    entry < previous.stations.size and matches.verdicts.get(entry) == verdict
-  }
-
-  prove every entry, verdict in matches.verdicts {
     if verdict.signal() is some(signal) { verdicts.is_given(signal, matches.verdicts) }
   } by {
     prove entry < previous.stations.size
-    was = previous.stations[entry]
-    prove if verdict is :follows(followed, _) {
-      verdicts.is_lowest_given(followed, was.ids, matches.verdicts, previous)
-    }
-  }
-
-  prove every was in previous.stations {
-    if is_left_alone(was.ids, choices, previous, scan) {
-      not verdicts.is_spoken_for(was.ids, matches.verdicts, scan)
-    }
-  }
-
-  prove every was in previous.stations {
-    if is_left_alone(was.ids, choices, previous, scan)
-        and (any now in move.list.stations { now.ids == was.ids }) {
-      identity.has_station(matches.known, was.ids) and identity.has_station(matches.found, was.ids)
-    }
-  }
-
-  prove every was in previous.stations {
-    every other, each in previous.stations {
-      if is_left_alone(was.ids, choices, previous, scan)
-          and (any now in move.list.stations { now.ids == was.ids }) {
-        (matches.leads[other] == was.ids) == (each.ids == was.ids)
-      }
-    }
-  }
-
-  prove every entry, was in previous.stations {
-    is_lowest = every other in previous.stations {
-      other.ids != was.ids or was.number <= other.number
-    }
-
-    if is_lowest
-        and is_left_alone(was.ids, choices, previous, scan)
-        and (any now in move.list.stations { now.ids == was.ids }) {
-      matches.fates[entry] is :kept(signal)
-        and signal < scan.stations.size
-        and move.list.stations[signal].ids == was.ids
-    }
   }
 }
 
@@ -122,14 +61,4 @@ proof fn locks_follow(
   claim keeps_locks(previous, move)
   claim locks_doubtful(previous, move)
   claim locks_chosen(choices, previous, scan, move.list)
-
-  prove every choice in choices {
-    every entry, was in previous.stations {
-      every chosen in scan.stations {
-        if choice.number == was.number and choice.scan_number == chosen.number {
-          move.matches.leads[entry] == chosen.ids
-        }
-      }
-    }
-  }
 }

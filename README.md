@@ -27,7 +27,33 @@ The move prints this report:
       23  Harbor One  region 4  scan 1
       24  After Dark  region 0  locked, scan 7
 
-It exits with 0 once the list is written, even if stations vanished or are in doubt. It exits with 1 for a list that's damaged or doesn't fit the scan's revision, with 2 for a wrong command line or a file that can't be read, and with 3 if the list or the report couldn't be written. If the report's reader closes the pipe, it exits with 141, and the list has been written.
+It exits with 0 once the list is written, even if stations vanished or are in doubt. It exits with 1 for a list that's damaged or doesn't fit the scan's revision, with 2 for a wrong command line, a file that can't be read or choices that are refused, and with 3 if the list or the report couldn't be written. If the report's reader closes the pipe, it exits with 141, and the list has been written.
+
+## Settling matches yourself
+If you know better, say so in a file of choices. It's UTF-8 text, with one choice on a line, in any order:
+
+    7 = 8      # my old channel 7 is the scan's channel 8
+    5 = none   # my old channel 5 is gone
+
+On the left is a number of the old list. On the right is a number of the scan, as in the report's "scan 8", or as `show` prints it for the scan. Blank lines and anything after `#` are ignored.
+
+**Choices fit only the scan that they were written for.** Another scan may number its signals differently, and the move can't tell: it would put whatever is now the scan's 8 on your 7.
+
+    tmp/main move --old examples/old.chl --scan examples/scan.chl --out tmp/new.chl --choices examples/choices.txt
+
+That file has `7 = 8` and `1 = 1`, so nothing is in doubt, and the report has:
+
+    Kept, with changes:
+      1  Harbor One            region 4  by choice, was region 3, scan 1
+      2  Harbor Plus           region 0  was named Harbor Two, scan 4
+      4  Nature and Discovery  region 0  matched by name and region, scan 6
+      7  Town News             region 4  by choice, was region 3, scan 8
+
+- A choice outranks identifiers, names, regions and quality. A station's numbers that have no choice go to the same station as its lowest number that was given a signal.
+- The rest is decided as below, as though those numbers and the stations that they lead to weren't in the lists. So one choice can settle another station too.
+- Old numbers that lead to one scanned station count as one station, so choices can split a station or join two.
+- A choice never unlocks anything, and a lock also goes wherever your choices lead its station.
+- The move is refused, and nothing is written, if a line is malformed, uses a number twice or has one that its list doesn't, or if the choices take all of a station's signals and leave its lowest number empty. The message names the line.
 
 ## How it decides
 - **Matching.** A station is matched by its network and service identifiers. Failing that, it's matched by its name and region, if those leave just one choice in both lists. If only doubtful stations have its name, the report lists them, and none gets its number.
@@ -44,28 +70,31 @@ NOTES.md has the finer rules.
 ## What's proved and what's tested
 These are proved of every list that the program saves (src/mover.stet has the claims):
 - No two stations share a channel number.
-- A station whose identifiers are still in the scan is matched by them. Any other is matched just if its name and region leave one choice among the stations whose identifiers are gone or new.
-- A matched station is on its lowest old number, so no arrival displaces it. It only gives up another when each of its signals is on one of its old numbers. The signal on each is one of that station's, though it may be an edition with another name or region.
-- An edition that's still on the air, with its region and name unchanged, only leaves its number for the station's lowest, or for a lower one that had the same region and name. For an edition with a blank name, that's only tested.
+- Every choice is obeyed. The very signal that was chosen for a number is on it, and a `none` has vanished. A station's numbers that have no choice go to the same station as its lowest that was given a signal.
+- Among the numbers and stations that the choices leave, a station whose identifiers are still in the scan is matched by them. Any other is matched just if its name and region leave one candidate among the stations whose identifiers are gone or new.
+- A matched station is on the lowest old number that leads to it, so no arrival displaces it. It only gives up another when each of its signals is on one of those numbers. The signal on each is one of that station's, though it may be an edition with another name or region.
+- If an old number leads to a station that still has its edition, with its region and name unchanged, the edition only leaves that number for the station's lowest, or for a lower one that had the same region and name. That leaves out a number or a signal that was chosen. For an edition with a blank name, it's only tested.
 - No other signal gets a number from the old list, unless all the other numbers are in use.
-- A station is in doubt just if it wasn't matched, and nor was a signal that has its name.
-- A locked station's lock is on every signal of the station that it was matched with, on every signal with the same identifiers, or with a name and region that it had on any of its numbers, and on every signal that it may be if it's in doubt. No locked signal has an unlocked duplicate, and no lock in the scan is lifted.
-- Nothing is locked without cause: the locks are exactly those that "How it decides" gives, the scan's own, and their duplicates.
+- A station is in doubt just if it was neither matched nor settled by a choice, and nor was a signal that has its name.
+- A locked station's lock is on every signal of each station that any of its numbers was matched with or led to by a choice, on every signal with the same identifiers, or with a name and region that it had on any of its numbers, and on every signal that it may be if it's in doubt. No locked signal has an unlocked duplicate, and no lock in the scan is lifted.
+- Whatever would be locked without choices is locked with them.
+- Nothing is locked without cause: the locks are exactly those that "How it decides" gives without choices, the scan's own, those on a station that a locked one's numbers lead to or may be, and their duplicates.
 - Each list of favorites has exactly the channels that its members were matched with, once each. Two that both keep their numbers never change places. One whose number is gone leads to its station's lowest, which takes the earliest such place unless the list already had it.
 - Every frequency and station of the scan is there, with nothing changed but numbers and locks.
 
-It's also proved that two lists which were read are never refused if the scan's revision has each list of favorites that's in use. And a move reads the lists that `--old` and `--scan` name, and saves only to `--out`, after the system has said that this is neither of them (src/main.stet).
+It's also proved that two lists which were read are never refused if the scan's revision has each list of favorites that's in use, unless a choice has a number that its list doesn't, or leaves a lowest number empty. And a move reads the files that `--old`, `--scan` and `--choices` name, and saves only to `--out`, after the system has said that this is none of them (src/main.stet).
 
 A blank name, which has nothing but spaces and the invisible characters in NOTES.md, is never the same as another. For the rest, the proofs stop at the key that a name gets from `plain` (src/names.stet) and Stet's `unicode.name_key`. Names count as the same if they have one key. Between two lists of revision 2, no others do. If either is revision 1, so do names whose first 16 bytes have one key. Which further names the cut makes the same is only tested, so there "matched", "in doubt" and "without cause" are proved of whatever the program takes for the same name.
 
 That the saved bytes read back as the list is checked on every run, before they're saved.
 
 These are only tested:
+- Reading the file of choices, and which line a refusal names. The proofs start from the choices that were read.
 - That case, spaces at either end and the encoding of accents make no difference, wherever revision 1's cut falls, and that other names stay apart. The tests write out each spelling by hand, and "Limits" names the exceptions.
 - That invisible characters and the ways to write an i make no difference, short of those limits. So it's only tested that such a station keeps its lock under new identifiers.
 - That a match by name rests on the two stations' own names, and not on a third that the cut makes the same as both.
-- Which duplicate is chosen, apart from an edition that's unchanged, and which of the free numbers each arrival gets. Generated lists are compared with a plain model.
+- Which duplicate gets a number, apart from your own choices and an edition that's unchanged, and which of the free numbers each arrival gets. Generated lists, with and without choices, are compared with a plain model.
 - The two file layouts, against files written by hand and by a second writer, and the refusal of damaged files.
 - That the report says what the move did.
 - That a link to an input is seen to be that input, and that a crash or a failing disk leaves no half-written list.
-- That a move ends, and doesn't panic. Lists of 65,535 stations, the most that a file holds, each take a few seconds at most.
+- That a move ends, and doesn't panic. Lists of 65,535 stations, the most that a file holds, each take a few seconds at most, or up to three times as long with choices.

@@ -178,6 +178,7 @@ pub fn identify(
   tags = names.tags(stored, is_cut)
   whole_tags = if is_cut { names.tags(stored, is_cut: false) } else { copy tags }
 
+  // The open stations are one group, whatever their regions.
   (old_ids, new_ids) = (open_entries(previous, verdicts), open_signals(scan, verdicts))
   open = (old_ids + new_ids).map(ids => ids.map(_ => u16(0)))
   open_tags = if verdicts.is_empty() {

@@ -206,8 +206,8 @@ type Matcher {
   known: List<Identity>,
   found: List<Identity>,
   successor_of: Map<Ids, Ids>,
-  recognized: Set<Ids>,  // The scan's stations that succeed an old one.
-  leads: List<Ids?>,
+  recognized: Set<Ids>,    // The scan's stations that succeed an open one.
+  leads: List<Ids?>,       // For each entry.
   given: List<Size?>,      // The signal that was chosen for each entry.
   entries: List<Size>,     // In channel order.
   signals: List<Size>,     // In the scan's channel order.

@@ -1,7 +1,7 @@
 # Notes
 
 ## Open questions about the spec
-None.
+- May `--arrivals-from` put an arrival on an old number that's now empty, because its station vanished, is in doubt or lost a duplicate? The ticket says "N, N + 1, and so on", and none of its cases meets an old number. For now it may not, just as without the option, so that a number which the household knows doesn't lead to a strange station. With README.md's example, `--arrivals-from 5` gives 6 and 8.
 
 ## Rules that must always hold
 1. No two stations share a channel number.
@@ -13,6 +13,7 @@ None.
 7. Every choice is obeyed, or the move is refused and nothing is written.
 8. A choice never unlocks anything, and a station that I locked is locked wherever my choices lead it.
 9. With no choices, or a file that has none, the new list is the one that the other rules give.
+10. `--arrivals-from` never changes which signals are locked, or which are favorites.
 
 ## Other rules
 - For choosing a signal, a duplicate is one with the same identifiers. For a lock, it's also one with the same name and region, since a lock too many costs a PIN and a lock too few doesn't protect a child.
@@ -31,7 +32,9 @@ None.
 - A favorite whose number is kept holds its own place. One whose number is gone moves to its station's lowest number if that list didn't already have that number, and is otherwise dropped. If several move to one number, the earliest place wins.
 - A lock on any one of a station's old numbers counts for the whole station, under each name and region that it had.
 - The scan's own favorites are replaced by the owner's. Its own locks stay, and go to their duplicates.
-- Past channel 65,535, arrivals fill the gaps from 1. They take a number that was in the old list only if no other is left.
+- Arrivals count up from `--arrivals-from`, or else from just past the old list's highest number. Spares count up from just past that highest number, or the highest arrival if that's higher. Past channel 65,535, both fill the gaps from 1.
+- Both skip every number of the old list, even N itself. Only if no other is left do they go around again, and take the old numbers that are empty.
+- `--arrivals-from` takes a number with or without leading zeros, but with no sign or spaces.
 - A vanished station isn't in the new list, so its lock isn't remembered if it comes back in a later scan. The report says that it was locked.
 - A move from revision 2 to revision 1 is refused if favorites E to H still have a matched station.
 - `--out` replaces an existing file, unless that's the old list, the scan or the choices.

@@ -47,7 +47,7 @@ claim never uses files except [files.read, io.save]
 claim never uses io.save except [move_channels]
 
 claim before io.save(_, file, _) {
-  any mover.carry_over(_, _, _) returned moved {
+  any mover.carry_over(_, _, _, _) returned moved {
     any list_file.encode(list) returned encoded { list == moved.list and encoded == file }
   }
 }
@@ -126,7 +126,7 @@ fn move_channels(files: Files) {
   }
 
   // The move is from what --old holds to what --scan holds, with what --choices holds.
-  claim before mover.carry_over(previous, scan, chosen) {
+  claim before mover.carry_over(previous, scan, chosen, _) {
     was_read(previous, files.previous.path())
       and was_read(scan, files.scan.path())
       and if files.choices is some(file) {

@@ -1,7 +1,7 @@
 // Puts the owner's numbers, locks and favorites on a fresh scan.
 part proofs/mover
 
-import ./channels { ChannelList, Ids, Station }
+import ./channels { ChannelList, Ids, Number, Station }
 import ./choices { Choice, Choices }
 import ./favorites
 import ./identity
@@ -18,7 +18,12 @@ pub data Move { list: ChannelList, matches: Matching, unaided: Matching }
 // This list of favorites is in use, but the scan's revision has fewer lists.
 pub data NoRoomForFavorites { list: Size }
 
-pub fn carry_over(previous: ChannelList, scan: ChannelList, choices: Choices = Choices()) -> Move {
+pub fn carry_over(
+  previous: ChannelList,
+  scan: ChannelList,
+  choices: Choices = Choices(),
+  arrivals_from: Number? = none,
+) -> Move {
   claim if has_room_for_favorites(previous, scan)
       and verdicts.can_be_obeyed(choices.all, previous, scan) {
     succeeds
@@ -91,7 +96,7 @@ pub fn carry_over(previous: ChannelList, scan: ChannelList, choices: Choices = C
 
   carried.truncate(scan.favorites.size)
   carried.grow_to(scan.favorites.size, [])
-  numbers = numbering.assign(previous, scan, matches)
+  numbers = numbering.assign(previous, scan, matches, arrivals_from)
   var locked = locks.carry(previous, scan, unaided)
   if not settled.is_empty() {
     locked = locks.follow_choices(locked, previous, unaided.found, matches)

@@ -188,14 +188,19 @@ fn Plan.may_be(self, was: Station, now: Station) -> Bool {
   @rest.known.has(was) and @rest.found.has(now) and @rest.may_have_become(was, now)
 }
 
-pub fn outcome(previous: ChannelList, scan: ChannelList, picks: Picks = Map()) -> Outcome {
+pub fn outcome(
+  previous: ChannelList,
+  scan: ChannelList,
+  picks: Picks = Map(),
+  arrivals_from: Int? = none,
+) -> Outcome {
   plan = Plan(previous, scan, picks)
   world = plan.world
   best_first =
     world.found.sorted_by(each => (-scan.frequencies[each.frequency].quality, each.number))
   var numbers = kept_numbers(plan, best_first)
   kept = numbers.values()
-  number_newcomers(plan, best_first, edit numbers)
+  number_newcomers(plan, best_first, arrivals_from, edit numbers)
   locked = locked_numbers(plan)
 
   favorites = List.filled_by(8, list => {
@@ -279,22 +284,43 @@ fn suits(world: World, step: Int, was: Station, now: Station) -> Bool {
   }
 }
 
-fn number_newcomers(plan: Plan, best_first: [Station], edit numbers: Map<Int, Int>) {
+fn number_newcomers(
+  plan: Plan,
+  best_first: [Station],
+  arrivals_from: Int?,
+  edit numbers: Map<Int, Int>,
+) {
   world = plan.world
   arrivals = world.found.filter(now => {
     not world.known.any(was => plan.lead(was) == now.ids)
       and best_first.first_where(each => each.ids == now.ids) == now
   })
 
-  var next: Int = world.known.last()?.number else 0
-  for now in arrivals + world.found {
-    if numbers.has(now.number) { continue }
-    loop {
-      next = if next == 65_535 { 1 } else { next + 1 }
-      if not world.known.any(was => was.number == next) { break }
+  var highest: Int = world.known.last()?.number else 0
+  var next = arrivals_from else highest + 1
+  for now in arrivals {
+    next = unused_from(next, world, numbers)
+    numbers[now.number] = next
+    highest = max(highest, next)
+  }
+
+  for now in world.found {
+    if not numbers.has(now.number) {
+      numbers[now.number] = unused_from(highest + 1, world, numbers)
+    }
+  }
+}
+
+// The samples are too small to run out of numbers that the old list didn't have.
+fn unused_from(start: Int, world: World, numbers: Map<Int, Int>) -> Int {
+  var number = start
+  loop {
+    if number > 65_535 { number = 1 }
+    if not world.known.any(was => was.number == number) and not numbers.values().has(number) {
+      return number
     }
 
-    numbers[now.number] = next
+    number += 1
   }
 }
 

@@ -2,8 +2,8 @@ import ./matching { Fate }
 import ./model
 import ./report
 import ./samples {
-  ChoiceSketch, ListSketch, MoveSketch, Picks, StationSketch, choices_of, crowded, list_of, station,
-  strong, weak,
+  ChoiceSketch, Dial, ListSketch, MoveSketch, Picks, StationSketch, choices_of, crowded, list_of,
+  station, strong, weak,
 }
 
 test "an upgrade keeps the numbers, locks and favorites" {
@@ -113,8 +113,13 @@ test "a favorite on a duplicate that's gone doesn't move one that's kept" {
   expect carry_over(previous, list_of(stations)).list == list_of(stations, [[2, 1], [1, 2]])
 }
 
-fn outcome(previous: ChannelList, scan: ChannelList, picks: Picks = Map()) -> model.Outcome {
-  Move { list, matches, .. } = carry_over(previous, scan, choices_of(picks))
+fn outcome(
+  previous: ChannelList,
+  scan: ChannelList,
+  picks: Picks = Map(),
+  arrivals_from: Number? = none,
+) -> model.Outcome {
+  Move { list, matches, .. } = carry_over(previous, scan, choices_of(picks), arrivals_from)
   model.Outcome {
     stations: scan.in_channel_order().map(signal => list.stations[signal]),
     favorites: list.favorites.map(members => members.map(member => list.stations[member].number)),
@@ -151,22 +156,49 @@ test "so does one in which choices bear on each other" {
   }
 }
 
-fn expect_as_in_model(previous: ChannelList, scan: ChannelList, picks: Picks) {
-  expected = model.outcome(previous, scan, picks) catch e {
+// A Dial is among the old numbers, or near enough to the last one for arrivals to pass it.
+test "so does one that says where arrivals go" (sketch: ChoiceSketch, first: Dial) {
+  (previous, scan, picks) = sketch.build()
+  expect_as_in_model(previous, scan, Map(), first)
+  expect_as_in_model(previous, scan, picks, first)
+}
+
+fn expect_as_in_model(
+  previous: ChannelList,
+  scan: ChannelList,
+  picks: Picks,
+  arrivals_from: Number? = none,
+) {
+  expected = model.outcome(previous, scan, picks, arrivals_from) catch e {
     match e {
-      model.EmptyLowest(_) => expect outcome(previous, scan, picks) fails choices.Refusal {
-        problem: :no_signal_left(_),
-        ..,
-      }
-      model.Refusal(refusal) => expect outcome(previous, scan, picks) fails NoRoomForFavorites {
-        list,
-      } and list == refusal.list
+      model.EmptyLowest(_) => expect outcome(
+        previous, scan, picks, arrivals_from,
+      ) fails choices.Refusal { problem: :no_signal_left(_), .. }
+      model.Refusal(refusal) => expect outcome(
+        previous, scan, picks, arrivals_from,
+      ) fails NoRoomForFavorites { list } and list == refusal.list
     }
 
     return
   }
 
-  expect outcome(previous, scan, picks) == expected
+  expect outcome(previous, scan, picks, arrivals_from) == expected
+}
+
+test "where arrivals go changes nothing but the newcomers' numbers" (
+  sketch: ChoiceSketch,
+  first: Dial,
+) {
+  (previous, scan, picks) = sketch.build()
+  usual = carry_over(previous, scan, choices_of(picks)).list catch _ { return }
+  placed = carry_over(previous, scan, choices_of(picks), first).list
+  expect placed.favorites == usual.favorites
+  for signal, each in usual.stations {
+    now = placed.stations[signal]
+    is_old_number =
+      previous.stations.any(was => was.number == each.number or was.number == now.number)
+    expect now == if is_old_number { each } else { Station { ..each, number: now.number } }
+  }
 }
 
 test "a choice never unlocks anything" (sketch: ChoiceSketch) {

@@ -1,8 +1,16 @@
+import ./channels { Number }
 import ./model
-import ./samples { ChoiceSketch, MoveSketch, Picks, choices_of, list_of, station, strong, weak }
+import ./samples {
+  ChoiceSketch, Dial, MoveSketch, Picks, choices_of, list_of, station, strong, weak,
+}
 
-fn report(previous: ChannelList, scan: ChannelList, picks: Picks = Map()) -> Text {
-  moved = mover.carry_over(previous, scan, choices_of(picks)) catch _ {
+fn report(
+  previous: ChannelList,
+  scan: ChannelList,
+  picks: Picks = Map(),
+  arrivals_from: Number? = none,
+) -> Text {
+  moved = mover.carry_over(previous, scan, choices_of(picks), arrivals_from) catch _ {
     panic("the favorites and choices fit")
   }
 
@@ -123,9 +131,19 @@ test "so is each with choices" (sketch: ChoiceSketch) {
   expect_each_number_once(previous, scan, picks)
 }
 
-fn expect_each_number_once(previous: ChannelList, scan: ChannelList, picks: Picks) {
-  expected = model.outcome(previous, scan, picks) catch _ { return }
-  text = report(previous, scan, picks)
+test "so is each wherever arrivals go" (sketch: ChoiceSketch, first: Dial) {
+  (previous, scan, picks) = sketch.build()
+  expect_each_number_once(previous, scan, picks, first)
+}
+
+fn expect_each_number_once(
+  previous: ChannelList,
+  scan: ChannelList,
+  picks: Picks,
+  arrivals_from: Number? = none,
+) {
+  expected = model.outcome(previous, scan, picks, arrivals_from) catch _ { return }
+  text = report(previous, scan, picks, arrivals_from)
   expect numbers_under("Vanished", text) == expected.vanished
   expect numbers_under("Not matched confidently", text, "was").sorted() == expected.uncertain
 

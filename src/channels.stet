@@ -129,5 +129,8 @@ pub fn ChannelList.station_counts(self) -> List<Size> {
   counts
 }
 
+// Reads a channel number as the owner writes it: in decimal, with no sign.
+pub fn parse_number(text: Str) -> Number? { Number.of(try text.parse_digits(10)) }
+
 // Returns the letter by which a television shows a list of favorites.
 pub fn favorites_letter(list: Size) -> Char { Char(u8('A' + list)) }

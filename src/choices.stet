@@ -81,4 +81,4 @@ fn parse_choice(words: Str, line: Int) -> Choice? {
   Choice { line, number: try parse_number(left), scan_number }
 }
 
-fn parse_number(text: Str) -> Number? { Number.of(try text.trim_chars(padding).parse_digits(10)) }
+fn parse_number(text: Str) -> Number? { channels.parse_number(text.trim_chars(padding)) }

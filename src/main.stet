@@ -1,9 +1,9 @@
-// chanmove move --old LIST --scan LIST --out FILE [--choices FILE]
+// chanmove move --old LIST --scan LIST --out FILE [--choices FILE] [--arrivals-from N]
 // chanmove show LIST
 import cli
 import io
 import system
-import ./channels { ChannelList }
+import ./channels { ChannelList, Number }
 import ./choices { Choices }
 import ./list_file
 import ./listing
@@ -12,24 +12,40 @@ import ./report
 
 // Carries a household's channel order, favorites and locks into a fresh scan.
 type Command =
-  | move(Files)           // write a new list, and report what changed
+  | move(Options)         // write a new list, and report what changed
   | show(list: cli.File)  // print a channel list
 
 // These are all named, since swapping the old list and the scan would undo the owner's arrangement.
-data Files {
+data Options {
   previous: cli.File,  // the list with the household's arrangement
   scan: cli.File,      // the list from the fresh scan
   out: cli.File,       // where to write the new list
   choices: cli.File?,  // matches of your own, one on a line, as in 7 = 8 or 5 = none
+  // put new channels on N, N + 1 and so on, skipping the old list's numbers
+  arrivals_from: ChannelNumber?,
+}
+
+// An option of type Number would accept a sign, which a file of choices doesn't.
+data ChannelNumber { number: Number }
+
+ChannelNumber is Shown {
+  fn text(self) -> Text { "{@number}" }
+}
+
+ChannelNumber is FromText {
+  misfit = "has to be a number from 1 to 65535"
+
+  fn read(text: Str) -> ChannelNumber? { ChannelNumber { number: try channels.parse_number(text) } }
 }
 
 Command is cli.Cli
 
-Files is cli.Cli {
+Options is cli.Cli {
   previous as "--old LIST",
   scan as "--scan LIST",
   out as "-o --out FILE",
-  choices as "--choices FILE"
+  choices as "--choices FILE",
+  arrivals_from as "--arrivals-from N"
 }
 
 table Trouble  | exit_code: u8 {
@@ -116,20 +132,22 @@ spec fn were_read(chosen: Choices, file: Path) -> Bool {
   }
 }
 
-fn move_channels(files: Files) {
+fn move_channels(options: Options) {
   // It only saves to --out, once that has been found to be none of the inputs.
   claim before io.save(path, _, _) {
-    path == files.out.path()
-      and is_apart(files.previous.path(), path)
-      and is_apart(files.scan.path(), path)
-      and if files.choices is some(file) { is_apart(file.path(), path) } else { true }
+    path == options.out.path()
+      and is_apart(options.previous.path(), path)
+      and is_apart(options.scan.path(), path)
+      and if options.choices is some(file) { is_apart(file.path(), path) } else { true }
   }
 
-  // The move is from what --old holds to what --scan holds, with what --choices holds.
-  claim before mover.carry_over(previous, scan, chosen, _) {
-    was_read(previous, files.previous.path())
-      and was_read(scan, files.scan.path())
-      and if files.choices is some(file) {
+  // The move is from what --old holds to what --scan holds, with what --choices holds, and
+  // its arrivals start where --arrivals-from says.
+  claim before mover.carry_over(previous, scan, chosen, arrivals_from) {
+    arrivals_from == options.arrivals_from?.number
+      and was_read(previous, options.previous.path())
+      and was_read(scan, options.scan.path())
+      and if options.choices is some(file) {
         were_read(chosen, file.path())
       } else {
         chosen.all.is_empty()
@@ -138,22 +156,22 @@ fn move_channels(files: Files) {
 
   claim if succeeds { io.save returned _ }
 
-  refuse_to_overwrite(files.previous, files.out)
-  refuse_to_overwrite(files.scan, files.out)
-  if files.choices is some(file) { refuse_to_overwrite(file, files.out) }
+  refuse_to_overwrite(options.previous, options.out)
+  refuse_to_overwrite(options.scan, options.out)
+  if options.choices is some(file) { refuse_to_overwrite(file, options.out) }
 
-  chosen = if files.choices is some(file) { load_choices(file) } else { Choices() }
-  previous = load(files.previous)
-  scan = load(files.scan)
-  moved = mover.carry_over(previous, scan, chosen) catch e {
+  chosen = if options.choices is some(file) { load_choices(file) } else { Choices() }
+  previous = load(options.previous)
+  scan = load(options.scan)
+  moved = mover.carry_over(previous, scan, chosen, options.arrivals_from?.number) catch e {
     fail match e {
       mover.NoRoomForFavorites(full) => no_room(scan, full.list)
       choices.Refusal(refusal) =>
-        bad_choices(files.choices else panic("there were choices"), refusal)
+        bad_choices(options.choices else panic("there were choices"), refusal)
     }
   }
 
-  io.save(files.out.path(), list_file.encode(moved.list)) catch e {
+  io.save(options.out.path(), list_file.encode(moved.list)) catch e {
     fail Failure { trouble: :unwritable, message: "{e}" }
   }
 
@@ -162,7 +180,7 @@ fn move_channels(files: Files) {
 
 fn run(command: Command) {
   match command {
-    :move(files) => move_channels(files)
+    :move(options) => move_channels(options)
     :show(file) => print(listing.describe(load(file)))
   }
 }

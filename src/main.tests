@@ -221,6 +221,63 @@ test "the choices are never overwritten" with scenarios {
   })
 }
 
+test "move puts arrivals where it's told to, in either revision" with scenarios {
+  (written, revision) = (each("4", "000004"), each(channels.Revision.all))
+  stations = [
+    station(4, 40, "New"),
+    station(9, 30, "Late", is_locked: true),
+    station(1, 10, "One", region: 3),
+  ]
+
+  with_tool(() => {
+    write_file("scan", list_file.encode(list_of(fresh_scan().stations, [], revision)))
+    expect run_command("{move_command} --arrivals-from {written}").stdout
+      .ends_with("Arrived:\n  4  New  region 0  scan 1\n")
+    expect read_file_bytes("new") == list_file.encode(list_of(stations, [[9, 1]], revision))
+  })
+}
+
+const move_arrivals: Str = "move --old notes --scan notes --out new --arrivals-from"
+
+test "a number for the arrivals gets as far as the lists" with scenarios {
+  number = each("1", "65535")
+  with_tool(() => {
+    expect run_command("{move_arrivals} {number}")
+      == CommandResult { exit_code: 1, stderr: "chanmove: \"notes\": it isn't a channel list\n" }
+  })
+}
+
+test "anything else is refused before the lists are read" with scenarios {
+  value = each(
+    " 0",
+    " 65536",
+    " ten",
+    " +7",
+    " -7",
+    " 7.0",
+    " 1,000",
+    " 1_000",
+    " 0x7",
+    " ７",
+    " none",
+    " 99999999999999999999",
+    "=",
+    "",
+  )
+  with_tool(() => {
+    refused = run_command("{move_arrivals}{value}")
+    expect refused.exit_code == 2 and refused.stdout == ""
+    expect refused.stderr.starts_with("chanmove: --arrivals-from")
+    expect read_file_bytes("new") is none
+  })
+}
+
+test "the help shows where arrivals can go" with scenarios {
+  with_tool(() => {
+    expect run_command("move --help").stdout.contains("--arrivals-from N  put new channels on N")
+  })
+}
+
 test "no report is printed for a list that couldn't be written" with scenarios {
   with_tool(() => {
     expect run_command("move --old old --scan scan --out x/new")

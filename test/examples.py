@@ -81,3 +81,53 @@ for choice in "6 = 8", "7 = 10":
     assert (refused.returncode, refused.stdout) == (2, "")
     assert '"wrong.txt": line 1: ' in refused.stderr
     assert Path("new.chl").read_bytes() == SETTLED
+
+PLACED = scanned([21, 10, 1, 2, 3, 4, 22, 11, 20], locked=[20, 22], favorites=[[4, 1], [3]])
+PLACED_REPORT = """\
+Kept 5 of 7 channels on the same number.
+
+Vanished:
+  5  Silver Screen  region 0  was a favorite
+
+Not matched confidently:
+  was      7  Town News  region 3
+  may be  11  Town News  region 4  scan 8
+
+Arrived:
+  10  Bargain Hour  region 0  scan 2
+
+Kept, with changes:
+  2  Harbor Plus           region 0  was named Harbor Two, scan 4
+  4  Nature and Discovery  region 0  matched by name and region, scan 6
+
+Spare duplicates:
+  21  Harbor One  region 4  scan 1
+  22  After Dark  region 0  locked, scan 7
+"""
+
+
+def place(first, *options):
+    command = [os.environ["PROGRAM"], "move", *inputs, "--out", "new.chl", *options]
+    return subprocess.run([*command, "--arrivals-from", first], capture_output=True, text=True)
+
+
+placed = place("10")
+assert (placed.returncode, placed.stdout) == (0, PLACED_REPORT)
+assert Path("new.chl").read_bytes() == PLACED
+
+for wrong in "", " 10", "10 ":
+    refused = place(wrong)
+    assert (refused.returncode, refused.stdout) == (2, "")
+    assert "--arrivals-from" in refused.stderr
+    assert Path("new.chl").read_bytes() == PLACED
+
+assert place("100", "--choices", examples / "choices.txt").returncode == 0
+assert Path("new.chl").read_bytes() == scanned(
+    [1, 100, 101, 2, 3, 4, 102, 7, 20], locked=[20, 102], favorites=[[4, 1], [3]]
+)
+
+# 1 to 4 are kept, 5 has vanished and 7 is in doubt.
+assert place("1").returncode == 0
+assert Path("new.chl").read_bytes() == scanned(
+    [21, 6, 1, 2, 3, 4, 22, 8, 20], locked=[20, 22], favorites=[[4, 1], [3]]
+)

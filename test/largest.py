@@ -18,13 +18,15 @@ def run(*arguments):
     return subprocess.run(command, check=True, stdout=subprocess.PIPE, timeout=30).stdout.decode()
 
 
-def check(title, old, scan, new, kept, signals=len(NUMBERS), choices=None):
+def check(title, old, scan, new, kept, signals=len(NUMBERS), choices=None, arrivals_from=None):
     Path("old").write_bytes(old)
     Path("scan").write_bytes(scan)
     options = []
     if choices:
         Path("choices").write_text("".join(f"{number} = {pick}\n" for number, pick in choices))
         options = ["--choices", "choices"]
+    if arrivals_from:
+        options += ["--arrivals-from", str(arrivals_from)]
     started = time.monotonic()
     report = run("move", "--old", "old", "--scan", "scan", "--out", "new", *options)
     print(f"{title}: {time.monotonic() - started:.2f} s")
@@ -149,4 +151,33 @@ check(
     revision2(each(lambda n: Station(n, n, accented(n, "É"), 0, n % 2, 8))),
     kept=65_535,
     choices=[(1, 65_535)],
+)
+
+check(
+    "arrivals from the middle, with no unused number",
+    revision2(each(lambda n: Station(n, n, "Gone"))),
+    revision2(each(lambda n: Station(n, n, long_name(n), network=8))),
+    revision2(each(lambda n: Station((n + 39_998) % 65_535 + 1, n, long_name(n), network=8))),
+    kept=0,
+    arrivals_from=40_000,
+)
+
+
+def among_kept(n):
+    """The even numbers are kept. The scan's 1, 5, 9 and so on arrive, and the rest are spares."""
+    return Station(n, n, "One") if n % 2 == 0 else Station(n, n // 4, "New", network=8)
+
+
+def placed(n):
+    """Arrivals take the odd numbers of the upper half, and spares start again from 1."""
+    return n if n % 2 == 0 else 32_769 + n // 2 if n % 4 == 1 else n // 2
+
+
+check(
+    "arrivals and spares between the kept numbers",
+    revision2(each(lambda n: Station(n, n, "One"))),
+    revision1(each(among_kept)),
+    revision1(each(lambda n: among_kept(n)._replace(number=placed(n)))),
+    kept=len(HALF),
+    arrivals_from=32_768,
 )

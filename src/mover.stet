@@ -47,6 +47,14 @@ pub fn carry_over(
   }
 
   claim if succeeds and choices.all.is_empty() { identical(result.matches, result.unaided) }
+  claim if succeeds {
+    verdicts.resolve(choices, previous, scan) returns resolved
+      and if resolved.is_empty() {
+        identical(result.matches, result.unaided)
+      } else {
+        identical(result.matches, matching.match_lists(previous, scan, resolved))
+      }
+  }
 
   claim if succeeds { keeps_numbers(previous, result) }
   claim if succeeds { stays_in_place(choices.all, previous, scan, result.list) }
@@ -55,6 +63,17 @@ pub fn carry_over(
     numbering.avoids_old_numbers(numbers, previous, result.matches.fates)
   }
 
+  claim if succeeds and arrivals_from is some(first) {
+    numbers = result.list.stations.map(station => station.number)
+    numbering.places_arrivals(numbers, first, previous, scan, result.matches)
+  }
+
+  claim if succeeds {
+    numbers = result.list.stations.map(station => station.number)
+    numbering.puts_spares_last(numbers, previous, result.matches)
+  }
+
+  claim if succeeds { result.list.favorites.size == scan.favorites.size }
   claim if succeeds { keeps_favorites(previous, result) }
   claim if succeeds { keeps_locks(previous, result) }
   claim if succeeds { locks_chosen(choices.all, previous, scan, result.list) }
@@ -290,13 +309,44 @@ pub proof fn choices_never_unlock(
   scan: ChannelList,
   blank: Choices,
   chosen: Choices,
+  arrivals_from: Number?,
 ) {
   require blank.all.is_empty()
-  claim if carry_over(previous, scan, blank) returns without
-      and carry_over(previous, scan, chosen) returns settled {
+  claim if carry_over(previous, scan, blank, arrivals_from) returns without
+      and carry_over(previous, scan, chosen, arrivals_from) returns settled {
     locks.is_within(
       without.list.stations.map(station => station.is_locked),
       settled.list.stations.map(station => station.is_locked),
     )
+  }
+}
+
+// Wherever arrivals go, the same signals are locked, and the same are favorites in the same order.
+pub proof fn arrivals_change_no_lock_or_favorite(
+  previous: ChannelList,
+  scan: ChannelList,
+  chosen: Choices,
+  first: Number,
+) {
+  claim if carry_over(previous, scan, chosen) returns usual
+      and carry_over(previous, scan, chosen, first) returns placed {
+    placed.list.favorites == usual.list.favorites
+      and placed.list.stations.map(station => station.is_locked)
+        == usual.list.stations.map(station => station.is_locked)
+  }
+
+  if carry_over(previous, scan, chosen) returns usual
+      and carry_over(previous, scan, chosen, first) returns placed {
+    prove identical(placed.matches, usual.matches)
+    prove every list, members in usual.list.favorites {
+      members == placed.list.favorites[list]
+    } by {
+      favorites.has_one_order(
+        members,
+        placed.list.favorites[list],
+        members_of(previous, list),
+        usual.matches.fates,
+      )
+    }
   }
 }

@@ -1,6 +1,8 @@
 // Gives each signal of the scan its channel number.
+part proofs/numbering
+
 import ./channels { ChannelList, Number, max_number }
-import ./matching { Fate, Matching }
+import ./matching { Fate, Matching, Role }
 
 // An old number leads to the signal that took it over, or to nothing, unless every other number is
 // in use.
@@ -15,6 +17,54 @@ pub spec fn avoids_old_numbers(numbers: [Number], previous: ChannelList, fates: 
 
 spec fn is_familiar(number: Number, previous: ChannelList) -> Bool {
   any was in previous.stations { was.number == number }
+}
+
+// Counting up from `first`, and from 1 after the last number, it takes this many steps to get here.
+spec fn steps_to(number: Int, first: Int) -> Int {
+  if number >= first { number - first } else { number - first + max_number }
+}
+
+// `passed` wasn't in the old list, and would be a better choice than `number`.
+spec fn comes_before(passed: Number, number: Number, first: Number, previous: ChannelList) -> Bool {
+  not is_familiar(passed, previous)
+    and (is_familiar(number, previous) or steps_to(passed, first) < steps_to(number, first))
+}
+
+spec fn is_newcomer(signal: Size, role: Role, matches: Matching) -> Bool {
+  matches.roles.get(signal) == role and not matches.fates.has(:kept(signal))
+}
+
+// Arrivals count up from `first` in the scan's order, and skip only the old list's numbers.
+pub spec fn places_arrivals(
+  numbers: [Number],
+  first: Number,
+  previous: ChannelList,
+  scan: ChannelList,
+  matches: Matching,
+) -> Bool {
+  numbers.size == scan.stations.size and every signal, now in scan.stations {
+    every passed: Number {
+      if is_newcomer(signal, :arrival, matches)
+          and comes_before(passed, numbers[signal], first, previous) {
+        any earlier, other in scan.stations {
+          numbers[earlier] == passed
+            and other.number < now.number
+            and not is_newcomer(earlier, :spare, matches)
+        }
+      }
+    }
+  }
+}
+
+// A spare is above every old number and every arrival, unless the numbers have reached the last.
+pub spec fn puts_spares_last(numbers: [Number], previous: ChannelList, matches: Matching) -> Bool {
+  is_familiar(max_number, previous) or numbers.has(max_number) or every spare, number in numbers {
+    if is_newcomer(spare, :spare, matches) {
+      (every was in previous.stations { was.number < number }) and every signal, other in numbers {
+        other < number or is_newcomer(signal, :spare, matches)
+      }
+    }
+  }
 }
 
 // Returns a number for each of the scan's stations. Arrivals follow the old list's highest number,
@@ -34,19 +84,40 @@ pub fn assign(
   }
 
   claim avoids_old_numbers(result, previous, matches.fates)
+  claim if arrivals_from is some(first) { places_arrivals(result, first, previous, scan, matches) }
+  claim puts_spares_last(result, previous, matches)
 
   var numbers = kept_numbers(previous, matches.fates, scan.stations.size)
   newcomers = scan.in_channel_order().filter(signal => numbers[signal] is none)
   arrivals = newcomers.filter(signal => matches.roles[signal] != :spare)
   spares = newcomers.filter(signal => matches.roles[signal] == :spare)
 
-  give_numbers(previous, arrivals, arrivals_from else past_highest(previous, numbers), edit numbers)
-  give_numbers(previous, spares, past_highest(previous, numbers), edit numbers)
-  numbers.map(number => number else panic("a scan has no more stations than there are numbers"))
+  prove newcomers.all_distinct(signal => signal)
+  prove every signal, _ in scan.stations {
+    newcomers.has(signal) == not matches.fates.has(:kept(signal))
+  }
+
+  prove are_newcomers(arrivals, spares, scan, matches)
+
+  spec kept = numbers
+  first_arrival = arrivals_from else past_highest(previous, numbers)
+  give_numbers(previous, arrivals, first_arrival, edit numbers)
+  spec arrived = numbers
+  first_spare = past_highest(previous, numbers)
+  give_numbers(previous, spares, first_spare, edit numbers)
+  assigned: List<Number> =
+    numbers.map(number => number else panic("a scan has no more stations than there are numbers"))
+  spec stages = Stages { arrivals, first_arrival, spares, first_spare, kept, arrived, all: numbers }
+  proof old_numbers_are_avoided(assigned, stages, previous, scan, matches)
+  proof arrivals_are_placed(assigned, stages, previous, scan, matches)
+  proof spares_are_last(assigned, stages, previous, scan, matches)
+  assigned
 }
 
 // Returns the number that follows all of the old list's, and all that have been given so far.
 fn past_highest(previous: ChannelList, numbers: [Number?]) -> Number {
+  claim is_past_highest(result, previous, numbers)
+
   in_use = previous.stations.map(station => station.number) + numbers.filter_map(number => number)
   (in_use.max() else 0) % max_number + 1
 }
@@ -58,8 +129,23 @@ fn give_numbers(
   first: Number,
   edit numbers: List<Number?>,
 ) {
+  proved require matching.has_no_repeats(numbers) and signals.all_distinct(signal => signal)
+  proved require every signal in signals { signal < numbers.size and numbers[signal] is none }
+  claim matching.has_no_repeats(numbers) and changes_only(signals, old numbers, numbers)
+  claim counts_up(signals, first, previous, old numbers, numbers)
+
   free = free_numbers(previous, numbers, first, signals.size)
-  for at, number in free { numbers[signals[at]] = number }
+  for at, number in free {
+    invariant numbers.size == (old numbers).size and matching.has_no_repeats(numbers)
+    invariant every later in at..free.size { not numbers.has(free[later]) }
+    invariant every signal, each in numbers {
+      signals[..at].has(signal) or each == (old numbers)[signal]
+    }
+
+    invariant every earlier in 0..at { numbers[signals[earlier]] == free[earlier] }
+
+    numbers[signals[at]] = number
+  }
 }
 
 // Returns the number, if any, that each signal takes over.
@@ -98,9 +184,12 @@ fn free_numbers(
 ) -> List<Number> {
   claim result.all_distinct(number => number)
   claim every number in result { not in_use.has(number) }
-  claim if any number in result { is_familiar(number, previous) } {
-    every number: Number {
-      is_familiar(number, previous) or in_use.has(number) or result.has(number)
+  claim result.size <= count
+  claim every at, number in result {
+    every passed: Number {
+      if comes_before(passed, number, first, previous) {
+        in_use.has(passed) or any earlier in 0..at { result[earlier] == passed }
+      }
     }
   }
 
@@ -113,10 +202,16 @@ fn free_numbers(
       in_use.has(each) or (each is some(given) and free.has(given))
     }
 
-    invariant step > max_number or every each in free { not familiar.has(each) }
     invariant every each: Number {
-      steps_to_reach = if each >= first { each - first } else { each - first + max_number }
-      steps_to_reach >= step or familiar.has(each) or taken.has(each)
+      steps_to(each, first) >= step or familiar.has(each) or taken.has(each)
+    }
+
+    invariant every at, each in free {
+      every passed: Number {
+        if comes_before(passed, each, first, previous) {
+          in_use.has(passed) or any earlier in 0..at { free[earlier] == passed }
+        }
+      }
     }
 
     if free.size == count { break }

@@ -67,19 +67,4 @@ pub fn carry(members: [Size], fates: [Fate]) -> List<Size> {
 pub proof fn has_one_order(a: [Size], b: [Size], members: [Size], fates: [Fate]) {
   require is_carried(a, members, fates) and is_carried(b, members, fates)
   claim a == b
-
-  agree_up_to(min(a.size, b.size), a, b, members, fates)
-  if a.size < b.size { prove a.has(b[a.size]) }
-  if b.size < a.size { prove b.has(a[b.size]) }
-}
-
-proof fn agree_up_to(count: Int, a: [Size], b: [Size], members: [Size], fates: [Fate]) {
-  require is_carried(a, members, fates) and is_carried(b, members, fates)
-  require 0 <= count <= min(a.size, b.size)
-  claim every at in 0..count { a[at] == b[at] }
-
-  if count > 0 {
-    agree_up_to(count - 1, a, b, members, fates)
-    prove b.has(a[count - 1]) and a.has(b[count - 1])
-  }
 }

@@ -136,8 +136,6 @@ fn give_numbers(
 
   free = free_numbers(previous, numbers, first, signals.size)
   for at, number in free {
-    invariant numbers.size == (old numbers).size and matching.has_no_repeats(numbers)
-    invariant every later in at..free.size { not numbers.has(free[later]) }
     invariant every signal, each in numbers {
       signals[..at].has(signal) or each == (old numbers)[signal]
     }

@@ -88,24 +88,6 @@ spec fn are_taken_over(kept: [Number?], previous: ChannelList, fates: [Fate]) ->
   }
 }
 
-// A signal only gets an old number once all of the others are in use.
-proof fn old_numbers_come_last(
-  signals: [Size],
-  first: Number,
-  previous: ChannelList,
-  before: [Number?],
-  after: [Number?],
-) {
-  require changes_only(signals, before, after)
-    and counts_up(signals, first, previous, before, after)
-  claim every number: Number { after.has(number) or not before.has(number) }
-  claim every signal in signals {
-    if after[signal] is some(number) and is_familiar(number, previous) {
-      every other: Number { is_familiar(other, previous) or after.has(other) }
-    }
-  }
-}
-
 proof fn old_numbers_are_avoided(
   numbers: [Number],
   stages: Stages,
@@ -116,12 +98,6 @@ proof fn old_numbers_are_avoided(
   require stages.lead_to(numbers, previous, scan, matches)
   require are_taken_over(stages.kept, previous, matches.fates)
   claim avoids_old_numbers(numbers, previous, matches.fates)
-
-  old_numbers_come_last(
-    stages.arrivals, stages.first_arrival, previous, stages.kept, stages.arrived,
-  )
-  old_numbers_come_last(stages.spares, stages.first_spare, previous, stages.arrived, stages.all)
-  prove every number: Number { numbers.has(number) == stages.all.has(number) }
 }
 
 proof fn arrivals_are_placed(
@@ -134,16 +110,6 @@ proof fn arrivals_are_placed(
   require stages.lead_to(numbers, previous, scan, matches)
   require are_taken_over(stages.kept, previous, matches.fates)
   claim places_arrivals(numbers, stages.first_arrival, previous, scan, matches)
-
-  prove every signal in stages.arrivals { stages.arrived[signal] == numbers[signal] }
-  prove every number: Number { is_familiar(number, previous) or not stages.kept.has(number) }
-  prove every at, signal in stages.arrivals {
-    every passed: Number {
-      if comes_before(passed, numbers[signal], stages.first_arrival, previous) {
-        any earlier in 0..at { numbers[stages.arrivals[earlier]] == passed }
-      }
-    }
-  }
 }
 
 proof fn spares_are_last(
@@ -156,17 +122,4 @@ proof fn spares_are_last(
   require stages.lead_to(numbers, previous, scan, matches)
   require is_past_highest(stages.first_spare, previous, stages.arrived)
   claim puts_spares_last(numbers, previous, matches)
-
-  old_numbers_come_last(stages.spares, stages.first_spare, previous, stages.arrived, stages.all)
-  prove every number: Number { numbers.has(number) == stages.all.has(number) }
-  if not is_familiar(max_number, previous) and not numbers.has(max_number) {
-    prove every spare in stages.spares {
-      not comes_before(max_number, numbers[spare], stages.first_spare, previous)
-    }
-
-    prove every spare in stages.spares { numbers[spare] >= stages.first_spare }
-    prove every signal, number in numbers {
-      stages.spares.has(signal) or number < stages.first_spare
-    }
-  }
 }

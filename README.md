@@ -29,6 +29,17 @@ The move prints this report:
 
 It exits with 0 once the list is written, even if stations vanished or are in doubt. It exits with 1 for a list that's damaged or doesn't fit the scan's revision, with 2 for a wrong command line, a file that can't be read or choices that are refused, and with 3 if the list or the report couldn't be written. If the report's reader closes the pipe, it exits with 141, and the list has been written.
 
+## Saying where new channels go
+New channels follow the old list's highest number, which may be far from where anyone looks. `--arrivals-from N` puts the first on N, the next on N + 1, and so on, in the scan's order. N is from 1 to 65535, and after 65535 comes 1.
+
+    tmp/main move --old examples/old.chl --scan examples/scan.chl --out tmp/new.chl --arrivals-from 10
+
+Now Bargain Hour is on 10, and the Town News that's in doubt is on 11. The spares are on 21 and 22.
+
+- Arrivals skip the numbers of the old list, even one whose station has vanished or is in doubt. So `--arrivals-from 5` would give 6 and 8.
+- Spare duplicates stay at the end, after the old list's highest number and the highest arrival.
+- It works with `--choices`, and never changes a lock or a favorite.
+
 ## Settling matches yourself
 If you know better, say so in a file of choices. It's UTF-8 text, with one choice on a line, in any order:
 
@@ -58,7 +69,7 @@ That file has `7 = 8` and `1 = 1`, so nothing is in doubt, and the report has:
 ## How it decides
 - **Matching.** A station is matched by its network and service identifiers. Failing that, it's matched by its name and region, if those leave just one choice in both lists. If only doubtful stations have its name, the report lists them, and none gets its number.
 - **Duplicates.** A station's old numbers choose among its signals in three rounds: the same region, preferring the same name; then the same name in another region; and then any that's left. At each step, the best quality wins. The other signals stay in the list as spares.
-- **Numbers.** A matched station keeps its lowest number, and its others while it has signals for them. Arrivals follow the old list's highest number in the scan's order, and spares follow them.
+- **Numbers.** A matched station keeps its lowest number, and its others while it has signals for them. Arrivals follow the old list's highest number in the scan's order, unless `--arrivals-from` says where they start, and spares follow both.
 - **Locks.** A lock goes to every signal with the station's identifiers or any of its names, and to their duplicates. The exception is another region's edition that has its own identifiers, and that the owner had left unlocked. Even that is locked if a locked station is in doubt, and may have become it.
 
 NOTES.md has the finer rules.
@@ -75,6 +86,8 @@ These are proved of every list that the program saves (src/mover.stet has the cl
 - A matched station is on the lowest old number that leads to it, so no arrival displaces it. It only gives up another when each of its signals is on one of those numbers. The signal on each is one of that station's, though it may be an edition with another name or region.
 - If an old number leads to a station that still has its edition, with its region and name unchanged, the edition only leaves that number for the station's lowest, or for a lower one that had the same region and name. That leaves out a number or a signal that was chosen. For an edition with a blank name, it's only tested.
 - No other signal gets a number from the old list, unless all the other numbers are in use.
+- With `--arrivals-from N`, arrivals count up from N in the scan's order, and skip only the old list's numbers. With or without it, every spare is above the old list's numbers and the arrivals, unless 65,535 is in either the old list or the new one. Telling an arrival from a spare is only tested.
+- `--arrivals-from` never changes which signals are locked, or which are favorites, or their order.
 - A station is in doubt just if it was neither matched nor settled by a choice, and nor was a signal that has its name.
 - A locked station's lock is on every signal of each station that any of its numbers was matched with or led to by a choice, on every signal with the same identifiers, or with a name and region that it had on any of its numbers, and on every signal that it may be if it's in doubt. No locked signal has an unlocked duplicate, and no lock in the scan is lifted.
 - Whatever would be locked without choices is locked with them.
@@ -89,11 +102,11 @@ A blank name, which has nothing but spaces and the invisible characters in NOTES
 That the saved bytes read back as the list is checked on every run, before they're saved.
 
 These are only tested:
-- Reading the file of choices, and which line a refusal names. The proofs start from the choices that were read.
+- Reading `--arrivals-from` and the file of choices, and which line a refusal names. The proofs start from the choices that were read, and from the N that was read.
 - That case, spaces at either end and the encoding of accents make no difference, wherever revision 1's cut falls, and that other names stay apart. The tests write out each spelling by hand, and "Limits" names the exceptions.
 - That invisible characters and the ways to write an i make no difference, short of those limits. So it's only tested that such a station keeps its lock under new identifiers.
 - That a match by name rests on the two stations' own names, and not on a third that the cut makes the same as both.
-- Which duplicate gets a number, apart from your own choices and an edition that's unchanged, and which of the free numbers each arrival gets. Generated lists, with and without choices, are compared with a plain model.
+- Which duplicate gets a number, apart from your own choices and an edition that's unchanged, and just which free number goes to each spare, to an arrival without `--arrivals-from`, or to either once only old numbers are left. Generated lists, with and without choices and `--arrivals-from`, are compared with a plain model.
 - The two file layouts, against files written by hand and by a second writer, and the refusal of damaged files.
 - That the report says what the move did.
 - That a link to an input is seen to be that input, and that a crash or a failing disk leaves no half-written list.

@@ -79,31 +79,43 @@ NOTES.md has the finer rules.
 - On a FAT stick, a power cut can lose the output file, both the new one and any that it was replacing. The old list and the scan are only read, so the move can be run again.
 
 ## What's proved and what's tested
-These are proved of every list that the program saves (src/mover.stet has the claims):
+These are proved of every list that the program saves (src/mover.stet has the claims). The proofs start from the lists, the choices and the N that were read. Reading them is only tested, and so is the report.
+
+**Numbers**
 - No two stations share a channel number.
-- Every choice is obeyed. The very signal that was chosen for a number is on it, and a `none` has vanished. A station's numbers that have no choice go to the same station as its lowest that was given a signal.
-- Among the numbers and stations that the choices leave, a station whose identifiers are still in the scan is matched by them. Any other is matched just if its name and region leave one candidate among the stations whose identifiers are gone or new.
-- A matched station is on the lowest old number that leads to it, so no arrival displaces it. It only gives up another when each of its signals is on one of those numbers. The signal on each is one of that station's, though it may be an edition with another name or region.
-- If an old number leads to a station that still has its edition, with its region and name unchanged, the edition only leaves that number for the station's lowest, or for a lower one that had the same region and name. That leaves out a number or a signal that was chosen. For an edition with a blank name, it's only tested.
+- Every frequency and station of the scan is there, with nothing changed but numbers and locks.
+- A matched station is on its lowest old number, so no arrival displaces it. It only gives up another of its numbers when it has too few signals for them all. Each number that it keeps has one of its signals, though that may be an edition with another name or region.
+- If a matched station still has one of its editions, with the same region and name, that edition keeps its number. It only leaves for the station's lowest number, or for a lower one that had the same region and name. This leaves out a number or a signal that you chose, and is only tested for a blank name.
 - No other signal gets a number from the old list, unless all the other numbers are in use.
 - With `--arrivals-from N`, arrivals count up from N in the scan's order, and skip only the old list's numbers. With or without it, every spare is above the old list's numbers and the arrivals, unless 65,535 is in either the old list or the new one. Telling an arrival from a spare is only tested.
-- `--arrivals-from` never changes which signals are locked, or which are favorites, or their order.
-- A station is in doubt just if it was neither matched nor settled by a choice, and nor was a signal that has its name.
-- A locked station's lock is on every signal of each station that any of its numbers was matched with or led to by a choice, on every signal with the same identifiers, or with a name and region that it had on any of its numbers, and on every signal that it may be if it's in doubt. No locked signal has an unlocked duplicate, and no lock in the scan is lifted.
+
+**Matching**
+- Every choice is obeyed. The very signal that was chosen for a number is on it, and a `none` has vanished. A station's numbers that have no choice go to the same station as its lowest that was given a signal.
+- Of the stations that the choices leave, one whose identifiers are still in the scan is matched by them. An old station whose identifiers are gone is matched with one whose identifiers are new just if they share a name and region, and neither has another such candidate.
+- A channel that's still unmatched, and has no choice, is in doubt just if an unmatched station of the scan has its name.
+
+**Locks**
+- A locked station's lock is on every signal with its identifiers, or with a name and region that it had on any of its numbers. It's also on every signal of a station that it was matched with or that a choice leads it to, and on every signal that it may be if it's in doubt.
+- No locked signal has an unlocked duplicate, and no lock in the scan is lifted.
 - Whatever would be locked without choices is locked with them.
-- Nothing is locked without cause: the locks are exactly those that "How it decides" gives without choices, the scan's own, those on a station that a locked one's numbers lead to or may be, and their duplicates.
-- Each list of favorites has exactly the channels that its members were matched with, once each. Two that both keep their numbers never change places. One whose number is gone leads to its station's lowest, which takes the earliest such place unless the list already had it.
-- Every frequency and station of the scan is there, with nothing changed but numbers and locks.
+- Without choices, the locks are exactly those that "How it decides" gives, the scan's own, and their duplicates. Choices add only the stations that a locked one now leads to or may be, and their duplicates.
 
-It's also proved that two lists which were read are never refused if the scan's revision has each list of favorites that's in use, unless a choice has a number that its list doesn't, or leaves a lowest number empty. And a move reads the files that `--old`, `--scan` and `--choices` name, and saves only to `--out`, after the system has said that this is none of them (src/main.stet).
+**Favorites**
+- Each list of favorites has exactly the channels that its members were matched with, once each. Two that both keep their numbers never change places.
+- A favorite whose number is gone gives its place to its station's lowest number, unless the list already had that number. If several do, the earliest place wins.
+- `--arrivals-from` never changes which signals are favorites, or their order, or which are locked.
 
-A blank name, which has nothing but spaces and the invisible characters in NOTES.md, is never the same as another. For the rest, the proofs stop at the key that a name gets from `plain` (src/names.stet) and Stet's `unicode.name_key`. Names count as the same if they have one key. Between two lists of revision 2, no others do. If either is revision 1, so do names whose first 16 bytes have one key. Which further names the cut makes the same is only tested, so there "matched", "in doubt" and "without cause" are proved of whatever the program takes for the same name.
+**Which names are the same is only partly proved.** Each name is first reduced to a standard spelling, and that step is only tested. It's proved that a blank name is never the same as another, and that other names with one standard spelling are the same. Between two lists of revision 2, no others are.
+
+If either list is revision 1, it's proved that names are also the same if their first 16 bytes have one standard spelling, but not that any two names stay apart. So there the proofs don't rule out a wrong match by name, a needless doubt or lock, or a lock that misses another region's edition. REVIEWS.md has cases of each.
+
+It's also proved that two lists which were read are only refused if the scan's revision lacks a list of favorites that's in use, or if a choice has a number that its list doesn't, or leaves a lowest number empty. And a move reads the files that `--old`, `--scan` and `--choices` name, and saves only to `--out`, after the system has said that this is none of them (src/main.stet). If an option is given twice, only the last counts, so a file that the first one names is neither read nor protected.
 
 That the saved bytes read back as the list is checked on every run, before they're saved.
 
 These are only tested:
-- Reading `--arrivals-from` and the file of choices, and which line a refusal names. The proofs start from the choices that were read, and from the N that was read.
-- That case, spaces at either end and the encoding of accents make no difference, wherever revision 1's cut falls, and that other names stay apart. The tests write out each spelling by hand, and "Limits" names the exceptions.
+- Reading the command line and the file of choices, and which line a refusal names.
+- That case, spaces at either end and the encoding of accents make no difference, wherever revision 1's cut falls, and that other names stay apart. The tests write out each spelling by hand, and "Limits" and REVIEWS.md name the known exceptions.
 - That invisible characters and the ways to write an i make no difference, short of those limits. So it's only tested that such a station keeps its lock under new identifiers.
 - That a match by name rests on the two stations' own names, and not on a third that the cut makes the same as both.
 - Which duplicate gets a number, apart from your own choices and an edition that's unchanged, and just which free number goes to each spare, to an arrival without `--arrivals-from`, or to either once only old numbers are left. Generated lists, with and without choices and `--arrivals-from`, are compared with a plain model.

@@ -49,3 +49,38 @@ Each of these was seen, and could hurt a user, but the rules allow it or are sil
   - Its identifiers and its name both change, as from "After Dark" to "After Dark HD".
   - Its identifiers change, and it meets README.md's limit on the cut. Ordinary Turkish does: "Gece Filmleri Kırmızı" in revision 1, and then "GECE FILMLERI KIRMIZI".
   - It's missing from one scan and back in the next. The second report has no warning.
+
+## 2027-01-09, of 87298e8
+A second look at the same code. Two more bugs, in which an upgrade from revision 1 swaps two editions of a station though nothing changed on the air. Neither loses a lock. Again, none was found between two lists of revision 2.
+
+### What was tried
+- 15,000 random cases with long names in several scripts, in both revisions. Each was moved to a scan with nothing changed, which found the bugs. Then it was moved to a changed scan: once, twice over, with the records shuffled, with one more lock, and with an unrelated station in both lists. Order never mattered, and no lock was lost. The unrelated station moved a number six times, each time with a list of revision 1.
+- Files: names that are long, aren't UTF-8 or have a line break, `..` through a link, dangling links, closed standard streams, one pipe as two inputs, a list joined to itself, a report as the choices, and `--out` changed during the move.
+- A limit on file size, and 60 runs that were sent SIGINT, SIGTERM or SIGKILL at different times. The output was always the earlier file or the whole new one, with nothing left beside it.
+- Six more shapes of 65,535 stations, such as a region for each, or one cut name for all. Long Korean names with a choice took 5 s and 225 MB, and the others under 1 s.
+
+### Bugs
+In both, the old list is revision 1 and the scan is revision 2. Each has the same two signals, with one pair of identifiers and region 0. Channel 5 is a favorite.
+
+Each edition should stay on its number, as it does if both lists are revision 2. NOTES.md's rule 2 never lets an unchanged edition leave for a higher number, and the cut leaves enough of these names to tell which was which. NOTES.md's finer rules on names do lead to what the program did, so they conflict with rule 2 here.
+
+**1. Two editions trade numbers, and the report says that nothing changed.** "Cartoon Network +1" is on 5, and "Cartoon Network" is on 6. Revision 1 keeps "Cartoon Network " of the first, with the space, and the second whole.
+
+The program put "Cartoon Network" on 5 and "Cartoon Network +1" on 6, whichever signal was stronger, so the favorite leads to the other edition. The whole report is "Kept 2 of 2 channels on the same number."
+
+They also trade places between two lists of revision 1 if "Cartoon Network" is the stronger, and from revision 2 to revision 1 if it's the weaker.
+
+**2. Two editions trade numbers, and are reported as renamed.** "Regional Sport North" (quality 50) is on 5, and "Regional Sport Österreich" (quality 90) is on 6. Revision 1 keeps "Regional Sport N" and "Regional Sport ".
+
+The program put Österreich on 5, with the favorite, and North on 6. Its own report takes the names to be different, with "was named Regional Sport N" for 5. It does the same from revision 2 to revision 1.
+
+An unrelated station can set this off. "Regional Sport North" on 5 and a stronger "Regional Sport South" on 6 stay where they are. Add "Regional Sport Österreich" to both lists, with its own identifiers and in region 3, and North and South trade places.
+
+### For the owner to decide
+Each of these was seen, and could hurt a user, but the rules allow it or are silent.
+
+- **Should a renamed station's lock go to other regions under its new name?** "After Dark" (region 1) is locked, keeps its identifiers and becomes "Night Owl". A new "Night Owl" (region 2) with its own identifiers arrives unlocked, though a new "After Dark" there would be locked. README.md says that a lock goes to "any of its names".
+- **Should more spellings count as one name?** Under new identifiers, a locked "Σινεμά" arrives unlocked as "ΣΙΝΕΜΑ", which is how Greek is written in capitals. So does "After Dark" with a no-break space or two spaces in the middle, with U+061C, or with the emphasis marks as U+E086 and U+E087. The report says "was locked" under "Vanished".
+- **Should choosing a spare take the station off its own number?** In README.md's example, `5 = 1` puts Harbor One's spare on the empty 5. Channel 1 is then "Vanished", with no reason given, and leaves the favorites, while its own signal becomes a spare on 23.
+- **May a spare be on channel 1?** The first review asked this, and it does more harm at the next move, when 1 has become the station's lowest number. With "One" on 5 and its weak spare on 1, the same scan gives 1 the strong signal and 5 the weak one, and reports no change. A scan with just one signal takes "One" and its favorite from 5 to 1.
+- **Does it matter that `--out` is only checked at the start?** With the scan coming through a slow pipe, `--out` was made a link to the old list during the wait. The old list was overwritten, and the move reported success. That's against rule 6, but is hard to do by accident.

@@ -126,3 +126,31 @@ test "a number doesn't hand on a lock that it would only have gained" {
   expect locked(known, [station(1, 10, "One", is_locked: true), station(2, 20, "Two")], "1 = 2")
     == [1]
 }
+
+// Moves `locked_name` on 5 in region 1, and `other_name` on 6 in region 2, to a scan that also has
+// the `new` stations. Both lists are revision 1. Returns the new list's numbers that are locked.
+fn locked_beside(locked_name: Str, other_name: Str, new: [Station]) -> List<Int> {
+  known = [
+    station(5, 10, locked_name, region: 1, is_locked: true),
+    station(6, 20, other_name, region: 2),
+  ]
+
+  found = [station(1, 10, locked_name, region: 1), station(2, 20, other_name, region: 2)] + new
+  moved = mover.carry_over(list_of(known, [], :one), list_of(found, [], :one)) catch _ {
+    panic("there are no favorites")
+  }
+
+  moved.list.stations.filter(each => each.is_locked).map(each => Int(each.number)).sorted()
+}
+
+test "an unlocked edition doesn't excuse a name that it may only have been cut from" {
+  (hdr, hd) = ("Sky Sports 1 HDR", "Sky Sports 1 HD")
+  expect locked_beside(hdr, hd, [station(3, 30, hdr, region: 2)]) == [5, 6, 7]
+  expect locked_beside(hdr, hd, []) == [5]
+}
+
+test "an unlocked edition doesn't excuse a name that only a third links it to" {
+  (hdr, hdx) = ("Sky Sports 1 HDR", "Sky Sports 1 HDX")
+  new = [station(3, 30, hdr, region: 2), station(4, 40, "Sky Sports 1 HD", region: 3)]
+  expect locked_beside(hdr, hdx, new).has(7)
+}

@@ -78,6 +78,7 @@ pub fn carry_over(
   claim if succeeds { keeps_locks(previous, result) }
   claim if succeeds { locks_chosen(choices.all, previous, scan, result.list) }
   claim if succeeds { locks_namesakes(previous, result.list) }
+  claim if succeeds { locks_other_editions(previous, result.list) }
   claim if succeeds {
     locks.locks_duplicates(
       previous.stations.map(station => station.is_locked),
@@ -279,13 +280,34 @@ spec fn locks_namesakes(previous: ChannelList, list: ChannelList) -> Bool {
 spec fn locks_namesakes_of(stations: [Station], list: ChannelList, is_cut: Bool) -> Bool {
   every station in stations {
     every now in list.stations {
-      has_its_name = names.are_spelled_alike(station.name, now.name)
-        or (is_cut and names.begin_alike(station.name, now.name))
-      if locks.has_lock(stations, station.ids) and has_its_name and now.region == station.region {
+      if locks.has_lock(stations, station.ids)
+          and are_named_alike(station, now, is_cut)
+          and now.region == station.region {
         now.is_locked
       }
     }
   }
+}
+
+// Nor can it be watched under its name in another region, unless the owner had that very edition,
+// and left it unlocked.
+spec fn locks_other_editions(previous: ChannelList, list: ChannelList) -> Bool {
+  is_cut = previous.revision == :one or list.revision == :one
+  every was in previous.stations {
+    every now in list.stations {
+      if locks.has_lock(previous.stations, was.ids) and are_named_alike(was, now, is_cut) {
+        now.is_locked or any edition in previous.stations {
+          edition.region == now.region
+            and are_named_alike(edition, now, is_cut)
+            and not locks.has_lock(previous.stations, edition.ids)
+        }
+      }
+    }
+  }
+}
+
+spec fn are_named_alike(a: Station, b: Station, is_cut: Bool) -> Bool {
+  names.are_spelled_alike(a.name, b.name) or (is_cut and names.begin_alike(a.name, b.name))
 }
 
 // Whatever the report says that a locked station may be is locked, whichever of its signals had the

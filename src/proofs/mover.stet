@@ -38,6 +38,7 @@ proof fn locks_hold(locked: [Bool], previous: ChannelList, scan: ChannelList, mo
   require identity.are_faithful(move.unaided.known, move.unaided.found, previous, scan)
   require locks.are_enough(locked, previous, scan, move.unaided)
   claim locks_namesakes(previous, move.list)
+  claim locks_other_editions(previous, move.list)
 }
 
 proof fn locks_follow(

@@ -11,6 +11,7 @@ pub data Identity {
   region: u16,
   name: Tag?,        // Allows for revision 1's cut.
   whole_name: Tag?,  // Doesn't.
+  name_start: Tag?,  // Of its first 16 bytes, if either list is revision 1.
   is_open: Bool,
   open_name: Tag?,   // Allows for it among the open stations.
   stray_name: Tag?,  // Allows for it among the region's strays, so that no bystander links two.
@@ -23,6 +24,14 @@ pub type Label = (Tag, u16)
 pub fn Identity.label(self) -> Label? { (try @name, @region) }
 
 fn Identity.stray_label(self) -> Label? { (try @stray_name, @region) }
+
+// Their whole names are alike, or their first 16 bytes are, with no guess about what was cut off.
+pub spec fn are_plainly_alike(a: Identity, b: Identity) -> Bool {
+  a.name is not none
+    and a.name == b.name
+    and (a.whole_name == b.whole_name
+      or (a.name_start is not none and a.name_start == b.name_start))
+}
 
 // The identity of each station of the old list, and of the scan.
 pub data Identities { known: List<Identity>, found: List<Identity> }
@@ -42,6 +51,7 @@ pub spec fn are_faithful(
     and have_names(found, scan.stations, found, scan.stations, is_cut)
     and have_whole_names(known, previous.stations, known, previous.stations)
     and have_whole_names(known, previous.stations, found, scan.stations)
+    and have_name_starts(known, previous.stations, found, scan.stations, is_cut)
     and have_open_names(known, previous.stations, found, scan.stations, is_cut)
     and have_stray_names(known, previous.stations, found, scan.stations, is_cut)
 }
@@ -164,6 +174,31 @@ spec fn have_whole_names(
     }
 }
 
+spec fn have_name_starts(
+  known: [Identity],
+  old_stations: [Station],
+  found: [Identity],
+  new_stations: [Station],
+  is_cut: Bool,
+) -> Bool {
+  known.size == old_stations.size
+    and found.size == new_stations.size
+    and every entry, was in known {
+      every signal, now in found {
+        if is_cut {
+          names.have_starts_tagged(
+            old_stations[entry].name,
+            was.name_start,
+            new_stations[signal].name,
+            now.name_start,
+          )
+        } else {
+          was.name_start is none
+        }
+      }
+    }
+}
+
 pub fn identify(
   previous: ChannelList,
   scan: ChannelList,
@@ -177,6 +212,7 @@ pub fn identify(
   stored = stored_names(previous) + stored_names(scan)
   tags = names.tags(stored, is_cut)
   whole_tags = if is_cut { names.tags(stored, is_cut: false) } else { copy tags }
+  start_tags = if is_cut { names.start_tags(stored) } else { [] }
 
   // The open stations are one group, whatever their regions.
   (old_ids, new_ids) = (open_entries(previous, verdicts), open_signals(scan, verdicts))
@@ -195,6 +231,7 @@ pub fn identify(
       region: stations[at].region,
       name: tags[at],
       whole_name: whole_tags[at],
+      name_start: if is_cut { start_tags[at] } else { none },
       is_open: open[at] is not none,
       open_name: open_tags[at],
       stray_name: stray_tags[at],

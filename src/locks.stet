@@ -59,8 +59,11 @@ spec fn hands_on(was: Identity, known: [Identity], found: [Identity], now: Ident
     or matching.may_be(known, was, found, now)
 }
 
-spec fn has_edition(known: [Identity], now: Identity) -> Bool {
-  any was in known { was.name == now.name and was.region == now.region }
+// This takes a lock away, so it's not enough that the cut may hide a difference between the names.
+pub spec fn has_edition(known: [Identity], now: Identity) -> Bool {
+  any was in known {
+    was.region == now.region and identity.are_plainly_alike(was, now)
+  }
 }
 
 // These locks cover the scan's own, those that are inherited, and all their duplicates.
@@ -291,7 +294,9 @@ type OldLocks {
   signals: Set<Size> = Set(),
   names: Set<Tag> = Set(),
   labels: Set<Label> = Set(),
-  unlocked_labels: Set<Label> = Set(),
+  // The label of each edition that was left unlocked, with its whole name, and with its start.
+  unlocked_names: Set<(Label, Tag?)> = Set(),
+  unlocked_starts: Set<(Label, Tag?)> = Set(),
 }
 
 // These are the marks of the first `count` entries, and of no others.
@@ -316,9 +321,19 @@ spec fn OldLocks.remember(
       @labels.has(label)
         == any at in 0..count { @ids.has(known[at].ids) and known[at].label() == label }
     })
-    and every label: Label {
-      @unlocked_labels.has(label)
-        == any at in 0..count { not @ids.has(known[at].ids) and known[at].label() == label }
+    and (every name: (Label, Tag?) {
+      @unlocked_names.has(name) == any at in 0..count {
+        not @ids.has(known[at].ids)
+          and known[at].label() == name.0
+          and known[at].whole_name == name.1
+      }
+    })
+    and every start: (Label, Tag?) {
+      @unlocked_starts.has(start) == any at in 0..count {
+        not @ids.has(known[at].ids)
+          and known[at].label() == start.0
+          and known[at].name_start == start.1
+      }
     }
 }
 
@@ -336,7 +351,9 @@ fn OldLocks.new(previous: ChannelList, known: [Identity], fates: [Fate]) -> OldL
       locks.names.add(each.name else continue)
       locks.labels.add(each.label() else continue)
     } else {
-      locks.unlocked_labels.add(each.label() else continue)
+      label = each.label() else continue
+      locks.unlocked_names.add((label, each.whole_name))
+      locks.unlocked_starts.add((label, each.name_start))
     }
   }
 
@@ -348,7 +365,9 @@ fn OldLocks.cover(self, signal: Size, found: Identity) -> Bool {
   label = found.label() else return false
 
   // Another region's edition is locked too, unless the owner had it and left it unlocked.
-  @labels.has(label) or (@names.has(label.0) and not @unlocked_labels.has(label))
+  is_excused = @unlocked_names.has((label, found.whole_name))
+    or (found.name_start is not none and @unlocked_starts.has((label, found.name_start)))
+  @labels.has(label) or (@names.has(label.0) and not is_excused)
 }
 
 spec fn OldLocks.is_suspect(self, signal: Size, known: [Identity], doubts: [Doubt]) -> Bool {

@@ -149,6 +149,16 @@ test "an unlocked edition doesn't excuse a name that it may only have been cut f
   expect locked_beside(hdr, hd, []) == [5]
 }
 
+test "an unlocked edition still excuses a name whose first 16 bytes are alike" {
+  known = [
+    station(5, 10, "Northern Sports ", region: 1, is_locked: true),
+    station(6, 20, "Northern Sports ", region: 2),
+  ]
+
+  scan = list_of([station(1, each(u16(20), 21), "NORTHERN SPORTS 1", region: 2)])
+  expect not mover.carry_over(list_of(known, [], :one), scan).list.stations[0].is_locked
+}
+
 test "an unlocked edition doesn't excuse a name that only a third links it to" {
   (hdr, hdx) = ("Sky Sports 1 HDR", "Sky Sports 1 HDX")
   new = [station(3, 30, hdr, region: 2), station(4, 40, "Sky Sports 1 HD", region: 3)]

@@ -21,6 +21,7 @@ type World {
   found: List<Station>,
   groups: List<List<Text>>,  // Each holds the spellings of one name.
   links: List<(Ids, Ids)>,
+  name_bytes: Size,  // How much of a name both lists have room for.
 }
 
 const invisible = "\u{86}\u{87}\u{ad}\u{200b}\u{200c}\u{200d}\u{200e}\u{200f}\u{2060}\u{feff}"
@@ -56,12 +57,16 @@ fn Spelling.may_be(self, other: Spelling) -> Bool {
     or @continued.any(longer => other.whole.starts_with(longer) or other.continued.has(longer))
 }
 
+fn shared_name_bytes(previous: ChannelList, scan: ChannelList) -> Size {
+  if previous.revision == :one or scan.revision == :one { 16 } else { 255 }
+}
+
 fn name_groups(
   previous: ChannelList,
   scan: ChannelList,
   counts: fn(Station) -> Bool,
 ) -> List<List<Text>> {
-  name_bytes = if previous.revision == :one or scan.revision == :one { 16 } else { 255 }
+  name_bytes = shared_name_bytes(previous, scan)
   var spellings = Map<(Text, Revision), Spelling>()
   for list in [previous, scan] {
     for each in list.stations.filter(counts) {
@@ -134,8 +139,15 @@ fn World.may_have_become(self, was: Station, now: Station) -> Bool {
   @same_name(was, now) and @successor(was.ids) is none and not @is_recognized(now)
 }
 
+// Their whole names are alike, or their first 16 bytes are.
+fn World.plainly_alike(self, a: Station, b: Station) -> Bool {
+  start = whole_name(a.name.first_bytes(@name_bytes))
+  whole_name(a.name) == whole_name(b.name)
+    or (not start.is_empty() and start == whole_name(b.name.first_bytes(@name_bytes)))
+}
+
 fn World.inherits_lock(self, now: Station) -> Bool {
-  is_new_edition = not @known.any(was => @same_label(was, now))
+  is_new_edition = not @known.any(was => was.region == now.region and @plainly_alike(was, now))
   @known.filter(was => @known.any(each => each.ids == was.ids and each.is_locked)).any(was => {
     @successor(was.ids) == now.ids
       or @same_label(was, now)
@@ -150,6 +162,7 @@ fn World.new(previous: ChannelList, scan: ChannelList) -> World {
     found: scan.stations.sorted_by(each => each.number),
     groups: name_groups(previous, scan, _ => true),
     links: name_links(previous, scan),
+    name_bytes: shared_name_bytes(previous, scan),
   }
 }
 

@@ -4,7 +4,7 @@ part proofs/mover
 import ./channels { ChannelList, Ids, Number, Station }
 import ./choices { Choice, Choices }
 import ./favorites
-import ./identity
+import ./identity { Identity }
 import ./locks
 import ./matching { Matching }
 import ./names
@@ -78,7 +78,7 @@ pub fn carry_over(
   claim if succeeds { keeps_locks(previous, result) }
   claim if succeeds { locks_chosen(choices.all, previous, scan, result.list) }
   claim if succeeds { locks_namesakes(previous, result.list) }
-  claim if succeeds { locks_other_editions(previous, result.list) }
+  claim if succeeds { locks_other_editions(previous, scan, result.list) }
   claim if succeeds {
     locks.locks_duplicates(
       previous.stations.map(station => station.is_locked),
@@ -125,6 +125,7 @@ pub fn carry_over(
   move = Move { list: scan.arranged(numbers, locked, carried), matches, unaided }
   proof others_stay(choices.all, previous, scan, move)
   proof locks_hold(locked, previous, scan, move)
+  proof editions_are_locked(locked, previous, scan, move)
   proof locks_follow(choices.all, locked, previous, scan, move)
   move
 }
@@ -291,16 +292,20 @@ spec fn locks_namesakes_of(stations: [Station], list: ChannelList, is_cut: Bool)
 
 // Nor can it be watched under its name in another region, unless the owner had that very edition,
 // and left it unlocked.
-spec fn locks_other_editions(previous: ChannelList, list: ChannelList) -> Bool {
-  is_cut = previous.revision == :one or list.revision == :one
-  every was in previous.stations {
-    every now in list.stations {
-      if locks.has_lock(previous.stations, was.ids) and are_named_alike(was, now, is_cut) {
-        now.is_locked or any edition in previous.stations {
-          edition.region == now.region
-            and are_named_alike(edition, now, is_cut)
-            and not locks.has_lock(previous.stations, edition.ids)
-        }
+spec fn locks_other_editions(previous: ChannelList, scan: ChannelList, list: ChannelList) -> Bool {
+  is_cut = previous.revision == :one or scan.revision == :one
+  every now in list.stations { now.is_locked or is_excused(now, previous.stations, is_cut) }
+}
+
+spec fn is_excused(now: Station, old_stations: [Station], is_cut: Bool) -> Bool {
+  opaque
+
+  every was in old_stations {
+    if locks.has_lock(old_stations, was.ids) and are_named_alike(was, now, is_cut) {
+      any edition in old_stations {
+        edition.region == now.region
+          and are_named_alike(edition, now, is_cut)
+          and not locks.has_lock(old_stations, edition.ids)
       }
     }
   }

@@ -74,6 +74,22 @@ pub fn tags(names: [Stored], is_cut: Bool) -> List<Tag?> {
   List.filled_by(names.size, at => if keys[at].is_empty() { none } else { roots[at] })
 }
 
+// Returns a tag for each name's first 16 bytes, or none if they're blank.
+pub fn start_tags(names: [Stored]) -> List<Tag?> {
+  claim result.size == names.size
+  claim every a in 0..names.size {
+    every b in 0..names.size {
+      have_starts_tagged(names[a].text, result[a], names[b].text, result[b])
+    }
+  }
+
+  tags(names.map(name => Stored { ..name, text: name.text.first_bytes(cut_bytes) }), is_cut: false)
+}
+
+pub spec fn have_starts_tagged(a: Str, a_tag: Tag?, b: Str, b_tag: Tag?) -> Bool {
+  are_tagged_rightly(a.first_bytes(16), a_tag, b.first_bytes(16), b_tag, is_cut: false)
+}
+
 // Like `tags`, but each name is only judged by the others of its group, and its tag only means
 // something there. A name that's in no group gets none.
 pub fn tags_by_group(names: [Stored], groups: [u16?], is_cut: Bool) -> List<Tag?> {

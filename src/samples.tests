@@ -50,6 +50,8 @@ pub table Name | text: Str {
   kids         | "Kids"
   long_one     | "Northern Sports 1"
   long_two     | "Northern Sports 2"
+  short        | "Northern Sports"
+  full         | "Northern Sportsa"
   accented     | "Télévision d'été"
   apart        | "Te\u{301}le\u{301}vision d'e\u{301}te\u{301}"
   capitals     | " TÉLÉVISION D'ÉTÉ "

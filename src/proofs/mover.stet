@@ -38,7 +38,65 @@ proof fn locks_hold(locked: [Bool], previous: ChannelList, scan: ChannelList, mo
   require identity.are_faithful(move.unaided.known, move.unaided.found, previous, scan)
   require locks.are_enough(locked, previous, scan, move.unaided)
   claim locks_namesakes(previous, move.list)
-  claim locks_other_editions(previous, move.list)
+}
+
+proof fn editions_are_locked(locked: [Bool], previous: ChannelList, scan: ChannelList, move: Move) {
+  require has_every_signal(move.list, scan) and has_locks(move.list, locked)
+  require identity.are_faithful(move.unaided.known, move.unaided.found, previous, scan)
+  require locks.are_enough(locked, previous, scan, move.unaided)
+  claim locks_other_editions(previous, scan, move.list)
+
+  (known, found) = (move.unaided.known, move.unaided.found)
+  is_cut = previous.revision == :one or scan.revision == :one
+  prove every signal, now in move.list.stations {
+    now.is_locked or is_excused(now, previous.stations, is_cut)
+  } by {
+    prove signal < found.size
+      and now.region == found[signal].region
+      and now.is_locked == locked[signal]
+    prove every entry, was in known {
+      are_named_alike(previous.stations[entry], now, is_cut)
+        == identity.are_plainly_alike(was, found[signal])
+    } by {
+      tags_tell(previous.stations[entry], was, now, found[signal], is_cut)
+    }
+
+    unlocked_is_excused(previous.stations, known, now, found[signal], is_cut)
+  }
+}
+
+proof fn unlocked_is_excused(
+  stations: [Station],
+  known: [Identity],
+  now: Station,
+  found: Identity,
+  is_cut: Bool,
+) {
+  require identity.have_ids_and_regions(known, stations) and now.region == found.region
+  require every entry, was in known {
+    are_named_alike(stations[entry], now, is_cut) == identity.are_plainly_alike(was, found)
+  }
+
+  require now.is_locked or every was in known {
+    if locks.has_lock(stations, was.ids) and identity.are_plainly_alike(was, found) {
+      was.region != found.region and locks.has_edition(known, found)
+    }
+  }
+
+  claim now.is_locked or is_excused(now, stations, is_cut)
+}
+
+proof fn tags_tell(a: Station, was: Identity, b: Station, now: Identity, is_cut: Bool) {
+  require names.are_tagged_rightly(a.name, was.name, b.name, now.name, is_cut)
+  require names.are_tagged_rightly(a.name, was.whole_name, a.name, was.whole_name, is_cut: false)
+  require names.are_tagged_rightly(a.name, was.whole_name, b.name, now.whole_name, is_cut: false)
+  require if is_cut {
+    names.have_starts_tagged(a.name, was.name_start, b.name, now.name_start)
+  } else {
+    was.name_start is none
+  }
+
+  claim are_named_alike(a, b, is_cut) == identity.are_plainly_alike(was, now)
 }
 
 proof fn locks_follow(

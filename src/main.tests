@@ -124,6 +124,41 @@ test "neither input is ever overwritten" with scenarios {
   })
 }
 
+fn given_twice(option: Str) -> CommandResult {
+  CommandResult { exit_code: 2, stderr: "chanmove: {option} was given twice\n" }
+}
+
+test "a second --old doesn't let --out overwrite the first" with scenarios {
+  with_tool(() => {
+    expect run_command("move --old notes --old old --scan scan --out notes") == given_twice("--old")
+    expect read_file_bytes("notes") == copy "not a list".bytes
+  })
+}
+
+// None of these files is there, so an attempt to read one would give another message.
+test "any option that's given twice is refused by its long name" with scenarios {
+  (option, again) = each(
+    ("--old", "--old a"),
+    ("--old", "--old=x"),
+    ("--scan", "--scan b"),
+    ("--scan", "--scan x"),
+    ("--out", "--out new"),
+    ("--out", "-o new"),
+    ("--out", "-ox"),
+    ("--choices", "--choices c"),
+    ("--choices", "--choices x"),
+    ("--arrivals-from", "--arrivals-from 7"),
+    ("--arrivals-from", "--arrivals-from 8"),
+  )
+
+  options = "--old a --scan b {each("--out", "-o")} new --choices c --arrivals-from 7"
+  with_tool(() => {
+    expect run_command("move {options} {again}") == given_twice(option)
+    expect run_command("move {again} {options}") == given_twice(option)
+    expect read_file_bytes("new") is none and read_file_bytes("x") is none
+  })
+}
+
 test "a move that's refused writes nothing" with scenarios {
   with_tool(() => {
     expect run_command("move --old notes --scan scan --out new").exit_code == 1

@@ -14,6 +14,7 @@
 8. A choice never unlocks anything, and a station that I locked is locked wherever my choices lead it.
 9. With no choices, or a file that has none, the new list is the one that the other rules give.
 10. `--arrivals-from` never changes which signals are locked, or which are favorites.
+11. No option or choice of mine is silently dropped.
 
 ## Other rules
 - For choosing a signal, a duplicate is one with the same identifiers. For a lock, it's also one with the same name and region, since a lock too many costs a PIN and a lock too few doesn't protect a child.
@@ -38,6 +39,7 @@
 - `--arrivals-from` takes a number with or without leading zeros, but with no sign or spaces.
 - A vanished station isn't in the new list, so its lock isn't remembered if it comes back in a later scan. The report says that it was locked.
 - A move from revision 2 to revision 1 is refused if favorites E to H still have a matched station.
+- An option of `move` that's given twice, even with the same value, is a wrong command line. No file is read or written, and the message gives the option's long name. `-o` and `--out` are one option.
 - `--out` replaces an existing file, unless that's the old list, the scan or the choices.
 
 ## Rules for choices

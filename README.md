@@ -109,12 +109,12 @@ These are proved of every list that the program saves (src/mover.stet has the cl
 
 If either list is revision 1, it's proved that names are also the same if their first 16 bytes have one standard spelling, but not that any two names stay apart. So there the proofs don't rule out a wrong match by name, a needless doubt or lock, or a lock that misses another region's edition. REVIEWS.md has cases of each.
 
-It's also proved that two lists which were read are only refused if the scan's revision lacks a list of favorites that's in use, or if a choice has a number that its list doesn't, or leaves a lowest number empty. And a move reads the files that `--old`, `--scan` and `--choices` name, and saves only to `--out`, after the system has said that this is none of them (src/main.stet). If an option is given twice, only the last counts, so a file that the first one names is neither read nor protected.
+It's also proved that two lists which were read are only refused if the scan's revision lacks a list of favorites that's in use, or if a choice has a number that its list doesn't, or leaves a lowest number empty. And a move reads the files that `--old`, `--scan` and `--choices` name, and saves only to `--out`, after the system has said that this is none of them (src/main.stet).
 
 That the saved bytes read back as the list is checked on every run, before they're saved.
 
 These are only tested:
-- Reading the command line and the file of choices, and which line a refusal names.
+- Reading the command line, in which no option may be given twice, and the file of choices, and which line a refusal names.
 - That case, spaces at either end and the encoding of accents make no difference, wherever revision 1's cut falls, and that other names stay apart. The tests write out each spelling by hand, and "Limits" and REVIEWS.md name the known exceptions.
 - That invisible characters and the ways to write an i make no difference, short of those limits. So it's only tested that such a station keeps its lock under new identifiers.
 - That a match by name rests on the two stations' own names, and not on a third that the cut makes the same as both.

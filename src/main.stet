@@ -186,7 +186,7 @@ fn run(command: Command) {
 }
 
 fn main() -> u8 {
-  command = cli.read<Command>("chanmove") catch e { return cli.report(e) }
+  command = cli.read<Command>("chanmove", reject_repeats: true) catch e { return cli.report(e) }
   run(command) catch failure {
     return io.report(failure.trouble.exit_code, "chanmove: {system.unquoted_line(failure.message)}")
   }

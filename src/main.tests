@@ -125,7 +125,7 @@ test "neither input is ever overwritten" with scenarios {
 }
 
 fn given_twice(option: Str) -> CommandResult {
-  CommandResult { exit_code: 2, stderr: "chanmove: {option} was given twice\n" }
+  CommandResult { exit_code: 2, stderr: "chanmove: {option} was given twice (see --help)\n" }
 }
 
 test "a second --old doesn't let --out overwrite the first" with scenarios {

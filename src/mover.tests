@@ -1,3 +1,4 @@
+import ./channels { Revision }
 import ./matching { Fate }
 import ./model
 import ./report
@@ -105,6 +106,43 @@ test "the owner's region comes before the same name in another" {
   expect moved.list == list_of([Station { ..local, number: 5 }, Station { ..north, number: 6 }])
   expect report.describe(previous, scan, moved)
     .ends_with("Spare duplicates:\n  6  One North  region 11  scan 1\n")
+}
+
+// Each list holds as much of a name as its revision has room for, and the first is a favorite.
+fn stored_in(revision: Revision, stations: [Station]) -> ChannelList {
+  cut = stations.map(each => Station { ..each, name: each.name.first_bytes(revision.name_bytes) })
+  list_of(cut, [[stations[0].number]], revision)
+}
+
+// Moves to a scan that found the same signals, and numbered them the other way round.
+fn expect_no_change(stations: [Station], from: Revision, to: Revision) {
+  rescan = stations.map(each => Station { ..each, number: channels.max_number + 1 - each.number })
+  (previous, scan) = (stored_in(from, stations), stored_in(to, rescan))
+  moved = carry_over(previous, scan)
+  expect moved.list == stored_in(to, stations)
+  expect report.describe(previous, scan, moved)
+    == "Kept {stations.size} of {stations.size} channels on the same number.\n"
+}
+
+test "editions that revision 1 stores differently keep their numbers" {
+  (first, second) = each(
+    ("Cartoon Network +1", "Cartoon Network"),
+    ("Regional Sport North", "Regional Sport Österreich"),
+  )
+
+  (on_5, on_6) = each((weak, strong), (strong, weak))
+  stations = [station(5, 10, first, on: on_5), station(6, 10, second, on: on_6)]
+  expect_no_change(stations, each(Revision.all), each(Revision.all))
+}
+
+test "an unrelated station doesn't make two editions trade numbers" {
+  stations = [
+    station(5, 10, "Regional Sport North", on: weak),
+    station(6, 10, "Regional Sport South", on: strong),
+    station(9, 90, "Regional Sport Österreich", region: 3),
+  ]
+
+  expect_no_change(stations, each(Revision.all), each(Revision.all))
 }
 
 test "a favorite on a duplicate that's gone doesn't move one that's kept" {

@@ -307,3 +307,55 @@ test "new region codes leave each name on its number" (sketch: StationSketch) {
 fn names_by_number(list: ChannelList) -> Map<Int, Text> {
   Map.of(list.stations, each => (Int(each.number), model.whole_name(each.name)))
 }
+
+// Editions' names begin alike, and part ways somewhere around revision 1's cut.
+table Piece | text: Str {
+  space     | " "
+  letter    | "N"
+  other     | "S"
+  digit     | "1"
+  accented  | "Ö"
+  apart     | "O\u{308}"
+  emphasis  | "\u{86}"
+  emoji     | "📺"
+}
+
+type Pieces = List<Piece> where it.size <= 4
+type StemSize = Int where 11 <= it <= 15
+
+data LongEdition {
+  is_indented: Bool,
+  ending: Pieces,
+  region: samples.Region,
+  on: samples.Band,
+  is_new: Bool,  // The old list didn't have it.
+}
+
+type LongEditions = List<LongEdition> where it.size <= 8
+
+test "an unchanged edition keeps its number, wherever the lists can tell which it is" (
+  stem_size: StemSize,
+  editions: LongEditions,
+) {
+  (from, to) = each((Revision.one, Revision.two), (:one, :one), (:two, :one))
+  region_shift = each(u16(0), 10)
+  var known: List<Station> = [station(99, 90, "Other")], found = copy known
+  for at, each in editions {
+    indent = if each.is_indented { " " } else { "" }
+    name = "{indent}{"x".repeat(stem_size)}{each.ending.map(piece => piece.text).join("")}"
+    if not each.is_new { known.push(station(1 + at, 10, name, each.region, each.on)) }
+    found.push(station(20 - at, 10, name, each.region + region_shift, each.on))
+  }
+
+  scan = stored_in(to, found)
+  moved = carry_over(stored_in(from, known), scan).list
+  for was in known {
+    heir = moved.stations.find_where(each => each.number == was.number) else panic("it's kept")
+    now = found.first_where(each => each.number == scan.stations[heir].number)
+      else panic("it was found")
+
+    // These are the names on the air, before any cut.
+    expect model.whole_name(now.name) == model.whole_name(was.name)
+      or now.name.first_bytes(16) == was.name.first_bytes(16)
+  }
+}

@@ -5,7 +5,7 @@
 
 ## Rules that must always hold
 1. No two stations share a channel number.
-2. A station that was matched always keeps its lowest number, and no new arrival takes it. Unless I chose otherwise, an edition that's still on the air, with its region and name unchanged, only leaves my number for that lowest one, or for a lower number that had the same region and name. Old numbers that lead to one scanned station count as one station, so choices can split a station or join two.
+2. A station that was matched always keeps its lowest number, and no new arrival takes it. Unless I chose otherwise, an edition that's still on the air, with its region and name unchanged, keeps my number wherever the lists can tell which it is. It only leaves for that lowest one, for a lower number that had the same region and name, or for one whose name revision 1 stores alike. Old numbers that lead to one scanned station count as one station, so choices can split a station or join two.
 3. A station that I locked is still locked, on every signal that carries it. That holds when its name differs only in the ways that the rules below ignore, short of README.md's limit on revision 1's cut.
 4. Two favorites that both keep their numbers never change places, and no matched station leaves a list of favorites.
 5. Every station that the scan found is in the new list, tuned as the scan found it.
@@ -28,7 +28,8 @@
 - Such names share a lock even where their identifiers differ. If "Northern Sports 1" was locked in revision 1, "Northern Sports 2" is locked too, even if the owner had left it unlocked.
 - An edition that the owner left unlocked only excuses a signal from a lock if their whole names are alike, or, where either list is revision 1, their first 16 bytes. It isn't enough that one may have been cut from the other, or that a third name links them, even if that costs a lock too many.
 - No further guess is made about the cut for the sake of an invisible character, an İ or an ı.
-- A duplicate with the very same name comes before one whose name is only the same because of the cut. Two blank names count as the same there, but only within the owner's region. Between duplicates that are otherwise equal, the one with the lower number in the scan is chosen.
+- If either list is revision 1, the choice among duplicates goes first by what revision 1 keeps of their names, in the owner's region and again in others. For names of 13 bytes or more, which may have been cut, only case is ignored there: a space, an invisible character or the encoding of an accent tells two editions apart.
+- Among duplicates that revision 1 stores alike, and then among the rest, one with the very same name comes before one whose name is only the same because of the cut. Two blank names count as the same there, but only within the owner's region. Between duplicates that are otherwise equal, the one with the lower number in the scan is chosen.
 - A station's signals are shared among all of its old numbers, in the steps that README.md gives. At each step the lowest number chooses first. Numbers that are left empty are reported as duplicates that are gone.
 - If a station's lowest number ends up empty, it takes the signal that it would have chosen as the station's only number. The number that had that signal is then gone, and no other moves.
 - A favorite whose number is kept holds its own place. One whose number is gone moves to its station's lowest number if that list didn't already have that number, and is otherwise dropped. If several move to one number, the earliest place wins.

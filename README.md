@@ -68,7 +68,7 @@ That file has `7 = 8` and `1 = 1`, so nothing is in doubt, and the report has:
 
 ## How it decides
 - **Matching.** A station is matched by its network and service identifiers. Failing that, it's matched by its name and region, if those leave just one choice in both lists. If only doubtful stations have its name, the report lists them, and none gets its number.
-- **Duplicates.** A station's old numbers choose among its signals in three rounds: the same region, preferring the same name; then the same name in another region; and then any that's left. At each step, the best quality wins. The other signals stay in the list as spares.
+- **Duplicates.** A station's old numbers choose among its signals in three rounds: the same region, preferring the same name; then the same name in another region; and then any that's left. If either list is revision 1, a name that it stores alike comes first, where even a space before the cut counts. At each step, the best quality wins. The other signals stay in the list as spares.
 - **Numbers.** A matched station keeps its lowest number, and its others while it has signals for them. Arrivals follow the old list's highest number in the scan's order, unless `--arrivals-from` says where they start, and spares follow both.
 - **Locks.** A lock goes to every signal with the station's identifiers or any of its names, and to their duplicates. The exception is another region's edition that has its own identifiers, and that the owner had left unlocked. Even that is locked if a locked station is in doubt, and may have become it.
 
@@ -86,6 +86,7 @@ These are proved of every list that the program saves (src/mover.stet has the cl
 - Every frequency and station of the scan is there, with nothing changed but numbers and locks.
 - A matched station is on its lowest old number, so no arrival displaces it. It only gives up another of its numbers when it has too few signals for them all. Each number that it keeps has one of its signals, though that may be an edition with another name or region.
 - If a matched station still has one of its editions, with the same region and name, that edition keeps its number. It only leaves for the station's lowest number, or for a lower one that had the same region and name. This leaves out a number or a signal that you chose, and is only tested for a blank name.
+- If either list is revision 1, that holds for an edition whose name it stores alike, which outranks one that's only the same once spaces and spelling are ignored. Of two numbers that it stores alike, the one with the signal's whole name comes first, and then the lower.
 - No other signal gets a number from the old list, unless all the other numbers are in use.
 - With `--arrivals-from N`, arrivals count up from N in the scan's order, and skip only the old list's numbers. With or without it, every spare is above the old list's numbers and the arrivals, unless 65,535 is in either the old list or the new one. Telling an arrival from a spare is only tested.
 

@@ -12,6 +12,7 @@ pub data Identity {
   name: Tag?,        // Allows for revision 1's cut.
   whole_name: Tag?,  // Doesn't.
   name_start: Tag?,  // Of its first 16 bytes, if either list is revision 1.
+  cut_name: Tag?,    // Of those very bytes but for case, if it's long enough to have been cut.
   is_open: Bool,
   open_name: Tag?,   // Allows for it among the open stations.
   stray_name: Tag?,  // Allows for it among the region's strays, so that no bystander links two.
@@ -52,6 +53,7 @@ pub spec fn are_faithful(
     and have_whole_names(known, previous.stations, known, previous.stations)
     and have_whole_names(known, previous.stations, found, scan.stations)
     and have_name_starts(known, previous.stations, found, scan.stations, is_cut)
+    and have_cut_names(known, previous.stations, found, scan.stations, is_cut)
     and have_open_names(known, previous.stations, found, scan.stations, is_cut)
     and have_stray_names(known, previous.stations, found, scan.stations, is_cut)
 }
@@ -199,6 +201,33 @@ spec fn have_name_starts(
     }
 }
 
+spec fn have_cut_names(
+  known: [Identity],
+  old_stations: [Station],
+  found: [Identity],
+  new_stations: [Station],
+  is_cut: Bool,
+) -> Bool {
+  opaque
+
+  known.size == old_stations.size
+    and found.size == new_stations.size
+    and every entry, was in known {
+      every signal, now in found {
+        if is_cut {
+          names.have_cuts_tagged(
+            old_stations[entry].name,
+            was.cut_name,
+            new_stations[signal].name,
+            now.cut_name,
+          )
+        } else {
+          was.cut_name is none and now.cut_name is none
+        }
+      }
+    }
+}
+
 pub fn identify(
   previous: ChannelList,
   scan: ChannelList,
@@ -213,6 +242,7 @@ pub fn identify(
   tags = names.tags(stored, is_cut)
   whole_tags = if is_cut { names.tags(stored, is_cut: false) } else { copy tags }
   start_tags = if is_cut { names.start_tags(stored) } else { [] }
+  cut_tags = if is_cut { names.cut_tags(stored) } else { [] }
 
   // The open stations are one group, whatever their regions.
   (old_ids, new_ids) = (open_entries(previous, verdicts), open_signals(scan, verdicts))
@@ -232,6 +262,7 @@ pub fn identify(
       name: tags[at],
       whole_name: whole_tags[at],
       name_start: if is_cut { start_tags[at] } else { none },
+      cut_name: if is_cut { cut_tags[at] } else { none },
       is_open: open[at] is not none,
       open_name: open_tags[at],
       stray_name: stray_tags[at],

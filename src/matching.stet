@@ -120,13 +120,22 @@ pub spec fn merges_into_lowest(previous: ChannelList, leads: [Ids?], fates: [Fat
   }
 }
 
-spec fn are_one_edition(a: Identity, b: Identity) -> Bool {
-  a.region == b.region and a.whole_name == b.whole_name
+// How surely two are one edition, from 0 to 3. What revision 1 keeps of the names counts for more
+// than the whole names, since a name that was cut can read like another edition's. Between two
+// lists of revision 2, this is 3 for the same region and name, and otherwise 0.
+spec fn closeness(a: Identity, b: Identity) -> Int {
+  if a.region != b.region { return 0 }
+  if a.whole_name == b.whole_name {
+    return if a.cut_name == b.cut_name { 3 } else { 1 }
+  }
+
+  if a.cut_name is not none and a.cut_name == b.cut_name { 2 } else { 0 }
 }
 
 // If an entry's edition is still on the air, the entry leads to it, on its own number or its
-// station's lowest. The exception is when lower numbers had that edition too, and lead to each of
-// its signals. This leaves out the numbers and signals that were chosen.
+// station's lowest. The exception is when each of its signals went to a number that's more surely
+// that edition, or to a lower one that's as sure. This leaves out the numbers and signals that were
+// chosen.
 pub spec fn keeps_editions(
   previous: ChannelList,
   known: [Identity],
@@ -141,17 +150,18 @@ pub spec fn keeps_editions(
     and every entry, was in known {
       every signal, now in found {
         if leads[entry] == now.ids
-            and are_one_edition(was, now)
+            and closeness(was, now) > 0
             and verdicts.get(entry) is not some(:given(_))
             and not is_given(signal, verdicts) {
           (fates[entry].signal() is some(heir)
               and heir < found.size
-              and are_one_edition(was, found[heir]))
-            or any lower, other in known {
-              fates[lower].signal() == signal
-                and leads[lower] == leads[entry]
-                and are_one_edition(was, other)
-                and previous.stations[lower].number < previous.stations[entry].number
+              and closeness(was, found[heir]) >= closeness(was, now))
+            or any rival, other in known {
+              fates[rival].signal() == signal
+                and leads[rival] == leads[entry]
+                and (closeness(other, now) > closeness(was, now)
+                  or (closeness(other, now) == closeness(was, now)
+                    and previous.stations[rival].number < previous.stations[entry].number))
             }
         }
       }
@@ -291,19 +301,35 @@ pub fn match_lists(
 
 // How much a duplicate has in common with an entry, from the most to the least. The region counts
 // for more than the quality, since another region's edition has other programs.
-type Likeness = whole_name_and_region | name_and_region | region | whole_name | name | station
+type Likeness =
+  | both_names_and_region  // The cut name and the whole name.
+  | cut_name_and_region
+  | whole_name_and_region
+  | name_and_region
+  | region
+  | both_names
+  | cut_name
+  | whole_name
+  | name
+  | station
 
-type Traits = (Ids, u16?, Tag?)
+// A station, a region, a cut name and a name.
+type Traits = (Ids, u16?, Tag?, Tag?)
 
-// Returns none if this likeness goes by the name alone, and the name is blank.
+// Returns none if this likeness goes by the name alone, and the name is blank, or if it goes by a
+// cut name that isn't there.
 fn Likeness.traits(self, station: Ids, each: Identity) -> Traits? {
   match self {
-    :whole_name_and_region => (station, each.region, each.whole_name)
-    :name_and_region => (station, each.region, each.name)
-    :region => (station, each.region, none)
-    :whole_name => (station, none, some(try each.whole_name))
-    :name => (station, none, some(try each.name))
-    :station => (station, none, none)
+    :both_names_and_region => (station, each.region, each.cut_name, each.whole_name)
+    :cut_name_and_region => (station, each.region, some(try each.cut_name), none)
+    :whole_name_and_region => (station, each.region, none, each.whole_name)
+    :name_and_region => (station, each.region, none, each.name)
+    :region => (station, each.region, none, none)
+    :both_names => (station, none, each.cut_name, some(try each.whole_name))
+    :cut_name => (station, none, some(try each.cut_name), some(try each.name))
+    :whole_name => (station, none, none, some(try each.whole_name))
+    :name => (station, none, none, some(try each.name))
+    :station => (station, none, none, none)
   }
 }
 
@@ -340,19 +366,58 @@ spec fn Matcher.leaves_none_waiting(self, claimants: [Size], heirs: [Size?]) -> 
   }
 }
 
-// A claimant has a signal with this likeness, unless each went to an earlier one that has it too.
+// A claimant only goes without if each signal with this likeness was taken `before`, or went to an
+// earlier one.
 spec fn Matcher.serves_in_order(
   self,
   likeness: Likeness,
   claimants: [Size],
+  before: [Size?],
   heirs: [Size?],
 ) -> Bool {
   heirs.size == @known.size and every place, entry in claimants {
     every signal in 0..@found.size {
-      if @is_alike(likeness, signal, entry) {
-        (heirs[entry] is some(heir) and @is_alike(likeness, heir, entry))
+      if heirs[entry] is none and @is_alike(likeness, signal, entry) {
+        before.has(signal) or any earlier in 0..place { heirs[claimants[earlier]] == signal }
+      }
+    }
+  }
+}
+
+// The only change is that claimants with no heir got one with this likeness.
+spec fn Matcher.only_adds(
+  self,
+  likeness: Likeness,
+  claimants: [Size],
+  before: [Size?],
+  heirs: [Size?],
+) -> Bool {
+  heirs.size == before.size and every entry, heir in before {
+    heirs[entry] == heir
+      or (heir is none
+        and claimants.has(entry)
+        and heirs[entry] is some(signal)
+        and @is_alike(likeness, signal, entry))
+  }
+}
+
+// Their closeness, or 0 if the signal is another station's, or either was chosen.
+spec fn Matcher.closeness_of(self, signal: Size, entry: Size) -> Int {
+  if @is_alike(:station, signal, entry) { closeness(@known[entry], @found[signal]) } else { 0 }
+}
+
+// No claimant settles for less than a signal that's closer than `floor`, unless that went to a
+// closer entry, or to an earlier one that's as close.
+spec fn Matcher.serves_closest(self, claimants: [Size], heirs: [Size?], floor: Int) -> Bool {
+  heirs.size == @known.size and every place, entry in claimants {
+    every signal in 0..@found.size {
+      wanted = @closeness_of(signal, entry)
+      if wanted > floor {
+        (heirs[entry] is some(heir) and @closeness_of(heir, entry) >= wanted)
+          or (any rival, heir in heirs { heir == signal and @closeness_of(signal, rival) > wanted })
           or any earlier in 0..place {
-            @is_alike(likeness, signal, claimants[earlier]) and heirs[claimants[earlier]] == signal
+            heirs[claimants[earlier]] == signal
+              and @closeness_of(signal, claimants[earlier]) >= wanted
           }
       }
     }
@@ -365,7 +430,7 @@ spec fn Matcher.serves_in_order(
 fn Matcher.share_out(self, claimants: [Size]) -> List<Size?> {
   proved require every entry in claimants { entry < @known.size }
   claim @are_successors(result) and @leaves_none_waiting(claimants, result)
-  claim @serves_in_order(:whole_name_and_region, claimants, result)
+  claim @serves_closest(claimants, result, floor: 0)
   claim every entry, heir in result { heir == @given[entry] or claimants.has(entry) }
 
   var heirs = copy @given, taken = Set.of(@given.filter_map(signal => signal))
@@ -374,9 +439,11 @@ fn Matcher.share_out(self, claimants: [Size]) -> List<Size?> {
       heir == @given[entry] or (round > 0 and claimants.has(entry))
     }
 
-    invariant round == 0 or @serves_in_order(:whole_name_and_region, claimants, heirs)
+    invariant @are_successors(heirs) and @is_ready_for(round, claimants, heirs)
 
+    spec before = heirs
     @offer(likeness, claimants, edit heirs, edit taken)
+    proof round_serves_closest(self, round, likeness, claimants, before, heirs)
   }
 
   heirs
@@ -395,11 +462,8 @@ fn Matcher.offer(
   proved require @are_successors(heirs)
     and every signal: Size { taken.has(signal) == heirs.has(signal) }
   claim @are_successors(heirs) and every signal: Size { taken.has(signal) == heirs.has(signal) }
-  claim every entry, heir in old heirs {
-    heirs[entry] == heir or (heir is none and claimants.has(entry))
-  }
-
-  claim if old heirs == @given { @serves_in_order(likeness, claimants, heirs) }
+  claim @only_adds(likeness, claimants, old heirs, heirs)
+  claim @serves_in_order(likeness, claimants, old heirs, heirs)
   claim if likeness == :station { @leaves_none_waiting(claimants, heirs) }
 
   is_needed = claimants.any(entry => heirs[entry] is none and @leads[entry] is not none)

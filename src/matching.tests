@@ -48,6 +48,31 @@ test "in another region, the very same name beats one that only the cut makes th
   expect match_lists(previous, list_of(found[1..], [], :one)).fates == [:kept(0)]
 }
 
+test "a difference that no cut bears on leaves the choice to the stronger signal" {
+  (was, stronger) = each(
+    ("News", " NEWS"),
+    ("News", "News "),
+    ("Café", "Cafe\u{301}"),
+    ("Cartoon Network", "CARTOON NETWORK"),
+    ("Regional Sport North", "REGIONAL SPORT NORD"),
+  )
+
+  previous = list_of([station(5, 10, was.first_bytes(16))], [], :one)
+  scan = list_of([station(1, 10, was, on: weak), station(2, 10, stronger, on: strong)])
+  expect match_lists(previous, scan).fates == [:kept(1)]
+}
+
+test "a respelled edition keeps its number, though its first 16 bytes now read like another's" {
+  previous = list_of([station(5, 10, "Sky Sports 1"), station(6, 10, "Sky Sports 1 HD")], [], :one)
+  scan = list_of([station(1, 10, "\u{86}Sky\u{87} Sports 1 HD"), station(2, 10, "Sky Sports One")])
+  expect match_lists(previous, scan).fates == [:kept(1), :kept(0)]
+}
+
+test "between two lists of revision 2, a space at the 16th byte makes no difference" {
+  found = [station(1, 10, "Cartoon Network", on: weak), station(2, 10, "Cartoon Network ")]
+  expect fates([station(5, 10, "Cartoon Network")], found) == "kept 2"
+}
+
 test "a blank name only counts within the owner's region" {
   found = [station(1, 10, "", region: 1, on: weak), station(2, 10, "One", region: 1)]
   expect fates([station(5, 10, "", region: 1)], found) == "kept 1"

@@ -273,7 +273,7 @@ fn kept_numbers(plan: Plan, best_first: [Station]) -> Map<Int, Int> {
 // Shares one station's signals among these channels of it.
 fn share(world: World, channels: [Station], signals: [Station]) -> Map<Int, Int> {
   var numbers = Map<Int, Int>()
-  for step in 0..6 {
+  for step in 0..10 {
     for was in channels {
       if numbers.values().has(was.number) { continue }
       chosen =
@@ -287,14 +287,26 @@ fn share(world: World, channels: [Station], signals: [Station]) -> Map<Int, Int>
 
 fn suits(world: World, step: Int, was: Station, now: Station) -> Bool {
   is_very_same = whole_name(now.name) == whole_name(was.name)
+  is_stored_alike = world.as_cut(now) == world.as_cut(was)
+  may_be_unchanged = is_stored_alike and (is_very_same or world.as_cut(was) is not none)
   match step {
-    0 => now.region == was.region and is_very_same
-    1 => now.region == was.region and world.name(now) == world.name(was)
-    2 => now.region == was.region
-    3 => world.same_name(was, now) and is_very_same
-    4 => world.same_name(was, now)
+    0 => now.region == was.region and may_be_unchanged and is_very_same
+    1 => now.region == was.region and may_be_unchanged
+    2 => now.region == was.region and is_very_same
+    3 => now.region == was.region and world.name(now) == world.name(was)
+    4 => now.region == was.region
+    5 => world.same_name(was, now) and may_be_unchanged and is_very_same
+    6 => world.same_name(was, now) and may_be_unchanged
+    7 => world.same_name(was, now) and is_very_same
+    8 => world.same_name(was, now)
     else => true
   }
+}
+
+// Returns what revision 1 keeps of a name, in lower case, unless nothing can have been cut from it.
+fn World.as_cut(self, station: Station) -> Text? {
+  if @name_bytes > 16 or station.name.size + 4 <= 16 { return none }
+  station.name.first_bytes(16).replace("É", "é").lower_ascii()
 }
 
 fn number_newcomers(

@@ -6,6 +6,9 @@ import ./channels { Revision }
 
 const cut_bytes = Revision.one.name_bytes
 
+// A character has at most four bytes, so a name that was cut short still has this many.
+const shortest_cut = cut_bytes - 3
+
 // A key is at most three times the size of its name, so this much of one reaches past any cut.
 const reach = 4 * cut_bytes
 
@@ -88,6 +91,37 @@ pub fn start_tags(names: [Stored]) -> List<Tag?> {
 
 pub spec fn have_starts_tagged(a: Str, a_tag: Tag?, b: Str, b_tag: Tag?) -> Bool {
   are_tagged_rightly(a.first_bytes(16), a_tag, b.first_bytes(16), b_tag, is_cut: false)
+}
+
+// Both are long enough to have been cut, and what revision 1 keeps of them differs only in case.
+// Any space or invisible character counts here, since it says where the cut fell.
+pub spec fn are_cut_alike(a: Str, b: Str) -> Bool {
+  a.size >= 13
+    and b.size >= 13
+    and unicode.fold_simple(a.first_bytes(16)) == unicode.fold_simple(b.first_bytes(16))
+}
+
+pub spec fn have_cuts_tagged(a: Str, a_tag: Tag?, b: Str, b_tag: Tag?) -> Bool {
+  opaque
+
+  (a_tag == b_tag) == (are_cut_alike(a, b) or (a.size < 13 and b.size < 13))
+    and (a_tag is none) == (a.size < 13)
+}
+
+// Returns a tag for what revision 1 keeps of each name, or none if it's too short to have been cut.
+pub fn cut_tags(names: [Stored]) -> List<Tag?> {
+  claim result.size == names.size
+  claim every a in 0..names.size {
+    every b in 0..names.size {
+      have_cuts_tagged(names[a].text, result[a], names[b].text, result[b])
+    }
+  }
+
+  keys = names.map(name => unicode.fold_simple(name.text.first_bytes(cut_bytes)))
+  tag_of = Map.of(channels.positions(keys), at => (keys[at], at))
+  List.filled_by(names.size, at => {
+    if names[at].text.size < shortest_cut { none } else { tag_of.get(keys[at]) }
+  })
 }
 
 // Like `tags`, but each name is only judged by the others of its group, and its tag only means
@@ -247,8 +281,7 @@ fn join_pairs(edit same: UnionFind, pairs: [(Size, Size)]) {
 
 // Returns how many bytes were to spare, if so few that a next character may not have fitted.
 fn Stored.room(self) -> Int? {
-  room = cut_bytes - @text.size
-  if @revision == :one and room < 4 { room } else { none }
+  if @revision == :one and @text.size >= shortest_cut { cut_bytes - @text.size } else { none }
 }
 
 // A way to spell a name, with its key, and the room that the name had as it was stored.

@@ -58,6 +58,48 @@ proof fn lowest_has_signal(
   }
 }
 
+// The first three rounds give out the signals of closeness 3, 2 and 1, and nothing that's less
+// close.
+spec fn Matcher.is_ready_for(self, round: Int, claimants: [Size], heirs: [Size?]) -> Bool {
+  @serves_closest(claimants, heirs, max(3 - round, 0)) and every entry, heir in heirs {
+    if round <= 3 and heir is some(signal) and @given[entry] is none {
+      @closeness_of(signal, entry) > 3 - round
+    }
+  }
+}
+
+proof fn round_serves_closest(
+  matcher: Matcher,
+  round: Size,
+  likeness: Likeness,
+  claimants: [Size],
+  before: [Size?],
+  heirs: [Size?],
+) {
+  require round == Int(likeness) and every entry in claimants { entry < matcher.known.size }
+  require matcher.are_successors(before) and matcher.are_successors(heirs)
+  require matcher.is_ready_for(round, claimants, before)
+  require matcher.only_adds(likeness, claimants, before, heirs)
+  require matcher.serves_in_order(likeness, claimants, before, heirs)
+  claim matcher.is_ready_for(round + 1, claimants, heirs)
+
+  prove every entry in 0..matcher.known.size {
+    every signal in 0..matcher.found.size {
+      if round < 3 and matcher.is_alike(likeness, signal, entry) {
+        matcher.closeness_of(signal, entry) >= 3 - round
+      }
+    }
+  }
+
+  prove every entry in 0..matcher.known.size {
+    every signal in 0..matcher.found.size {
+      if round < 3 and matcher.closeness_of(signal, entry) == 3 - round {
+        matcher.is_alike(likeness, signal, entry)
+      }
+    }
+  }
+}
+
 proof fn shortage_is_real(matcher: Matcher, heirs: [Size?], fates: [Fate]) {
   require matcher.are_settled(heirs, fates)
   require matcher.are_successors(heirs) and matcher.leaves_none_waiting(matcher.entries, heirs)
@@ -84,17 +126,20 @@ proof fn editions_stay(
 ) {
   require matcher.is_about(previous) and matcher.are_settled(heirs, fates)
   require matcher.is_given_by(verdicts)
-  require matcher.serves_in_order(:whole_name_and_region, matcher.entries, heirs)
+  require matcher.serves_closest(matcher.entries, heirs, floor: 0)
   claim keeps_editions(previous, matcher.known, matcher.found, verdicts, matcher.leads, fates)
 
   given_agrees(matcher, verdicts)
   prove every entry, was in matcher.known {
     every signal, now in matcher.found {
-      matcher.is_alike(:whole_name_and_region, signal, entry)
-        == (matcher.leads[entry] == now.ids
-          and are_one_edition(was, now)
-          and verdicts.get(entry) is not some(:given(_))
-          and not is_given(signal, verdicts))
+      matcher.closeness_of(signal, entry)
+        == if matcher.leads[entry] == now.ids
+            and verdicts.get(entry) is not some(:given(_))
+            and not is_given(signal, verdicts) {
+              closeness(was, now)
+            } else {
+              0
+            }
     }
   }
 

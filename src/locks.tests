@@ -149,6 +149,10 @@ test "an unlocked edition doesn't excuse a name that it may only have been cut f
   expect locked_beside(hdr, hd, []) == [5]
 }
 
+test "a new edition's lock doesn't reach a shorter name that had room to go on" {
+  expect locked_beside("Охотники", "Охотник", [station(3, 30, "Охотники", region: 2)]) == [5, 7]
+}
+
 test "an unlocked edition still excuses a name whose first 16 bytes are alike" {
   known = [
     station(5, 10, "Northern Sports ", region: 1, is_locked: true),

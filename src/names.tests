@@ -1,4 +1,4 @@
-import ./channels { ChannelList }
+import ./channels { ChannelList, Station }
 import ./mover
 import ./report
 import ./samples { Name, list_of, station }
@@ -59,6 +59,41 @@ test "accents count, and so does every byte that both lists have room for" {
 test "a last letter that may have lost its accent at the cut doesn't tell two names apart" {
   expect is_same("Sky Sports 1 HD", :one, "Sky Sports 1 HDR", :one)
   expect not is_same("Sky Sports 1 HD", :one, "Sky Sports 1 HDR", :two)
+}
+
+test "a shorter name that had room for the next character doesn't give its number away" {
+  (short, long) = each(
+    ("Охотник", "Охотники"),
+    ("Планета", "Планетарий"),
+    ("Zee खबर", "Zee खबरें"),
+    ("ช่อง7", "ช่อง7กีฬา"),
+    ("Kids Cartoons", "Kids Cartoons\u{2764}\u{fe0f}"),
+  )
+
+  revision = each(Revision.all)
+  arrival = station(1, 11, long.first_bytes(revision.name_bytes))
+  previous = list_of([station(5, 10, short)], [[5]], :one)
+  moved = mover.carry_over(previous, list_of([arrival], [], revision))
+  expect moved.matches.fates == [:vanished]
+  expect moved.list == list_of([Station { ..arrival, number: 6 }], [], revision)
+}
+
+test "two such names are each matched under new identifiers, and share no lock" {
+  is_locked = each(false, true)
+  known = [station(5, 10, "Охотник"), station(6, 20, "Охотники", is_locked: is_locked)]
+  previous = list_of(known, [[6, 5]], :one)
+  scan = list_of([station(1, 21, "Охотники"), station(2, 11, "Охотник")], [], :one)
+  moved = mover.carry_over(previous, scan)
+  expected = [station(6, 21, "Охотники", is_locked: is_locked), station(5, 11, "Охотник")]
+  expect moved.list == list_of(expected, [[6, 5]], :one)
+  expect report.describe(previous, scan, moved) == """
+    Kept 2 of 2 channels on the same number.
+
+    Kept, with changes:
+      5  Охотник   region 0  matched by name and region, scan 2
+      6  Охотники  region 0  matched by name and region, scan 1
+
+    """
 }
 
 test "a name that's cut down to spaces matches nothing" {

@@ -178,6 +178,59 @@ test "every two ways to write a letter are the same, at each byte around the cut
   }
 }
 
+// What a name may go on with. `widest` is the most bytes that its first character takes in any
+// spelling, and `accented` is the same if it may have had more accents than two bytes of it show.
+table Next     | text: Str           | widest: Int | accented: Int {
+  digit        | "4"                 | 1           | 1
+  keycap       | "4\u{fe0f}\u{20e3}" | 1           | 1
+  equals       | "="                 | 1           | 1
+  not_equal    | "≠"                 | 3           | 3
+  q            | "q"                 | 1           | 1
+  q_acute      | "q\u{301}"          | 1           | 1
+  j            | "J"                 | 1           | 2
+  e            | "e"                 | 1           | 3
+  b_acute      | "b\u{301}"          | 1           | 3
+  acute        | "é"                 | 2           | 3
+  caron        | "č"                 | 2           | 2
+  caron_apart  | "c\u{30c}"          | 2           | 3
+  ogonek_tilde | "ą\u{303}"          | 2           | 3
+  ogonek_dot   | "ą\u{323}"          | 3           | 3
+  two_marks    | "e\u{302}\u{301}"   | 3           | 3
+  o_slash      | "ø"                 | 2           | 2
+  sharp_s      | "ß"                 | 3           | 3
+  cyrillic     | "и"                 | 2           | 2
+  cyrillic_o   | "о"                 | 2           | 2
+  short_i      | "и\u{306}"          | 2           | 2
+  stressed     | "и\u{301}"          | 2           | 2
+  sigma        | "σ"                 | 2           | 2
+  alpha        | "α"                 | 2           | 3  // As in polytonic Greek.
+  hebrew       | "ש"                 | 2           | 2
+  pointed      | "ש\u{5c1}"          | 3           | 2
+  arabic       | "ي\u{651}\u{64e}"   | 2           | 2
+  devanagari   | "रें"                 | 3           | 3
+  thai         | "กี"                 | 3           | 3
+  hangul       | "한"                | 3           | 3
+  kana         | "か\u{3099}"        | 3           | 3
+  heart        | "\u{2764}\u{fe0f}"  | 3           | 3
+  emoji        | "📺"                | 4           | 4
+}
+
+test "a name is the start of a longer one just if the next character may not have fitted" {
+  (next, revision, ending) = (each(Next.all), each(Revision.all), each("", "4", " TV"))
+  for room in 0..=5 {
+    short = "x".repeat(16 - room)
+    long = "{short}{next.text}{ending}"
+    stored = long.first_bytes(revision.name_bytes)
+
+    // An accent takes two bytes.
+    may_lack_accents =
+      revision == :one and stored.size > 14 and "{short}{next.text}".starts_with(stored)
+    is_hidden = room < if may_lack_accents { next.accented } else { next.widest }
+    expect is_same(short, :one, long, revision) == is_hidden
+    expect is_same(long, revision, short, :one) == is_hidden
+  }
+}
+
 type Padding = Int where 0 <= it <= 3
 type Filler = Int where 1 <= it <= 16
 type Letters = List<(Letter, Form, Form)> where it.size <= 20

@@ -25,9 +25,10 @@
 - `show` and the report leave out U+0086 and U+0087, and print any blank name as "(no name)".
 - If either list is revision 1, names are also the same if their first 16 bytes are, or if one may be what revision 1 kept of the other in some spelling. For locks, doubts and the choice among duplicates, names that are the same as a third are the same as each other. So long names that begin alike can be in doubt, and can share a lock. A match by name, or a reported change of name, rests on the two stations' own names.
 - Names that the cut may hide count as the same. In revision 1, "Sky Sports 1 HD" and "Sky Sports 1 HDR" could both be what's left of "Sky Sports 1 HDŘ". So they're in doubt if both get new identifiers, and if one closes as the other arrives, the arrival gets its number and favorites.
-- Such names share a lock even where their identifiers differ. If "Northern Sports 1" was locked in revision 1, "Northern Sports 2" is locked too, even if the owner had left it unlocked.
+- A name that had room for the other's next character, in any spelling, is a different name, as "Охотник" is from "Охотники". A mark after that character only counts if the two can be written as one. The longer name's last letter may itself have lost accents, if revision 1 left no room for one.
+- Names that the cut may hide share a lock even where their identifiers differ. If "Northern Sports 1" was locked in revision 1, "Northern Sports 2" is locked too, even if the owner had left it unlocked.
 - An edition that the owner left unlocked only excuses a signal from a lock if their whole names are alike, or, where either list is revision 1, their first 16 bytes. It isn't enough that one may have been cut from the other, or that a third name links them, even if that costs a lock too many.
-- No further guess is made about the cut for the sake of an invisible character, an İ or an ı.
+- No further guess is made about the cut for the sake of an invisible character, an İ, an ı, the order of Arabic marks, or a rare form of a letter, such as the ohm sign.
 - If either list is revision 1, the choice among duplicates goes first by what revision 1 keeps of their names, in the owner's region and again in others. For names of 13 bytes or more, which may have been cut, only case is ignored there: a space, an invisible character or the encoding of an accent tells two editions apart.
 - Among duplicates that revision 1 stores alike, and then among the rest, one with the very same name comes before one whose name is only the same because of the cut. Two blank names count as the same there, but only within the owner's region. Between duplicates that are otherwise equal, the one with the lower number in the scan is chosen.
 - A station's signals are shared among all of its old numbers, in the steps that README.md gives. At each step the lowest number chooses first. Numbers that are left empty are reported as duplicates that are gone.

@@ -322,7 +322,7 @@ fn continuations(names: [Spelled]) -> List<(Size, Size)> {
         start = spelling.first_bytes(size)
         stump = stumps.get(start) else continue
         rest = spelling[start.size..]
-        if rest.is_empty() or stump.room < widest_next(rest, name) { pairs.push((stump.at, at)) }
+        if rest.is_empty() or may_not_fit(rest, name, stump.room) { pairs.push((stump.at, at)) }
       }
     }
   }
@@ -367,15 +367,65 @@ fn with_lost_accent(name: Spelled) -> List<Text> {
   })
 }
 
-// Returns the most bytes that the first character of `rest`, which ends `name`, could have taken in
-// another spelling.
-fn widest_next(rest: Str, name: Spelled) -> Int {
-  if rest.starts_with("ss") { return "ẞ".size }
-  if rest.chars.first() is some(char) and is_accent(char) { return accent_bytes }
-  next = unicode.first_graphemes(rest, 1)
-  size = unicode.nfc(next).size
+// Returns whether the first character of `rest`, which ends `name`, could have taken more than
+// `room` bytes in some spelling. Revision 1 cuts between characters, even before a letter's marks,
+// so those only count where they can be joined into one with it.
+fn may_not_fit(rest: Str, name: Spelled, room: Int) -> Bool {
+  first = rest.chars.first() else panic("the name goes on")
+  if first.utf8_size() > room or (rest.starts_with("ss") and "ẞ".size > room) { return true }
 
-  // The last letter of a name that was cut short may have lost its accents.
-  may_lack_accents = next == rest and name.room is not none and next.chars.any(unicode.is_letter)
-  if may_lack_accents { max(size, "ế".size) } else { size }
+  next = unicode.first_graphemes(rest, 1)
+  may_lack_accents = next == rest and unicode.is_letter(first) and name.may_have_lost_accent()
+  if next.size == first.utf8_size() and not may_lack_accents { return false }
+
+  forms = joined_forms.get(first) else return false
+  forms.any(form => form.size > room and form.can_begin(next, may_lack_accents))
+}
+
+// It was cut too close to its last character for an accent to fit.
+fn Spelled.may_have_lost_accent(self) -> Bool {
+  @room is some(room) and room < accent_bytes and @text.chars.last()?.is_space() == false
+}
+
+// One character that stands for another and its marks, and the bytes that it takes.
+data Joined { apart: Text, size: Int }
+
+// The joined forms of each character of one or two bytes. A longer one's are no wider than it is.
+const joined_forms: Map<Char, List<Joined>> = find_joined_forms()
+
+fn find_joined_forms() -> Map<Char, List<Joined>> {
+  var forms = Map<Char, List<Joined>>()
+
+  // Latin, Greek, Cyrillic and Arabic, signs such as ≠, and pointed Hebrew.
+  for (low, high) in [(0xc0, 0x6ff), (0x1e00, 0x22ff), (0xfb1d, 0xfb4e)] {
+    for code in low..=high {
+      form = "{Char.of(u32(code)) else continue}"
+      apart = unicode.nfd(unicode.name_key(form))
+      [first, _, ..] = apart.char_list() else continue
+
+      // No guess is made for a rare twin of another character, such as the angstrom sign.
+      usual = unicode.nfc(form)
+      if usual != form and usual.char_count() == 1 { continue }
+      forms.get_or_insert(first, []).push_unique(Joined { apart, size: form.size })
+    }
+  }
+
+  forms
+}
+
+// Returns whether some spelling of `letter`, which has its marks apart, begins with this form.
+fn Joined.can_begin(self, letter: Str, may_lack_accents: Bool) -> Bool {
+  lacking = without(@apart, letter)
+  (lacking.is_empty() or (may_lack_accents and lacking.chars.all(is_accent)))
+    and unicode.nfd(@apart + without(letter, @apart)) == unicode.nfd("{letter}{lacking}")
+}
+
+// Returns `text` with one of its characters left out for each that's the same in `other`.
+fn without(text: Str, other: Str) -> Text {
+  var left: Text = text
+  for char in other.chars {
+    if left.cut_text("{char}") is (before, some(after)) { left = "{before}{after}" }
+  }
+
+  left
 }

@@ -191,6 +191,7 @@ table Next     | text: Str           | widest: Int | accented: Int {
   e            | "e"                 | 1           | 3
   b_acute      | "b\u{301}"          | 1           | 3
   acute        | "é"                 | 2           | 3
+  acute_twice  | "é\u{301}"          | 2           | 3
   caron        | "č"                 | 2           | 2
   caron_apart  | "c\u{30c}"          | 2           | 3
   ogonek_tilde | "ą\u{303}"          | 2           | 3

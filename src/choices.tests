@@ -55,3 +55,8 @@ test "whatever a file holds, it's read or one of its lines is refused" (file: Li
     expect 1 <= refusal.line <= file.count(byte => byte == '\n') + 1
   }
 }
+
+test "a bare carriage return makes its line malformed, even in a comment" {
+  line = each("# one more\r1 = 1\r", "1 = 1 # one\r2 = 2", "#\r\r\n", "#\r ", "\r#", "1 = 1\r\r")
+  expect parse("7 = 8\r\n{line}") fails Refusal { line: 2, problem: :malformed }
+}

@@ -223,6 +223,8 @@ test "choices that can't be read are refused before the lists are" with scenario
     expect run_command(move_from_notes) == refusal("line 3: {malformed}")
     write_file("choices.txt", "7 = 8\n9 = 65536\n")
     expect run_command(move_from_notes) == refusal("line 2: {malformed}")
+    write_file("choices.txt", "7 = 8\r\n# one more\r1 = 1\r")
+    expect run_command(move_from_notes) == refusal("line 2: {malformed}")
     write_file("choices.txt", "7 = 8\n5 = none\n7 = none\n")
     expect run_command(move_from_notes) == refusal("line 3: old channel 7 already has a choice")
     write_file("choices.txt", "7 = 8\n9 = 8\n")

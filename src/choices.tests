@@ -60,3 +60,34 @@ test "a bare carriage return makes its line malformed, even in a comment" {
   line = each("# one more\r1 = 1\r", "1 = 1 # one\r2 = 2", "#\r\r\n", "#\r ", "\r#", "1 = 1\r\r")
   expect parse("7 = 8\r\n{line}") fails Refusal { line: 2, problem: :malformed }
 }
+
+table LineEnd | text: Str {
+  feed        | "\n"
+  both        | "\r\n"
+  bare        | "\r"
+}
+
+// A line as its writer sees it.
+data Line { has_choice: Bool, has_comment: Bool, end: LineEnd }
+
+type Lines = List<Line> where it.size <= 12
+
+test "however lines end, every choice is read, or the file is refused" (lines: Lines) {
+  var file = "", written = List<Int>()
+  for at, line in lines {
+    if line.has_choice {
+      file.add("{at + 1} = none")
+      written.push(at + 1)
+    }
+
+    if line.has_comment { file.add(" # mine") }
+    file.add(line.end.text)
+  }
+
+  if file.trim_suffix("\r").replace("\r\n", "\n").cut('\r') is (before, some(_)) {
+    feeds = before.count("\n")
+    expect parse(file) fails Refusal { line, problem: :malformed } and line == feeds + 1
+  } else {
+    expect parse(file).all.map(choice => Int(choice.number)) == written
+  }
+}

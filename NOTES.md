@@ -53,5 +53,5 @@
 - Whatever would be locked without choices is still locked. A locked old station's lock also goes to every station that any of its numbers now leads to or may be, and to their duplicates. Nothing else is locked.
 - A kept number that was chosen, or that followed a chosen one, is under "Kept, with changes", and a `none` is under "Vanished". Their first note is "by choice", which replaces "matched by name and region".
 - With or without choices, each row of "may be", "Arrived", "Kept, with changes" and "Spare duplicates" ends with that signal's number in the scan.
-- In the file, a number may have leading zeros but no sign, and `none` is in lower case. A line that isn't UTF-8 is malformed, even in its comment.
+- In the file, a number may have leading zeros but no sign, and `none` is in lower case. A line that isn't UTF-8 is malformed, even in its comment. So is one with a carriage return anywhere but just before a line feed, or at the file's very end.
 - A refusal names the first line that's malformed or repeats a number, and failing that the first with a number that its list doesn't have.

@@ -46,7 +46,7 @@ If you know better, say so in a file of choices. It's UTF-8 text, with one choic
     7 = 8      # my old channel 7 is the scan's channel 8
     5 = none   # my old channel 5 is gone
 
-On the left is a number of the old list. On the right is a number of the scan, as in the report's "scan 8", or as `show` prints it for the scan. Blank lines and anything after `#` are ignored.
+On the left is a number of the old list. On the right is a number of the scan, as in the report's "scan 8", or as `show` prints it for the scan. Blank lines and anything after `#` are ignored. Lines end in LF or CR LF, and a file whose lines end in a bare CR is refused.
 
 **Choices fit only the scan that they were written for.** Another scan may number its signals differently, and the move can't tell: it would put whatever is now the scan's 8 on your 7.
 

@@ -56,7 +56,12 @@ pub fn parse(file: [u8]) -> Choices {
 
     line = at + 1
     text = bytes.utf8() else fail Refusal { line, problem: :not_utf8 }
-    words = text.trim_suffix("\r").cut('#').0.trim_chars(padding)
+
+    // A carriage return looks like the end of a line, so a comment mustn't run on past one.
+    content = text.trim_suffix("\r")
+    if content.has('\r') { fail Refusal { line, problem: :malformed } }
+
+    words = content.cut('#').0.trim_chars(padding)
     if words.is_empty() { continue }
 
     choice = parse_choice(words, line) else fail Refusal { line, problem: :malformed }

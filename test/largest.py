@@ -83,6 +83,34 @@ check(
     kept=65_535,
 )
 
+
+def edition(n):
+    """Revision 1 keeps a space, a letter or nothing of each ending."""
+    return f"Cartoon {n // 3:07}" + ("", " +1", "N+1")[n % 3]
+
+
+check(
+    "editions of one station that only differ at the cut",
+    revision1(each(lambda n: Station(n, 1, edition(n)))),
+    revision2(each(lambda n: Station(flipped(n), 1, edition(n)))),
+    revision2(each(lambda n: Station(n, 1, edition(n)))),
+    kept=65_535,
+)
+
+
+def greek(n):
+    """Half of the names had room for the others' last letter, though it has many wider forms."""
+    return f"{n // 2:014}" + "ά" * (n % 2)
+
+
+check(
+    "matched by name, beside a name that had room to go on",
+    revision1(each(lambda n: Station(n, n, greek(n), locked=n % 2))),
+    revision1(each(lambda n: Station(flipped(n), n, greek(n), network=8))),
+    revision1(each(lambda n: Station(n, n, greek(n), 0, n % 2, 8))),
+    kept=65_535,
+)
+
 check(
     "one station on every frequency",
     revision1(each(lambda n: Station(n, 1, "One", locked=n == 9))),

@@ -1,12 +1,13 @@
 # Notes
 
 ## Open questions about the spec
-- May `--arrivals-from` put an arrival on an old number that's now empty, because its station vanished, is in doubt or lost a duplicate? The ticket says "N, N + 1, and so on", and none of its cases meets an old number. For now it may not, just as without the option, so that a number which the household knows doesn't lead to a strange station. With README.md's example, `--arrivals-from 5` gives 6 and 8.
+- Should a space just before the cut also tell names apart for a lock, or for a match by name? The ticket only says so for the choice among editions, so elsewhere spaces at either end are still ignored. With a list of revision 1, an unlocked "Cartoon Network" therefore excuses a new "Cartoon Network +1" in its region from another region's lock. And if one of them closes as the other arrives, the arrival gets its number.
+- Should case alone tell two editions apart at the cut? For now it doesn't, as nowhere else, so "Regional Sport North" and "Regional Sport nord" count as stored alike, and may trade numbers.
 
 ## Rules that must always hold
 1. No two stations share a channel number.
 2. A station that was matched always keeps its lowest number, and no new arrival takes it. Unless I chose otherwise, an edition that's still on the air, with its region and name unchanged, keeps my number wherever the lists can tell which it is. It only leaves for that lowest one, for a lower number that had the same region and name, or for one whose name revision 1 stores alike. Old numbers that lead to one scanned station count as one station, so choices can split a station or join two.
-3. A station that I locked is still locked, on every signal that carries it. That holds when its name differs only in the ways that the rules below ignore, short of README.md's limit on revision 1's cut.
+3. A station that I locked is still locked, on every signal that carries it. That holds when its name differs only in the ways that the rules below ignore, short of README.md's "Limits".
 4. Two favorites that both keep their numbers never change places, and no matched station leaves a list of favorites.
 5. Every station that the scan found is in the new list, tuned as the scan found it.
 6. My old list, the scan and my choices are never changed, and the new list is never half written.
@@ -37,7 +38,7 @@
 - A lock on any one of a station's old numbers counts for the whole station, under each name and region that it had.
 - The scan's own favorites are replaced by the owner's. Its own locks stay, and go to their duplicates.
 - Arrivals count up from `--arrivals-from`, or else from just past the old list's highest number. Spares count up from just past that highest number, or the highest arrival if that's higher. Past channel 65,535, both fill the gaps from 1.
-- Both skip every number of the old list, even N itself. Only if no other is left do they go around again, and take the old numbers that are empty.
+- Both skip every number of the old list, even N itself, and even one that's now empty. Only if no other is left do they go around again, and take the old numbers that are empty.
 - `--arrivals-from` takes a number with or without leading zeros, but with no sign or spaces.
 - A vanished station isn't in the new list, so its lock isn't remembered if it comes back in a later scan. The report says that it was locked.
 - A move from revision 2 to revision 1 is refused if favorites E to H still have a matched station.

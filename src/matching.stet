@@ -435,6 +435,7 @@ fn Matcher.share_out(self, claimants: [Size]) -> List<Size?> {
 
   var heirs = copy @given, taken = Set.of(@given.filter_map(signal => signal))
   for round, likeness in Likeness.all {
+    // Only claimants gain an heir, and the closest signals are given out first.
     invariant every entry, heir in heirs {
       heir == @given[entry] or (round > 0 and claimants.has(entry))
     }

@@ -297,6 +297,7 @@ spec fn locks_other_editions(previous: ChannelList, scan: ChannelList, list: Cha
   every now in list.stations { now.is_locked or is_excused(now, previous.stations, is_cut) }
 }
 
+// Either no locked station has this one's name, or an unlocked edition in its region has it too.
 spec fn is_excused(now: Station, old_stations: [Station], is_cut: Bool) -> Bool {
   opaque
 

@@ -51,9 +51,6 @@ proof fn editions_are_locked(locked: [Bool], previous: ChannelList, scan: Channe
   prove every signal, now in move.list.stations {
     now.is_locked or is_excused(now, previous.stations, is_cut)
   } by {
-    prove signal < found.size
-      and now.region == found[signal].region
-      and now.is_locked == locked[signal]
     prove every entry, was in known {
       are_named_alike(previous.stations[entry], now, is_cut)
         == identity.are_plainly_alike(was, found[signal])
@@ -86,6 +83,7 @@ proof fn unlocked_is_excused(
   claim now.is_locked or is_excused(now, stations, is_cut)
 }
 
+// The tags agree with the names themselves on which two are plainly alike.
 proof fn tags_tell(a: Station, was: Identity, b: Station, now: Identity, is_cut: Bool) {
   require names.are_tagged_rightly(a.name, was.name, b.name, now.name, is_cut)
   require names.are_tagged_rightly(a.name, was.whole_name, a.name, was.whole_name, is_cut: false)

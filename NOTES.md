@@ -1,9 +1,5 @@
 # Notes
 
-## Open questions about the spec
-- Should a space just before the cut also tell names apart for a lock, or for a match by name? The ticket only says so for the choice among editions, so elsewhere spaces at either end are still ignored. With a list of revision 1, an unlocked "Cartoon Network" therefore excuses a new "Cartoon Network +1" in its region from another region's lock. And if one of them closes as the other arrives, the arrival gets its number.
-- Should case alone tell two editions apart at the cut? For now it doesn't, as nowhere else, so "Regional Sport North" and "Regional Sport nord" count as stored alike, and may trade numbers.
-
 ## Rules that must always hold
 1. No two stations share a channel number.
 2. A station that was matched always keeps its lowest number, and no new arrival takes it. Unless I chose otherwise, an edition that's still on the air, with its region and name unchanged, keeps my number wherever the lists can tell which it is. It only leaves for that lowest one, for a lower number that had the same region and name, or for one whose name revision 1 stores alike. Old numbers that lead to one scanned station count as one station, so choices can split a station or join two.

@@ -79,7 +79,8 @@ NOTES.md has the finer rules.
   - **At the cut.** Revision 1 keeps 16 bytes of a name. If the two lists spell it differently, a match may be missed where an invisible character, an İ or an ı moves that cut. So may one where the cut falls in or just before a ligature, a phonetic letter, a letter of polytonic Greek or pointed Hebrew, Arabic marks, or a rare form such as the ohm sign, an old Cyrillic letter or ≠. If such a station also gets new identifiers, it's reported as vanished, and loses its number and its lock. And a new edition in another region arrives unlocked, with no warning, if you left a station unlocked there whose first 16 bytes are alike, as "Cartoon Network" is for "Cartoon Network +1".
   - **Under new identifiers, with another name or spelling.** "After Dark" isn't recognized as "After Dark HD", or with a no-break space or two spaces in it, and nor is "Σινεμά" as "ΣΙΝΕΜΑ".
   - **After a scan that missed it.** It isn't in the list that such a move writes, so the next move takes it for a new station, with no warning.
-- Editions of one station that revision 1 stores alike, such as "Regional Sport North" and "Regional Sport Nord" in one region, may trade numbers.
+- With revision 1, a new station can take the place of one whose name begins like its own. If "Cartoon Network" closes as "Cartoon Network +1" arrives in its region, the newcomer gets its number and its place in the favorites, "matched by name and region".
+- Editions of one station that revision 1 stores alike but for case, such as "Regional Sport North" and "Regional Sport nord" in one region, may trade numbers. The report doesn't say so.
 - Once 65535 is in use, a spare duplicate can land on 1, or on the next number that's free.
 - `--out` is only checked at the start, so if it becomes a link to an input during the move, that input is overwritten. It mustn't be standard output either, where the report would damage the list.
 - On a FAT stick, a power cut can lose the output file, both the new one and any that it was replacing. The old list and the scan are only read, so the move can be run again.
@@ -123,7 +124,7 @@ That the saved bytes read back as the list is checked on every run, before they'
 
 These are only tested:
 - Reading the command line, in which no option may be given twice, and the file of choices, and which line a refusal names.
-- That case, spaces at either end and the encoding of accents make no difference, wherever revision 1's cut falls, and that other names stay apart. The tests write out each spelling by hand, and "Limits" and the open questions in NOTES.md name the known exceptions.
+- That case, spaces at either end and the encoding of accents make no difference, wherever revision 1's cut falls, and that other names stay apart. The tests write out each spelling by hand, and "Limits" names the known exceptions.
 - That invisible characters and the ways to write an i make no difference, short of those limits. So it's only tested that such a station keeps its lock under new identifiers.
 - That a match by name rests on the two stations' own names, and not on a third that the cut makes the same as both.
 - Which duplicate gets a number, apart from your own choices and an edition that's unchanged, and just which free number goes to each spare, to an arrival without `--arrivals-from`, or to either once only old numbers are left. Generated lists, with and without choices and `--arrivals-from`, are compared with a plain model.

@@ -82,6 +82,37 @@ test "a file that's missing or isn't a list is reported" with scenarios {
   })
 }
 
+test "a list of a later revision is refused" with scenarios {
+  with_tool(() => {
+    write_file("future", "CHAN\u{3} from a newer set\n")
+    expect run_command("show future") == CommandResult {
+      exit_code: 1,
+      stderr: "chanmove: \"future\": it has revision 3, and only 1 and 2 are known\n",
+    }
+  })
+}
+
+test "an old list with broken favorites is refused before the scan is read" with scenarios {
+  // Its one station comes after itself in every list of favorites.
+  header = "CHAN\u{1}\u{1}" + "\0".repeat(9)
+  frequency = "\u{10};\u{7}\0P\u{1}\0"
+  news = "\u{7}\0\u{1}\0\0\0\u{5}\0\0News" + "\0".repeat(20)
+  with_tool(() => {
+    write_file("old", "{header}{frequency}{news}i\u{3}")
+    expect run_command("move --old old --scan notes --out new") == CommandResult {
+      exit_code: 1,
+      stderr: "chanmove: \"old\": the links of favorites A are broken\n",
+    }
+  })
+}
+
+test "a move without a scan is a wrong command line" with scenarios {
+  with_tool(() => {
+    refused = run_command("move --old notes --out new")
+    expect refused.exit_code == 2 and refused.stdout == "" and refused.stderr.contains("--scan")
+  })
+}
+
 test "a reader that goes away ends the tool with 141" with scenarios {
   with_tool(() => {
     process = start_command("show old")
@@ -223,6 +254,8 @@ test "choices that can't be read are refused before the lists are" with scenario
     expect run_command(move_from_notes) == refusal("line 3: {malformed}")
     write_file("choices.txt", "7 = 8\n9 = 65536\n")
     expect run_command(move_from_notes) == refusal("line 2: {malformed}")
+    write_file("choices.txt", "007 = 8\n5 = None\n")
+    expect run_command(move_from_notes) == refusal("line 2: {malformed}")
     write_file("choices.txt", "7 = 8\r\n# one more\r1 = 1\r")
     expect run_command(move_from_notes) == refusal("line 2: {malformed}")
     write_file("choices.txt", "7 = 8\n5 = none\n7 = none\n")
@@ -309,9 +342,21 @@ test "anything else is refused before the lists are read" with scenarios {
   })
 }
 
-test "the help shows where arrivals can go" with scenarios {
+test "the help shows each option of a move" with scenarios {
+  expected = """
+    usage: chanmove move [options]
+    write a new list, and report what changed
+      --old LIST         the list with the household's arrangement (required)
+      --scan LIST        the list from the fresh scan (required)
+      -o, --out FILE     where to write the new list (required)
+      --choices FILE     matches of your own, one on a line, as in 7 = 8 or 5 = none
+      --arrivals-from N  put new channels on N, N + 1 and so on, skipping the old list's numbers
+      -h, --help
+
+    """
+
   with_tool(() => {
-    expect run_command("move --help").stdout.contains("--arrivals-from N  put new channels on N")
+    expect run_command("move --help") == CommandResult { stdout: expected }
   })
 }
 

@@ -145,6 +145,30 @@ test "an unrelated station doesn't make two editions trade numbers" {
   expect_no_change(stations, each(Revision.all), each(Revision.all))
 }
 
+test "a newcomer whose name only goes on after a space at the cut takes a closed station's place" {
+  previous = list_of([station(5, 10, "Cartoon Network")], [[5]], :one)
+  scan = list_of([station(1, 11, "Cartoon Network +1")])
+  moved = carry_over(previous, scan)
+  expect moved.list == list_of([station(5, 11, "Cartoon Network +1")], [[5]])
+  expect report.describe(previous, scan, moved) == """
+    Kept 1 of 1 channel on the same number.
+
+    Kept, with changes:
+      5  Cartoon Network +1  region 0  matched by name and region, scan 1
+
+    """
+}
+
+test "editions that revision 1 stores alike but for case trade numbers, and nothing is reported" {
+  north = station(5, 10, "Regional Sport North", on: weak)
+  nord = station(6, 10, "Regional Sport nord", on: strong)
+  (previous, scan) = (stored_in(:one, [north, nord]), list_of([north, nord]))
+  moved = carry_over(previous, scan)
+  expect moved.list
+    == list_of([Station { ..north, number: 6 }, Station { ..nord, number: 5 }], [[5]])
+  expect report.describe(previous, scan, moved) == "Kept 2 of 2 channels on the same number.\n"
+}
+
 test "a favorite on a duplicate that's gone doesn't move one that's kept" {
   stations = [station(1, 10, "One"), station(2, 20, "Two")]
   previous = list_of(stations + [station(801, 10, "One")], [[801, 2, 1], [801, 2]])

@@ -44,7 +44,7 @@ pub spec fn are_faithful(
   previous: ChannelList,
   scan: ChannelList,
 ) -> Bool {
-  is_cut = previous.revision == :one or scan.revision == :one
+  is_cut = names.has_revision_1(previous.revision, scan.revision)
   have_ids_and_regions(known, previous.stations)
     and have_ids_and_regions(found, scan.stations)
     and have_names(known, previous.stations, known, previous.stations, is_cut)
@@ -236,13 +236,13 @@ pub fn identify(
   claim are_faithful(result.known, result.found, previous, scan)
   claim are_open(result.known, result.found, verdicts, scan)
 
-  is_cut = previous.revision == :one or scan.revision == :one
+  is_cut = names.is_cut_between(previous.revision, scan.revision)
   stations = previous.stations + scan.stations
   stored = stored_names(previous) + stored_names(scan)
   tags = names.tags(stored, is_cut)
   whole_tags = if is_cut { names.tags(stored, is_cut: false) } else { copy tags }
-  start_tags = if is_cut { names.start_tags(stored) } else { [] }
-  cut_tags = if is_cut { names.cut_tags(stored) } else { [] }
+  start_tags = if is_cut { names.start_spelling_tags(stored) } else { [] }
+  cut_tags = if is_cut { names.start_byte_tags(stored) } else { [] }
 
   // The open stations are one group, whatever their regions.
   (old_ids, new_ids) = (open_entries(previous, verdicts), open_signals(scan, verdicts))

@@ -273,7 +273,7 @@ spec fn locks_chosen(
 // A station that was locked, or is now, can't be watched under any of its names and regions. This
 // reads the names in the lists themselves, and not what the matching made of them.
 spec fn locks_namesakes(previous: ChannelList, list: ChannelList) -> Bool {
-  is_cut = previous.revision == :one or list.revision == :one
+  is_cut = names.has_revision_1(previous.revision, list.revision)
   locks_namesakes_of(previous.stations, list, is_cut)
     and locks_namesakes_of(list.stations, list, is_cut)
 }
@@ -282,7 +282,7 @@ spec fn locks_namesakes_of(stations: [Station], list: ChannelList, is_cut: Bool)
   every station in stations {
     every now in list.stations {
       if locks.has_lock(stations, station.ids)
-          and are_named_alike(station, now, is_cut)
+          and names.have_same_whole_or_start_spelling(station.name, now.name, is_cut)
           and now.region == station.region {
         now.is_locked
       }
@@ -293,7 +293,7 @@ spec fn locks_namesakes_of(stations: [Station], list: ChannelList, is_cut: Bool)
 // Nor can it be watched under its name in another region, unless the owner had that very edition,
 // and left it unlocked.
 spec fn locks_other_editions(previous: ChannelList, scan: ChannelList, list: ChannelList) -> Bool {
-  is_cut = previous.revision == :one or scan.revision == :one
+  is_cut = names.has_revision_1(previous.revision, scan.revision)
   every now in list.stations { now.is_locked or is_excused(now, previous.stations, is_cut) }
 }
 
@@ -302,18 +302,15 @@ spec fn is_excused(now: Station, old_stations: [Station], is_cut: Bool) -> Bool 
   opaque
 
   every was in old_stations {
-    if locks.has_lock(old_stations, was.ids) and are_named_alike(was, now, is_cut) {
+    if locks.has_lock(old_stations, was.ids)
+        and names.have_same_whole_or_start_spelling(was.name, now.name, is_cut) {
       any edition in old_stations {
         edition.region == now.region
-          and are_named_alike(edition, now, is_cut)
+          and names.have_same_whole_or_start_spelling(edition.name, now.name, is_cut)
           and not locks.has_lock(old_stations, edition.ids)
       }
     }
   }
-}
-
-spec fn are_named_alike(a: Station, b: Station, is_cut: Bool) -> Bool {
-  names.are_spelled_alike(a.name, b.name) or (is_cut and names.begin_alike(a.name, b.name))
 }
 
 // Whatever the report says that a locked station may be is locked, whichever of its signals had the

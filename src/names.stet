@@ -15,6 +15,16 @@ const reach = 4 * cut_bytes
 // A name as a list of this revision holds it.
 pub data Stored { text: Str, revision: Revision }
 
+// Returns whether names have to be compared as revision 1 would cut them. Wherever there's an
+// `is_cut`, it's this.
+pub fn is_cut_between(a: Revision, b: Revision) -> Bool {
+  claim result == has_revision_1(a, b)
+
+  a == :one or b == :one
+}
+
+pub spec fn has_revision_1(a: Revision, b: Revision) -> Bool { a == :one or b == :one }
+
 // Names that are the same have the same tag.
 pub type Tag = Size
 
@@ -31,13 +41,18 @@ spec fn is_name(text: Str) -> Bool {
 
 // Neither is blank, and their plain spellings differ only in case, in spaces at either end, or in
 // how an accent is encoded.
-pub spec fn are_spelled_alike(a: Str, b: Str) -> Bool {
+pub spec fn have_same_whole_spelling(a: Str, b: Str) -> Bool {
   is_name(a) and is_name(b) and unicode.name_key(plain(a)) == unicode.name_key(plain(b))
 }
 
 // The same is true of their first 16 bytes.
-pub spec fn begin_alike(a: Str, b: Str) -> Bool {
-  is_name(a) and is_name(b) and are_spelled_alike(a.first_bytes(16), b.first_bytes(16))
+pub spec fn have_same_start_spelling(a: Str, b: Str) -> Bool {
+  is_name(a) and is_name(b) and have_same_whole_spelling(a.first_bytes(16), b.first_bytes(16))
+}
+
+// They're the same with no guess about what was cut off, and no third name to link them.
+pub spec fn have_same_whole_or_start_spelling(a: Str, b: Str, is_cut: Bool) -> Bool {
+  have_same_whole_spelling(a, b) or (is_cut and have_same_start_spelling(a, b))
 }
 
 // What's proved of two names' tags. Which other names a cut makes the same is only tested.
@@ -49,14 +64,14 @@ pub spec fn are_tagged_rightly(a: Str, a_tag: Tag?, b: Str, b_tag: Tag?, is_cut:
     if is_same {
       is_name(a) and is_name(b)
     } else {
-      not (are_spelled_alike(a, b) or begin_alike(a, b))
+      not (have_same_whole_spelling(a, b) or have_same_start_spelling(a, b))
     }
   } else {
-    is_same == are_spelled_alike(a, b)
+    is_same == have_same_whole_spelling(a, b)
   }
 }
 
-// Returns a tag for each name, or none if it's blank. `is_cut` says that either list is revision 1.
+// Returns a tag for each name, or none if it's blank.
 pub fn tags(names: [Stored], is_cut: Bool) -> List<Tag?> {
   claim result.size == names.size
   claim every a in 0..names.size {
@@ -78,7 +93,7 @@ pub fn tags(names: [Stored], is_cut: Bool) -> List<Tag?> {
 }
 
 // Returns a tag for each name's first 16 bytes, or none if they're blank.
-pub fn start_tags(names: [Stored]) -> List<Tag?> {
+pub fn start_spelling_tags(names: [Stored]) -> List<Tag?> {
   claim result.size == names.size
   claim every a in 0..names.size {
     every b in 0..names.size {
@@ -95,7 +110,7 @@ pub spec fn have_starts_tagged(a: Str, a_tag: Tag?, b: Str, b_tag: Tag?) -> Bool
 
 // Both are long enough to have been cut, and what revision 1 keeps of them differs only in case.
 // Any space or invisible character counts here, since it says where the cut fell.
-pub spec fn are_cut_alike(a: Str, b: Str) -> Bool {
+pub spec fn have_same_start_bytes(a: Str, b: Str) -> Bool {
   a.size >= 13
     and b.size >= 13
     and unicode.fold_simple(a.first_bytes(16)) == unicode.fold_simple(b.first_bytes(16))
@@ -104,12 +119,12 @@ pub spec fn are_cut_alike(a: Str, b: Str) -> Bool {
 pub spec fn have_cuts_tagged(a: Str, a_tag: Tag?, b: Str, b_tag: Tag?) -> Bool {
   opaque
 
-  (a_tag == b_tag) == (are_cut_alike(a, b) or (a.size < 13 and b.size < 13))
+  (a_tag == b_tag) == (have_same_start_bytes(a, b) or (a.size < 13 and b.size < 13))
     and (a_tag is none) == (a.size < 13)
 }
 
 // Returns a tag for what revision 1 keeps of each name, or none if it's too short to have been cut.
-pub fn cut_tags(names: [Stored]) -> List<Tag?> {
+pub fn start_byte_tags(names: [Stored]) -> List<Tag?> {
   claim result.size == names.size
   claim every a in 0..names.size {
     every b in 0..names.size {
@@ -178,7 +193,7 @@ fn put_at(edit all: List<Tag?>, places: [Size], values: [Tag?]) {
 
 // Returns whether two names are the same, with no third one to link them.
 pub fn are_same(a: Stored, b: Stored) -> Bool {
-  both = tags([a, b], is_cut: a.revision == :one or b.revision == :one)
+  both = tags([a, b], is_cut_between(a.revision, b.revision))
   both[0] == both[1]
 }
 

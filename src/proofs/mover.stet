@@ -47,12 +47,12 @@ proof fn editions_are_locked(locked: [Bool], previous: ChannelList, scan: Channe
   claim locks_other_editions(previous, scan, move.list)
 
   (known, found) = (move.unaided.known, move.unaided.found)
-  is_cut = previous.revision == :one or scan.revision == :one
+  is_cut = names.has_revision_1(previous.revision, scan.revision)
   prove every signal, now in move.list.stations {
     now.is_locked or is_excused(now, previous.stations, is_cut)
   } by {
     prove every entry, was in known {
-      are_named_alike(previous.stations[entry], now, is_cut)
+      names.have_same_whole_or_start_spelling(previous.stations[entry].name, now.name, is_cut)
         == identity.are_plainly_alike(was, found[signal])
     } by {
       tags_tell(previous.stations[entry], was, now, found[signal], is_cut)
@@ -71,7 +71,8 @@ proof fn unlocked_is_excused(
 ) {
   require identity.have_ids_and_regions(known, stations) and now.region == found.region
   require every entry, was in known {
-    are_named_alike(stations[entry], now, is_cut) == identity.are_plainly_alike(was, found)
+    names.have_same_whole_or_start_spelling(stations[entry].name, now.name, is_cut)
+      == identity.are_plainly_alike(was, found)
   }
 
   require now.is_locked or every was in known {
@@ -94,7 +95,8 @@ proof fn tags_tell(a: Station, was: Identity, b: Station, now: Identity, is_cut:
     was.name_start is none
   }
 
-  claim are_named_alike(a, b, is_cut) == identity.are_plainly_alike(was, now)
+  claim names.have_same_whole_or_start_spelling(a.name, b.name, is_cut)
+    == identity.are_plainly_alike(was, now)
 }
 
 proof fn locks_follow(

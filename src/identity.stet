@@ -1,38 +1,27 @@
 // What a station is recognized by, and which station of a scan an old one has become.
 import ./channels { ChannelList, Ids, Station }
-import ./names { Stored, Tag }
+import ./names { Stored, Tag, Tags }
 import ./verdicts { Verdicts, is_spoken_for }
 
-// A blank name has no tags. A station is "open" if the choices leave it to be recognized, which is
-// done as though the others weren't in the lists. A "stray" is an open station whose identifiers
-// are then in just one of them.
+// A station is "open" if the choices leave it to be recognized, which is done as though the others
+// weren't in the lists. A "stray" is an open station whose identifiers are then in just one of
+// them. A third name can link two others, so those stations' names get loose tags of their own.
 pub data Identity {
   ids: Ids,
   region: u16,
-  name: Tag?,        // Allows for revision 1's cut.
-  whole_name: Tag?,  // Doesn't.
-  name_start: Tag?,  // Of its first 16 bytes, if either list is revision 1.
-  cut_name: Tag?,    // Of those very bytes but for case, if it's long enough to have been cut.
+  name: Tags,  // Among all stations, for locks and for the choice among duplicates.
   is_open: Bool,
-  open_name: Tag?,   // Allows for it among the open stations.
-  stray_name: Tag?,  // Allows for it among the region's strays, so that no bystander links two.
+  open_name: Tag?,   // Among the open stations, for doubts.
+  stray_name: Tag?,  // Among the region's strays, for a match by name.
 } where is_open or (open_name is none and stray_name is none)
 
 // A name and a region.
 pub type Label = (Tag, u16)
 
 // Two stations aren't alike just because neither has a name.
-pub fn Identity.label(self) -> Label? { (try @name, @region) }
+pub fn Identity.label(self) -> Label? { (try @name.loose, @region) }
 
 fn Identity.stray_label(self) -> Label? { (try @stray_name, @region) }
-
-// Their whole names are alike, or their first 16 bytes are, with no guess about what was cut off.
-pub spec fn are_plainly_alike(a: Identity, b: Identity) -> Bool {
-  a.name is not none
-    and a.name == b.name
-    and (a.whole_name == b.whole_name
-      or (a.name_start is not none and a.name_start == b.name_start))
-}
 
 // The identity of each station of the old list, and of the scan.
 pub data Identities { known: List<Identity>, found: List<Identity> }
@@ -50,12 +39,7 @@ pub spec fn are_faithful(
     and have_names(known, previous.stations, known, previous.stations, is_cut)
     and have_names(known, previous.stations, found, scan.stations, is_cut)
     and have_names(found, scan.stations, found, scan.stations, is_cut)
-    and have_whole_names(known, previous.stations, known, previous.stations)
-    and have_whole_names(known, previous.stations, found, scan.stations)
-    and have_name_starts(known, previous.stations, found, scan.stations, is_cut)
-    and have_cut_names(known, previous.stations, found, scan.stations, is_cut)
-    and have_open_names(known, previous.stations, found, scan.stations, is_cut)
-    and have_stray_names(known, previous.stations, found, scan.stations, is_cut)
+    and have_open_and_stray_names(known, previous.stations, found, scan.stations, is_cut)
 }
 
 pub spec fn have_ids_and_regions(these: [Identity], stations: [Station]) -> Bool {
@@ -75,64 +59,6 @@ pub spec fn are_open(
     and every now in found { now.is_open == not is_spoken_for(now.ids, verdicts, scan) }
 }
 
-spec fn have_open_names(
-  known: [Identity],
-  old_stations: [Station],
-  found: [Identity],
-  new_stations: [Station],
-  is_cut: Bool,
-) -> Bool {
-  opaque
-
-  known.size == old_stations.size
-    and found.size == new_stations.size
-    and every entry, was in known {
-      every signal, now in found {
-        if was.is_open and now.is_open {
-          names.are_tagged_rightly(
-            old_stations[entry].name,
-            was.open_name,
-            new_stations[signal].name,
-            now.open_name,
-            is_cut,
-          )
-        }
-      }
-    }
-}
-
-spec fn have_stray_names(
-  known: [Identity],
-  old_stations: [Station],
-  found: [Identity],
-  new_stations: [Station],
-  is_cut: Bool,
-) -> Bool {
-  opaque
-
-  known.size == old_stations.size
-    and found.size == new_stations.size
-    and every entry, was in old_stations {
-      every signal, now in new_stations {
-        if was.region == now.region
-            and is_stray(known[entry], found)
-            and is_stray(found[signal], known) {
-          names.are_tagged_rightly(
-            was.name,
-            known[entry].stray_name,
-            now.name,
-            found[signal].stray_name,
-            is_cut,
-          )
-        }
-      }
-    }
-}
-
-spec fn is_stray(each: Identity, others: [Identity]) -> Bool {
-  each.is_open and not has_station(others, each.ids)
-}
-
 spec fn have_names(
   ours: [Identity],
   our_stations: [Station],
@@ -142,66 +68,15 @@ spec fn have_names(
 ) -> Bool {
   ours.size == our_stations.size
     and theirs.size == their_stations.size
-    and every a in 0..ours.size {
-      every b in 0..theirs.size {
-        names.are_tagged_rightly(
-          our_stations[a].name,
-          ours[a].name,
-          their_stations[b].name,
-          theirs[b].name,
-          is_cut,
-        )
+    and every a, our in our_stations {
+      every b, their in their_stations {
+        names.have_right_tags(our.name, ours[a].name, their.name, theirs[b].name, is_cut)
       }
     }
 }
 
-spec fn have_whole_names(
-  ours: [Identity],
-  our_stations: [Station],
-  theirs: [Identity],
-  their_stations: [Station],
-) -> Bool {
-  ours.size == our_stations.size
-    and theirs.size == their_stations.size
-    and every a in 0..ours.size {
-      every b in 0..theirs.size {
-        names.are_tagged_rightly(
-          our_stations[a].name,
-          ours[a].whole_name,
-          their_stations[b].name,
-          theirs[b].whole_name,
-          is_cut: false,
-        )
-      }
-    }
-}
-
-spec fn have_name_starts(
-  known: [Identity],
-  old_stations: [Station],
-  found: [Identity],
-  new_stations: [Station],
-  is_cut: Bool,
-) -> Bool {
-  known.size == old_stations.size
-    and found.size == new_stations.size
-    and every entry, was in known {
-      every signal, now in found {
-        if is_cut {
-          names.have_starts_tagged(
-            old_stations[entry].name,
-            was.name_start,
-            new_stations[signal].name,
-            now.name_start,
-          )
-        } else {
-          was.name_start is none
-        }
-      }
-    }
-}
-
-spec fn have_cut_names(
+// These tags only have to be right for an entry and a signal that were tagged together.
+spec fn have_open_and_stray_names(
   known: [Identity],
   old_stations: [Station],
   found: [Identity],
@@ -214,18 +89,19 @@ spec fn have_cut_names(
     and found.size == new_stations.size
     and every entry, was in known {
       every signal, now in found {
-        if is_cut {
-          names.have_cuts_tagged(
-            old_stations[entry].name,
-            was.cut_name,
-            new_stations[signal].name,
-            now.cut_name,
-          )
-        } else {
-          was.cut_name is none and now.cut_name is none
-        }
+        (a, b) = (old_stations[entry], new_stations[signal])
+        are_both_open = was.is_open and now.is_open
+        are_strays_together = a.region == b.region and is_stray(was, found) and is_stray(now, known)
+        (not are_both_open
+            or names.are_tagged_rightly(a.name, was.open_name, b.name, now.open_name, is_cut))
+          and (not are_strays_together
+            or names.are_tagged_rightly(a.name, was.stray_name, b.name, now.stray_name, is_cut))
       }
     }
+}
+
+spec fn is_stray(each: Identity, others: [Identity]) -> Bool {
+  each.is_open and not has_station(others, each.ids)
 }
 
 pub fn identify(
@@ -239,18 +115,14 @@ pub fn identify(
   is_cut = names.is_cut_between(previous.revision, scan.revision)
   stations = previous.stations + scan.stations
   stored = stored_names(previous) + stored_names(scan)
-  tags = names.tags(stored, is_cut)
-  whole_tags = if is_cut { names.tags(stored, is_cut: false) } else { copy tags }
-  start_tags = if is_cut { names.start_spelling_tags(stored) } else { [] }
-  cut_tags = if is_cut { names.start_byte_tags(stored) } else { [] }
+  tags = names.tag_in_each_sense(stored, is_cut)
 
-  // The open stations are one group, whatever their regions.
   (old_ids, new_ids) = (open_entries(previous, verdicts), open_signals(scan, verdicts))
-  open = (old_ids + new_ids).map(ids => ids.map(_ => u16(0)))
+  open = (old_ids + new_ids).map(ids => ids is not none)
   open_tags = if verdicts.is_empty() {
-    copy tags
+    tags.map(each => each.loose)
   } else {
-    names.tags_by_group(stored, open, is_cut)
+    names.tags_among(stored, open, is_cut)
   }
 
   regions = stray_regions(previous, old_ids, new_ids) + stray_regions(scan, new_ids, old_ids)
@@ -260,10 +132,7 @@ pub fn identify(
       ids: stations[at].ids,
       region: stations[at].region,
       name: tags[at],
-      whole_name: whole_tags[at],
-      name_start: if is_cut { start_tags[at] } else { none },
-      cut_name: if is_cut { cut_tags[at] } else { none },
-      is_open: open[at] is not none,
+      is_open: open[at],
       open_name: open_tags[at],
       stray_name: stray_tags[at],
     }

@@ -7,7 +7,8 @@ import ./names { Tag }
 
 // Two signals that a viewer would take for the same station.
 spec fn are_duplicates(a: Identity, b: Identity) -> Bool {
-  a.ids == b.ids or (a.name is not none and a.name == b.name and a.region == b.region)
+  a.ids == b.ids
+    or (a.name.loose is not none and a.name.loose == b.name.loose and a.region == b.region)
 }
 
 // No locked signal has an unlocked duplicate.
@@ -55,14 +56,16 @@ spec fn inherits_lock(
 spec fn hands_on(was: Identity, known: [Identity], found: [Identity], now: Identity) -> Bool {
   identity.has_become(known, was.ids, found, now.ids)
     or are_duplicates(was, now)
-    or (was.name is not none and was.name == now.name and not has_edition(known, now))
+    or (was.name.loose is not none
+      and was.name.loose == now.name.loose
+      and not has_edition(known, now))
     or matching.may_be(known, was, found, now)
 }
 
 // This takes a lock away, so it's not enough that the cut may hide a difference between the names.
 pub spec fn has_edition(known: [Identity], now: Identity) -> Bool {
   any was in known {
-    was.region == now.region and identity.are_plainly_alike(was, now)
+    was.region == now.region and was.name.share_whole_or_start_spelling(now.name)
   }
 }
 
@@ -199,7 +202,9 @@ pub fn carry(previous: ChannelList, scan: ChannelList, matches: Matching) -> Lis
     every signal, now in found {
       if old_locks.ids.has(was.ids)
           and (are_duplicates(was, now)
-            or (was.name is not none and was.name == now.name and not has_edition(known, now))) {
+            or (was.name.loose is not none
+              and was.name.loose == now.name.loose
+              and not has_edition(known, now))) {
         inherited[signal]
       }
     }
@@ -315,7 +320,8 @@ spec fn OldLocks.remember(
         == any at in 0..count { @ids.has(known[at].ids) and fates[at].signal() == signal }
     })
     and (every name: Tag {
-      @names.has(name) == any at in 0..count { @ids.has(known[at].ids) and known[at].name == name }
+      @names.has(name)
+        == any at in 0..count { @ids.has(known[at].ids) and known[at].name.loose == name }
     })
     and (every label: Label {
       @labels.has(label)
@@ -325,14 +331,14 @@ spec fn OldLocks.remember(
       @unlocked_names.has(name) == any at in 0..count {
         not @ids.has(known[at].ids)
           and known[at].label() == name.0
-          and known[at].whole_name == name.1
+          and known[at].name.whole_spelling == name.1
       }
     })
     and every start: (Label, Tag?) {
       @unlocked_starts.has(start) == any at in 0..count {
         not @ids.has(known[at].ids)
           and known[at].label() == start.0
-          and known[at].name_start == start.1
+          and known[at].name.start_spelling == start.1
       }
     }
 }
@@ -348,12 +354,12 @@ fn OldLocks.new(previous: ChannelList, known: [Identity], fates: [Fate]) -> OldL
 
     if locks.ids.has(each.ids) {
       if fates[entry].signal() is some(signal) { locks.signals.add(signal) }
-      locks.names.add(each.name else continue)
+      locks.names.add(each.name.loose else continue)
       locks.labels.add(each.label() else continue)
     } else {
       label = each.label() else continue
-      locks.unlocked_names.add((label, each.whole_name))
-      locks.unlocked_starts.add((label, each.name_start))
+      locks.unlocked_names.add((label, each.name.whole_spelling))
+      locks.unlocked_starts.add((label, each.name.start_spelling))
     }
   }
 
@@ -365,8 +371,9 @@ fn OldLocks.cover(self, signal: Size, found: Identity) -> Bool {
   label = found.label() else return false
 
   // Another region's edition is locked too, unless the owner had it and left it unlocked.
-  is_excused = @unlocked_names.has((label, found.whole_name))
-    or (found.name_start is not none and @unlocked_starts.has((label, found.name_start)))
+  is_excused = @unlocked_names.has((label, found.name.whole_spelling))
+    or (found.name.start_spelling is not none
+      and @unlocked_starts.has((label, found.name.start_spelling)))
   @labels.has(label) or (@names.has(label.0) and not is_excused)
 }
 

@@ -125,11 +125,11 @@ pub spec fn merges_into_lowest(previous: ChannelList, leads: [Ids?], fates: [Fat
 // lists of revision 2, this is 3 for the same region and name, and otherwise 0.
 spec fn closeness(a: Identity, b: Identity) -> Int {
   if a.region != b.region { return 0 }
-  if a.whole_name == b.whole_name {
-    return if a.cut_name == b.cut_name { 3 } else { 1 }
+  if a.name.whole_spelling == b.name.whole_spelling {
+    return if a.name.start_bytes == b.name.start_bytes { 3 } else { 1 }
   }
 
-  if a.cut_name is not none and a.cut_name == b.cut_name { 2 } else { 0 }
+  if a.name.start_bytes is not none and a.name.start_bytes == b.name.start_bytes { 2 } else { 0 }
 }
 
 // If an entry's edition is still on the air, the entry leads to it, on its own number or its
@@ -320,15 +320,16 @@ type Traits = (Ids, u16?, Tag?, Tag?)
 // cut name that isn't there.
 fn Likeness.traits(self, station: Ids, each: Identity) -> Traits? {
   match self {
-    :both_names_and_region => (station, each.region, each.cut_name, each.whole_name)
-    :cut_name_and_region => (station, each.region, some(try each.cut_name), none)
-    :whole_name_and_region => (station, each.region, none, each.whole_name)
-    :name_and_region => (station, each.region, none, each.name)
+    :both_names_and_region =>
+      (station, each.region, each.name.start_bytes, each.name.whole_spelling)
+    :cut_name_and_region => (station, each.region, some(try each.name.start_bytes), none)
+    :whole_name_and_region => (station, each.region, none, each.name.whole_spelling)
+    :name_and_region => (station, each.region, none, each.name.loose)
     :region => (station, each.region, none, none)
-    :both_names => (station, none, each.cut_name, some(try each.whole_name))
-    :cut_name => (station, none, some(try each.cut_name), some(try each.name))
-    :whole_name => (station, none, none, some(try each.whole_name))
-    :name => (station, none, none, some(try each.name))
+    :both_names => (station, none, each.name.start_bytes, some(try each.name.whole_spelling))
+    :cut_name => (station, none, some(try each.name.start_bytes), some(try each.name.loose))
+    :whole_name => (station, none, none, some(try each.name.whole_spelling))
+    :name => (station, none, none, some(try each.name.loose))
     :station => (station, none, none, none)
   }
 }

@@ -7,7 +7,7 @@ import ./favorites
 import ./identity { Identity }
 import ./locks
 import ./matching { Matching }
-import ./names
+import ./names { Tags }
 import ./numbering
 import ./verdicts
 

@@ -28,6 +28,22 @@ pub spec fn has_revision_1(a: Revision, b: Revision) -> Bool { a == :one or b ==
 // Names that are the same have the same tag.
 pub type Tag = Size
 
+// A name's tag in each sense of "the same". A name's "start" is its first 16 bytes, and has no tags
+// between two lists of revision 2.
+pub data Tags {
+  // The widest sense, by which locks spread. It takes in both spellings below, whatever the cut may
+  // hide, and the names that a third one links. It's none for a blank name.
+  loose: Tag?,
+  // The standard spelling of all of the name. It's none for a blank name.
+  whole_spelling: Tag?,
+  // The standard spelling of its start, by which an unlocked edition can excuse a signal from a
+  // lock. It's none if the start is blank.
+  start_spelling: Tag?,
+  // The very bytes of its start, but for case, by which a number chooses among editions. It's none
+  // if the name is too short to have been cut, and not if it's only blank.
+  start_bytes: Tag?,
+}
+
 // It has nothing but spaces and invisible characters.
 spec fn is_blank(text: Str) -> Bool {
   every char in text.chars.remaining() {
@@ -71,8 +87,55 @@ pub spec fn are_tagged_rightly(a: Str, a_tag: Tag?, b: Str, b_tag: Tag?, is_cut:
   }
 }
 
-// Returns a tag for each name, or none if it's blank.
-pub fn tags(names: [Stored], is_cut: Bool) -> List<Tag?> {
+// What's proved of two names' tags, in all four senses.
+pub spec fn have_right_tags(a: Str, a_tags: Tags, b: Str, b_tags: Tags, is_cut: Bool) -> Bool {
+  are_tagged_rightly(a, a_tags.loose, b, b_tags.loose, is_cut)
+    and are_tagged_rightly(a, a_tags.whole_spelling, b, b_tags.whole_spelling, is_cut: false)
+    and if is_cut {
+      have_start_spellings_tagged(a, a_tags.start_spelling, b, b_tags.start_spelling)
+        and have_start_bytes_tagged(a, a_tags.start_bytes, b, b_tags.start_bytes)
+    } else {
+      not a_tags.have_start() and not b_tags.have_start()
+    }
+}
+
+spec fn Tags.have_start(self) -> Bool { @start_spelling is not none or @start_bytes is not none }
+
+// What the tags make of `have_same_whole_or_start_spelling`.
+pub spec fn Tags.share_whole_or_start_spelling(self, other: Tags) -> Bool {
+  @loose is not none
+    and @loose == other.loose
+    and (@whole_spelling == other.whole_spelling
+      or (@start_spelling is not none and @start_spelling == other.start_spelling))
+}
+
+pub fn tag_in_each_sense(names: [Stored], is_cut: Bool) -> List<Tags> {
+  claim result.size == names.size
+  claim every a in 0..names.size {
+    every b in 0..names.size {
+      have_right_tags(names[a].text, result[a], names[b].text, result[b], is_cut)
+    }
+  }
+
+  whole = tags(names, is_cut: false)
+  if not is_cut {
+    return whole.map(tag => {
+      Tags { loose: tag, whole_spelling: tag, start_spelling: none, start_bytes: none }
+    })
+  }
+
+  (loose, spellings, bytes) =
+    (tags(names, is_cut), start_spelling_tags(names), start_byte_tags(names))
+  List.filled_by(names.size, at => Tags {
+    loose: loose[at],
+    whole_spelling: whole[at],
+    start_spelling: spellings[at],
+    start_bytes: bytes[at],
+  })
+}
+
+// Returns each name's loose tag. Without the cut, that's the tag of its whole spelling.
+fn tags(names: [Stored], is_cut: Bool) -> List<Tag?> {
   claim result.size == names.size
   claim every a in 0..names.size {
     every b in 0..names.size {
@@ -92,19 +155,18 @@ pub fn tags(names: [Stored], is_cut: Bool) -> List<Tag?> {
   List.filled_by(names.size, at => if keys[at].is_empty() { none } else { roots[at] })
 }
 
-// Returns a tag for each name's first 16 bytes, or none if they're blank.
-pub fn start_spelling_tags(names: [Stored]) -> List<Tag?> {
+fn start_spelling_tags(names: [Stored]) -> List<Tag?> {
   claim result.size == names.size
   claim every a in 0..names.size {
     every b in 0..names.size {
-      have_starts_tagged(names[a].text, result[a], names[b].text, result[b])
+      have_start_spellings_tagged(names[a].text, result[a], names[b].text, result[b])
     }
   }
 
   tags(names.map(name => Stored { ..name, text: name.text.first_bytes(cut_bytes) }), is_cut: false)
 }
 
-pub spec fn have_starts_tagged(a: Str, a_tag: Tag?, b: Str, b_tag: Tag?) -> Bool {
+spec fn have_start_spellings_tagged(a: Str, a_tag: Tag?, b: Str, b_tag: Tag?) -> Bool {
   are_tagged_rightly(a.first_bytes(16), a_tag, b.first_bytes(16), b_tag, is_cut: false)
 }
 
@@ -116,19 +178,18 @@ pub spec fn have_same_start_bytes(a: Str, b: Str) -> Bool {
     and unicode.fold_simple(a.first_bytes(16)) == unicode.fold_simple(b.first_bytes(16))
 }
 
-pub spec fn have_cuts_tagged(a: Str, a_tag: Tag?, b: Str, b_tag: Tag?) -> Bool {
+spec fn have_start_bytes_tagged(a: Str, a_tag: Tag?, b: Str, b_tag: Tag?) -> Bool {
   opaque
 
   (a_tag == b_tag) == (have_same_start_bytes(a, b) or (a.size < 13 and b.size < 13))
     and (a_tag is none) == (a.size < 13)
 }
 
-// Returns a tag for what revision 1 keeps of each name, or none if it's too short to have been cut.
-pub fn start_byte_tags(names: [Stored]) -> List<Tag?> {
+fn start_byte_tags(names: [Stored]) -> List<Tag?> {
   claim result.size == names.size
   claim every a in 0..names.size {
     every b in 0..names.size {
-      have_cuts_tagged(names[a].text, result[a], names[b].text, result[b])
+      have_start_bytes_tagged(names[a].text, result[a], names[b].text, result[b])
     }
   }
 
@@ -139,8 +200,26 @@ pub fn start_byte_tags(names: [Stored]) -> List<Tag?> {
   })
 }
 
-// Like `tags`, but each name is only judged by the others of its group, and its tag only means
-// something there. A name that's in no group gets none.
+// Returns loose tags for the included names, as though the others weren't there. Those get none.
+pub fn tags_among(names: [Stored], included: [Bool], is_cut: Bool) -> List<Tag?> {
+  require included.size == names.size
+  claim result.size == names.size
+  claim every a in 0..names.size {
+    every b in 0..names.size {
+      if included[a] and included[b] {
+        are_tagged_rightly(names[a].text, result[a], names[b].text, result[b], is_cut)
+      }
+    }
+  }
+
+  var tagged = List<Tag?>()
+  tagged.grow_to(names.size, none)
+  members = channels.positions(names).filter(at => included[at])
+  put_at(edit tagged, members, tags(members.map(at => names[at]), is_cut))
+  tagged
+}
+
+// Like `tags_among`, for each group by itself. A tag only means something within its group.
 pub fn tags_by_group(names: [Stored], groups: [u16?], is_cut: Bool) -> List<Tag?> {
   require groups.size == names.size
   claim result.size == names.size

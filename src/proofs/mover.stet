@@ -53,9 +53,9 @@ proof fn editions_are_locked(locked: [Bool], previous: ChannelList, scan: Channe
   } by {
     prove every entry, was in known {
       names.have_same_whole_or_start_spelling(previous.stations[entry].name, now.name, is_cut)
-        == identity.are_plainly_alike(was, found[signal])
+        == was.name.share_whole_or_start_spelling(found[signal].name)
     } by {
-      tags_tell(previous.stations[entry], was, now, found[signal], is_cut)
+      tags_tell(previous.stations[entry].name, was.name, now.name, found[signal].name, is_cut)
     }
 
     unlocked_is_excused(previous.stations, known, now, found[signal], is_cut)
@@ -72,11 +72,11 @@ proof fn unlocked_is_excused(
   require identity.have_ids_and_regions(known, stations) and now.region == found.region
   require every entry, was in known {
     names.have_same_whole_or_start_spelling(stations[entry].name, now.name, is_cut)
-      == identity.are_plainly_alike(was, found)
+      == was.name.share_whole_or_start_spelling(found.name)
   }
 
   require now.is_locked or every was in known {
-    if locks.has_lock(stations, was.ids) and identity.are_plainly_alike(was, found) {
+    if locks.has_lock(stations, was.ids) and was.name.share_whole_or_start_spelling(found.name) {
       was.region != found.region and locks.has_edition(known, found)
     }
   }
@@ -84,19 +84,12 @@ proof fn unlocked_is_excused(
   claim now.is_locked or is_excused(now, stations, is_cut)
 }
 
-// The tags agree with the names themselves on which two are plainly alike.
-proof fn tags_tell(a: Station, was: Identity, b: Station, now: Identity, is_cut: Bool) {
-  require names.are_tagged_rightly(a.name, was.name, b.name, now.name, is_cut)
-  require names.are_tagged_rightly(a.name, was.whole_name, a.name, was.whole_name, is_cut: false)
-  require names.are_tagged_rightly(a.name, was.whole_name, b.name, now.whole_name, is_cut: false)
-  require if is_cut {
-    names.have_starts_tagged(a.name, was.name_start, b.name, now.name_start)
-  } else {
-    was.name_start is none
-  }
-
-  claim names.have_same_whole_or_start_spelling(a.name, b.name, is_cut)
-    == identity.are_plainly_alike(was, now)
+// The tags agree with the names themselves on which two have the same whole or start spelling.
+proof fn tags_tell(a: Str, a_tags: Tags, b: Str, b_tags: Tags, is_cut: Bool) {
+  require names.have_right_tags(a, a_tags, a, a_tags, is_cut)
+  require names.have_right_tags(a, a_tags, b, b_tags, is_cut)
+  claim names.have_same_whole_or_start_spelling(a, b, is_cut)
+    == a_tags.share_whole_or_start_spelling(b_tags)
 }
 
 proof fn locks_follow(

@@ -1,6 +1,7 @@
 // What a station is recognized by, and which station of a scan an old one has become.
 import ./channels { ChannelList, Ids, Station }
-import ./names { Stored, Tag, Tags }
+import ./cut { Stored }
+import ./names { Tag, Tags }
 import ./verdicts { Verdicts, is_spoken_for }
 
 // A station is "open" if the choices leave it to be recognized, which is done as though the others

@@ -1,7 +1,7 @@
 // Describes a channel list for a person to read.
 import unicode
 import ./channels { ChannelList, Frequency, Station }
-import ./names
+import ./spelling
 
 pub fn describe(list: ChannelList) -> Text {
   var text =
@@ -39,7 +39,7 @@ fn row(list: ChannelList, station: Station) -> List<Text> {
 
 // Broadcasters' emphasis marks are left out, or they'd be printed like other control characters.
 pub fn name(station: Station) -> Text {
-  if names.has_nothing_to_see(station.name) { return "(no name)" }
+  if spelling.has_nothing_to_see(station.name) { return "(no name)" }
   station.name.replace("\u{86}", "").replace("\u{87}", "")
 }
 

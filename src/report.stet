@@ -1,10 +1,11 @@
 // Tells the owner what a move did to their channels.
 import unicode
 import ./channels { ChannelList, Station }
+import ./cut { Stored }
 import ./listing
 import ./matching { Role }
 import ./mover { Move }
-import ./names { Stored }
+import ./names
 
 type Row = List<Text>
 

@@ -123,7 +123,7 @@ fn tags(names: [Stored], is_cut: Bool) -> List<Tag?> {
   join_equal(edit same, keys)
   if is_cut {
     join_equal(edit same, names.map(name => key_of(name.text.first_bytes(cut_bytes))))
-    join_pairs(edit same, cut.cut_pairs(names, keys))
+    join_pairs(edit same, cut.hidden_pairs(names, keys))
   }
 
   roots = same.labels(names.size)

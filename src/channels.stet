@@ -1,5 +1,7 @@
 // A television's channel list, whichever revision of the file it came from.
 
+import ./slices
+
 pub const max_number = 65_535  // Both revisions store a channel number in 16 bits.
 
 pub type Number = Int where 1 <= it <= max_number
@@ -103,19 +105,16 @@ pub fn ChannelList.arranged(
   ChannelList { ..self, stations, favorites }
 }
 
-// Returns 0, 1, 2 and so on, for each item.
-pub fn positions<T>(items: [T]) -> List<Size> { List.filled_by(items.size, at => at) }
-
 // Returns the stations' positions, from the lowest channel number to the highest.
 pub fn ChannelList.in_channel_order(self) -> List<Size> {
-  positions(@stations).sorted_by(at => @stations[at].number)
+  slices.positions(@stations).sorted_by(at => @stations[at].number)
 }
 
 pub fn ChannelList.positions_by_number(self) -> Map<Number, Size> {
   claim every at, station in @stations { result.get(station.number) == at }
   claim every number, at in result { at < @stations.size and @stations[at].number == number }
 
-  Map.of(positions(@stations), at => (@stations[at].number, at))
+  Map.of(slices.positions(@stations), at => (@stations[at].number, at))
 }
 
 pub fn ChannelList.frequency_of(self, station: Station) -> Frequency {

@@ -4,6 +4,7 @@ import ./channels { ChannelList, Ids, Station }
 import ./identity { Identity, Label }
 import ./matching { Doubt, Fate, Matching }
 import ./names { Tag }
+import ./slices
 
 // Two signals that a viewer would take for the same station.
 spec fn are_duplicates(a: Identity, b: Identity) -> Bool {
@@ -415,7 +416,7 @@ fn spread(inherited: [Bool], found: [Identity]) -> List<Bool> {
     }
   }
 
-  signals = channels.positions(found)
+  signals = slices.positions(found)
   var locked = copy inherited, pending = signals.filter(signal => inherited[signal])
 
   // A group is removed when it's locked, so that each is visited once.

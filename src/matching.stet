@@ -7,6 +7,7 @@ import ./channels { ChannelList, Ids }
 import ./identity { Identities, Identity }
 import ./names { Tag }
 import ./verdicts { Verdicts, fit, is_given, is_spoken_for, leads_to }
+import ./slices
 
 // What became of an entry.
 pub type Fate =
@@ -49,13 +50,6 @@ pub spec fn has_distinct_heirs(fates: [Fate]) -> Bool {
     every earlier in 0..later {
       fates[later] is not :kept(_) or fates[later] != fates[earlier]
     }
-  }
-}
-
-// No value is in two slots, though any number of slots may be empty.
-pub spec fn has_no_repeats<T: Exact>(slots: [T?]) -> Bool {
-  every later in 0..slots.size {
-    every earlier in 0..later { slots[later] is none or slots[later] != slots[earlier] }
   }
 }
 
@@ -204,13 +198,6 @@ pub spec fn tells_doubt_from_loss(known: [Identity], found: [Identity], fates: [
   }
 }
 
-// `order` has each position below `count` once.
-spec fn is_order_of(order: [Size], count: Int) -> Bool {
-  (every at in order { at < count })
-    and (every at in 0..count { order.has(at) })
-    and order.all_distinct(at => at)
-}
-
 // The two lists, and what has been recognized in them.
 type Matcher {
   known: List<Identity>,
@@ -223,8 +210,8 @@ type Matcher {
   signals: List<Size>,     // In the scan's channel order.
   best_first: List<Size>,  // The signals by quality, and then in that order.
 }
-  claim is_order_of(@entries, @known.size)
-  claim is_order_of(@signals, @found.size) and is_order_of(@best_first, @found.size)
+  claim slices.is_order_of(@entries, @known.size)
+  claim slices.is_order_of(@signals, @found.size) and slices.is_order_of(@best_first, @found.size)
   claim every was, now in @successor_of {
     identity.has_become(@known, was, @found, now) and @recognized.has(now)
   }
@@ -239,7 +226,7 @@ type Matcher {
     any _, now in @successor_of { now == ids }
   }
   claim @leads.size == @known.size
-  claim @given.size == @known.size and has_no_repeats(@given)
+  claim @given.size == @known.size and slices.has_no_repeats(@given)
   claim every entry, signal in @given {
     if signal is some(at) { at < @found.size and @leads[entry] == @found[at].ids }
   }
@@ -352,7 +339,7 @@ spec fn Matcher.is_alike(self, likeness: Likeness, signal: Size, entry: Size) ->
 // Each heir is a signal of its entry's station, and takes over just that entry's number. A chosen
 // signal is its entry's heir.
 spec fn Matcher.are_successors(self, heirs: [Size?]) -> Bool {
-  heirs.size == @known.size and has_no_repeats(heirs) and every entry, heir in heirs {
+  heirs.size == @known.size and slices.has_no_repeats(heirs) and every entry, heir in heirs {
     (@given[entry] is none or heir == @given[entry])
       and if heir is some(signal) { @succeeds_to(signal, entry) } else { true }
   }

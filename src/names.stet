@@ -6,6 +6,7 @@ import unicode
 import ./channels { Revision }
 import ./cut { Stored, cut_bytes, shortest_cut }
 import ./spelling { have_same_whole_spelling, is_name, key_of }
+import ./slices
 
 // Returns whether names have to be compared as revision 1 would cut them. Wherever there's an
 // `is_cut`, it's this.
@@ -169,7 +170,7 @@ fn start_byte_tags(names: [Stored]) -> List<Tag?> {
   }
 
   keys = names.map(name => unicode.fold_simple(name.text.first_bytes(cut_bytes)))
-  tag_of = Map.of(channels.positions(keys), at => (keys[at], at))
+  tag_of = Map.of(slices.positions(keys), at => (keys[at], at))
   List.filled_by(names.size, at => {
     if names[at].text.size < shortest_cut { none } else { tag_of.get(keys[at]) }
   })
@@ -189,7 +190,7 @@ pub fn tags_among(names: [Stored], included: [Bool], is_cut: Bool) -> List<Tag?>
 
   var tagged = List<Tag?>()
   tagged.grow_to(names.size, none)
-  members = channels.positions(names).filter(at => included[at])
+  members = slices.positions(names).filter(at => included[at])
   put_at(edit tagged, members, tags(members.map(at => names[at]), is_cut))
   tagged
 }
@@ -208,7 +209,7 @@ pub fn tags_by_group(names: [Stored], groups: [u16?], is_cut: Bool) -> List<Tag?
 
   var tagged = List<Tag?>()
   tagged.grow_to(names.size, none)
-  by_group = channels.positions(names).group_by(at => groups[at])
+  by_group = slices.positions(names).group_by(at => groups[at])
   prove every group, members in by_group {
     members.all_distinct(at => at)
       and every at in members { at < names.size and groups[at] == group }

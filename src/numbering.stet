@@ -3,6 +3,7 @@ part proofs/numbering
 
 import ./channels { ChannelList, Number, max_number }
 import ./matching { Fate, Matching, Role }
+import ./slices
 
 // An old number leads to the signal that took it over, or to nothing, unless every other number is
 // in use.
@@ -129,9 +130,9 @@ fn give_numbers(
   first: Number,
   edit numbers: List<Number?>,
 ) {
-  proved require matching.has_no_repeats(numbers) and signals.all_distinct(signal => signal)
+  proved require slices.has_no_repeats(numbers) and signals.all_distinct(signal => signal)
   proved require every signal in signals { signal < numbers.size and numbers[signal] is none }
-  claim matching.has_no_repeats(numbers) and changes_only(signals, old numbers, numbers)
+  claim slices.has_no_repeats(numbers) and changes_only(signals, old numbers, numbers)
   claim counts_up(signals, first, previous, old numbers, numbers)
 
   free = free_numbers(previous, numbers, first, signals.size)
@@ -149,7 +150,7 @@ fn give_numbers(
 // Returns the number, if any, that each signal takes over.
 fn kept_numbers(previous: ChannelList, fates: [Fate], signal_count: Size) -> List<Number?> {
   proved require fates.size == previous.stations.size and matching.has_distinct_heirs(fates)
-  claim result.size == signal_count and matching.has_no_repeats(result)
+  claim result.size == signal_count and slices.has_no_repeats(result)
   claim every entry, fate in fates {
     if fate is :kept(signal) {
       signal < signal_count and result[signal] == previous.stations[entry].number

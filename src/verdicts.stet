@@ -3,6 +3,7 @@
 // in the scan's.
 import ./channels { ChannelList, Ids, Number }
 import ./choices { Choice, Choices, Refusal }
+import ./slices
 
 pub type Verdict =
   | given(signal: Size)  // This very signal was chosen for it.
@@ -260,7 +261,7 @@ fn refuse_empty_lowest(verdicts: Verdicts, previous: ChannelList, scan: ChannelL
     == any entry in 0..previous.stations.size { is_left_empty(entry, verdicts, previous, scan) }
 
   given = Set.of(verdicts.values())
-  unchosen = channels.positions(scan.stations).filter(signal => not given.has(:given(signal)))
+  unchosen = slices.positions(scan.stations).filter(signal => not given.has(:given(signal)))
   with_unchosen = Set.of(unchosen.map(signal => scan.stations[signal].ids))
   prove every ids: Ids {
     with_unchosen.has(ids)

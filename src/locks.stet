@@ -1,8 +1,9 @@
 // Decides which signals of the scan are locked. This casts a wider net than matching does, since a
 // lock too many costs the owner a PIN, and a lock too few may go unnoticed.
 import ./channels { ChannelList, Ids, Station }
+import ./doubts { Doubt, lists_doubts, may_be }
 import ./identity { Identity, Label }
-import ./matching { Doubt, Fate, Matching }
+import ./matching { Fate, Matching }
 import ./names { Tag }
 import ./slices
 
@@ -60,7 +61,7 @@ spec fn hands_on(was: Identity, known: [Identity], found: [Identity], now: Ident
     or (was.name.loose is not none
       and was.name.loose == now.name.loose
       and not has_edition(known, now))
-    or matching.may_be(known, was, found, now)
+    or may_be(known, was, found, now)
 }
 
 // This takes a lock away, so it's not enough that the cut may hide a difference between the names.
@@ -113,7 +114,7 @@ pub spec fn follow_numbers(locked: [Bool], previous: ChannelList, matches: Match
       every signal, now in matches.found {
         if has_lock(previous.stations, was.ids)
             and (matches.leads[entry] == now.ids
-              or matching.may_be(matches.known, was, matches.found, now)) {
+              or may_be(matches.known, was, matches.found, now)) {
           locked[signal]
         }
       }
@@ -143,7 +144,7 @@ pub fn carry(previous: ChannelList, scan: ChannelList, matches: Matching) -> Lis
   proved require matches.found.size == scan.stations.size
   proved require matching.are_leads(matches, scan) and matches.verdicts.is_empty()
   proved require matching.follows_stations(matches.leads, matches.found, matches.fates)
-  proved require matching.lists_doubts(matches.known, matches.found, matches.doubts)
+  proved require lists_doubts(matches.known, matches.found, matches.doubts)
   claim result.size == scan.stations.size
   claim are_enough(result, previous, scan, matches)
   claim are_all_needed(result, previous, scan, matches)
@@ -213,9 +214,7 @@ pub fn carry(previous: ChannelList, scan: ChannelList, matches: Matching) -> Lis
 
   prove every was in known {
     every signal, now in found {
-      if old_locks.ids.has(was.ids) and matching.may_be(known, was, found, now) {
-        inherited[signal]
-      }
+      if old_locks.ids.has(was.ids) and may_be(known, was, found, now) { inherited[signal] }
     }
   }
 
@@ -241,7 +240,7 @@ pub fn follow_choices(
   proved require locked.size == found.size and matches.found.size == found.size
   proved require every signal, now in found { now.ids == matches.found[signal].ids }
   proved require matching.follows_stations(matches.leads, matches.found, matches.fates)
-  proved require matching.lists_doubts(matches.known, matches.found, matches.doubts)
+  proved require lists_doubts(matches.known, matches.found, matches.doubts)
   claim is_within(locked, result) and leaves_no_duplicate(result, found)
   claim follow_numbers(result, previous, matches)
   claim every other: List<Bool> {
@@ -262,8 +261,7 @@ pub fn follow_choices(
     if old_locks.signals.has(signal) or suspects.has(signal) {
       any entry, was in matches.known {
         old_locks.ids.has(was.ids)
-          and (matches.leads[entry] == now.ids
-            or matching.may_be(matches.known, was, matches.found, now))
+          and (matches.leads[entry] == now.ids or may_be(matches.known, was, matches.found, now))
       }
     }
   }
@@ -285,7 +283,7 @@ pub fn follow_choices(
 
   prove every was in matches.known {
     every signal, now in matches.found {
-      if old_locks.ids.has(was.ids) and matching.may_be(matches.known, was, matches.found, now) {
+      if old_locks.ids.has(was.ids) and may_be(matches.known, was, matches.found, now) {
         inherited[signal]
       }
     }

@@ -4,6 +4,7 @@
 part proofs/matching
 
 import ./channels { ChannelList, Ids }
+import ./doubts { Doubt, find_doubts, lists_doubts, may_be }
 import ./identity { Identities, Identity }
 import ./names { Tag }
 import ./verdicts { Verdicts, fit, is_given, is_spoken_for, leads_to }
@@ -22,9 +23,6 @@ pub type Role =
   | heir     // It takes over an entry's number.
   | arrival  // It's the strongest signal of a station that wasn't recognized.
   | spare    // It's any other duplicate.
-
-// A name that unrecognized entries and unrecognized signals share. Both are in channel order.
-pub data Doubt { entries: List<Size>, signals: List<Size> }
 
 pub data Matching {
   known: List<Identity>,  // For each entry.
@@ -162,35 +160,6 @@ pub spec fn keeps_editions(
     }
 }
 
-// The two stations are open and share a name, and neither was recognized.
-pub spec fn may_be(known: [Identity], was: Identity, found: [Identity], now: Identity) -> Bool {
-  was.open_name is not none
-    and was.open_name == now.open_name
-    and (every other: Ids { not identity.has_become(known, was.ids, found, other) })
-    and (every other: Ids { not identity.has_become(known, other, found, now.ids) })
-}
-
-// The doubts pair each entry with just the signals that it may be.
-pub spec fn lists_doubts(known: [Identity], found: [Identity], doubts: [Doubt]) -> Bool {
-  (every doubt in doubts { is_real(doubt, known, found) }) and every entry, was in known {
-    every signal, now in found {
-      if may_be(known, was, found, now) {
-        any doubt in doubts { doubt.entries.has(entry) and doubt.signals.has(signal) }
-      }
-    }
-  }
-}
-
-spec fn is_real(doubt: Doubt, known: [Identity], found: [Identity]) -> Bool {
-  doubt.signals.size > 0 and every entry in doubt.entries {
-    every signal in doubt.signals {
-      entry < known.size
-        and signal < found.size
-        and may_be(known, known[entry], found, found[signal])
-    }
-  }
-}
-
 // An entry is uncertain just if there's a signal that it may be.
 pub spec fn tells_doubt_from_loss(known: [Identity], found: [Identity], fates: [Fate]) -> Bool {
   fates.size == known.size and every entry, was in known {
@@ -202,29 +171,12 @@ pub spec fn tells_doubt_from_loss(known: [Identity], found: [Identity], fates: [
 type Matcher {
   known: List<Identity>,
   found: List<Identity>,
-  successor_of: Map<Ids, Ids>,
-  recognized: Set<Ids>,    // The scan's stations that succeed an open one.
   leads: List<Ids?>,       // For each entry.
   given: List<Size?>,      // The signal that was chosen for each entry.
   entries: List<Size>,     // In channel order.
-  signals: List<Size>,     // In the scan's channel order.
-  best_first: List<Size>,  // The signals by quality, and then in that order.
+  best_first: List<Size>,  // The signals by quality, and then in the scan's channel order.
 }
-  claim slices.is_order_of(@entries, @known.size)
-  claim slices.is_order_of(@signals, @found.size) and slices.is_order_of(@best_first, @found.size)
-  claim every was, now in @successor_of {
-    identity.has_become(@known, was, @found, now) and @recognized.has(now)
-  }
-  claim every was in @known {
-    every now in @found {
-      if identity.has_become(@known, was.ids, @found, now.ids) {
-        @successor_of.get(was.ids) == now.ids
-      }
-    }
-  }
-  claim every ids in @recognized {
-    any _, now in @successor_of { now == ids }
-  }
+  claim slices.is_order_of(@entries, @known.size) and slices.is_order_of(@best_first, @found.size)
   claim @leads.size == @known.size
   claim @given.size == @known.size and slices.has_no_repeats(@given)
   claim every entry, signal in @given {
@@ -265,17 +217,14 @@ pub fn match_lists(
   matcher = Matcher {
     known,
     found,
-    successor_of,
-    recognized: Set.of(successor_of.values()),
     leads,
     given,
     entries: previous.in_channel_order(),
-    signals,
     best_first: signals.sorted_by(signal => -scan.frequency_of(scan.stations[signal]).quality),
   }
 
   heirs = matcher.share_out(matcher.entries)
-  doubts = matcher.doubts()
+  doubts = find_doubts(matcher.known, matcher.found, successor_of, matcher.entries, signals)
   proof lowest_has_signal(matcher, previous, scan, verdicts)
   fates = matcher.fates(heirs, doubts)
   proof shortage_is_real(matcher, heirs, fates)
@@ -525,74 +474,6 @@ fn take_last_free(edit offered: List<Size>, edit taken: Set<Size>) -> Size? {
   }
 
   none
-}
-
-fn Matcher.doubts(self) -> List<Doubt> {
-  claim lists_doubts(@known, @found, result)
-
-  missing = @entries.filter(entry => not @successor_of.has(@known[entry].ids))
-  unfamiliar = @signals.filter(signal => not @recognized.has(@found[signal].ids))
-  signals_named = unfamiliar.group_by(signal => @found[signal].open_name)
-
-  entries_named = missing.group_by(entry => @known[entry].open_name)
-  prove every entry, was in @known { missing.has(entry) == not @successor_of.has(was.ids) }
-  prove every signal, now in @found { unfamiliar.has(signal) == not @recognized.has(now.ids) }
-  prove every was in @known {
-    @successor_of.has(was.ids)
-      == any other: Ids { identity.has_become(@known, was.ids, @found, other) }
-  }
-
-  prove every now in @found {
-    @recognized.has(now.ids)
-      == any other: Ids { identity.has_become(@known, other, @found, now.ids) }
-  }
-
-  prove every entry, was in @known {
-    every signal, now in @found {
-      may_be(@known, was, @found, now)
-        == (was.open_name is not none
-          and was.open_name == now.open_name
-          and missing.has(entry)
-          and unfamiliar.has(signal))
-    }
-  }
-
-  prove every name, group in entries_named {
-    every entry in group {
-      missing.has(entry) and entry < @known.size and @known[entry].open_name == name
-    }
-  }
-
-  prove every name, group in signals_named {
-    every signal in group {
-      unfamiliar.has(signal) and signal < @found.size and @found[signal].open_name == name
-    }
-  }
-
-  prove every entry in missing {
-    entries_named.get(@known[entry].open_name) is some(group) and group.has(entry)
-  }
-
-  prove every signal in unfamiliar {
-    signals_named.get(@found[signal].open_name) is some(group) and group.has(signal)
-  }
-
-  var doubts = List<Doubt>()
-  for name, entries in entries_named {
-    invariant every doubt in doubts { is_real(doubt, @known, @found) }
-    invariant every entry, was in @known {
-      every signal, now in @found {
-        if may_be(@known, was, @found, now) and not _rest.has(was.open_name) {
-          any doubt in doubts { doubt.entries.has(entry) and doubt.signals.has(signal) }
-        }
-      }
-    }
-
-    if name is none { continue }
-    doubts.push(Doubt { entries, signals: signals_named.get(name) else continue })
-  }
-
-  doubts
 }
 
 // A station's entry with the lowest number, and the signal that takes that number over.

@@ -3,6 +3,7 @@ part proofs/mover
 
 import ./channels { ChannelList, Ids, Number, Station }
 import ./choices { Choice, Choices }
+import ./doubts
 import ./favorites
 import ./identity { Identity }
 import ./locks
@@ -141,7 +142,7 @@ spec fn is_by_the_rules(matches: Matching, previous: ChannelList, scan: ChannelL
     and matching.keeps_editions(
       previous, matches.known, matches.found, matches.verdicts, matches.leads, matches.fates,
     )
-    and matching.lists_doubts(matches.known, matches.found, matches.doubts)
+    and doubts.lists_doubts(matches.known, matches.found, matches.doubts)
     and matching.tells_doubt_from_loss(matches.known, matches.found, matches.fates)
 }
 

@@ -107,7 +107,7 @@ proof fn locks_follow(
   require verdicts.state_choices(move.matches.verdicts, choices, previous, scan)
   require matching.are_leads(move.matches, scan)
   require matching.follows_stations(move.matches.leads, move.matches.found, move.matches.fates)
-  require matching.lists_doubts(move.matches.known, move.matches.found, move.matches.doubts)
+  require doubts.lists_doubts(move.matches.known, move.matches.found, move.matches.doubts)
   require locks.are_enough(locked, previous, scan, move.unaided)
   require locks.follow_numbers(locked, previous, move.matches)
   claim keeps_locks(previous, move)

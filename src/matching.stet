@@ -6,7 +6,7 @@ part proofs/matching
 import ./channels { ChannelList, Ids }
 import ./doubts { Doubt, find_doubts, lists_doubts, may_be }
 import ./identity { Identities, Identity }
-import ./names { Tag }
+import ./likeness { Likeness, NameTest, closeness, rank_is_closeness }
 import ./verdicts { Verdicts, fit, is_given, is_spoken_for, leads_to }
 import ./slices
 
@@ -110,18 +110,6 @@ pub spec fn merges_into_lowest(previous: ChannelList, leads: [Ids?], fates: [Fat
       }
     }
   }
-}
-
-// How surely two are one edition, from 0 to 3. What revision 1 keeps of the names counts for more
-// than the whole names, since a name that was cut can read like another edition's. Between two
-// lists of revision 2, this is 3 for the same region and name, and otherwise 0.
-spec fn closeness(a: Identity, b: Identity) -> Int {
-  if a.region != b.region { return 0 }
-  if a.name.whole_spelling == b.name.whole_spelling {
-    return if a.name.start_bytes == b.name.start_bytes { 3 } else { 1 }
-  }
-
-  if a.name.start_bytes is not none and a.name.start_bytes == b.name.start_bytes { 2 } else { 0 }
 }
 
 // If an entry's edition is still on the air, the entry leads to it, on its own number or its
@@ -235,41 +223,6 @@ pub fn match_lists(
   Matching { known: matcher.known, found: matcher.found, verdicts, leads, fates, roles, doubts }
 }
 
-// How much a duplicate has in common with an entry, from the most to the least. The region counts
-// for more than the quality, since another region's edition has other programs.
-type Likeness =
-  | both_names_and_region  // The cut name and the whole name.
-  | cut_name_and_region
-  | whole_name_and_region
-  | name_and_region
-  | region
-  | both_names
-  | cut_name
-  | whole_name
-  | name
-  | station
-
-// A station, a region, a cut name and a name.
-type Traits = (Ids, u16?, Tag?, Tag?)
-
-// Returns none if this likeness goes by the name alone, and the name is blank, or if it goes by a
-// cut name that isn't there.
-fn Likeness.traits(self, station: Ids, each: Identity) -> Traits? {
-  match self {
-    :both_names_and_region =>
-      (station, each.region, each.name.start_bytes, each.name.whole_spelling)
-    :cut_name_and_region => (station, each.region, some(try each.name.start_bytes), none)
-    :whole_name_and_region => (station, each.region, none, each.name.whole_spelling)
-    :name_and_region => (station, each.region, none, each.name.loose)
-    :region => (station, each.region, none, none)
-    :both_names => (station, none, each.name.start_bytes, some(try each.name.whole_spelling))
-    :cut_name => (station, none, some(try each.name.start_bytes), some(try each.name.loose))
-    :whole_name => (station, none, none, some(try each.name.whole_spelling))
-    :name => (station, none, none, some(try each.name.loose))
-    :station => (station, none, none, none)
-  }
-}
-
 // The signal is one of the station that the entry leads to.
 spec fn Matcher.succeeds_to(self, signal: Size, entry: Size) -> Bool {
   entry < @known.size and signal < @found.size and @leads[entry] == @found[signal].ids
@@ -281,8 +234,7 @@ spec fn Matcher.is_alike(self, likeness: Likeness, signal: Size, entry: Size) ->
   @succeeds_to(signal, entry)
     and @given[entry] is none
     and not @given.has(signal)
-    and likeness.traits(ids, @known[entry]) is not none
-    and likeness.traits(ids, @found[signal]) == likeness.traits(ids, @known[entry])
+    and likeness.holds(ids, @known[entry], @found[signal])
 }
 
 // Each heir is a signal of its entry's station, and takes over just that entry's number. A chosen
@@ -340,7 +292,11 @@ spec fn Matcher.only_adds(
 
 // Their closeness, or 0 if the signal is another station's, or either was chosen.
 spec fn Matcher.closeness_of(self, signal: Size, entry: Size) -> Int {
-  if @is_alike(:station, signal, entry) { closeness(@known[entry], @found[signal]) } else { 0 }
+  if @is_alike(:anywhere(:any_name), signal, entry) {
+    closeness(@known[entry], @found[signal])
+  } else {
+    0
+  }
 }
 
 // No claimant settles for less than a signal that's closer than `floor`, unless that went to a
@@ -371,17 +327,22 @@ fn Matcher.share_out(self, claimants: [Size]) -> List<Size?> {
   claim every entry, heir in result { heir == @given[entry] or claimants.has(entry) }
 
   var heirs = copy @given, taken = Set.of(@given.filter_map(signal => signal))
-  for round, likeness in Likeness.all {
+  for round, name_test in NameTest.all {
     // Only claimants gain an heir, and the closest signals are given out first.
-    invariant every entry, heir in heirs {
-      heir == @given[entry] or (round > 0 and claimants.has(entry))
-    }
-
-    invariant @are_successors(heirs) and @is_ready_for(round, claimants, heirs)
+    invariant every entry, heir in heirs { heir == @given[entry] or claimants.has(entry) }
+    invariant @are_successors(heirs)
+      and @is_ready_for(NameTest.all.get(round)?.rank else 0, claimants, heirs)
 
     spec before = heirs
-    @offer(likeness, claimants, edit heirs, edit taken)
-    proof round_serves_closest(self, round, likeness, claimants, before, heirs)
+    @offer(:in_region(name_test), claimants, edit heirs, edit taken)
+    proof round_serves_closest(self, name_test, claimants, before, heirs)
+  }
+
+  for name_test in NameTest.all {
+    invariant every entry, heir in heirs { heir == @given[entry] or claimants.has(entry) }
+    invariant @are_successors(heirs) and @serves_closest(claimants, heirs, floor: 0)
+
+    @offer(:anywhere(name_test), claimants, edit heirs, edit taken)
   }
 
   heirs
@@ -402,7 +363,7 @@ fn Matcher.offer(
   claim @are_successors(heirs) and every signal: Size { taken.has(signal) == heirs.has(signal) }
   claim @only_adds(likeness, claimants, old heirs, heirs)
   claim @serves_in_order(likeness, claimants, old heirs, heirs)
-  claim if likeness == :station { @leaves_none_waiting(claimants, heirs) }
+  claim if likeness == :anywhere(:any_name) { @leaves_none_waiting(claimants, heirs) }
 
   is_needed = claimants.any(entry => heirs[entry] is none and @leads[entry] is not none)
   if not is_needed { return }

@@ -58,44 +58,40 @@ proof fn lowest_has_signal(
   }
 }
 
-// The first three rounds give out the signals of closeness 3, 2 and 1, and nothing that's less
-// close.
-spec fn Matcher.is_ready_for(self, round: Int, claimants: [Size], heirs: [Size?]) -> Bool {
-  @serves_closest(claimants, heirs, max(3 - round, 0)) and every entry, heir in heirs {
-    if round <= 3 and heir is some(signal) and @given[entry] is none {
-      @closeness_of(signal, entry) > 3 - round
+// The signals that are closer than `rank` have been given out, and until the ranks end, no others.
+spec fn Matcher.is_ready_for(self, rank: Int, claimants: [Size], heirs: [Size?]) -> Bool {
+  @serves_closest(claimants, heirs, floor: rank) and every entry, heir in heirs {
+    if rank > 0 and heir is some(signal) and @given[entry] is none {
+      @closeness_of(signal, entry) > rank
     }
   }
 }
 
 proof fn round_serves_closest(
   matcher: Matcher,
-  round: Size,
-  likeness: Likeness,
+  name_test: NameTest,
   claimants: [Size],
   before: [Size?],
   heirs: [Size?],
 ) {
-  require round == Int(likeness) and every entry in claimants { entry < matcher.known.size }
+  require every entry in claimants { entry < matcher.known.size }
   require matcher.are_successors(before) and matcher.are_successors(heirs)
-  require matcher.is_ready_for(round, claimants, before)
-  require matcher.only_adds(likeness, claimants, before, heirs)
-  require matcher.serves_in_order(likeness, claimants, before, heirs)
-  claim matcher.is_ready_for(round + 1, claimants, heirs)
+  require matcher.is_ready_for(name_test.rank, claimants, before)
+  require matcher.only_adds(:in_region(name_test), claimants, before, heirs)
+  require matcher.serves_in_order(:in_region(name_test), claimants, before, heirs)
+  claim matcher.is_ready_for(max(name_test.rank - 1, 0), claimants, heirs)
 
-  prove every entry in 0..matcher.known.size {
-    every signal in 0..matcher.found.size {
-      if round < 3 and matcher.is_alike(likeness, signal, entry) {
-        matcher.closeness_of(signal, entry) >= 3 - round
+  if name_test.rank > 0 {
+    prove every entry, was in matcher.known {
+      every signal, now in matcher.found {
+        if matcher.is_alike(:in_region(name_test), signal, entry) {
+          matcher.closeness_of(signal, entry) >= name_test.rank
+        } else {
+          matcher.closeness_of(signal, entry) != name_test.rank
+        }
       }
-    }
-  }
-
-  prove every entry in 0..matcher.known.size {
-    every signal in 0..matcher.found.size {
-      if round < 3 and matcher.closeness_of(signal, entry) == 3 - round {
-        matcher.is_alike(likeness, signal, entry)
-      }
+    } by {
+      rank_is_closeness(name_test, now.ids, was, now)
     }
   }
 }

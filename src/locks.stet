@@ -3,8 +3,8 @@
 import ./channels { ChannelList, Ids, Station }
 import ./doubts { Doubt, lists_doubts, may_be }
 import ./identity { Identity, Label }
-import ./matching { Fate, Matching }
-import ./names { Tag }
+import ./matching { Matching }
+import ./names { Tag, Tags }
 import ./slices
 
 // Two signals that a viewer would take for the same station.
@@ -57,11 +57,16 @@ spec fn inherits_lock(
 
 spec fn hands_on(was: Identity, known: [Identity], found: [Identity], now: Identity) -> Bool {
   identity.has_become(known, was.ids, found, now.ids)
-    or are_duplicates(was, now)
+    or may_be(known, was, found, now)
+    or resembles(was, known, now)
+}
+
+// The signal is a duplicate of the old station, or a new edition that has its name.
+spec fn resembles(was: Identity, known: [Identity], now: Identity) -> Bool {
+  are_duplicates(was, now)
     or (was.name.loose is not none
       and was.name.loose == now.name.loose
       and not has_edition(known, now))
-    or may_be(known, was, found, now)
 }
 
 // This takes a lock away, so it's not enough that the cut may hide a difference between the names.
@@ -165,71 +170,25 @@ pub fn carry(previous: ChannelList, scan: ChannelList, matches: Matching) -> Lis
     }
   }
 
-  found = matches.found
-  old_locks = OldLocks(previous, matches.known, matches.fates)
-  suspects = old_locks.suspects(matches.known, matches.doubts)
-  inherited = List.filled_by(found.size, signal => {
-    scan.stations[signal].is_locked
-      or old_locks.cover(signal, found[signal])
-      or suspects.has(signal)
+  (known, found) = (matches.known, matches.found)
+  locked = LockedStations(previous, known)
+  unlocked = UnlockedEditions(known, locked.ids)
+  recognized = List.filled_by(found.size, signal => {
+    scan.stations[signal].is_locked or locked.cover(found[signal], unlocked)
   })
 
-  prove every signal, now in found {
-    if old_locks.cover(signal, now) or suspects.has(signal) {
-      any was in matches.known {
-        old_locks.ids.has(was.ids) and hands_on(was, matches.known, found, now)
-      }
-    }
-  }
-
-  prove every signal, now in found {
-    if inherited[signal] {
-      scan.stations[signal].is_locked or inherits_lock(previous.stations, matches.known, found, now)
-    }
-  }
-
-  spec known = matches.known
-  prove every entry, was in known {
-    every now in found {
-      if old_locks.ids.has(was.ids) and identity.has_become(known, was.ids, found, now.ids) {
-        matches.fates[entry].signal() is some(heir)
-          and heir < found.size
-          and inherited[heir]
-          and found[heir].ids == now.ids
-      }
-    }
-  }
-
-  prove every was in known {
-    every signal, now in found {
-      if old_locks.ids.has(was.ids)
-          and (are_duplicates(was, now)
-            or (was.name.loose is not none
-              and was.name.loose == now.name.loose
-              and not has_edition(known, now))) {
-        inherited[signal]
-      }
-    }
-  }
-
-  prove every was in known {
-    every signal, now in found {
-      if old_locks.ids.has(was.ids) and may_be(known, was, found, now) { inherited[signal] }
-    }
-  }
-
-  // Of a station that was matched by name, only the chosen signal inherits the lock directly.
   prove every now in found {
-    if inherits_lock(previous.stations, matches.known, found, now) {
-      any signal, each in found { inherited[signal] and each.ids == now.ids }
+    locked.cover(now, unlocked) == any was in known {
+      has_lock(previous.stations, was.ids) and resembles(was, known, now)
     }
   }
 
-  spread(inherited, found)
+  follow_matches(recognized, previous, found, matches)
 }
 
-// Adds to the locks that there would be without choices. `matches` is the matching with them.
-pub fn follow_choices(
+// Adds to `locked` each station that a locked one leads to or may be, and then all duplicates.
+// `found` says which those are. It comes from the matching without choices, whichever `matches` is.
+pub fn follow_matches(
   locked: [Bool],
   previous: ChannelList,
   found: [Identity],
@@ -251,16 +210,16 @@ pub fn follow_choices(
     }
   }
 
-  old_locks = OldLocks(previous, matches.known, matches.fates)
-  suspects = old_locks.suspects(matches.known, matches.doubts)
+  with_lock = locked_ids(previous)
+  (heirs, suspects) = (heirs_of(with_lock, matches), suspects_of(with_lock, matches))
   inherited = List.filled_by(locked.size, signal => {
-    locked[signal] or old_locks.signals.has(signal) or suspects.has(signal)
+    locked[signal] or heirs.has(signal) or suspects.has(signal)
   })
 
   prove every signal, now in matches.found {
-    if old_locks.signals.has(signal) or suspects.has(signal) {
+    if heirs.has(signal) or suspects.has(signal) {
       any entry, was in matches.known {
-        old_locks.ids.has(was.ids)
+        with_lock.has(was.ids)
           and (matches.leads[entry] == now.ids or may_be(matches.known, was, matches.found, now))
       }
     }
@@ -273,7 +232,7 @@ pub fn follow_choices(
   }
 
   prove every entry, was in matches.known {
-    if old_locks.ids.has(was.ids) and matches.leads[entry] is some(lead) {
+    if with_lock.has(was.ids) and matches.leads[entry] is some(lead) {
       matches.fates[entry].signal() is some(heir)
         and heir < found.size
         and inherited[heir]
@@ -283,7 +242,7 @@ pub fn follow_choices(
 
   prove every was in matches.known {
     every signal, now in matches.found {
-      if old_locks.ids.has(was.ids) and may_be(matches.known, was, matches.found, now) {
+      if with_lock.has(was.ids) and may_be(matches.known, was, matches.found, now) {
         inherited[signal]
       }
     }
@@ -292,112 +251,136 @@ pub fn follow_choices(
   spread(inherited, found)
 }
 
-// What the locked stations of the old list can be recognized by.
-type OldLocks {
-  ids: Set<Ids>,
-  signals: Set<Size> = Set(),
-  names: Set<Tag> = Set(),
-  labels: Set<Label> = Set(),
-  // The label of each edition that was left unlocked, with its whole name, and with its start.
-  unlocked_names: Set<(Label, Tag?)> = Set(),
-  unlocked_starts: Set<(Label, Tag?)> = Set(),
+fn locked_ids(previous: ChannelList) -> Set<Ids> {
+  claim every ids: Ids { result.has(ids) == has_lock(previous.stations, ids) }
+
+  Set.of(previous.stations.filter_map(was => if was.is_locked { was.ids } else { none }))
 }
 
-// These are the marks of the first `count` entries, and of no others.
-spec fn OldLocks.remember(
-  self,
-  stations: [Station],
-  known: [Identity],
-  fates: [Fate],
-  count: Int,
-) -> Bool {
-  known.size == fates.size
-    and count <= known.size
-    and (every ids: Ids { @ids.has(ids) == has_lock(stations, ids) })
-    and (every signal: Size {
-      @signals.has(signal)
-        == any at in 0..count { @ids.has(known[at].ids) and fates[at].signal() == signal }
-    })
-    and (every name: Tag {
-      @names.has(name)
-        == any at in 0..count { @ids.has(known[at].ids) and known[at].name.loose == name }
-    })
-    and (every label: Label {
-      @labels.has(label)
-        == any at in 0..count { @ids.has(known[at].ids) and known[at].label() == label }
-    })
-    and (every name: (Label, Tag?) {
-      @unlocked_names.has(name) == any at in 0..count {
-        not @ids.has(known[at].ids)
-          and known[at].label() == name.0
-          and known[at].name.whole_spelling == name.1
-      }
-    })
-    and every start: (Label, Tag?) {
-      @unlocked_starts.has(start) == any at in 0..count {
-        not @ids.has(known[at].ids)
-          and known[at].label() == start.0
-          and known[at].name.start_spelling == start.1
-      }
-    }
-}
-
-fn OldLocks.new(previous: ChannelList, known: [Identity], fates: [Fate]) -> OldLocks {
-  proved require fates.size == known.size
-  claim result.remember(previous.stations, known, fates, known.size)
-
-  locked = previous.stations.filter(station => station.is_locked)
-  var locks = OldLocks { ids: Set.of(locked.map(station => station.ids)) }
-  for entry, each in known {
-    invariant locks.remember(previous.stations, known, fates, entry)
-
-    if locks.ids.has(each.ids) {
-      if fates[entry].signal() is some(signal) { locks.signals.add(signal) }
-      locks.names.add(each.name.loose else continue)
-      locks.labels.add(each.label() else continue)
-    } else {
-      label = each.label() else continue
-      locks.unlocked_names.add((label, each.name.whole_spelling))
-      locks.unlocked_starts.add((label, each.name.start_spelling))
+// Returns the signals that these stations' numbers lead to.
+fn heirs_of(stations: Set<Ids>, matches: Matching) -> Set<Size> {
+  proved require matches.fates.size == matches.known.size
+  claim every signal: Size {
+    result.has(signal) == any entry, was in matches.known {
+      stations.has(was.ids) and matches.fates[entry].signal() == signal
     }
   }
 
-  locks
+  var heirs = Set<Size>()
+  for entry, was in matches.known {
+    invariant every signal: Size {
+      heirs.has(signal) == any earlier in 0..entry {
+        stations.has(matches.known[earlier].ids) and matches.fates[earlier].signal() == signal
+      }
+    }
+
+    if stations.has(was.ids) { heirs.add(matches.fates[entry].signal() else continue) }
+  }
+
+  heirs
 }
 
-fn OldLocks.cover(self, signal: Size, found: Identity) -> Bool {
-  if @signals.has(signal) or @ids.has(found.ids) { return true }
-  label = found.label() else return false
-
-  // Another region's edition is locked too, unless the owner had it and left it unlocked.
-  is_excused = @unlocked_names.has((label, found.name.whole_spelling))
-    or (found.name.start_spelling is not none
-      and @unlocked_starts.has((label, found.name.start_spelling)))
-  @labels.has(label) or (@names.has(label.0) and not is_excused)
-}
-
-spec fn OldLocks.is_suspect(self, signal: Size, known: [Identity], doubts: [Doubt]) -> Bool {
+spec fn is_suspect(signal: Size, stations: Set<Ids>, known: [Identity], doubts: [Doubt]) -> Bool {
   any doubt in doubts {
     doubt.signals.has(signal)
-      and any entry in doubt.entries { entry < known.size and @ids.has(known[entry].ids) }
+      and any entry in doubt.entries { entry < known.size and stations.has(known[entry].ids) }
   }
 }
 
-// Returns the signals that a locked station may have become. The exception for an edition that was
+// Returns the signals that these stations may have become. The exception for an edition that was
 // left unlocked doesn't apply, since nobody knows which edition these are.
-fn OldLocks.suspects(self, known: [Identity], doubts: [Doubt]) -> Set<Size> {
-  claim every signal: Size { result.has(signal) == @is_suspect(signal, known, doubts) }
+fn suspects_of(stations: Set<Ids>, matches: Matching) -> Set<Size> {
+  claim every signal: Size {
+    result.has(signal) == is_suspect(signal, stations, matches.known, matches.doubts)
+  }
 
   var suspects = Set<Size>()
-  for at, doubt in doubts {
+  for at, doubt in matches.doubts {
     invariant every signal: Size {
-      suspects.has(signal) == @is_suspect(signal, known, doubts[..at])
+      suspects.has(signal) == is_suspect(signal, stations, matches.known, matches.doubts[..at])
     }
 
-    if doubt.entries.any(entry => @ids.has(known[entry].ids)) { suspects.extend(doubt.signals) }
+    if doubt.entries.any(entry => stations.has(matches.known[entry].ids)) {
+      suspects.extend(doubt.signals)
+    }
   }
 
   suspects
+}
+
+// What the locked stations of the old list can be recognized by.
+type LockedStations { ids: Set<Ids>, names: Set<Tag> = Set(), labels: Set<Label> = Set() }
+
+// It has the names and labels of the locked ones among these, and no others.
+spec fn LockedStations.remember(self, known: [Identity]) -> Bool {
+  (every name: Tag {
+    @names.has(name) == any was in known { @ids.has(was.ids) and was.name.loose == name }
+  })
+    and every label: Label {
+      @labels.has(label) == any was in known { @ids.has(was.ids) and was.label() == label }
+    }
+}
+
+fn LockedStations.new(previous: ChannelList, known: [Identity]) -> LockedStations {
+  claim every ids: Ids { result.ids.has(ids) == has_lock(previous.stations, ids) }
+  claim result.remember(known)
+
+  var locked = LockedStations { ids: locked_ids(previous) }
+  for entry, was in known {
+    invariant locked.remember(known[..entry])
+
+    if not locked.ids.has(was.ids) { continue }
+    label = was.label() else continue
+    locked.names.add(label.0)
+    locked.labels.add(label)
+  }
+
+  locked
+}
+
+// Another region's edition is locked too, unless the owner had it and left it unlocked.
+fn LockedStations.cover(self, now: Identity, unlocked: UnlockedEditions) -> Bool {
+  if @ids.has(now.ids) { return true }
+  label = now.label() else return false
+  @labels.has(label) or (@names.has(label.0) and not unlocked.include(label, now.name))
+}
+
+// The label of each edition that the owner left unlocked, with each of its two spellings.
+type UnlockedEditions { wholes: Set<(Label, Tag?)> = Set(), starts: Set<(Label, Tag?)> = Set() }
+
+// It has those of these editions that aren't `locked`, and no others.
+spec fn UnlockedEditions.remember(self, known: [Identity], locked: Set<Ids>) -> Bool {
+  (every whole: (Label, Tag?) {
+    @wholes.has(whole) == any was in known {
+      not locked.has(was.ids) and was.label() == whole.0 and was.name.whole_spelling == whole.1
+    }
+  })
+    and every start: (Label, Tag?) {
+      @starts.has(start) == any was in known {
+        not locked.has(was.ids) and was.label() == start.0 and was.name.start_spelling == start.1
+      }
+    }
+}
+
+fn UnlockedEditions.new(known: [Identity], locked: Set<Ids>) -> UnlockedEditions {
+  claim result.remember(known, locked)
+
+  var unlocked = UnlockedEditions {}
+  for entry, was in known {
+    invariant unlocked.remember(known[..entry], locked)
+
+    if locked.has(was.ids) { continue }
+    label = was.label() else continue
+    unlocked.wholes.add((label, was.name.whole_spelling))
+    unlocked.starts.add((label, was.name.start_spelling))
+  }
+
+  unlocked
+}
+
+fn UnlockedEditions.include(self, label: Label, name: Tags) -> Bool {
+  @wholes.has((label, name.whole_spelling))
+    or (name.start_spelling is not none and @starts.has((label, name.start_spelling)))
 }
 
 // Locks the duplicates of each locked signal, and then theirs.

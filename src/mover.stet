@@ -120,7 +120,7 @@ pub fn carry_over(
   numbers = numbering.assign(previous, scan, matches, arrivals_from)
   var locked = locks.carry(previous, scan, unaided)
   if not settled.is_empty() {
-    locked = locks.follow_choices(locked, previous, unaided.found, matches)
+    locked = locks.follow_matches(locked, previous, unaided.found, matches)
   }
 
   move = Move { list: scan.arranged(numbers, locked, carried), matches, unaided }

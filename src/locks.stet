@@ -1,146 +1,14 @@
 // Decides which signals of the scan are locked. This casts a wider net than matching does, since a
 // lock too many costs the owner a PIN, and a lock too few may go unnoticed.
+part rules/locks
+
 import ./channels { ChannelList, Ids, Station }
+import ./choices { Choice }
 import ./doubts { Doubt, lists_doubts, may_be }
 import ./identity { Identity, Label }
-import ./matching { Matching }
+import ./matching { Fate, Matching }
 import ./names { Tag, Tags }
 import ./slices
-
-// Two signals that a viewer would take for the same station.
-spec fn are_duplicates(a: Identity, b: Identity) -> Bool {
-  a.ids == b.ids
-    or (a.name.loose is not none and a.name.loose == b.name.loose and a.region == b.region)
-}
-
-// No locked signal has an unlocked duplicate.
-spec fn leaves_no_duplicate(locked: [Bool], found: [Identity]) -> Bool {
-  locked.size == found.size and every a in 0..found.size {
-    every b in 0..found.size {
-      if locked[a] and are_duplicates(found[a], found[b]) { locked[b] }
-    }
-  }
-}
-
-// Every duplicate of a station that was locked, or is now, is locked.
-pub spec fn locks_duplicates(
-  was_locked: [Bool],
-  known: [Identity],
-  locked: [Bool],
-  found: [Identity],
-) -> Bool {
-  was_locked.size == known.size
-    and leaves_no_duplicate(locked, found)
-    and every entry in 0..known.size {
-      every signal in 0..found.size {
-        if was_locked[entry] and are_duplicates(known[entry], found[signal]) { locked[signal] }
-      }
-    }
-}
-
-// A lock on any one of a station's numbers counts for the whole station.
-pub spec fn has_lock(stations: [Station], ids: Ids) -> Bool {
-  any station in stations { station.ids == ids and station.is_locked }
-}
-
-// The rule by which an old station's lock goes to a signal.
-spec fn inherits_lock(
-  old_stations: [Station],
-  known: [Identity],
-  found: [Identity],
-  now: Identity,
-) -> Bool {
-  any was in known {
-    has_lock(old_stations, was.ids) and hands_on(was, known, found, now)
-  }
-}
-
-spec fn hands_on(was: Identity, known: [Identity], found: [Identity], now: Identity) -> Bool {
-  identity.has_become(known, was.ids, found, now.ids)
-    or may_be(known, was, found, now)
-    or resembles(was, known, now)
-}
-
-// The signal is a duplicate of the old station, or a new edition that has its name.
-spec fn resembles(was: Identity, known: [Identity], now: Identity) -> Bool {
-  are_duplicates(was, now)
-    or (was.name.loose is not none
-      and was.name.loose == now.name.loose
-      and not has_edition(known, now))
-}
-
-// This takes a lock away, so it's not enough that the cut may hide a difference between the names.
-pub spec fn has_edition(known: [Identity], now: Identity) -> Bool {
-  any was in known {
-    was.region == now.region and was.name.share_whole_or_start_spelling(now.name)
-  }
-}
-
-// These locks cover the scan's own, those that are inherited, and all their duplicates.
-pub spec fn are_enough(
-  locked: [Bool],
-  previous: ChannelList,
-  scan: ChannelList,
-  matches: Matching,
-) -> Bool {
-  scan.stations.size == locked.size
-    and leaves_no_duplicate(locked, matches.found)
-    and every signal, now in matches.found {
-      if scan.stations[signal].is_locked
-          or inherits_lock(previous.stations, matches.known, matches.found, now) {
-        locked[signal]
-      }
-    }
-}
-
-// Nothing is locked without cause: any locks that are enough include all of these.
-pub spec fn are_all_needed(
-  locked: [Bool],
-  previous: ChannelList,
-  scan: ChannelList,
-  matches: Matching,
-) -> Bool {
-  every other: List<Bool> {
-    if are_enough(other, previous, scan, matches) { is_within(locked, other) }
-  }
-}
-
-pub spec fn is_within(fewer: [Bool], more: [Bool]) -> Bool {
-  fewer.size == more.size and every at, is_locked in fewer {
-    if is_locked { more[at] }
-  }
-}
-
-// A locked station's lock is on each station that any of its numbers leads to or may be.
-pub spec fn follow_numbers(locked: [Bool], previous: ChannelList, matches: Matching) -> Bool {
-  matches.leads.size == matches.known.size
-    and locked.size == matches.found.size
-    and every entry, was in matches.known {
-      every signal, now in matches.found {
-        if has_lock(previous.stations, was.ids)
-            and (matches.leads[entry] == now.ids
-              or may_be(matches.known, was, matches.found, now)) {
-          locked[signal]
-        }
-      }
-    }
-}
-
-// Choices lock nothing else: any locks that are enough for the `unaided` matching, which has no
-// choices, and that follow the numbers include all of these.
-pub spec fn add_only_needed(
-  locked: [Bool],
-  previous: ChannelList,
-  scan: ChannelList,
-  unaided: Matching,
-  matches: Matching,
-) -> Bool {
-  every other: List<Bool> {
-    if are_enough(other, previous, scan, unaided) and follow_numbers(other, previous, matches) {
-      is_within(locked, other)
-    }
-  }
-}
 
 // Returns whether each of the scan's stations would be locked without choices.
 pub fn carry(previous: ChannelList, scan: ChannelList, matches: Matching) -> List<Bool> {
@@ -153,12 +21,6 @@ pub fn carry(previous: ChannelList, scan: ChannelList, matches: Matching) -> Lis
   claim result.size == scan.stations.size
   claim are_enough(result, previous, scan, matches)
   claim are_all_needed(result, previous, scan, matches)
-  claim locks_duplicates(
-    previous.stations.map(station => station.is_locked),
-    matches.known,
-    result,
-    matches.found,
-  )
 
   claim every signal, station in scan.stations {
     if station.is_locked { result[signal] }

@@ -25,24 +25,33 @@ pub fn carry_over(
   choices: Choices = Choices(),
   arrivals_from: Number? = none,
 ) -> Move {
+  // A move is only refused if the favorites or the choices don't fit. The second claim reads only
+  // the lists, so it would catch a `can_be_obeyed` that's never true.
   claim if has_room_for_favorites(previous, scan)
       and verdicts.can_be_obeyed(choices.all, previous, scan) {
     succeeds
   }
 
   claim if has_room_for_favorites(previous, scan) and choices.all.is_empty() { succeeds }
+
+  // Every station that the scan found is in the new list, and none of the scan's locks is lifted.
   claim if succeeds { has_every_signal(result.list, scan) }
+
+  // Every choice is obeyed, and a station's other numbers follow it.
   claim if succeeds { obeys_choices(choices.all, previous, scan, result) }
   claim if succeeds {
     verdicts.state_choices(result.matches.verdicts, choices.all, previous, scan)
       and verdicts.follow_lowest(result.matches.verdicts, previous)
   }
 
+  // Stations are matched by the rules in src/rules/matching.stet, with the choices and without.
   claim if succeeds { is_by_the_rules(result.matches, previous, scan) }
   claim if succeeds {
     is_by_the_rules(result.unaided, previous, scan) and result.unaided.verdicts.is_empty()
   }
 
+  // Only the lists and the choices bear on the matching. The two lemmas at the end of this file,
+  // which compare one move with another, rest on this.
   claim if succeeds {
     identical(result.unaided, matching.match_lists(previous, scan))
   }
@@ -57,8 +66,11 @@ pub fn carry_over(
       }
   }
 
+  // A matched station keeps its number, and no arrival displaces it.
   claim if succeeds { keeps_numbers(previous, result) }
   claim if succeeds { stays_in_place(choices.all, previous, scan, result.list) }
+
+  // Newcomers stay off the old numbers. Arrivals start where the owner says, and spares come last.
   claim if succeeds {
     numbers = result.list.stations.map(station => station.number)
     numbering.avoids_old_numbers(numbers, previous, result.matches.fates)
@@ -74,22 +86,11 @@ pub fn carry_over(
     numbering.puts_spares_last(numbers, previous, result.matches)
   }
 
+  // Favorites keep their members and their order.
   claim if succeeds { result.list.favorites.size == scan.favorites.size }
   claim if succeeds { keeps_favorites(previous, result) }
-  claim if succeeds { keeps_locks(previous, result) }
-  claim if succeeds { locks_chosen(choices.all, previous, scan, result.list) }
-  claim if succeeds { locks_namesakes(previous, result.list) }
-  claim if succeeds { locks_other_editions(previous, scan, result.list) }
-  claim if succeeds {
-    locks.locks_duplicates(
-      previous.stations.map(station => station.is_locked),
-      result.unaided.known,
-      result.list.stations.map(station => station.is_locked),
-      result.unaided.found,
-    )
-  }
 
-  claim if succeeds { locks_doubtful(previous, result) }
+  // Exactly these signals are locked: all that src/rules/locks.stet calls for, and no others.
   claim if succeeds {
     locked = result.list.stations.map(station => station.is_locked)
     locks.are_enough(locked, previous, scan, result.unaided)
@@ -100,6 +101,19 @@ pub fn carry_over(
   claim if succeeds and choices.all.is_empty() {
     locked = result.list.stations.map(station => station.is_locked)
     locks.are_all_needed(locked, previous, scan, result.unaided)
+  }
+
+  // So a locked station can't be watched through its match or its identifiers, through a choice,
+  // under its name, in another region, or as a signal that it may be.
+  claim if succeeds {
+    locks.keeps_locks(previous, result.list, result.matches.fates)
+  }
+
+  claim if succeeds { locks.locks_chosen(choices.all, previous, scan, result.list) }
+  claim if succeeds { locks.locks_namesakes(previous, result.list) }
+  claim if succeeds { locks.locks_other_editions(previous, scan, result.list) }
+  claim if succeeds {
+    locks.locks_doubtful(previous, result.list, result.matches.doubts)
   }
 
   settled = verdicts.resolve(choices, previous, scan)
@@ -236,97 +250,6 @@ spec fn keeps_favorites(previous: ChannelList, move: Move) -> Bool {
 
 spec fn members_of(channels: ChannelList, list: Int) -> [Size] {
   if 0 <= list < channels.favorites.size { channels.favorites[list] } else { [] }
-}
-
-// A locked station can't be watched through the signal that it was matched with, or through any
-// that has its identifiers, whatever the matching made of that one.
-spec fn keeps_locks(previous: ChannelList, move: Move) -> Bool {
-  move.matches.fates.size == previous.stations.size and every entry, was in previous.stations {
-    every signal, now in move.list.stations {
-      if was.is_locked and (now.ids == was.ids or move.matches.fates[entry].signal() == signal) {
-        now.is_locked
-      }
-    }
-  }
-}
-
-// A locked station can't be watched through any signal of a station that was chosen for one of its
-// numbers. This reads only the lists and the choices.
-spec fn locks_chosen(
-  choices: [Choice],
-  previous: ChannelList,
-  scan: ChannelList,
-  list: ChannelList,
-) -> Bool {
-  every choice in choices {
-    every was in previous.stations {
-      every chosen in scan.stations {
-        if choice.number == was.number
-            and choice.scan_number == chosen.number
-            and locks.has_lock(previous.stations, was.ids) {
-          every now in list.stations { now.ids != chosen.ids or now.is_locked }
-        }
-      }
-    }
-  }
-}
-
-// A station that was locked, or is now, can't be watched under any of its names and regions. This
-// reads the names in the lists themselves, and not what the matching made of them.
-spec fn locks_namesakes(previous: ChannelList, list: ChannelList) -> Bool {
-  is_cut = names.has_revision_1(previous.revision, list.revision)
-  locks_namesakes_of(previous.stations, list, is_cut)
-    and locks_namesakes_of(list.stations, list, is_cut)
-}
-
-spec fn locks_namesakes_of(stations: [Station], list: ChannelList, is_cut: Bool) -> Bool {
-  every station in stations {
-    every now in list.stations {
-      if locks.has_lock(stations, station.ids)
-          and names.have_same_whole_or_start_spelling(station.name, now.name, is_cut)
-          and now.region == station.region {
-        now.is_locked
-      }
-    }
-  }
-}
-
-// Nor can it be watched under its name in another region, unless the owner had that very edition,
-// and left it unlocked.
-spec fn locks_other_editions(previous: ChannelList, scan: ChannelList, list: ChannelList) -> Bool {
-  is_cut = names.has_revision_1(previous.revision, scan.revision)
-  every now in list.stations { now.is_locked or is_excused(now, previous.stations, is_cut) }
-}
-
-// Either no locked station has this one's name, or an unlocked edition in its region has it too.
-spec fn is_excused(now: Station, old_stations: [Station], is_cut: Bool) -> Bool {
-  opaque
-
-  every was in old_stations {
-    if locks.has_lock(old_stations, was.ids)
-        and names.have_same_whole_or_start_spelling(was.name, now.name, is_cut) {
-      any edition in old_stations {
-        edition.region == now.region
-          and names.have_same_whole_or_start_spelling(edition.name, now.name, is_cut)
-          and not locks.has_lock(old_stations, edition.ids)
-      }
-    }
-  }
-}
-
-// Whatever the report says that a locked station may be is locked, whichever of its signals had the
-// lock.
-spec fn locks_doubtful(previous: ChannelList, move: Move) -> Bool {
-  every doubt in move.matches.doubts {
-    every entry in doubt.entries {
-      every signal in doubt.signals {
-        previous.stations.get(entry) is some(was)
-          and move.list.stations.get(signal) is some(now)
-          and (now.is_locked
-            or every other in previous.stations { other.ids != was.ids or not other.is_locked })
-      }
-    }
-  }
 }
 
 // Whatever would be locked without choices is locked with them.

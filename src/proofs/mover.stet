@@ -37,19 +37,19 @@ proof fn locks_hold(locked: [Bool], previous: ChannelList, scan: ChannelList, mo
   require has_every_signal(move.list, scan) and has_locks(move.list, locked)
   require identity.are_faithful(move.unaided.known, move.unaided.found, previous, scan)
   require locks.are_enough(locked, previous, scan, move.unaided)
-  claim locks_namesakes(previous, move.list)
+  claim locks.locks_namesakes(previous, move.list)
 }
 
 proof fn editions_are_locked(locked: [Bool], previous: ChannelList, scan: ChannelList, move: Move) {
   require has_every_signal(move.list, scan) and has_locks(move.list, locked)
   require identity.are_faithful(move.unaided.known, move.unaided.found, previous, scan)
   require locks.are_enough(locked, previous, scan, move.unaided)
-  claim locks_other_editions(previous, scan, move.list)
+  claim locks.locks_other_editions(previous, scan, move.list)
 
   (known, found) = (move.unaided.known, move.unaided.found)
   is_cut = names.has_revision_1(previous.revision, scan.revision)
   prove every signal, now in move.list.stations {
-    now.is_locked or is_excused(now, previous.stations, is_cut)
+    now.is_locked or locks.may_stay_unlocked(now, previous.stations, is_cut)
   } by {
     prove every entry, was in known {
       names.have_same_whole_or_start_spelling(previous.stations[entry].name, now.name, is_cut)
@@ -58,11 +58,11 @@ proof fn editions_are_locked(locked: [Bool], previous: ChannelList, scan: Channe
       tags_tell(previous.stations[entry].name, was.name, now.name, found[signal].name, is_cut)
     }
 
-    unlocked_is_excused(previous.stations, known, now, found[signal], is_cut)
+    unlocked_may_stay(previous.stations, known, now, found[signal], is_cut)
   }
 }
 
-proof fn unlocked_is_excused(
+proof fn unlocked_may_stay(
   stations: [Station],
   known: [Identity],
   now: Station,
@@ -81,7 +81,7 @@ proof fn unlocked_is_excused(
     }
   }
 
-  claim now.is_locked or is_excused(now, stations, is_cut)
+  claim now.is_locked or locks.may_stay_unlocked(now, stations, is_cut)
 }
 
 // The tags agree with the names themselves on which two have the same whole or start spelling.
@@ -110,7 +110,7 @@ proof fn locks_follow(
   require doubts.lists_doubts(move.matches.known, move.matches.found, move.matches.doubts)
   require locks.are_enough(locked, previous, scan, move.unaided)
   require locks.follow_numbers(locked, previous, move.matches)
-  claim keeps_locks(previous, move)
-  claim locks_doubtful(previous, move)
-  claim locks_chosen(choices, previous, scan, move.list)
+  claim locks.keeps_locks(previous, move.list, move.matches.fates)
+  claim locks.locks_doubtful(previous, move.list, move.matches.doubts)
+  claim locks.locks_chosen(choices, previous, scan, move.list)
 }

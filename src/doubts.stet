@@ -45,7 +45,15 @@ pub fn find_doubts(
   signals: [Size],
 ) -> List<Doubt> {
   proved require is_order_of(entries, known.size) and is_order_of(signals, found.size)
-  proved require identity.maps_successors(successor_of, known, found)
+  proved require every was, now in successor_of { identity.has_become(known, was, found, now) }
+  proved require every was in known {
+    every now in found {
+      if identity.has_become(known, was.ids, found, now.ids) {
+        successor_of.get(was.ids) == now.ids
+      }
+    }
+  }
+
   claim lists_doubts(known, found, result)
 
   recognized = Set.of(successor_of.values())

@@ -216,22 +216,14 @@ pub spec fn has_become(known: [Identity], was: Ids, found: [Identity], now: Ids)
     })
 }
 
-pub spec fn maps_successors(
-  successor_of: Map<Ids, Ids>,
-  known: [Identity],
-  found: [Identity],
-) -> Bool {
-  every was: Ids {
-    every now: Ids {
-      (successor_of.get(was) == now) == has_become(known, was, found, now)
-    }
-  }
-}
-
 // Maps the identifiers of each open station that's recognized with confidence to those that it has
 // in the scan.
 pub fn successors(known: [Identity], found: [Identity]) -> Map<Ids, Ids> {
-  claim maps_successors(result, known, found)
+  claim every was: Ids {
+    every now: Ids {
+      (result.get(was) == now) == has_become(known, was, found, now)
+    }
+  }
 
   known_ids = Set.of(known.filter(each => each.is_open).map(each => each.ids))
   found_ids = Set.of(found.filter(each => each.is_open).map(each => each.ids))

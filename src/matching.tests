@@ -57,7 +57,7 @@ test "a difference that no cut bears on leaves the choice to the stronger signal
     ("Regional Sport North", "REGIONAL SPORT NORD"),
   )
 
-  previous = list_of([station(5, 10, was.first_bytes(16))], [], :one)
+  previous = list_of([station(5, 10, was)], [], :one)
   scan = list_of([station(1, 10, was, on: weak), station(2, 10, stronger, on: strong)])
   expect match_lists(previous, scan).fates == [:kept(1)]
 }

@@ -108,18 +108,14 @@ test "the owner's region comes before the same name in another" {
     .ends_with("Spare duplicates:\n  6  One North  region 11  scan 1\n")
 }
 
-// Each list holds as much of a name as its revision has room for, and the first is a favorite.
-fn stored_in(revision: Revision, stations: [Station]) -> ChannelList {
-  cut = stations.map(each => Station { ..each, name: each.name.first_bytes(revision.name_bytes) })
-  list_of(cut, [[stations[0].number]], revision)
-}
-
 // Moves to a scan that found the same signals, and numbered them the other way round.
 fn expect_no_change(stations: [Station], from: Revision, to: Revision) {
   rescan = stations.map(each => Station { ..each, number: channels.max_number + 1 - each.number })
-  (previous, scan) = (stored_in(from, stations), stored_in(to, rescan))
+  first = stations[0].number
+  previous = list_of(stations, [[first]], from)
+  scan = list_of(rescan, [[rescan[0].number]], to)
   moved = carry_over(previous, scan)
-  expect moved.list == stored_in(to, stations)
+  expect moved.list == list_of(stations, [[first]], to)
   expect report.describe(previous, scan, moved)
     == "Kept {stations.size} of {stations.size} channels on the same number.\n"
 }
@@ -162,7 +158,7 @@ test "a newcomer whose name only goes on after a space at the cut takes a closed
 test "editions that revision 1 stores alike but for case trade numbers, and nothing is reported" {
   north = station(5, 10, "Regional Sport North", on: weak)
   nord = station(6, 10, "Regional Sport nord", on: strong)
-  (previous, scan) = (stored_in(:one, [north, nord]), list_of([north, nord]))
+  (previous, scan) = (list_of([north, nord], [[5]], :one), list_of([north, nord]))
   moved = carry_over(previous, scan)
   expect moved.list
     == list_of([Station { ..north, number: 6 }, Station { ..nord, number: 5 }], [[5]])
@@ -371,8 +367,8 @@ test "an unchanged edition keeps its number, wherever the lists can tell which i
     found.push(station(20 - at, 10, name, each.region + region_shift, each.on))
   }
 
-  scan = stored_in(to, found)
-  moved = carry_over(stored_in(from, known), scan).list
+  scan = list_of(found, [[99]], to)
+  moved = carry_over(list_of(known, [[99]], from), scan).list
   for was in known {
     heir = moved.stations.find_where(each => each.number == was.number) else panic("it's kept")
     now = found.first_where(each => each.number == scan.stations[heir].number)

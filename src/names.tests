@@ -4,10 +4,9 @@ import ./report
 import ./samples { Name, list_of, station }
 
 // Moves a locked station to new identifiers, so that only its name can carry its number and lock.
-// Each list holds as much of the name as its revision has room for.
 fn is_same(was: Str, from: Revision, now: Str, to: Revision) -> Bool {
-  previous = list_of([station(5, 10, was.first_bytes(from.name_bytes), is_locked: true)], [], from)
-  scan = list_of([station(1, 11, now.first_bytes(to.name_bytes))], [], to)
+  previous = list_of([station(5, 10, was, is_locked: true)], [], from)
+  scan = list_of([station(1, 11, now)], [], to)
   moved = mover.carry_over(previous, scan) catch _ { panic("there are no favorites") }
   heir = moved.list.stations[0]
   expect heir.is_locked == (heir.number == 5)
@@ -71,7 +70,7 @@ test "a shorter name that had room for the next character doesn't give its numbe
   )
 
   revision = each(Revision.all)
-  arrival = station(1, 11, long.first_bytes(revision.name_bytes))
+  arrival = station(1, 11, long)
   previous = list_of([station(5, 10, short)], [[5]], :one)
   moved = mover.carry_over(previous, list_of([arrival], [], revision))
   expect moved.matches.fates == [:vanished]
@@ -120,13 +119,14 @@ fn verdict(previous: ChannelList, scan: ChannelList) -> (Bool, Bool) {
 
 test "a station that can't be confused with it has no say in whether a name has changed" {
   (from, to, service) = (each(Revision.all), each(Revision.all), each(u16(10), 11))
-  was = station(5, 10, each(Name.all).text.first_bytes(from.name_bytes))
-  now = station(1, service, each(Name.all).text.first_bytes(to.name_bytes))
+  was = station(5, 10, each(Name.all).text)
+  now = station(1, service, each(Name.all).text)
   alone = verdict(list_of([was], [], from), list_of([now], [], to))
   for name in Name.all {
-    // One is in both lists, and the other was in another region.
+    // One is in both lists with a name that either holds whole, and the other was in another
+    // region.
     stays = station(2, 20, name.text.first_bytes(16))
-    leaves = station(2, 20, name.text.first_bytes(from.name_bytes), region: 1)
+    leaves = station(2, 20, name.text, region: 1)
     expect verdict(list_of([was, stays], [], from), list_of([now, stays], [], to)) == alone
     expect verdict(list_of([was, leaves], [], from), list_of([now], [], to)) == alone
   }
@@ -221,7 +221,7 @@ test "a name is the start of a longer one just if the next character may not hav
   for room in 0..=5 {
     short = "x".repeat(16 - room)
     long = "{short}{next.text}{ending}"
-    stored = long.first_bytes(revision.name_bytes)
+    stored = list_of([station(1, 10, long)], [], revision).stations[0].name
 
     // An accent takes two bytes.
     may_lack_accents =

@@ -28,13 +28,16 @@ pub fn station(
   Station { frequency: on, ids: Ids { network, service }, name, region, number, is_locked }
 }
 
-// `favorites` are given by channel number, and the lists that are left out are empty.
+// The list holds as much of each name as its revision has room for. `favorites` are given by
+// channel number, and the lists that are left out are empty.
 pub fn list_of(
   stations: [Station],
   favorites: [List<Int>] = [],
   revision: Revision = :two,
 ) -> ChannelList {
-  stored = stations.sorted_by(each => each.frequency)
+  stored = stations
+    .map(each => Station { ..each, name: each.name.first_bytes(revision.name_bytes) })
+    .sorted_by(each => each.frequency)
   var members: List<List<Size>> = favorites.map(numbers => numbers.map(number => {
     stored.find_where(each => each.number == number) else panic("no such channel")
   }))
@@ -90,10 +93,11 @@ pub fn ListSketch.build(self, first_service: u16 = 0) -> ChannelList {
   var stations = List<Station>()
   for each in @stations {
     if stations.any(earlier => earlier.number == each.number) { continue }
-    name = each.name.text.first_bytes(@revision.name_bytes)
     service = first_service + each.service
     stations.push(
-      station(each.number, service, name, each.region, each.on, each.is_locked, each.network)
+      station(
+        each.number, service, each.name.text, each.region, each.on, each.is_locked, each.network,
+      )
     )
   }
 
@@ -130,8 +134,7 @@ pub fn StationSketch.build(self) -> ChannelList {
   var stations = List<Station>(), favorites = List<Int>()
   for each in @editions {
     if stations.any(earlier => earlier.number == each.number) { continue }
-    name = each.name.text.first_bytes(@revision.name_bytes)
-    stations.push(station(each.number, 10, name, each.region, each.on))
+    stations.push(station(each.number, 10, each.name.text, each.region, each.on))
   }
 
   for choice in @favorites {

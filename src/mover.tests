@@ -1,7 +1,7 @@
 import ./channels { Revision }
 import ./matching { Fate }
 import ./model
-import ./report
+import ./moves { Moved, run_move }
 import ./samples {
   ChoiceSketch, Dial, ListSketch, MoveSketch, Picks, StationSketch, choices_of, crowded, list_of,
   station, strong, weak,
@@ -23,15 +23,15 @@ test "an upgrade keeps the numbers, locks and favorites" {
     station(9, 91, "Late", on: strong, is_locked: true),
   ]
 
-  expect carry_over(list_of(known, [[9, 2, 1], [1]], :one), list_of(found, [[], [], [2]])).list
+  expect run_move(list_of(known, [[9, 2, 1], [1]], :one), list_of(found, [[], [], [2]])).list
     == list_of(expected, [[9, 1], [1]])
 }
 
 test "favorites that revision 1 has no list for are refused, and not dropped" {
   stations = [station(1, 10, "One")]
   scan = list_of(stations, [], :one)
-  expect carry_over(list_of(stations, [[], [], [], [1]]), scan).list.favorites == [[], [], [], [0]]
-  expect carry_over(list_of(stations, [[], [], [], [], [1]]), scan) fails NoRoomForFavorites {
+  expect run_move(list_of(stations, [[], [], [], [1]]), scan).list.favorites == [[], [], [], [0]]
+  expect run_move(list_of(stations, [[], [], [], [], [1]]), scan) fails NoRoomForFavorites {
     list: 4,
   }
 }
@@ -49,9 +49,9 @@ test "an edition keeps its number and its favorite when a lower one closes" {
   found = [station(1, 10, "One", region: 1), station(2, 10, "One", region: 3)]
   expected = [station(5, 10, "One", region: 1), station(7, 10, "One", region: 3)]
   scan = list_of(found)
-  moved = carry_over(previous, scan)
+  moved = run_move(previous, scan)
   expect moved.list == list_of(expected, [[7]])
-  expect report.describe(previous, scan, moved) == """
+  expect moved.report == """
     Kept 2 of 3 channels on the same number.
 
     Duplicates that are gone:
@@ -65,9 +65,9 @@ test "a lowest number whose edition closes takes one signal, and no other moves"
   found = [station(1, 10, "One", region: 2, on: strong), station(2, 10, "One", region: 3)]
   expected = [station(5, 10, "One", region: 2, on: strong), station(7, 10, "One", region: 3)]
   scan = list_of(found)
-  moved = carry_over(previous, scan)
+  moved = run_move(previous, scan)
   expect moved.list == list_of(expected, [[7, 5]])
-  expect report.describe(previous, scan, moved) == """
+  expect moved.report == """
     Kept 2 of 3 channels on the same number.
 
     Kept, with changes:
@@ -85,9 +85,9 @@ test "editions keep their numbers when their region codes change" {
   south = station(1, 10, "One South", region: 12, on: strong)
   north = station(2, 10, "One North", region: 11)
   scan = list_of([south, north])
-  moved = carry_over(previous, scan)
+  moved = run_move(previous, scan)
   expect moved.list == list_of([Station { ..north, number: 5 }, Station { ..south, number: 6 }])
-  expect report.describe(previous, scan, moved) == """
+  expect moved.report == """
     Kept 2 of 2 channels on the same number.
 
     Kept, with changes:
@@ -102,10 +102,9 @@ test "the owner's region comes before the same name in another" {
   north = station(1, 10, "One North", region: 11, on: strong)
   local = station(2, 10, "One", region: 1)
   scan = list_of([north, local])
-  moved = carry_over(previous, scan)
+  moved = run_move(previous, scan)
   expect moved.list == list_of([Station { ..local, number: 5 }, Station { ..north, number: 6 }])
-  expect report.describe(previous, scan, moved)
-    .ends_with("Spare duplicates:\n  6  One North  region 11  scan 1\n")
+  expect moved.report.ends_with("Spare duplicates:\n  6  One North  region 11  scan 1\n")
 }
 
 // Moves to a scan that found the same signals, and numbered them the other way round.
@@ -114,10 +113,9 @@ fn expect_no_change(stations: [Station], from: Revision, to: Revision) {
   first = stations[0].number
   previous = list_of(stations, [[first]], from)
   scan = list_of(rescan, [[rescan[0].number]], to)
-  moved = carry_over(previous, scan)
+  moved = run_move(previous, scan)
   expect moved.list == list_of(stations, [[first]], to)
-  expect report.describe(previous, scan, moved)
-    == "Kept {stations.size} of {stations.size} channels on the same number.\n"
+  expect moved.report == "Kept {stations.size} of {stations.size} channels on the same number.\n"
 }
 
 test "editions that revision 1 stores differently keep their numbers" {
@@ -144,9 +142,9 @@ test "an unrelated station doesn't make two editions trade numbers" {
 test "a newcomer whose name only goes on after a space at the cut takes a closed station's place" {
   previous = list_of([station(5, 10, "Cartoon Network")], [[5]], :one)
   scan = list_of([station(1, 11, "Cartoon Network +1")])
-  moved = carry_over(previous, scan)
+  moved = run_move(previous, scan)
   expect moved.list == list_of([station(5, 11, "Cartoon Network +1")], [[5]])
-  expect report.describe(previous, scan, moved) == """
+  expect moved.report == """
     Kept 1 of 1 channel on the same number.
 
     Kept, with changes:
@@ -159,25 +157,21 @@ test "editions that revision 1 stores alike but for case trade numbers, and noth
   north = station(5, 10, "Regional Sport North", on: weak)
   nord = station(6, 10, "Regional Sport nord", on: strong)
   (previous, scan) = (list_of([north, nord], [[5]], :one), list_of([north, nord]))
-  moved = carry_over(previous, scan)
+  moved = run_move(previous, scan)
   expect moved.list
     == list_of([Station { ..north, number: 6 }, Station { ..nord, number: 5 }], [[5]])
-  expect report.describe(previous, scan, moved) == "Kept 2 of 2 channels on the same number.\n"
+  expect moved.report == "Kept 2 of 2 channels on the same number.\n"
 }
 
 test "a favorite on a duplicate that's gone doesn't move one that's kept" {
   stations = [station(1, 10, "One"), station(2, 20, "Two")]
   previous = list_of(stations + [station(801, 10, "One")], [[801, 2, 1], [801, 2]])
-  expect carry_over(previous, list_of(stations)).list == list_of(stations, [[2, 1], [1, 2]])
+  expect run_move(previous, list_of(stations)).list == list_of(stations, [[2, 1], [1, 2]])
 }
 
-fn outcome(
-  previous: ChannelList,
-  scan: ChannelList,
-  picks: Picks = Map(),
-  arrivals_from: Number? = none,
-) -> model.Outcome {
-  Move { list, matches, .. } = carry_over(previous, scan, choices_of(picks), arrivals_from)
+// Puts a move in the model's terms.
+fn as_outcome(moved: Moved, previous: ChannelList, scan: ChannelList) -> model.Outcome {
+  Moved { list, matches, .. } = moved
   model.Outcome {
     stations: scan.in_channel_order().map(signal => list.stations[signal]),
     favorites: list.favorites.map(members => members.map(member => list.stations[member].number)),
@@ -194,12 +188,7 @@ fn numbers_with(fate: Fate, previous: ChannelList, matches: Matching) -> List<In
 
 test "a move agrees with the model" (sketch: MoveSketch) {
   (previous, scan) = sketch.build()
-  expected = model.outcome(previous, scan) catch model.Refusal(refusal) {
-    expect carry_over(previous, scan) fails NoRoomForFavorites { list } and list == refusal.list
-    return
-  }
-
-  expect outcome(previous, scan) == expected
+  expect_as_in_model(previous, scan)
 }
 
 test "a move with choices agrees with the model" (sketch: ChoiceSketch) {
@@ -207,7 +196,7 @@ test "a move with choices agrees with the model" (sketch: ChoiceSketch) {
   expect_as_in_model(previous, scan, picks)
 }
 
-test "so does one in which choices bear on each other" {
+test "a move in which choices bear on each other agrees with the model" {
   for seed in 0..3000 {
     (previous, scan, picks) = crowded(seed)
     expect_as_in_model(previous, scan, picks)
@@ -215,7 +204,10 @@ test "so does one in which choices bear on each other" {
 }
 
 // A Dial is among the old numbers, or near enough to the last one for arrivals to pass it.
-test "so does one that says where arrivals go" (sketch: ChoiceSketch, first: Dial) {
+test "a move that says where arrivals go agrees with the model" (
+  sketch: ChoiceSketch,
+  first: Dial,
+) {
   (previous, scan, picks) = sketch.build()
   expect_as_in_model(previous, scan, Map(), first)
   expect_as_in_model(previous, scan, picks, first)
@@ -224,23 +216,24 @@ test "so does one that says where arrivals go" (sketch: ChoiceSketch, first: Dia
 fn expect_as_in_model(
   previous: ChannelList,
   scan: ChannelList,
-  picks: Picks,
+  picks: Picks = Map(),
   arrivals_from: Number? = none,
 ) {
+  chosen = choices_of(picks)
   expected = model.outcome(previous, scan, picks, arrivals_from) catch e {
     match e {
-      model.EmptyLowest(_) => expect outcome(
-        previous, scan, picks, arrivals_from,
+      model.EmptyLowest(_) => expect run_move(
+        previous, scan, chosen, arrivals_from,
       ) fails choices.Refusal { problem: :no_signal_left(_), .. }
-      model.Refusal(refusal) => expect outcome(
-        previous, scan, picks, arrivals_from,
+      model.Refusal(refusal) => expect run_move(
+        previous, scan, chosen, arrivals_from,
       ) fails NoRoomForFavorites { list } and list == refusal.list
     }
 
     return
   }
 
-  expect outcome(previous, scan, picks, arrivals_from) == expected
+  expect as_outcome(run_move(previous, scan, chosen, arrivals_from), previous, scan) == expected
 }
 
 test "where arrivals go changes nothing but the newcomers' numbers" (
@@ -248,8 +241,8 @@ test "where arrivals go changes nothing but the newcomers' numbers" (
   first: Dial,
 ) {
   (previous, scan, picks) = sketch.build()
-  usual = carry_over(previous, scan, choices_of(picks)).list catch _ { return }
-  placed = carry_over(previous, scan, choices_of(picks), first).list
+  usual = run_move(previous, scan, choices_of(picks)).list catch _ { return }
+  placed = run_move(previous, scan, choices_of(picks), first).list
   expect placed.favorites == usual.favorites
   for signal, each in usual.stations {
     now = placed.stations[signal]
@@ -261,8 +254,8 @@ test "where arrivals go changes nothing but the newcomers' numbers" (
 
 test "a choice never unlocks anything" (sketch: ChoiceSketch) {
   (previous, scan, picks) = sketch.build()
-  without = carry_over(previous, scan) catch _ { return }
-  settled = carry_over(previous, scan, choices_of(picks)) catch _ { return }
+  without = run_move(previous, scan) catch _ { return }
+  settled = run_move(previous, scan, choices_of(picks)) catch _ { return }
   for signal, each in without.list.stations {
     expect settled.list.stations[signal].is_locked or not each.is_locked
   }
@@ -270,7 +263,7 @@ test "a choice never unlocks anything" (sketch: ChoiceSketch) {
 
 test "choosing what a move did anyway gives the same list" (sketch: ChoiceSketch) {
   (previous, scan, _) = sketch.build()
-  moved = carry_over(previous, scan) catch _ { return }
+  moved = run_move(previous, scan) catch _ { return }
   var picks = Picks()
   for entry, fate in moved.matches.fates {
     number = previous.stations[entry].number
@@ -281,7 +274,7 @@ test "choosing what a move did anyway gives the same list" (sketch: ChoiceSketch
     }
   }
 
-  expect carry_over(previous, scan, choices_of(picks)).list == moved.list
+  expect run_move(previous, scan, choices_of(picks)).list == moved.list
 }
 
 test "a station's editions are shared out as in the model" (
@@ -289,7 +282,7 @@ test "a station's editions are shared out as in the model" (
   now: StationSketch,
 ) {
   (previous, scan) = (was.build(), now.build())
-  expect outcome(previous, scan) == model.outcome(previous, scan)
+  expect as_outcome(run_move(previous, scan), previous, scan) == model.outcome(previous, scan)
 }
 
 test "a rescan that finds the same stations changes no number or favorite" (sketch: ListSketch) {
@@ -301,7 +294,7 @@ test "a rescan that finds the same stations changes no number or favorite" (sket
   )
 
   // Duplicates may trade places, so this compares what a viewer sees on each number.
-  moved = carry_over(list, rescan).list
+  moved = run_move(list, rescan).list
   expect on_screen(moved, moved.in_channel_order()) == on_screen(list, list.in_channel_order())
   expect moved.favorites.map(members => on_screen(moved, members))
     == list.favorites.map(members => on_screen(list, members))
@@ -320,7 +313,7 @@ test "new region codes leave each name on its number" (sketch: StationSketch) {
     Station { ..each, number: channels.max_number + 1 - each.number, region: each.region + 10 }
   })
 
-  moved = carry_over(list, list_of(rescan, [], list.revision)).list
+  moved = run_move(list, list_of(rescan, [], list.revision)).list
   expect names_by_number(moved) == names_by_number(list)
 }
 
@@ -368,7 +361,7 @@ test "an unchanged edition keeps its number, wherever the lists can tell which i
   }
 
   scan = list_of(found, [[99]], to)
-  moved = carry_over(list_of(known, [[99]], from), scan).list
+  moved = run_move(list_of(known, [[99]], from), scan).list
   for was in known {
     heir = moved.stations.find_where(each => each.number == was.number) else panic("it's kept")
     now = found.first_where(each => each.number == scan.stations[heir].number)

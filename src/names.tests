@@ -1,13 +1,12 @@
 import ./channels { ChannelList, Station }
-import ./mover
-import ./report
+import ./moves { Moved, run_move }
 import ./samples { Name, list_of, station }
 
 // Moves a locked station to new identifiers, so that only its name can carry its number and lock.
 fn is_same(was: Str, from: Revision, now: Str, to: Revision) -> Bool {
   previous = list_of([station(5, 10, was, is_locked: true)], [], from)
   scan = list_of([station(1, 11, now)], [], to)
-  moved = mover.carry_over(previous, scan) catch _ { panic("there are no favorites") }
+  moved = run_move(previous, scan)
   heir = moved.list.stations[0]
   expect heir.is_locked == (heir.number == 5)
   heir.is_locked
@@ -72,7 +71,7 @@ test "a shorter name that had room for the next character doesn't give its numbe
   revision = each(Revision.all)
   arrival = station(1, 11, long)
   previous = list_of([station(5, 10, short)], [[5]], :one)
-  moved = mover.carry_over(previous, list_of([arrival], [], revision))
+  moved = run_move(previous, list_of([arrival], [], revision))
   expect moved.matches.fates == [:vanished]
   expect moved.list == list_of([Station { ..arrival, number: 6 }], [], revision)
 }
@@ -82,10 +81,10 @@ test "two such names are each matched under new identifiers, and share no lock" 
   known = [station(5, 10, "Охотник"), station(6, 20, "Охотники", is_locked: is_locked)]
   previous = list_of(known, [[6, 5]], :one)
   scan = list_of([station(1, 21, "Охотники"), station(2, 11, "Охотник")], [], :one)
-  moved = mover.carry_over(previous, scan)
+  moved = run_move(previous, scan)
   expected = [station(6, 21, "Охотники", is_locked: is_locked), station(5, 11, "Охотник")]
   expect moved.list == list_of(expected, [[6, 5]], :one)
-  expect report.describe(previous, scan, moved) == """
+  expect moved.report == """
     Kept 2 of 2 channels on the same number.
 
     Kept, with changes:
@@ -106,29 +105,28 @@ test "two spellings in the scan share a lock, though revision 1 would cut them d
     station(2, 11, "Te\u{301}le\u{301}vision d'e\u{301}te\u{301}"),
   ]
 
-  moved = mover.carry_over(list_of([], [], :one), list_of(found))
+  moved = run_move(list_of([], [], :one), list_of(found))
   expect moved.list.stations.all(each => each.is_locked)
 }
 
-// Returns whether channel 5 keeps its number, and whether a change of name is reported.
-fn verdict(previous: ChannelList, scan: ChannelList) -> (Bool, Bool) {
-  moved = mover.carry_over(previous, scan) catch _ { panic("there are no favorites") }
-  is_kept = moved.list.stations.any(each => each.number == 5)
-  (is_kept, report.describe(previous, scan, moved).contains("was named"))
+// Returns whether channel 5 kept its number, and whether a change of name was reported.
+fn kept_and_renamed(moved: Moved) -> (Bool, Bool) {
+  (moved.list.stations.any(each => each.number == 5), moved.report.contains("was named"))
 }
 
 test "a station that can't be confused with it has no say in whether a name has changed" {
   (from, to, service) = (each(Revision.all), each(Revision.all), each(u16(10), 11))
   was = station(5, 10, each(Name.all).text)
   now = station(1, service, each(Name.all).text)
-  alone = verdict(list_of([was], [], from), list_of([now], [], to))
+  alone = run_move(list_of([was], [], from), list_of([now], [], to))
   for name in Name.all {
-    // One is in both lists with a name that either holds whole, and the other was in another
-    // region.
+    // One is in both lists, whole in each, and the other was in another region.
     stays = station(2, 20, name.text.first_bytes(16))
     leaves = station(2, 20, name.text, region: 1)
-    expect verdict(list_of([was, stays], [], from), list_of([now, stays], [], to)) == alone
-    expect verdict(list_of([was, leaves], [], from), list_of([now], [], to)) == alone
+    beside_stays = run_move(list_of([was, stays], [], from), list_of([now, stays], [], to))
+    beside_leaves = run_move(list_of([was, leaves], [], from), list_of([now], [], to))
+    expect kept_and_renamed(beside_stays) == kept_and_renamed(alone)
+    expect kept_and_renamed(beside_leaves) == kept_and_renamed(alone)
   }
 }
 
@@ -376,11 +374,11 @@ test "invisible characters don't cost a station its number, lock or favorite" {
   (dark, late) = ("\u{86}After\u{87} Dark", "Late \u{200b}")
   previous = list_of(known, [[9, 8]])
   scan = list_of([station(1, 81, dark), station(2, 91, late)])
-  moved = mover.carry_over(previous, scan)
+  moved = run_move(previous, scan)
   expected = [station(8, 81, dark, is_locked: true), station(9, 91, late, is_locked: true)]
   expect moved.list == list_of(expected, [[9, 8]])
 
-  lines = report.describe(previous, scan, moved).lines()
+  lines = moved.report.lines()
   expect lines[..3] == ["Kept 2 of 2 channels on the same number.", "", "Kept, with changes:"]
   expect lines.count(line => line.contains("  region 0  matched by name and region, scan ")) == 2
 }
@@ -394,12 +392,12 @@ test "Turkish capitals make no difference, but another accent on an i does" {
     station(10, 92, "Dízi"),
   ]
 
-  expect mover.carry_over(previous, list_of(found)).list == list_of(expected)
+  expect run_move(previous, list_of(found)).list == list_of(expected)
 }
 
 test "a name with nothing but emphasis marks is blank" {
   previous = list_of([station(9, 90, "\u{86}\u{87}")])
-  moved = mover.carry_over(previous, list_of([station(1, 91, "\u{86}\u{87}")]))
+  moved = run_move(previous, list_of([station(1, 91, "\u{86}\u{87}")]))
   expect moved.matches.fates == [:vanished] and moved.matches.roles == [:arrival]
   expect moved.list == list_of([station(10, 91, "\u{86}\u{87}")])
 }

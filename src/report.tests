@@ -1,25 +1,13 @@
 import ./channels { Number }
 import ./model
+import ./moves { run_move }
 import ./samples {
   ChoiceSketch, Dial, MoveSketch, Picks, choices_of, list_of, station, strong, weak,
 }
 
-fn report(
-  previous: ChannelList,
-  scan: ChannelList,
-  picks: Picks = Map(),
-  arrivals_from: Number? = none,
-) -> Text {
-  moved = mover.carry_over(previous, scan, choices_of(picks), arrivals_from) catch _ {
-    panic("the favorites and choices fit")
-  }
-
-  describe(previous, scan, moved)
-}
-
 test "a move that changes nothing has one line" {
   previous = list_of([station(5, 10, "Northern Sports ")], [], :one)
-  expect report(previous, list_of([station(1, 10, "Northern Sports 1", on: strong)]))
+  expect run_move(previous, list_of([station(1, 10, "Northern Sports 1", on: strong)])).report
     == "Kept 1 of 1 channel on the same number.\n"
 }
 
@@ -69,35 +57,35 @@ test "each kind of change has its section" {
 
     """
 
-  expect report(list_of(known, [[3], [4]]), list_of(found)) == expected
+  expect run_move(list_of(known, [[3], [4]]), list_of(found)).report == expected
 }
 
 test "a third station doesn't hide a change of name" {
   third = station(3, 30, "Te\u{301}le\u{301} Cine\u{301} ")  // Revision 1 has cut off its 3.
   previous = list_of([station(1, 10, "Télé Ciné 1"), third], [], :one)
-  expect report(previous, list_of([station(1, 10, "Télé Ciné 2"), third]))
+  expect run_move(previous, list_of([station(1, 10, "Télé Ciné 2"), third])).report
     .ends_with("Kept, with changes:\n  1  Télé Ciné 2  region 0  was named Télé Ciné 1, scan 1\n")
 }
 
 test "a broadcast name can't control the terminal or forge a line" {
-  expect report(list_of([station(1, 10, "A\u{1b}\nB")]), list_of([]))
+  expect run_move(list_of([station(1, 10, "A\u{1b}\nB")]), list_of([])).report
     .ends_with("Vanished:\n  1  A\u{fffd}\u{fffd}B  region 0\n")
 }
 
 test "a name has no emphasis marks, and any blank one is called that" {
   blank = each("", " \u{a0}", "\u{86} \u{87}", "\u{ad}", "\u{200b}\u{200e}\u{200f}", "\u{feff}")
   previous = list_of([station(1, 10, blank), station(2, 20, "\u{86}After\u{87} Dark")])
-  expect report(previous, list_of([]))
+  expect run_move(previous, list_of([])).report
     .ends_with("Vanished:\n  1  (no name)   region 0\n  2  After Dark  region 0\n")
-  expect report(previous, list_of([station(1, 10, "One")]))
+  expect run_move(previous, list_of([station(1, 10, "One")])).report
     .ends_with("  was named (no name), scan 1\n")
 }
 
 test "whatever a locked station may be is shown as locked" (sketch: MoveSketch) {
   (previous, scan) = sketch.build()
-  moved = mover.carry_over(previous, scan) catch _ { return }
+  moved = run_move(previous, scan) catch _ { return }
   var was_locked = false, is_new_doubt = true
-  for line in describe(previous, scan, moved).lines() {
+  for line in moved.report.lines() {
     if line.starts_with("  was ") {
       was_locked = line.contains("was locked") or (was_locked and not is_new_doubt)
       is_new_doubt = false
@@ -126,12 +114,15 @@ test "each old number that's lost and each new one is reported once" (sketch: Mo
   expect_each_number_once(previous, scan, Map())
 }
 
-test "so is each with choices" (sketch: ChoiceSketch) {
+test "each number that's lost or new is reported once, with choices" (sketch: ChoiceSketch) {
   (previous, scan, picks) = sketch.build()
   expect_each_number_once(previous, scan, picks)
 }
 
-test "so is each wherever arrivals go" (sketch: ChoiceSketch, first: Dial) {
+test "each number that's lost or new is reported once, wherever arrivals go" (
+  sketch: ChoiceSketch,
+  first: Dial,
+) {
   (previous, scan, picks) = sketch.build()
   expect_each_number_once(previous, scan, picks, first)
 }
@@ -143,7 +134,7 @@ fn expect_each_number_once(
   arrivals_from: Number? = none,
 ) {
   expected = model.outcome(previous, scan, picks, arrivals_from) catch _ { return }
-  text = report(previous, scan, picks, arrivals_from)
+  text = run_move(previous, scan, choices_of(picks), arrivals_from).report
   expect numbers_under("Vanished", text) == expected.vanished
   expect numbers_under("Not matched confidently", text, "was").sorted() == expected.uncertain
 
@@ -161,11 +152,10 @@ fn expect_each_number_once(
 
 test "each row of a signal ends with its number in the scan" (sketch: MoveSketch) {
   (previous, scan) = sketch.build()
-  moved = mover.carry_over(previous, scan) catch _ { return }
-  text = describe(previous, scan, moved)
-  rows = rows_under("Not matched confidently", text, "may be")
+  moved = run_move(previous, scan) catch _ { return }
+  rows = rows_under("Not matched confidently", moved.report, "may be")
     + ["Arrived", "Kept, with changes", "Spare duplicates"].flat_map(
-      title => rows_under(title, text)
+      title => rows_under(title, moved.report)
     )
 
   for cells in rows {
@@ -177,7 +167,7 @@ test "each row of a signal ends with its number in the scan" (sketch: MoveSketch
 test "just the numbers that were chosen, or followed one, say so first" (sketch: ChoiceSketch) {
   (previous, scan, picks) = sketch.build()
   expected = model.outcome(previous, scan, picks) catch _ { return }
-  text = report(previous, scan, picks)
+  text = run_move(previous, scan, choices_of(picks)).report
   rows = rows_under("Vanished", text) + rows_under("Kept, with changes", text)
   for was in previous.stations {
     follows = expected.stations.any(now => now.number == was.number)

@@ -1,7 +1,6 @@
 // Short ways to write channel lists in tests.
 import random
 import ./channels { ChannelList, Frequency, Ids, Number, Revision, Station }
-import ./choices { Choices }
 
 // The frequencies of every sample list, from the weakest to the strongest.
 pub const weak = 0
@@ -194,12 +193,13 @@ fn crowded_list(edit rng: random.Rng, lock_odds: Size) -> ChannelList {
   list_of(stations, [stations[rng.below(4)..].map(each => Int(each.number))])
 }
 
-pub fn choices_of(picks: Picks) -> Choices {
+// Returns the text of a file with these choices.
+pub fn choices_of(picks: Picks) -> Text {
   lines = picks.map((number, pick) => if pick is some(signal) {
     "{number} = {signal}"
   } else {
     "{number} = none"
   })
 
-  choices.parse(lines.join("\n")) catch _ { panic("no number is picked twice") }
+  lines.join("\n")
 }

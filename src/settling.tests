@@ -1,17 +1,8 @@
 // Whole moves with choices: the new list, and what the report says of it.
 import ./channels { ChannelList, Number, Station }
 import ./choices { Refusal }
-import ./mover
-import ./report
+import ./moves { run_move }
 import ./samples { list_of, station }
-
-data Settled { list: ChannelList, report: Text }
-
-fn settle(previous: ChannelList, found: [Station], chosen: Str) -> Settled {
-  scan = list_of(found)
-  moved = mover.carry_over(previous, scan, choices.parse(chosen))
-  Settled { list: moved.list, report: report.describe(previous, scan, moved) }
-}
 
 // Returns the scan's stations on these numbers.
 fn renumbered(
@@ -30,7 +21,7 @@ fn renumbered(
 test "one choice settles two stations that traded identifiers" {
   previous = list_of([station(5, 50, "Film"), station(6, 60, "Shop")], [[6, 5]])
   found = [station(1, 50, "Shop"), station(2, 60, "Film")]
-  settled = settle(previous, found, "5 = 2")
+  settled = run_move(previous, list_of(found), "5 = 2")
   expect settled.list == renumbered(found, [6, 5], favorites: [6, 5])
   expect settled.report == """
     Kept 2 of 2 channels on the same number.
@@ -51,7 +42,7 @@ fn after_midnight() -> List<Station> {
 }
 
 test "a locked station that changed its name and identifiers is locked under both" {
-  settled = settle(after_dark(), after_midnight(), "20 = 3")
+  settled = run_move(after_dark(), list_of(after_midnight()), "20 = 3")
   expect settled.list == renumbered(after_midnight(), [21, 22, 20], [20], locked: [20, 21, 22])
   expect settled.report == """
     Kept 1 of 1 channel on the same number.
@@ -69,7 +60,7 @@ test "a locked station that changed its name and identifiers is locked under bot
 }
 
 test "a locked station that's gone still locks its identifiers" {
-  settled = settle(after_dark(), after_midnight(), "20 = none")
+  settled = run_move(after_dark(), list_of(after_midnight()), "20 = none")
   expect settled.list == renumbered(after_midnight(), [21, 22, 23], locked: [21])
   expect settled.report == """
     Kept 0 of 1 channel on the same number.
@@ -93,14 +84,14 @@ fn one_on_two_numbers() -> ChannelList {
 
 test "a station's other number follows a choice, and so does its favorite" {
   found = [station(1, 20, "Two"), station(2, 11, "First")]
-  settled = settle(one_on_two_numbers(), found, "1 = 2")
+  settled = run_move(one_on_two_numbers(), list_of(found), "1 = 2")
   expect settled.list == renumbered(found, [2, 1], favorites: [1, 2])
   expect settled.report.ends_with("Duplicates that are gone:\n  801  One  region 0  still on 1\n")
 }
 
 test "a number that follows a choice is kept by choice too" {
   found = [station(1, 20, "Two"), station(2, 11, "First"), station(3, 11, "First")]
-  settled = settle(one_on_two_numbers(), found, "801 = 2")
+  settled = run_move(one_on_two_numbers(), list_of(found), "801 = 2")
   expect settled.list == renumbered(found, [2, 801, 1], favorites: [801, 2])
   expect settled.report.ends_with("""
     Kept, with changes:
@@ -112,21 +103,21 @@ test "a number that follows a choice is kept by choice too" {
 
 test "a lowest number is only left empty if I say that it's gone" {
   found = [station(1, 20, "Two"), station(2, 11, "First")]
-  expect settle(one_on_two_numbers(), found, "801 = 2") fails Refusal {
+  expect run_move(one_on_two_numbers(), list_of(found), "801 = 2") fails Refusal {
     line: 1,
     problem: :no_signal_left(1),
   }
 
-  settled = settle(one_on_two_numbers(), found, "801 = 2\n1 = none")
+  settled = run_move(one_on_two_numbers(), list_of(found), "801 = 2\n1 = none")
   expect settled.list == renumbered(found, [2, 801], favorites: [801, 2])
   expect settled.report.contains("Vanished:\n  1  One  region 0  by choice\n")
 }
 
 test "a number that's gone leaves the favorites, though its station stays on another" {
   found = [station(1, 20, "Two"), station(2, 10, "One")]
-  expect settle(one_on_two_numbers(), found, "801 = none").list
+  expect run_move(one_on_two_numbers(), list_of(found), "801 = none").list
     == renumbered(found, [2, 1], favorites: [2])
-  expect settle(one_on_two_numbers(), found, "1 = none").list
+  expect run_move(one_on_two_numbers(), list_of(found), "1 = none").list
     == renumbered(found, [2, 801], favorites: [801, 2])
 }
 
@@ -134,10 +125,10 @@ test "choices can split a station" {
   known = [station(5, 10, "One North", region: 1), station(6, 10, "One South", region: 2)]
   found = [station(1, 11, "One North", region: 1), station(2, 12, "One South", region: 2)]
   previous = list_of(known, [[6, 5]])
-  expect settle(previous, found, "5 = 1\n6 = 2").list
+  expect run_move(previous, list_of(found), "5 = 1\n6 = 2").list
     == renumbered(found, [5, 6], favorites: [6, 5])
 
-  settled = settle(previous, found, "5 = 1")
+  settled = run_move(previous, list_of(found), "5 = 1")
   expect settled.list == renumbered(found, [5, 7], favorites: [5])
   expect settled.report.contains("Arrived:\n  7  One South  region 2  scan 2\n")
   expect settled.report.ends_with(
@@ -149,10 +140,10 @@ test "choices can join two stations" {
   known = [station(5, 10, "One North", region: 1), station(6, 20, "One South", region: 2)]
   found = [station(1, 10, "One North", region: 1), station(2, 10, "One South", region: 2)]
   previous = list_of(known, [[6, 5]])
-  expect settle(previous, found, "5 = 1\n6 = 2").list
+  expect run_move(previous, list_of(found), "5 = 1\n6 = 2").list
     == renumbered(found, [5, 6], favorites: [6, 5])
 
-  settled = settle(previous, found, "6 = 2")
+  settled = run_move(previous, list_of(found), "6 = 2")
   expect settled.list == renumbered(found, [7, 6], favorites: [6])
   expect settled.report.contains("Vanished:\n  5  One North  region 1  was a favorite\n")
   expect settled.report.ends_with("Spare duplicates:\n  7  One North  region 1  scan 1\n")
@@ -161,7 +152,7 @@ test "choices can join two stations" {
 test "one choice settles a doubt between two stations, and both stay locked" {
   known = [station(7, 10, "News", region: 3, is_locked: true), station(8, 20, "News", region: 3)]
   found = [station(1, 11, "News", region: 3), station(2, 21, "News", region: 3)]
-  settled = settle(list_of(known), found, "7 = 2")
+  settled = run_move(list_of(known), list_of(found), "7 = 2")
   expect settled.list == renumbered(found, [8, 7], locked: [7, 8])
   expect settled.report == """
     Kept 2 of 2 channels on the same number.

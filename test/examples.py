@@ -40,8 +40,14 @@ examples = Path(__file__).resolve().parent.parent / "examples"
 assert (examples / "old.chl").read_bytes() == OLD
 assert (examples / "scan.chl").read_bytes() == SCAN
 
-inputs = ["--old", examples / "old.chl", "--scan", examples / "scan.chl"]
-subprocess.run([os.environ["PROGRAM"], "move", *inputs, "--out", "new.chl"], check=True)
+
+def move(*options):
+    inputs = ["--old", examples / "old.chl", "--scan", examples / "scan.chl"]
+    command = [os.environ["PROGRAM"], "move", *inputs, "--out", "new.chl", *options]
+    return subprocess.run(command, capture_output=True, text=True)
+
+
+assert move().returncode == 0
 assert Path("new.chl").read_bytes() == NEW
 
 SETTLED = scanned([1, 21, 22, 2, 3, 4, 23, 7, 20], locked=[20, 23], favorites=[[4, 1], [3]])
@@ -65,19 +71,13 @@ Spare duplicates:
   23  After Dark  region 0  locked, scan 7
 """
 
-
-def settle(choices):
-    command = [os.environ["PROGRAM"], "move", *inputs, "--out", "new.chl", "--choices", choices]
-    return subprocess.run(command, capture_output=True, text=True)
-
-
-settled = settle(examples / "choices.txt")
+settled = move("--choices", examples / "choices.txt")
 assert (settled.returncode, settled.stdout) == (0, REPORT)
 assert Path("new.chl").read_bytes() == SETTLED
 
 for choice in "6 = 8", "7 = 10":
     Path("wrong.txt").write_text(choice)
-    refused = settle("wrong.txt")
+    refused = move("--choices", "wrong.txt")
     assert (refused.returncode, refused.stdout) == (2, "")
     assert '"wrong.txt": line 1: ' in refused.stderr
     assert Path("new.chl").read_bytes() == SETTLED
@@ -105,29 +105,23 @@ Spare duplicates:
   22  After Dark  region 0  locked, scan 7
 """
 
-
-def place(first, *options):
-    command = [os.environ["PROGRAM"], "move", *inputs, "--out", "new.chl", *options]
-    return subprocess.run([*command, "--arrivals-from", first], capture_output=True, text=True)
-
-
-placed = place("10")
+placed = move("--arrivals-from", "10")
 assert (placed.returncode, placed.stdout) == (0, PLACED_REPORT)
 assert Path("new.chl").read_bytes() == PLACED
 
 for wrong in "", " 10", "10 ":
-    refused = place(wrong)
+    refused = move("--arrivals-from", wrong)
     assert (refused.returncode, refused.stdout) == (2, "")
     assert "--arrivals-from" in refused.stderr
     assert Path("new.chl").read_bytes() == PLACED
 
-assert place("100", "--choices", examples / "choices.txt").returncode == 0
+assert move("--choices", examples / "choices.txt", "--arrivals-from", "100").returncode == 0
 assert Path("new.chl").read_bytes() == scanned(
     [1, 100, 101, 2, 3, 4, 102, 7, 20], locked=[20, 102], favorites=[[4, 1], [3]]
 )
 
 # 1 to 4 are kept, 5 has vanished and 7 is in doubt.
-assert place("1").returncode == 0
+assert move("--arrivals-from", "1").returncode == 0
 assert Path("new.chl").read_bytes() == scanned(
     [21, 6, 1, 2, 3, 4, 22, 8, 20], locked=[20, 22], favorites=[[4, 1], [3]]
 )

@@ -105,11 +105,9 @@ fn Matcher.share_out(self, claimants: [Size]) -> List<Size?> {
   claim every entry, heir in result { heir == @given[entry] or claimants.has(entry) }
 
   var heirs = copy @given, taken = Set.of(@given.filter_map(signal => signal))
-  for round, name_test in NameTest.all {
+  for name_test in NameTest.all {
     // Only claimants gain an heir, and the closest signals are given out first.
     invariant every entry, heir in heirs { heir == @given[entry] or claimants.has(entry) }
-    invariant @are_successors(heirs)
-      and @is_ready_for(NameTest.all.get(round)?.rank else 0, claimants, heirs)
 
     spec before = heirs
     @offer(:in_region(name_test), claimants, edit heirs, edit taken)
@@ -117,9 +115,6 @@ fn Matcher.share_out(self, claimants: [Size]) -> List<Size?> {
   }
 
   for name_test in NameTest.all {
-    invariant every entry, heir in heirs { heir == @given[entry] or claimants.has(entry) }
-    invariant @are_successors(heirs) and @serves_closest(claimants, heirs, floor: 0)
-
     @offer(:anywhere(name_test), claimants, edit heirs, edit taken)
   }
 

@@ -91,6 +91,7 @@ proof fn round_serves_closest(
         }
       }
     } by {
+      // This is where the order of the tests has to agree with `closeness`.
       rank_is_closeness(name_test, now.ids, was, now)
     }
   }

@@ -114,15 +114,15 @@ A rule that's proved holds for every possible input. A rule that's only tested h
 - Every frequency and signal of the scan is in the new list, and only its number and its lock can change.
 - A matched station is on its lowest old number. It keeps its other numbers unless it has too few signals, though a number may get another of its editions.
 - If a matched station still has an edition with the region and name that a number had, the number gets it. That edition can only go instead to the station's lowest number, or to a lower one that had it too. This leaves out blank names, and the numbers and signals that you chose.
-- With revision 1, that rule follows "Editions at the cut" above. The number may get an edition whose name it prefers, and its own may go to a number whose old name fits better.
+- With revision 1, the cut may hide which edition a number had, so less is proved. The number may get another edition whose name fits as well or better, in the order that "Editions at the cut" gives. Its own edition may go to a number that it fits better, or to a lower one that it fits as well.
 - No other signal gets an old number, unless all the other numbers are in use.
 - With `--arrivals-from N`, arrivals count up from N in the scan's order, and skip only the old numbers.
 - Spares come after the old numbers and the arrivals, unless either the old list or the new one uses 65535.
 
 **Matching**
-- Every choice is obeyed, and a station's other numbers follow its lowest number that was given a signal.
-- The other stations are matched, or are in doubt, exactly as "How it decides" says.
-- A move is only refused if the scan's revision lacks a list of favorites that's in use, or if a choice has a number that its list doesn't, or leaves a lowest number empty.
+- Every choice is obeyed: the very signal that you chose for a number is on it, and a `none` has vanished. A station's other numbers follow its lowest number that was given a signal.
+- The remaining stations are matched by their identifiers, or else by a name and region that leave just one candidate in each list, and in no other way. One that's still unmatched is in doubt just if an unmatched station of the scan has its name.
+- Once its files have been read, a move is only refused if the scan's revision lacks a list of favorites that's in use, or if a choice has a number that its list doesn't, or leaves a lowest number empty.
 
 **Locks**
 - Without choices, the locks are exactly those that "How it decides" gives, the scan's own, and their duplicates.
